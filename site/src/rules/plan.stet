@@ -1,0 +1,98 @@
+// A plan is the blank form for one machine: its board, and the steps that wake it.
+import json { Json }
+import ./gauge { Gauge }
+
+pub type Shape = chip | capacitor | battery | regulator | crystal | connector | coil | lead
+
+// A rectangle on the board diagram.
+pub data Place { x: Int, y: Int, width: Int, height: Int }
+
+// `label` is what's printed beside the part on the board, such as "C3".
+pub data Part { key label: Text, name: Text, shape: Shape, place: Place }
+
+pub fn Part.new(label: Str, name: Str, shape: Shape, at: (Int, Int), size: (Int, Int)) -> Part {
+  Part { label, name, shape, place: Place { x: at.0, y: at.1, width: size.0, height: size.1 } }
+}
+
+pub table Section | number: Int | title: Str {
+  inspection      | 1           | "Inspect for leaks"
+  shorts          | 2           | "Check for shorts"
+  supply          | 3           | "Prove the bench supply"
+  chips           | 4           | "Reseat the chips"
+  first_power     | 5           | "First power"
+  soak            | 6           | "Soak and wake"
+}
+
+// Where the bench supply is connected during a step.
+pub type Power = unpowered | dummy_load | board
+
+// One box to fill in: a gauge to read, so many minutes after switching on.
+pub data Prompt { gauge: Gauge, minute: u8 }
+
+pub data Step {
+  key number: Text,
+  section: Section,
+  title: Text,
+  instructions: Text,
+  power: Power = :unpowered,
+  // The numbers of the steps that have to pass first.
+  needs: List<Text> = [],
+  // The labels of the parts that a pass vouches for.
+  relies_on: List<Text> = [],
+  // A step either has things to see to, or gauges to read at each of `minutes`.
+  checklist: List<Text> = [],
+  gauges: List<Gauge> = [],
+  minutes: List<u8> = [0],
+}
+
+pub fn Step.is_powered(self) -> Bool { @power != :unpowered }
+
+pub fn Step.is_soak(self) -> Bool { @minutes.size > 1 }
+
+pub fn Step.length_in_minutes(self) -> Int { @minutes.last() else 0 }
+
+pub fn Step.prompts(self) -> List<Prompt> {
+  @minutes.flat_map(minute => @gauges.map(gauge => Prompt { gauge, minute }))
+}
+
+pub type Plan {
+  pub readonly name: Text,
+  pub readonly summary: Text,
+  pub readonly parts: List<Part>,
+  pub readonly steps: List<Step>,
+}
+  claim lists_indirect_needs(@steps)
+
+pub Plan is Json
+
+// Whether each step also needs whatever the steps that it needs do, however long the chain.
+fn lists_indirect_needs(steps: [Step]) -> Bool {
+  steps.all(step => steps.all(other => {
+    not step.needs.has(other.number) or other.needs.all(number => step.needs.has(number))
+  }))
+}
+
+// Each of `steps` only has to name the earlier ones that it needs directly.
+pub fn Plan.new(name: Str, summary: Str, parts: List<Part>, steps: List<Step>) -> Plan {
+  var completed = List<Step>()
+  for step in steps {
+    direct = completed.filter(earlier => step.needs.has(earlier.number))
+    if direct.size != step.needs.size { panic("a step can only need earlier steps") }
+    needs = completed
+      .map(earlier => earlier.number)
+      .filter(number => direct.any(it => it.number == number or it.needs.has(number)))
+    completed.push(Step { ..step, needs })
+  }
+
+  if not lists_indirect_needs(completed) { panic("an indirect need was left out") }
+  Plan { name, summary, parts, steps: completed }
+}
+
+pub fn Plan.step(self, number: Str) -> Step? { @steps.first_where(step => step.number == number) }
+
+pub fn Plan.part(self, label: Str) -> Part? { @parts.first_where(part => part.label == label) }
+
+// Each gauge is listed once, in the order that they're first read.
+pub fn Plan.gauges(self) -> List<Gauge> {
+  Map.of(@steps.flat_map(step => step.gauges), gauge => (gauge.name, gauge)).values()
+}

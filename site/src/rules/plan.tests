@@ -1,0 +1,15 @@
+import ./toy { toy_plan, toy_step }
+
+test "a step needs all that its needs do" {
+  expect toy_step("look").needs.is_empty()
+  expect toy_step("soak").needs == ["look", "ohms", "power"]
+}
+
+test "a soak asks for every gauge at each of its times" {
+  asked = toy_step("soak").prompts().map(prompt => "{prompt.gauge.name} {prompt.minute}")
+  expect asked == ["Rail 0", "Warmth 0", "Rail 5", "Warmth 5", "Rail 15", "Warmth 15"]
+}
+
+test "a gauge that two steps share is listed once" {
+  expect toy_plan().gauges().map(gauge => gauge.name) == ["Resistance", "Rail", "Warmth"]
+}

@@ -1,0 +1,36 @@
+// A small plan for the tests of the rules. Each step needs the one before it.
+import ./gauge { Gauge }
+import ./plan { Part, Plan, Step }
+
+pub const resistance = Gauge("Resistance", :ohms, 50, 900)
+pub const rail = Gauge("Rail", :volts, 4.75, 5.25)
+pub const warmth = Gauge("Warmth", :celsius, 10, 60)
+
+pub fn toy_plan() -> Plan {
+  blank = Step { number: "", section: :inspection, title: "", instructions: "" }
+  powered = Step { ..blank, section: :first_power, power: :board }
+  parts = ["B1", "C1", "U1", "X1"].map(label => Part(label, "part", :chip, (0, 0), (9, 9)))
+  Plan("Toy", "", parts, [
+    Step { ..blank, number: "look", relies_on: ["B1"], checklist: ["Clean"] },
+    Step { ..blank, number: "ohms", needs: ["look"], relies_on: ["C1"], gauges: [resistance] },
+    Step {
+      ..powered,
+      number: "power",
+      needs: ["ohms"],
+      relies_on: ["C1", "U1"],
+      gauges: [rail, warmth],
+    },
+    Step {
+      ..powered,
+      number: "soak",
+      needs: ["power"],
+      relies_on: ["U1"],
+      gauges: [rail, warmth],
+      minutes: [0, 5, 15],
+    },
+  ])
+}
+
+pub fn toy_step(number: Str) -> Step { toy_plan().step(number) else panic("no such step") }
+
+pub fn after(time: Duration) -> Moment { Moment.from_ms(0) + time }
