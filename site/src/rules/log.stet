@@ -1,0 +1,84 @@
+// The log is all that has been done to a machine, oldest first. Nothing in it is ever marked as
+// struck. That's worked out from the entries that follow, and by their order and not their times,
+// so a wrong clock can't bring a pass back.
+import json { Json }
+import ./gauge { Amount, Gauge, Limits }
+import ./plan { Prompt, Step }
+
+// `limits` are those that applied when it was taken.
+pub data Reading { prompt: Prompt, value: Amount, limits: Limits, at: Moment }
+
+pub fn Reading.is_good(self) -> Bool { @limits.allow(@value) }
+
+pub type Interruption = stopped | reading_missed | page_reopened
+
+pub type Outcome = passed | bad_reading | fault(seen: Text) | interrupted(Interruption)
+
+pub data Attempt { step: Text, started: Moment, readings: List<Reading>, outcome: Outcome }
+
+pub type Event =
+  | attempt(Attempt)
+  | repair(part: Text, reason: Text)
+  | new_limits(gauge: Gauge, from: Limits, to: Limits)
+  | withdrawal(step: Text, reason: Text)
+
+pub data Entry is Json { at: Moment, event: Event }
+
+pub fn Entry.is_pass_of(self, step: Step) -> Bool {
+  @event is :attempt(attempt) and attempt.step == step.number and attempt.outcome is :passed
+}
+
+// Whether this entry strikes out `pass`, an earlier pass of `step`.
+pub fn Entry.undoes(self, pass: Entry, step: Step) -> Bool {
+  match @event {
+    :attempt(_) => false
+    :repair(part, _) => step.relies_on.has(part)
+    :new_limits(gauge, _, limits) => pass.has_reading_outside(gauge, limits)
+    :withdrawal(number, _) => number == step.number
+  }
+}
+
+fn Entry.has_reading_outside(self, gauge: Gauge, limits: Limits) -> Bool {
+  :attempt(attempt) = @event else return false
+  attempt.readings.any(it => it.prompt.gauge.name == gauge.name and not limits.allow(it.value))
+}
+
+// Whether the entry at `index` is a pass of `step` that nothing has struck out.
+pub fn stands(log: [Entry], index: Int, step: Step) -> Bool {
+  require 0 <= index < log.size
+
+  log[index].is_pass_of(step) and struck_by(log, index, step) is none
+}
+
+// The position of the first entry that undoes the pass at `index`.
+pub fn struck_by(log: [Entry], index: Int, step: Step) -> Int? {
+  require 0 <= index < log.size
+  claim if result is some(found) {
+    index < found < log.size and log[found].undoes(log[index], step)
+  }
+
+  claim every later in index + 1..(result else log.size) { not log[later].undoes(log[index], step) }
+
+  for later in index + 1..log.size {
+    if log[later].undoes(log[index], step) { return later }
+  }
+
+  none
+}
+
+pub fn has_passed(log: [Entry], step: Step) -> Bool {
+  claim result == any index in 0..log.size {
+    log[index].is_pass_of(step)
+      and every later in index + 1..log.size { not log[later].undoes(log[index], step) }
+  }
+
+  for index in 0..log.size {
+    if stands(log, index, step) { return true }
+  }
+
+  false
+}
+
+pub fn was_replaced(log: [Entry], label: Str) -> Bool {
+  log.any(entry => entry.event is :repair(part, _) and part == label)
+}
