@@ -1,6 +1,7 @@
 // A small plan for the tests of the rules. Each step needs the one before it.
 import ./gauge { Gauge }
 import ./plan { Part, Plan, Step }
+import ./sheet { Sheet }
 
 pub const resistance = Gauge("Resistance", :ohms, 50, 900)
 pub const rail = Gauge("Rail", :volts, 4.75, 5.25)
@@ -34,3 +35,21 @@ pub fn toy_plan() -> Plan {
 pub fn toy_step(number: Str) -> Step { toy_plan().step(number) else panic("no such step") }
 
 pub fn after(time: Duration) -> Moment { Moment.from_ms(0) + time }
+
+// Takes a good reading for every box, each as soon as it's due, and then switches off.
+pub fn pass(edit sheet: Sheet, number: Str) {
+  step = sheet.plan.step(number) else panic("no such step")
+  sheet.begin(step, after(0s))
+  if step.gauges.is_empty() { sheet.sign_off(after(0s)) }
+  for prompt in step.prompts() {
+    sheet.take_reading(prompt, sheet.limits(prompt.gauge).high, after(1m * Int(prompt.minute)))
+  }
+
+  sheet.confirm_power_off()
+}
+
+pub fn sheet_after(numbers: [Str]) -> Sheet {
+  var sheet = Sheet(toy_plan())
+  for number in numbers { pass(edit sheet, number) }
+  sheet
+}

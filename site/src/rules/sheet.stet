@@ -1,0 +1,146 @@
+// A sheet is one machine's plan, its log, and what's happening on the bench. Every change goes
+// through the methods here, and one that's refused changes nothing.
+import json { Json }
+import ./gauge { Amount, Gauge, Limits }
+import ./log { Attempt, Entry, Interruption, has_passed }
+import ./plan { Plan, Prompt, Step }
+import ./run { Pace, Run, is_on_time }
+
+// However a powered step ends, nothing more can be done until the supply is said to be off.
+pub type Bench = idle | running(Run) | awaiting_power_off(Attempt)
+
+pub table Refusal | message: Str {
+  busy            | "Finish the step in hand and switch off first."
+  not_on_sheet    | "That isn't on this sheet."
+  already_passed  | "That step has already passed."
+  locked          | "That step is still waiting for others to pass."
+  not_asked       | "The sheet isn't asking for that now."
+}
+
+pub type Sheet {
+  pub readonly plan: Plan,
+  pub readonly pace: Pace,
+  pub readonly log: List<Entry> = [],
+  pub readonly bench: Bench = :idle,
+}
+  claim if @bench is :running(run) { run.pace == @pace and is_cleared(@plan, @log, run.step) }
+  // The log only grows, so a struck entry is never lost or altered.
+  claim every method {
+    @log.size >= (old @log).size and every i, entry in old @log { @log[i] == entry }
+  }
+
+pub Sheet is Json
+
+// All that `step` needs has passed since the last repair of any part that it relies on.
+fn is_cleared(plan: Plan, log: [Entry], step: Step) -> Bool {
+  plan.steps.all(other => not step.needs.has(other.number) or has_passed(log, other))
+}
+
+pub fn Sheet.new(plan: Plan) -> Sheet { Sheet { plan, pace: :real } }
+
+pub fn Sheet.has_passed(self, step: Step) -> Bool { has_passed(@log, step) }
+
+pub fn Sheet.passed_count(self) -> Int { @plan.steps.count(step => @has_passed(step)) }
+
+pub fn Sheet.is_finished(self) -> Bool { @plan.steps.all(step => @has_passed(step)) }
+
+// The steps that still have to pass before `step` opens.
+pub fn Sheet.blockers(self, step: Step) -> List<Step> {
+  claim result.is_empty() == is_cleared(@plan, @log, step)
+
+  @plan.steps.filter(other => step.needs.has(other.number) and not @has_passed(other))
+}
+
+pub fn Sheet.limits(self, gauge: Gauge) -> Limits { gauge.usual_limits }
+
+pub fn Sheet.run(self) -> Run? {
+  if @bench is :running(run) { run } else { none }
+}
+
+pub fn Sheet.begin(edit self, step: Step, now: Moment) {
+  claim succeeds
+    == old (@bench is :idle
+      and @plan.steps.has(step)
+      and not @has_passed(step)
+      and is_cleared(@plan, @log, step))
+  claim if fails { identical(self, old self) }
+
+  // Nothing carries over from an earlier try, so an interrupted soak starts over.
+  claim if succeeds {
+    @bench is :running(run) and run.step == step and run.started == now and run.readings.is_empty()
+  }
+
+  if @bench is not :idle { fail Refusal.busy }
+  if not @plan.steps.has(step) { fail Refusal.not_on_sheet }
+  if @has_passed(step) { fail Refusal.already_passed }
+  if not @blockers(step).is_empty() { fail Refusal.locked }
+  @bench = :running(Run(step, @pace, now))
+}
+
+// The caller names the prompt that it's answering, so a reading sent twice can't fill two boxes.
+pub fn Sheet.take_reading(edit self, prompt: Prompt, value: Amount, now: Moment) {
+  claim if fails { identical(self, old self) }
+
+  // A bad reading ends the step at once, without a pass, and calls for power off if it was on.
+  claim if succeeds and old @bench is :running(was) and not @limits(prompt.gauge).allow(value) {
+    @log.last() is some(entry)
+      and not entry.is_pass_of(was.step)
+      and (if was.step.is_powered() { @bench is :awaiting_power_off(_) } else { @bench is :idle })
+  }
+
+  claim if old @bench is :running(was) {
+    every i in (old @log).size..@log.size {
+      if @log[i].event is :attempt(attempt) and attempt.outcome is :passed {
+        is_earned(attempt, was)
+      }
+    }
+  }
+
+  var run = @run() else fail Refusal.not_asked
+  if run.next_prompt() != prompt or run.is_waiting(now) { fail Refusal.not_asked }
+  if run.is_overdue(now) { return @interrupt(:reading_missed, now) }
+  match run.add(prompt, value, @limits(prompt.gauge), now) {
+    some(attempt) => @finish(run.step, attempt, now)
+    none => @bench = :running(run)
+  }
+}
+
+// Every box has a good reading, and in a real soak each was taken on time.
+spec fn is_earned(pass: Attempt, run: Run) -> Bool {
+  pass.readings.size == run.step.prompts().size and every i, reading in pass.readings {
+    reading.prompt == run.step.prompts()[i]
+      and reading.is_good()
+      and (if run.step.is_soak() and run.pace == :real { is_on_time(reading, run.started) })
+  }
+}
+
+// Passes a step that has only a checklist.
+pub fn Sheet.sign_off(edit self, now: Moment) {
+  claim succeeds == (old @bench is :running(was) and was.step.gauges.is_empty())
+
+  run = @run() else fail Refusal.not_asked
+  if not run.step.gauges.is_empty() { fail Refusal.not_asked }
+  @finish(run.step, run.ended(:passed), now)
+}
+
+pub fn Sheet.report_fault(edit self, seen: Str, now: Moment) {
+  run = @run() else fail Refusal.not_asked
+  @finish(run.step, run.ended(:fault(seen)), now)
+}
+
+pub fn Sheet.interrupt(edit self, why: Interruption, now: Moment) {
+  claim @bench is not :running(_)
+  claim every step: Step { @has_passed(step) == old @has_passed(step) }
+
+  run = @run() else return
+  @finish(run.step, run.ended(:interrupted(why)), now)
+}
+
+fn Sheet.finish(edit self, step: Step, attempt: Attempt, now: Moment) {
+  @bench = if step.is_powered() { :awaiting_power_off(attempt) } else { :idle }
+  @log.push(Entry { at: now, event: :attempt(attempt) })
+}
+
+pub fn Sheet.confirm_power_off(edit self) {
+  if @bench is :awaiting_power_off(_) { @bench = :idle }
+}

@@ -1,0 +1,53 @@
+import ./toy { after, pass, rail, sheet_after, toy_step, warmth }
+
+fn soaking() -> Sheet {
+  var sheet = sheet_after(["look", "ohms", "power"])
+  sheet.begin(toy_step("soak"), after(0s))
+  sheet.take_reading(Prompt { gauge: rail, minute: 0 }, 5, after(10s))
+  sheet.take_reading(Prompt { gauge: warmth, minute: 0 }, 25, after(20s))
+  sheet
+}
+
+test "a step opens once all that it needs has passed, and passes only once" {
+  var sheet = sheet_after(["look"])
+  expect sheet.blockers(toy_step("soak")).map(step => step.number) == ["ohms", "power"]
+  expect sheet.begin(toy_step("power"), after(0s)) fails Refusal.locked
+  pass(edit sheet, "ohms")
+  pass(edit sheet, "power")
+  expect sheet.begin(toy_step("power"), after(0s)) fails Refusal.already_passed
+  expect sheet.passed_count() == 3 and not sheet.is_finished()
+  pass(edit sheet, "soak")
+  expect sheet.is_finished()
+}
+
+test "a step can't be opened by leaving out its needs" {
+  var sheet = sheet_after([])
+  expect sheet.begin(Step { ..toy_step("power"), needs: [] }, after(0s)) fails Refusal.not_on_sheet
+}
+
+test "after a bad reading, nothing can start until the power is off" {
+  var sheet = soaking()
+  sheet.take_reading(Prompt { gauge: rail, minute: 5 }, 5.6, after(5m))
+  expect sheet.bench is :awaiting_power_off(Attempt { outcome: :bad_reading, .. })
+  expect sheet.begin(toy_step("soak"), after(6m)) fails Refusal.busy
+  sheet.confirm_power_off()
+  sheet.begin(toy_step("soak"), after(6m))
+}
+
+test "a soak takes no reading early or twice, and can't be signed off" {
+  var sheet = soaking()
+  prompt = Prompt { gauge: rail, minute: 5 }
+  expect sheet.take_reading(prompt, 5, after(4m)) fails Refusal.not_asked
+  sheet.take_reading(prompt, 5, after(5m))
+  expect sheet.take_reading(prompt, 5, after(5m)) fails Refusal.not_asked
+  expect sheet.sign_off(after(15m)) fails Refusal.not_asked
+}
+
+test "a late reading interrupts a soak, which then starts over" {
+  var sheet = soaking()
+  sheet.take_reading(Prompt { gauge: rail, minute: 5 }, 5, after(9m))
+  expect sheet.bench is :awaiting_power_off(Attempt { outcome: :interrupted(:reading_missed), .. })
+  sheet.confirm_power_off()
+  sheet.begin(toy_step("soak"), after(10m))
+  expect sheet.run()?.next_prompt() == Prompt { gauge: rail, minute: 0 }
+}
