@@ -2,9 +2,11 @@
 // through the methods here, and one that's refused changes nothing.
 import json { Json }
 import ./gauge { Amount, Gauge, Limits }
-import ./log { Attempt, Entry, Interruption, has_passed }
+import ./log { Attempt, Entry, Interruption, Reading, has_passed, stands }
 import ./plan { Plan, Prompt, Step }
 import ./run { Pace, Run, is_on_time }
+
+const highest_voltage: Amount = 30
 
 // However a powered step ends, nothing more can be done until the supply is said to be off.
 pub type Bench = idle | running(Run) | awaiting_power_off(Attempt)
@@ -15,6 +17,9 @@ pub table Refusal | message: Str {
   already_passed  | "That step has already passed."
   locked          | "That step is still waiting for others to pass."
   not_asked       | "The sheet isn't asking for that now."
+  no_reason       | "Give a reason, for the record."
+  not_passed      | "That step has no pass to strike out."
+  not_low_voltage | "This sheet is for low voltages, up to 30 V."
 }
 
 pub type Sheet {
@@ -22,8 +27,19 @@ pub type Sheet {
   pub readonly pace: Pace,
   pub readonly log: List<Entry> = [],
   pub readonly bench: Bench = :idle,
+  edited_limits: Map<Text, Limits> = Map(),
 }
   claim if @bench is :running(run) { run.pace == @pace and is_cleared(@plan, @log, run.step) }
+  // A reading that's outside today's limits is never part of a pass that still counts.
+  // allow(slow-guard): A log is written by hand, so it has a few hundred entries at most.
+  claim every i, entry in @log {
+    every step in @plan.steps {
+      if entry.event is :attempt(attempt) and stands(@log, i, step) {
+        are_within(attempt.readings, @edited_limits)
+      }
+    }
+  }
+  claim if @bench is :running(run) { are_within(run.readings, @edited_limits) }
   // The log only grows, so a struck entry is never lost or altered.
   claim every method {
     @log.size >= (old @log).size and every i, entry in old @log { @log[i] == entry }
@@ -34,6 +50,13 @@ pub Sheet is Json
 // All that `step` needs has passed since the last repair of any part that it relies on.
 fn is_cleared(plan: Plan, log: [Entry], step: Step) -> Bool {
   plan.steps.all(other => not step.needs.has(other.number) or has_passed(log, other))
+}
+
+fn are_within(readings: [Reading], edited_limits: Map<Text, Limits>) -> Bool {
+  readings.all(reading => {
+    gauge = reading.prompt.gauge
+    (edited_limits.get(gauge.name) else gauge.usual_limits).allow(reading.value)
+  })
 }
 
 pub fn Sheet.new(plan: Plan) -> Sheet { Sheet { plan, pace: :real } }
@@ -51,7 +74,9 @@ pub fn Sheet.blockers(self, step: Step) -> List<Step> {
   @plan.steps.filter(other => step.needs.has(other.number) and not @has_passed(other))
 }
 
-pub fn Sheet.limits(self, gauge: Gauge) -> Limits { gauge.usual_limits }
+pub fn Sheet.limits(self, gauge: Gauge) -> Limits {
+  @edited_limits.get(gauge.name) else gauge.usual_limits
+}
 
 pub fn Sheet.run(self) -> Run? {
   if @bench is :running(run) { run } else { none }
@@ -137,10 +162,69 @@ pub fn Sheet.interrupt(edit self, why: Interruption, now: Moment) {
 }
 
 fn Sheet.finish(edit self, step: Step, attempt: Attempt, now: Moment) {
+  proved require if attempt.outcome is :passed { are_within(attempt.readings, @edited_limits) }
+
   @bench = if step.is_powered() { :awaiting_power_off(attempt) } else { :idle }
   @log.push(Entry { at: now, event: :attempt(attempt) })
 }
 
 pub fn Sheet.confirm_power_off(edit self) {
   if @bench is :awaiting_power_off(_) { @bench = :idle }
+}
+
+pub fn Sheet.replace_part(edit self, label: Str, reason: Str, now: Moment) {
+  claim succeeds
+    == (old @bench is :idle and @plan.part(label) is not none and not reason.is_blank())
+  claim if fails { identical(self, old self) }
+
+  // It strikes out every pass that relied on the part, and no other.
+  claim if succeeds {
+    every step in @plan.steps {
+      @has_passed(step) == (old @has_passed(step) and not step.relies_on.has(label))
+    }
+  }
+
+  if @bench is not :idle { fail Refusal.busy }
+  if @plan.part(label) is none { fail Refusal.not_on_sheet }
+  if reason.is_blank() { fail Refusal.no_reason }
+  @log.push(Entry { at: now, event: :repair(label, reason.trim()) })
+}
+
+// Strikes out a pass by hand, as when a reading was mistyped.
+pub fn Sheet.withdraw(edit self, step: Step, reason: Str, now: Moment) {
+  claim if fails { identical(self, old self) } else { not @has_passed(step) }
+
+  if @bench is not :idle { fail Refusal.busy }
+  if not @has_passed(step) { fail Refusal.not_passed }
+  if reason.is_blank() { fail Refusal.no_reason }
+  @log.push(Entry { at: now, event: :withdrawal(step.number, reason.trim()) })
+}
+
+pub fn Sheet.set_limits(edit self, gauge: Gauge, limits: Limits, now: Moment) {
+  claim if fails { identical(self, old self) } else { @limits(gauge) == limits }
+
+  // Widening a limit never turns a failure into a pass, or brings back one that was struck.
+  claim every step in @plan.steps {
+    if @has_passed(step) { old @has_passed(step) }
+  }
+
+  if @bench is not :idle { fail Refusal.busy }
+  if gauge.unit == :volts and (limits.low < -highest_voltage or limits.high > highest_voltage) {
+    fail Refusal.not_low_voltage
+  }
+
+  if limits == @limits(gauge) { return }
+  @log.push(Entry { at: now, event: :new_limits(gauge, @limits(gauge), limits) })
+  @edited_limits[gauge.name] = limits
+}
+
+// This is the harm that the sheet exists to prevent, stated from the log alone. While a step is
+// running, no part that its needs rely on has gone in without those checks passing afterward.
+pub proof fn no_power_on_an_unchecked_repair(sheet: Sheet, needed: Step, repair: Int) {
+  require sheet.bench is :running(run) and run.step.needs.has(needed.number)
+  require sheet.plan.steps.has(needed) and 0 <= repair < sheet.log.size
+  require sheet.log[repair].event is :repair(part, _) and needed.relies_on.has(part)
+  claim any later in repair + 1..sheet.log.size {
+    sheet.log[later].event is :attempt(it) and it.step == needed.number and it.outcome is :passed
+  }
 }

@@ -51,3 +51,54 @@ test "a late reading interrupts a soak, which then starts over" {
   sheet.begin(toy_step("soak"), after(10m))
   expect sheet.run()?.next_prompt() == Prompt { gauge: rail, minute: 0 }
 }
+
+fn passed(sheet: Sheet) -> List<Text> {
+  sheet.plan.steps.filter(step => sheet.has_passed(step)).map(step => step.number)
+}
+
+test "a repair locks a powered step even when its direct needs still stand" {
+  var sheet = sheet_after(["look", "ohms", "power"])
+  sheet.replace_part("B1", "Leaked", after(0s))
+  expect passed(sheet) == ["ohms", "power"]
+  expect sheet.begin(toy_step("soak"), after(0s)) fails Refusal.locked
+  pass(edit sheet, "look")
+  pass(edit sheet, "soak")
+  expect sheet.is_finished()
+}
+
+test "a repair needs a real part and a reason" {
+  var sheet = sheet_after(["look"])
+  expect sheet.replace_part("Q9", "Burnt", after(0s)) fails Refusal.not_on_sheet
+  expect sheet.replace_part("B1", "  ", after(0s)) fails Refusal.no_reason
+}
+
+test "nothing is repaired, struck or given new limits under power" {
+  var sheet = soaking()
+  expect sheet.replace_part("U1", "Hot", after(1m)) fails Refusal.busy
+  expect sheet.withdraw(toy_step("look"), "Mistake", after(1m)) fails Refusal.busy
+  expect sheet.set_limits(rail, Limits { low: 0, high: 9 }, after(1m)) fails Refusal.busy
+}
+
+test "a pass can be struck by hand, once" {
+  var sheet = sheet_after(["look", "ohms"])
+  sheet.withdraw(toy_step("look"), "Poor light", after(0s))
+  expect passed(sheet) == ["ohms"]
+  expect sheet.withdraw(toy_step("look"), "Again", after(0s)) fails Refusal.not_passed
+}
+
+test "tighter limits strike the passes that break them, and judge the next reading" {
+  var sheet = sheet_after(["look", "ohms", "power"])
+  sheet.set_limits(rail, Limits { low: 4.9, high: 5.1 }, after(0s))
+  expect passed(sheet) == ["look", "ohms"]
+  sheet.begin(toy_step("power"), after(0s))
+  sheet.take_reading(Prompt { gauge: rail, minute: 0 }, 5.2, after(0s))
+  expect sheet.bench is :awaiting_power_off(_)
+}
+
+test "a voltage limit can't go past 30 V either way" {
+  var sheet = sheet_after([])
+  sheet.set_limits(rail, Limits { low: -30, high: 30 }, after(0s))
+  for limits in [Limits { low: 0, high: 30.001 }, Limits { low: -230, high: 0 }] {
+    expect sheet.set_limits(rail, limits, after(0s)) fails Refusal.not_low_voltage
+  }
+}
