@@ -1,0 +1,112 @@
+// Lays a sheet out as a paper form: the plan's numbered sections, and then one more for each
+// repair.
+import ./log { Attempt, Entry, has_passed, struck_by }
+import ./plan { Section, Step }
+import ./sheet { Sheet }
+
+pub table Status | label: Str {
+  locked         | "Locked"
+  open           | "Open"
+  running        | "Under way"
+  failed         | "Failed"
+  passed         | "Passed"
+  struck         | "Struck out"
+}
+
+pub data Try { at: Moment, attempt: Attempt }
+
+// A line collects the tries at a step until its pass is struck. A new line then takes over.
+pub data Line { key number: Text, step: Step, tries: List<Try>, struck_by: Entry?, status: Status }
+
+pub type Origin = planned(Section) | added_by(Entry)
+
+pub data Block { key number: Int, origin: Origin, lines: List<Line> }
+
+pub data Form { blocks: List<Block> }
+
+pub fn Form.new(sheet: Sheet) -> Form {
+  var blocks = Section.all.map(section => planned_block(sheet, section))
+  for index, entry in sheet.log {
+    if entry.event is :attempt(_) { continue }
+    block = added_block(sheet, index, blocks.size + 1)
+    if entry.event is :repair(_, _) or not block.lines.is_empty() { blocks.push(block) }
+  }
+
+  Form { blocks }
+}
+
+fn planned_block(sheet: Sheet, section: Section) -> Block {
+  steps = sheet.plan.steps.filter(step => step.section == section)
+  lines = steps.map(step => line_from(sheet, 0, step, step.number))
+  Block { number: section.number, origin: :planned(section), lines }
+}
+
+fn added_block(sheet: Sheet, index: Int, number: Int) -> Block {
+  require 0 <= index < sheet.log.size
+  claim result.lines.map(line => line.step) == undone_at(sheet, index)
+
+  var lines = List<Line>()
+  for i, step in undone_at(sheet, index) {
+    lines.push(line_from(sheet, index, step, "{number}.{i + 1}"))
+  }
+
+  Block { number, origin: :added_by(sheet.log[index]), lines }
+}
+
+// The steps that had passed until the entry at `index` was written.
+fn undone_at(sheet: Sheet, index: Int) -> List<Step> {
+  require 0 <= index < sheet.log.size
+
+  (before, after) = (sheet.log[..index], sheet.log[..index + 1])
+  sheet.plan.steps.filter(step => has_passed(before, step) and not has_passed(after, step))
+}
+
+// The steps whose passes would be struck if this part were replaced now.
+pub fn at_stake(sheet: Sheet, label: Str) -> List<Step> {
+  sheet.plan.steps.filter(step => sheet.has_passed(step) and step.relies_on.has(label))
+}
+
+// A repair's section has just the checks that had passed and relied on the part.
+pub proof fn repair_appends_just_those_checks(sheet: Sheet, index: Int, label: Text, step: Step) {
+  require 0 <= index < sheet.log.size and sheet.plan.steps.has(step)
+  require sheet.log[index].event is :repair(part, _) and part == label
+  claim undone_at(sheet, index).has(step)
+    == (has_passed(sheet.log[..index], step) and step.relies_on.has(label))
+}
+
+fn line_from(sheet: Sheet, start: Size, step: Step, number: Str) -> Line {
+  claim result.step == step
+
+  var tries = List<Try>()
+  for index in start..sheet.log.size {
+    entry = sheet.log[index]
+    :attempt(attempt) = entry.event else continue
+    if attempt.step != step.number { continue }
+    tries.push(Try { at: entry.at, attempt })
+    if attempt.outcome is :passed {
+      strike = struck_by(sheet.log, index, step).map(later => sheet.log[later])
+      status: Status = if strike is none { :passed } else { :struck }
+      return Line { number, step, tries, struck_by: strike, status }
+    }
+  }
+
+  Line { number, step, status: status_before_pass(sheet, step, tries), tries, struck_by: none }
+}
+
+fn status_before_pass(sheet: Sheet, step: Step, tries: [Try]) -> Status {
+  if sheet.run()?.step.number == step.number { return :running }
+  if not sheet.blockers(step).is_empty() { return :locked }
+  last = tries.last() else return :open
+  if last.attempt.outcome is :interrupted(_) { :open } else { :failed }
+}
+
+pub fn Form.lines(self) -> List<Line> { @blocks.flat_map(block => block.lines) }
+
+// The one line of `step` that isn't struck.
+pub fn Form.line_of(self, step: Step) -> Line {
+  for block in reverse @blocks {
+    if block.lines.first_where(it => it.step.number == step.number) is some(line) { return line }
+  }
+
+  panic("every step of the plan has a line")
+}

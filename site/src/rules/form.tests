@@ -1,0 +1,49 @@
+import ./gauge { Limits }
+import ./log { Event, Outcome }
+import ./toy { after, pass, rail, sheet_after, toy_step }
+
+fn outline(sheet: Sheet) -> List<Text> {
+  Form(sheet).lines().map(line => "{line.number} {line.step.number} {line.status.name}")
+}
+
+test "a repair appends the passes that it struck, and not a step that had yet to pass" {
+  var sheet = sheet_after(["look", "ohms", "power"])
+  expect at_stake(sheet, "U1").map(step => step.number) == ["power"]
+  sheet.replace_part("U1", "Hot", after(0s))
+  expect outline(sheet) == [
+    "look look passed", "ohms ohms passed", "power power struck", "soak soak locked",
+    "7.1 power open",
+  ]
+}
+
+test "a check that's already waiting isn't appended twice, and a recheck can be struck in turn" {
+  var sheet = sheet_after(["look", "ohms", "power"])
+  sheet.replace_part("C1", "Short", after(0s))
+  pass(edit sheet, "ohms")
+  sheet.replace_part("C1", "Fitted backward", after(0s))
+  expect outline(sheet)[4..] == ["7.1 ohms struck", "7.2 power locked", "8.1 ohms open"]
+
+  form = Form(sheet)
+  expect form.line_of(toy_step("ohms")).number == "8.1"
+  expect form.lines()[1].struck_by?.event == Event.repair("C1", "Short")
+  expect form.lines()[4].struck_by?.event == Event.repair("C1", "Fitted backward")
+}
+
+test "every repair gets a section, but new limits get one only if they strike something" {
+  var sheet = sheet_after(["look", "ohms", "power"])
+  sheet.replace_part("X1", "Cracked", after(0s))
+  sheet.set_limits(rail, Limits { low: 4, high: 6 }, after(0s))
+  sheet.set_limits(rail, Limits { low: 4, high: 5 }, after(0s))
+  expect Form(sheet).blocks[6..].map(block => (block.number, block.lines.size)) == [(7, 0), (8, 1)]
+}
+
+test "a line keeps its failed tries beside its pass" {
+  var sheet = sheet_after([])
+  sheet.begin(toy_step("look"), after(0s))
+  expect outline(sheet)[0] == "look look running"
+  sheet.report_fault("Green crust", after(0s))
+  expect outline(sheet)[0] == "look look failed"
+  pass(edit sheet, "look")
+  outcomes = Form(sheet).lines()[0].tries.map(it => it.attempt.outcome)
+  expect outcomes == [Outcome.fault("Green crust"), :passed]
+}
