@@ -61,6 +61,8 @@ fn are_within(readings: [Reading], edited_limits: Map<Text, Limits>) -> Bool {
 
 pub fn Sheet.new(plan: Plan) -> Sheet { Sheet { plan, pace: :real } }
 
+pub fn Sheet.practice_copy(self) -> Sheet { Sheet { ..self, pace: :practice, bench: :idle } }
+
 pub fn Sheet.has_passed(self, step: Step) -> Bool { has_passed(@log, step) }
 
 pub fn Sheet.passed_count(self) -> Int { @plan.steps.count(step => @has_passed(step)) }

@@ -1,0 +1,92 @@
+// The workshop is all that the page saves: a sheet for each machine, and which is on the bench.
+import json { Json }
+import ./gauge { Amount, Gauge, Limits }
+import ./log { Interruption }
+import ./plan { Prompt, Step }
+import ./sheet { Refusal, Sheet }
+
+pub type Action =
+  | begin(Step)
+  | take_reading(Prompt, Amount)
+  | sign_off
+  | report_fault(seen: Text)
+  | interrupt(Interruption)
+  | confirm_power_off
+  | replace_part(label: Text, reason: Text)
+  | withdraw(step: Step, reason: Text)
+  | set_limits(Gauge, Limits)
+
+pub type Workshop {
+  pub readonly sheets: List<Sheet>,
+  pub readonly selected: Int,
+  // Practice is done on copies, while the real sheets wait here.
+  put_aside: List<Sheet>? = none,
+}
+  claim 0 <= @selected < @sheets.size
+  // A machine is never left powered out of sight.
+  claim every i, sheet in @sheets { i == @selected or sheet.bench is :idle }
+  claim if @put_aside is some(real) {
+    real.size == @sheets.size and every sheet in real { sheet.bench is :idle }
+  }
+  // A real sheet never runs on the fast clock, and nothing that's done in practice changes one.
+  claim every sheet in (@put_aside else @sheets) { sheet.pace == :real }
+  claim every method {
+    if old @put_aside is some(real) { identical(@put_aside else @sheets, real) }
+  }
+
+pub Workshop is Json
+
+pub fn Workshop.new(sheets: List<Sheet>, selected: Int) -> Workshop {
+  require 0 <= selected < sheets.size
+  require sheets.all(sheet => sheet.pace == :real and sheet.bench is :idle)
+
+  Workshop { sheets, selected }
+}
+
+pub fn Workshop.sheet(self) -> Sheet { @sheets[@selected] }
+
+pub fn Workshop.is_practicing(self) -> Bool { @put_aside is not none }
+
+fn Workshop.refuse_if_busy(self) {
+  if @sheets[@selected].bench is not :idle { fail Refusal.busy }
+}
+
+pub fn Workshop.select(edit self, index: Int) {
+  @refuse_if_busy()
+  if not (0 <= index < @sheets.size) { fail Refusal.not_on_sheet }
+  @selected = index
+}
+
+pub fn Workshop.start_practice(edit self) {
+  @refuse_if_busy()
+  if @is_practicing() { return }
+  @put_aside = @sheets
+  @sheets = @sheets.map(sheet => sheet.practice_copy())
+}
+
+pub fn Workshop.end_practice(edit self) {
+  @refuse_if_busy()
+  @sheets = @put_aside.take() else return
+}
+
+// Throws away the record of the machine that's on the bench.
+pub fn Workshop.start_blank_sheet(edit self) {
+  @refuse_if_busy()
+  blank = Sheet(@sheet().plan)
+  @sheets[@selected] = if @is_practicing() { blank.practice_copy() } else { blank }
+}
+
+pub fn Workshop.apply(edit self, action: Action, now: Moment) {
+  edit sheet = @sheets[@selected]
+  match action {
+    :begin(step) => sheet.begin(step, now)
+    :take_reading(prompt, value) => sheet.take_reading(prompt, value, now)
+    :sign_off => sheet.sign_off(now)
+    :report_fault(seen) => sheet.report_fault(seen, now)
+    :interrupt(why) => sheet.interrupt(why, now)
+    :confirm_power_off => sheet.confirm_power_off()
+    :replace_part(label, reason) => sheet.replace_part(label, reason, now)
+    :withdraw(step, reason) => sheet.withdraw(step, reason, now)
+    :set_limits(gauge, limits) => sheet.set_limits(gauge, limits, now)
+  }
+}
