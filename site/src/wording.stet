@@ -1,0 +1,57 @@
+// The sentences in which the record is written.
+import ./rules/log { Attempt, Event, Interruption, Reading }
+import ./rules/plan { Plan, Step }
+import ./rules/sheet { Sheet }
+
+table cause(why: Interruption) -> Str {
+  :stopped        => "it was stopped by hand"
+  :reading_missed => "a reading was missed"
+  :page_reopened  => "the page was closed or opened again"
+}
+
+pub fn outcome(attempt: Attempt) -> Text {
+  match attempt.outcome {
+    :passed => "Passed."
+    :bad_reading =>
+      "Failed: {attempt.readings.filter(it => not it.is_good()).map(breach).join(", ")}."
+    :fault(seen) => "Failed: {seen}."
+    :interrupted(why) => "Interrupted: {cause(why)}."
+  }
+}
+
+fn breach(reading: Reading) -> Text {
+  (gauge, limits) = (reading.prompt.gauge, reading.limits)
+  (side, limit) = if reading.value < limits.low {
+    ("below", limits.low)
+  } else {
+    ("above", limits.high)
+  }
+
+  "{gauge.name} read {gauge.unit.amount(reading.value)}, {side} its limit of {gauge.unit.amount(limit)}"
+}
+
+pub fn headline(event: Event, plan: Plan) -> Text {
+  match event {
+    :attempt(attempt) => "Step {attempt.step}"
+    :repair(label, _) => "Replaced {label}, the {plan.part(label)?.name else "part"}"
+    :new_limits(gauge, _, _) => "New limits for {gauge.name}"
+    :withdrawal(number, _) => "Withdrew the pass of {number}"
+  }
+}
+
+pub fn reason(event: Event) -> Text {
+  match event {
+    :attempt(attempt) => outcome(attempt)
+    :repair(_, given) | :withdrawal(_, given) => given
+    :new_limits(gauge, from, to) =>
+      "Now {gauge.unit.range(to)}, in place of {gauge.unit.range(from)}"
+  }
+}
+
+// A long list is cut short, since a late step waits for nearly the whole sheet.
+pub fn numbers(steps: [Step]) -> Text {
+  all = steps.map(step => step.number)
+  if all.size <= 6 { all.join(", ") } else { "{all[..5].join(", ")} and {all.size - 5} more" }
+}
+
+pub fn progress(sheet: Sheet) -> Text { "{sheet.passed_count()} of {sheet.plan.steps.size} passed" }
