@@ -25,11 +25,13 @@
 }
 
 h1, h2, h3, h4, p { margin: 0 }
+h1, h2, h3 { font-family: var(--font-heading); letter-spacing: 0 }
 
 .page {
   max-width: 84rem;
   margin: auto;
   padding: 0 clamp(0.6rem, 2vw, 1.5rem) 3rem;
+  background: none;
   color: var(--print);
 }
 

@@ -32,3 +32,19 @@ test "the printout keeps each struck entry, with its readings and its reason" {
   reason = "Replaced C3, the 12 V capacitor: Leaky when warm, and dragging the 12 V rail down"
   expect tab.texts(css(".strike > span")) == [reason, reason, reason]
 }
+
+test "the failed soak shows its readings, and plots their drift beside them" {
+  tab = open_tab("/")
+  expect tab.texts(css("#section-6 tr")) == [
+    "Reading 0 min 5 min 10 min 20 min 30 min Drift",
+    "+12 V rail 11.40 to 12.60 V 11.94 11.83 11.61 11.12 −0.82 V",
+    "Supply current 800 to 1150 mA 982 1015 1088 +106 mA",
+    "U6 warmth 5 to 55 °C 21 33 38 +17 °C",
+  ]
+  expect tab.texts(css(".box.bad")) == ["11.12"]
+
+  // The plot is 96 wide for 30 minutes, and 36 high from 12.60 V down to 11.12 V.
+  plot = `#section-6 [aria-label="Plot of +12 V rail"]`
+  expect tab.attribute(css("{plot} polyline"), "points") == "4.0,20.1 20.0,22.7 36.0,28.1 68.0,40.0"
+  expect tab.attribute(css("{plot} circle.bad"), "cx") == "68"
+}

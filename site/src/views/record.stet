@@ -5,6 +5,7 @@ import ../bench
 import ../rules/form { Block, Line, Try }
 import ../rules/log { Reading }
 import ../wording
+import ./soak_boxes { SoakBoxes }
 
 pub view Record() {
   <article class="record" aria-label="The record">
@@ -109,7 +110,11 @@ view WrittenTry(tried: Try, line: Line) {
       </span>
       <When at={tried.at}/>
     </p>
-    for i, reading in tried.attempt.readings key i { <WrittenReading reading={reading}/> }
+    if line.step.is_soak() and not tried.attempt.readings.is_empty() {
+      <SoakBoxes step={line.step} readings={tried.attempt.readings}/>
+    } else {
+      for i, reading in tried.attempt.readings key i { <WrittenReading reading={reading}/> }
+    }
   </div>
 }
 
