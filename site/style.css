@@ -92,6 +92,18 @@ h1, h2, h3 { font-family: var(--font-heading); letter-spacing: 0 }
   text-transform: uppercase;
 }
 
+.note {
+  display: flex;
+  gap: 0.6rem;
+  padding: 0.65rem 0.8rem;
+  border-radius: 6px;
+  background: #f3f0e8;
+}
+
+.note svg { flex: none; margin-top: 0.2rem }
+.note.good { background: #eff7ee; color: var(--green) }
+.note.bad { background: #fdecea; color: #8c1d17 }
+
 /* A box on the form, with or without a reading written in it. */
 .box {
   display: inline-block;

@@ -1,7 +1,9 @@
 import icons { Icon }
 import widgets/tabs
 import widgets/toasts
+import widgets/tooltips
 import ./bench
+import ./views/card { Card }
 import ./views/record { Record }
 import ./wording
 
@@ -15,10 +17,12 @@ view Page() {
     }
     <tabs.Panel id="machines">
       <main class="bench" key={bench.workshop.selected}>
+        <Card/>
         <Record/>
       </main>
     </tabs.Panel>
     <toasts.ToastList/>
+    <tooltips.Tooltips/>
   </div>
 }
 

@@ -3,7 +3,9 @@ import storage
 import widgets/toasts
 import ./machines/catalog
 import ./rules/form { Form }
+import ./rules/plan { Step }
 import ./rules/sheet { Refusal }
+import ./rules/workshop { Action }
 
 // The area `:unsent` outlasts a crash, which would otherwise lose a repair that was just marked.
 live saved = storage.slot("workshop", catalog.first_workshop(), area: :unsent)
@@ -14,8 +16,37 @@ pub live sheet = @workshop.sheet()
 pub live form = Form(@sheet)
 pub live is_busy = @sheet.bench is not :idle
 
+// The number of a step that was chosen out of turn.
+var picked: Text? = none
+
+// This is none once every step has passed, unless one is picked.
+pub live step_in_hand: Step? = match @sheet.bench {
+  :running(run) => run.step
+  :awaiting_power_off(attempt) => @sheet.plan.step(attempt.step)
+  :idle => if @picked is some(number) { @sheet.plan.step(number) } else { @sheet.next_step() }
+}
+
+pub fn pick(step: Step) { @picked = step.number }
+
 fn explain(refusal: Refusal) { toasts.show(refusal.message, kind: :warning) }
 
 pub fn select(index: Int) {
+  @picked = none
   @saved.change(it => it.select(index)) catch refusal { explain(refusal) }
+}
+
+// Takes all of the actions, or else none of them and says why.
+pub fn perform(actions: List<Action>) -> ignorable Bool {
+  time = Clock.now()
+  passed_before = @sheet.passed_count()
+  @saved.change(it => {
+    for action in actions { it.apply(action, time) }
+  }) catch refusal {
+    explain(refusal)
+    return false
+  }
+
+  // After a pass or a strike, the card goes to whichever step is next.
+  if @sheet.passed_count() != passed_before { @picked = none }
+  true
 }

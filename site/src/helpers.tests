@@ -9,3 +9,19 @@ pub fn tally(tab: BrowserTab) -> Text { tab.texts(css(".tally")).join("") }
 pub fn lines(tab: BrowserTab, status: Str) -> Text {
   tab.texts(css(".line.is-{status} .line-number")).join(" ")
 }
+
+pub fn step_in_hand(tab: BrowserTab) -> Text { tab.texts(css("#card .eyebrow")).join("") }
+
+pub fn note(tab: BrowserTab) -> Text { tab.texts(css("#card .note")).join(" ") }
+
+pub fn record(tab: BrowserTab, readings: [Str]) {
+  for reading in readings {
+    tab.type(css("#reading"), reading)
+    tab.press("enter")
+  }
+}
+
+pub fn tick_and_pass(tab: BrowserTab) {
+  for point in tab.texts(css(".checklist label")) { tab.click(point) }
+  tab.click("Pass this step")
+}

@@ -1,7 +1,13 @@
 // The sentences in which the record is written.
 import ./rules/log { Attempt, Event, Interruption, Reading }
-import ./rules/plan { Plan, Step }
+import ./rules/plan { Plan, Power, Step }
 import ./rules/sheet { Sheet }
+
+pub table power(applied: Power) -> Str {
+  :unpowered  => "no power"
+  :dummy_load => "powers the dummy load"
+  :board      => "powers the board"
+}
 
 table cause(why: Interruption) -> Str {
   :stopped        => "it was stopped by hand"

@@ -18,6 +18,12 @@ pub data Try { at: Moment, attempt: Attempt }
 // A line collects the tries at a step until its pass is struck. A new line then takes over.
 pub data Line { key number: Text, step: Step, tries: List<Try>, struck_by: Entry?, status: Status }
 
+// The parts to look at first, if the latest try ended in a bad reading.
+pub fn Line.suspects(self) -> List<Text> {
+  last = @tries.last() else return []
+  last.attempt.readings.filter(it => not it.is_good()).flat_map(it => it.prompt.gauge.suspects)
+}
+
 pub type Origin = planned(Section) | added_by(Entry)
 
 pub data Block { key number: Int, origin: Origin, lines: List<Line> }

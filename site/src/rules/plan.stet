@@ -14,13 +14,13 @@ pub fn Part.new(label: Str, name: Str, shape: Shape, at: (Int, Int), size: (Int,
   Part { label, name, shape, place: Place { x: at.0, y: at.1, width: size.0, height: size.1 } }
 }
 
-pub table Section | number: Int | title: Str {
-  inspection      | 1           | "Inspect for leaks"
-  shorts          | 2           | "Check for shorts"
-  supply          | 3           | "Prove the bench supply"
-  chips           | 4           | "Reseat the chips"
-  first_power     | 5           | "First power"
-  soak            | 6           | "Soak and wake"
+pub table Section | number: Int | title: Str               | short_title: Str {
+  inspection      | 1           | "Inspect for leaks"      | "Inspect"
+  shorts          | 2           | "Check for shorts"       | "Shorts"
+  supply          | 3           | "Prove the bench supply" | "Supply"
+  chips           | 4           | "Reseat the chips"       | "Reseat"
+  first_power     | 5           | "First power"            | "Power"
+  soak            | 6           | "Soak and wake"          | "Wake"
 }
 
 // Where the bench supply is connected during a step.

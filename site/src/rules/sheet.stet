@@ -69,6 +69,8 @@ pub fn Sheet.passed_count(self) -> Int { @plan.steps.count(step => @has_passed(s
 
 pub fn Sheet.is_finished(self) -> Bool { @plan.steps.all(step => @has_passed(step)) }
 
+pub fn Sheet.next_step(self) -> Step? { @plan.steps.first_where(step => not @has_passed(step)) }
+
 // The steps that still have to pass before `step` opens.
 pub fn Sheet.blockers(self, step: Step) -> List<Step> {
   claim result.is_empty() == is_cleared(@plan, @log, step)

@@ -1,0 +1,37 @@
+import test_tabs { css, open_tab }
+import ./helpers { choose_machine, lines, note, record, step_in_hand, tick_and_pass }
+
+with test_tabs
+
+test "an inspection passes only with every point ticked, and the card moves on" {
+  tab = open_tab("/")
+  choose_machine(tab, "Pipit 16")
+  tab.click("No crust or fur on B1")
+  tab.click("No green on the pins of U3")
+  expect tab.is_disabled("Pass this step")
+  tab.click("Fail what's unticked")
+  expect lines(tab, "failed") == "1.1"
+  expect note(tab).starts_with("Failed: couldn't confirm “Nearby tracks are bright and unbroken”.")
+
+  tick_and_pass(tab)
+  expect lines(tab, "passed") == "1.1"
+  expect step_in_hand(tab) == "Step 1.2 · no power"
+}
+
+test "a short fails its check, names the suspects and keeps the power locked" {
+  tab = open_tab("/")
+  expect step_in_hand(tab) == "Step 7.2 · repeats 2.3 · no power"
+  record(tab, ["0.8"])
+  expect note(tab)
+    == "Failed: +12 V to ground read 0.8 Ω, below its limit of 200 Ω. Keep the power off until you know why. Look first at U4, U5, U6, U7, T1, C3."
+  tab.click("Step 5.1")
+  expect note(tab) == "Locked until these have passed: 2.3."
+}
+
+test "what isn't a number is never recorded" {
+  tab = open_tab("/")
+  record(tab, [each("", "lots", "6 4 0x", "99999999999999999999")])
+  expect lines(tab, "open") == "7.2"
+  record(tab, ["640"])
+  expect lines(tab, "open") == "7.3"
+}

@@ -1,0 +1,96 @@
+// The card above the record, on which the work is done, one step at a time.
+import icons { Icon }
+import ../bench
+import ../rules/form { Line }
+import ../wording
+import ./entry { Checklist, ReadingEntry }
+import ./step_strip { StepStrip }
+
+pub view Card() {
+  <section id="card" class="work screen-only" aria-label="The step in hand" tabindex="-1">
+    <StepStrip/>
+    if bench.step_in_hand is some(step) {
+      line = bench.form.line_of(step)
+      // Ticks and typing never carry over to another line, another try or a new part.
+      <StepInHand line={line} key="{line.number} {bench.sheet.log.size} {bench.sheet.pace.name}"/>
+    } else {
+      <Finished/>
+    }
+    <p class="last-entry" role="status">
+      if bench.sheet.log.last() is some(entry) {
+        "Last entry · {wording.headline(entry.event, bench.sheet.plan)} · {wording.reason(entry.event)}"
+      } else {
+        "Nothing is recorded yet. Leave the machine's own mains supply closed and unplugged."
+      }
+    </p>
+  </section>
+}
+
+view StepInHand(line: Line) {
+  live step = line.step
+
+  <div class="body">
+    <hgroup>
+      <p class="eyebrow">
+        "Step {line.number}"
+        if line.number != @step.number { " · repeats {@step.number}" }
+        " · {wording.power(@step.power)}"
+      </p>
+      <h2>{@step.title}</h2>
+    </hgroup>
+    <p>{@step.instructions}</p>
+    if line.status == :failed { <LastFailure line={line}/> }
+    match line.status {
+      :locked => <p class="note">
+        <Icon name={icons.lock}/>
+        "Locked until these have passed: {wording.numbers(bench.sheet.blockers(@step))}."
+      </p>
+      :passed | :struck => <p class="note good">
+        <Icon name={icons.check}/>"This step has passed."
+      </p>
+      :open | :failed | :running => <Unpowered line={line}/>
+    }
+  </div>
+}
+
+view LastFailure(line: Line) {
+  tried = line.tries.last() else return
+
+  <p class="note bad" role="alert">
+    <Icon name={icons.triangle_alert}/>
+    <span>
+      <b>{wording.outcome(tried.attempt)}</b>
+      " Keep the power off until you know why."
+      if not line.suspects().is_empty() { " Look first at {line.suspects().join(", ")}." }
+    </span>
+  </p>
+}
+
+// With no power to switch on, a step begins and ends in one press.
+view Unpowered(line: Line) {
+  step = line.step
+
+  if step.prompts().first() is some(prompt) {
+    <ReadingEntry step={step} prompt={prompt} on.record={bench.perform([:begin(step), value])}/>
+  } else {
+    <Checklist points={step.checklist} on.record={bench.perform([:begin(step), value])}/>
+  }
+}
+
+view Finished() {
+  <div class="body">
+    <hgroup>
+      <p class="eyebrow">"Every step has passed"</p>
+      <h2>"The {bench.sheet.plan.name} is awake"</h2>
+    </hgroup>
+    <p class="screen" aria-hidden="true">"{bench.sheet.plan.name.upper_ascii()}\nREADY\n"</p>
+    <p>
+      "Print the record and keep it with the machine. It has every failure and every struck entry, for whoever opens the case next."
+    </p>
+    <div class="row">
+      <button class="primary" on.click={Window.print()}>
+        <Icon name={icons.printer}/>"Print the record"
+      </button>
+    </div>
+  </div>
+}

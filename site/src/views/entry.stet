@@ -1,0 +1,58 @@
+// The two ways of writing down a result. Each hands its caller the action to record.
+import ../bench
+import ../rules/gauge { Amount }
+import ../rules/plan { Prompt, Step }
+import ../rules/workshop { Action }
+
+pub view ReadingEntry(step: Step, prompt: Prompt, on.record: Action) {
+  var amount: Amount? = none
+  live gauge = prompt.gauge
+  live limits = bench.sheet.limits(@gauge)
+  live name = if step.is_soak() { "{@gauge.name} at {prompt.minute} min" } else { @gauge.name }
+
+  <form on.submit={if @amount is some(amount) { on.record(:take_reading(prompt, amount)) }}>
+    <label for="reading">
+      <b>{@name}</b> " " <small>"Good from {@gauge.unit.range(@limits)}"</small>
+    </label>
+    <span class="meter">
+      // A phone's keypad for decimals may have no minus sign, which a reversed supply needs.
+      <input
+        id="reading"
+        inputmode={if @gauge.unit == :volts { "text" } else { "decimal" }}
+        autocomplete="off"
+        placeholder="----"
+        required
+        value={edit @amount}
+      />
+      {@gauge.unit.symbol}
+    </span>
+    <button class="primary">"Record"</button>
+  </form>
+}
+
+pub view Checklist(points: List<Text>, on.record: Action) {
+  var ticked = Set<Text>()
+  live unticked = points.filter(point => not @ticked.has(point))
+  live fault = "couldn't confirm {@unticked.map(point => "“{point}”").join(", ")}"
+
+  fn tick(point: Str, is_ticked: Bool) {
+    if is_ticked { @ticked.add(point) } else { @ticked.swap_remove(point) }
+  }
+
+  <div class="checklist">
+    for point in points {
+      <label>
+        <input type="checkbox" checked={@ticked.has(point)} on.change={tick(point, checked)}/>
+        {point}
+      </label>
+    }
+  </div>
+  <div class="row">
+    <button class="primary" disabled={not @unticked.is_empty()} on.click={on.record(:sign_off)}>
+      "Pass this step"
+    </button>
+    <button disabled={@unticked.is_empty()} on.click={on.record(:report_fault(@fault))}>
+      "Fail what's unticked"
+    </button>
+  </div>
+}
