@@ -4,6 +4,7 @@ import widgets/toasts
 import widgets/tooltips
 import ./bench
 import ./views/card { Card }
+import ./views/powered { PowerBar, PowerOffCall }
 import ./views/record { Record }
 import ./wording
 
@@ -14,6 +15,11 @@ view Page() {
       <p class="alert danger" role="alert">
         "The records saved in this browser couldn't be read, so these are fresh sheets."
       </p>
+    }
+    match bench.sheet.bench {
+      :idle => {}
+      :running(run) => <PowerBar run={run}/>
+      :awaiting_power_off(attempt) => <PowerOffCall attempt={attempt}/>
     }
     <tabs.Panel id="machines">
       <main class="bench" key={bench.workshop.selected}>

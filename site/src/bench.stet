@@ -8,13 +8,18 @@ import ./rules/sheet { Refusal }
 import ./rules/workshop { Action }
 
 // The area `:unsent` outlasts a crash, which would otherwise lose a repair that was just marked.
-live saved = storage.slot("workshop", catalog.first_workshop(), area: :unsent)
+live saved =
+  storage.slot("workshop", catalog.first_workshop(), area: :unsent, on.outside_change: catch_up())
 
 pub live workshop = @saved.value
 pub live is_unreadable = @saved.is_unreadable
 pub live sheet = @workshop.sheet()
 pub live form = Form(@sheet)
 pub live is_busy = @sheet.bench is not :idle
+
+// It's kept up to date only while a soak is running.
+pub var now = Clock.now()
+var opened_at = Clock.now()
 
 // The number of a step that was chosen out of turn.
 var picked: Text? = none
@@ -38,6 +43,7 @@ pub fn select(index: Int) {
 // Takes all of the actions, or else none of them and says why.
 pub fn perform(actions: List<Action>) -> ignorable Bool {
   time = Clock.now()
+  @now = time
   passed_before = @sheet.passed_count()
   @saved.change(it => {
     for action in actions { it.apply(action, time) }
@@ -49,4 +55,26 @@ pub fn perform(actions: List<Action>) -> ignorable Bool {
   // After a pass or a strike, the card goes to whichever step is next.
   if @sheet.passed_count() != passed_before { @picked = none }
   true
+}
+
+task keep_time {
+  run while @sheet.run()?.step.is_soak() == true
+
+  loop {
+    @now = Clock.now()
+    if @sheet.run()?.is_overdue(@now) == true { perform([:interrupt(:reading_missed)]) }
+    await sleep(if @sheet.pace == :real { 1s } else { 100ms })
+  }
+}
+
+// There's no knowing what happened on the bench while the page was closed.
+task end_abandoned_run {
+  if @sheet.run() is not none { perform([:interrupt(:page_reopened)]) }
+}
+
+// After a crash, the latest save comes back a moment after the page has opened.
+fn catch_up() {
+  if @sheet.run() is some(run) and run.started < @opened_at {
+    perform([:interrupt(:page_reopened)])
+  }
 }

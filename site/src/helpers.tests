@@ -1,5 +1,5 @@
 // Steps and questions that the page tests share.
-import test_tabs { BrowserTab, css }
+import test_tabs { BrowserTab, css, open_tab }
 
 pub fn choose_machine(tab: BrowserTab, name: Str) { tab.click(css("[role=tab]", showing: name)) }
 
@@ -24,4 +24,20 @@ pub fn record(tab: BrowserTab, readings: [Str]) {
 pub fn tick_and_pass(tab: BrowserTab) {
   for point in tab.texts(css(".checklist label")) { tab.click(point) }
   tab.click("Pass this step")
+}
+
+pub fn dialog_text(tab: BrowserTab) -> Text { tab.texts(css("dialog :is(h2, p)")).join(" | ") }
+
+pub fn run_powered(tab: BrowserTab, readings: [Str]) {
+  tab.click("Switch on")
+  record(tab, readings)
+  tab.click("The power is off")
+}
+
+// Opens the page, and repeats the Marlowe's two remaining checks, which brings it to its soak.
+pub fn open_at_soak() -> BrowserTab {
+  tab = open_tab("/")
+  record(tab, ["1900"])
+  run_powered(tab, ["950", "-5", "5", "12"])
+  tab
 }

@@ -61,3 +61,8 @@ pub fn numbers(steps: [Step]) -> Text {
 }
 
 pub fn progress(sheet: Sheet) -> Text { "{sheet.passed_count()} of {sheet.plan.steps.size} passed" }
+
+pub fn countdown(left: Duration) -> Text {
+  seconds = left.ms().ceil_div(1000)
+  "{seconds / 60}:{(seconds % 60).zero_pad(2)}"
+}

@@ -2,8 +2,11 @@
 import icons { Icon }
 import ../bench
 import ../rules/form { Line }
+import ../rules/plan { Step }
+import ../rules/workshop { Action }
 import ../wording
 import ./entry { Checklist, ReadingEntry }
+import ./powered { Powered }
 import ./step_strip { StepStrip }
 
 pub view Card() {
@@ -48,7 +51,11 @@ view StepInHand(line: Line) {
       :passed | :struck => <p class="note good">
         <Icon name={icons.check}/>"This step has passed."
       </p>
-      :open | :failed | :running => <Unpowered line={line}/>
+      :open | :failed | :running => if @step.is_powered() {
+        <Powered line={line}/>
+      } else {
+        <Unpowered step={@step}/>
+      }
     }
   </div>
 }
@@ -67,13 +74,17 @@ view LastFailure(line: Line) {
 }
 
 // With no power to switch on, a step begins and ends in one press.
-view Unpowered(line: Line) {
-  step = line.step
+view Unpowered(step: Step) {
+  fn record(finding: Action) {
+    bench.perform([:begin(step), finding])
+    next = bench.step_in_hand else return
+    if not next.is_powered() and not next.gauges.is_empty() { Window.focus("reading") }
+  }
 
   if step.prompts().first() is some(prompt) {
-    <ReadingEntry step={step} prompt={prompt} on.record={bench.perform([:begin(step), value])}/>
+    <ReadingEntry step={step} prompt={prompt} on.record={record(value)}/>
   } else {
-    <Checklist points={step.checklist} on.record={bench.perform([:begin(step), value])}/>
+    <Checklist points={step.checklist} on.record={record(value)}/>
   }
 }
 

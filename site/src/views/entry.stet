@@ -20,6 +20,7 @@ pub view ReadingEntry(step: Step, prompt: Prompt, on.record: Action) {
         id="reading"
         inputmode={if @gauge.unit == :volts { "text" } else { "decimal" }}
         autocomplete="off"
+        autofocus={step.is_powered()}
         placeholder="----"
         required
         value={edit @amount}

@@ -1,0 +1,118 @@
+import test_tabs { BrowserTab, css, open_tab, role, wait }
+import ./helpers {
+  choose_machine, dialog_text, lines, note, open_at_soak, record, step_in_hand, tally,
+  tick_and_pass,
+}
+
+with test_tabs
+
+fn start_soak() -> BrowserTab {
+  tab = open_at_soak()
+  tab.click("Switch on")
+  record(tab, ["12", "950", "22"])
+  tab
+}
+
+fn boxes(tab: BrowserTab) -> List<Text> {
+  tab.texts(css("#card .box")).filter(it => not it.is_empty())
+}
+
+test "there's no way to switch on until the undone check has passed again" {
+  tab = open_tab("/")
+  tab.click("Step 5.1")
+  expect not tab.is_visible("Switch on")
+  tab.click("Step 2.3")
+  record(tab, ["1900"])
+  expect step_in_hand(tab) == "Step 7.3 · repeats 5.1 · powers the board"
+  expect tab.texts(css(".expected dd"))
+    == ["800 to 1150 mA", "−5.50 to −4.50 V", "4.75 to 5.25 V", "11.40 to 12.60 V"]
+  tab.click("Switch on")
+  expect tab.is_visible("Power is on") and tab.is_focused(css("#reading"))
+}
+
+test "a bad reading calls for power off at once, and only saying that it's off ends the call" {
+  tab = open_tab("/")
+  record(tab, ["1900"])
+  tab.click("Switch on")
+  record(tab, ["950", "-0.4"])
+  call = "Power off now | Failed: −5 V rail read −0.40 V, above its limit of −4.50 V."
+  expect dialog_text(tab) == call
+  for key in ["enter", "escape", "escape"] { tab.press(key) }
+  expect dialog_text(tab) == call
+  tab.reload()
+  expect dialog_text(tab) == call
+  tab.click("The power is off")
+  expect lines(tab, "failed") == "7.3" and lines(tab, "locked") == "6.1 6.2"
+}
+
+test "a soak prompts on time, and the last step finishes the sheet" {
+  set_time_limit(120s)
+  tab = start_soak()
+  for gap in [5m, 5m, 10m, 10m] {
+    wait(gap - 70s)
+    expect tab.texts(role(:timer)) == ["1:10"] and not tab.is_visible(css("#reading"))
+    wait(70s)
+    expect tab.is_visible("Read now: +12 V rail")
+    record(tab, ["11.9", "960", "40"])
+  }
+
+  expect dialog_text(tab) == "Switch the supply off | Passed."
+  tab.click("The power is off")
+  tab.click("Switch on")
+  tick_and_pass(tab)
+  tab.click("The power is off")
+  expect tab.is_visible("The Marlowe 64 is awake")
+  expect tally(tab) == "Finished · 17 of 17 passed · 1 repair · 3 passes struck out"
+}
+
+table Mishap | cause: Str {
+  stop       | "it was stopped by hand"
+  reload     | "the page was closed or opened again"
+  second_tab | "the page was closed or opened again"
+  walk_away  | "a reading was missed"
+}
+
+test "an interrupted soak starts over, and what it had read stays on the record" {
+  set_time_limit(120s)
+  mishap = each(Mishap.stop, Mishap.reload, Mishap.second_tab, Mishap.walk_away)
+  tab = start_soak()
+  expect boxes(tab) == ["12.00", "950", "22"]
+  match mishap {
+    :stop => tab.click("Stop")
+    :reload => tab.reload()
+    :second_tab => _ = open_tab("/")
+    :walk_away => wait(8m + 2s)
+  }
+
+  expect dialog_text(tab)
+    == "Switch the supply off | Interrupted: {mishap.cause}. This step will start over."
+  tab.click("The power is off")
+  expect note(tab).starts_with("The last soak was interrupted")
+  expect tab.texts(css("#section-6 tr")).has("+12 V rail 11.40 to 12.60 V 12.00")
+  tab.click("Switch on")
+  expect boxes(tab).is_empty() and tab.is_visible("+12 V rail at 0 min")
+}
+
+test "smoke between readings calls for power off" {
+  tab = start_soak()
+  tab.click("Something's wrong")
+  expect dialog_text(tab) == "Power off now | Failed: smoke, smell, heat or a wild meter."
+}
+
+test "a powered machine stays on the bench" {
+  tab = start_soak()
+  choose_machine(tab, "Pipit 16")
+  expect tab.is_visible("Finish the step in hand and switch off first.")
+  expect lines(tab, "running") == "6.1"
+}
+
+test "two tabs share one run, and what's half typed in one doesn't land in the next box" {
+  first = open_at_soak()
+  second = open_tab("/")
+  first.click("Switch on")
+  second.type(css("#reading"), "12.1")
+  record(first, ["12"])
+  expect second.value(css("#reading")) == "" and boxes(second) == ["12.00"]
+  record(first, ["2000"])
+  expect dialog_text(second).starts_with("Power off now")
+}

@@ -1,0 +1,130 @@
+// A step that applies power: switching on, the readings while it's on, and switching off.
+import icons { Icon }
+import widgets/dialog
+import ../bench
+import ../rules/form { Line }
+import ../rules/log { Attempt }
+import ../rules/run { Run, grace }
+import ../wording
+import ./entry { Checklist, ReadingEntry }
+import ./soak_boxes { SoakBoxes }
+
+pub view Powered(line: Line) {
+  if bench.sheet.run() is some(under_way) {
+    <Running run={under_way}/>
+  } else {
+    <SwitchOn line={line}/>
+  }
+}
+
+view SwitchOn(line: Line) {
+  step = line.step
+
+  if step.is_soak() {
+    <p class="note">
+      <Icon name={icons.timer}/>
+      <span>
+        if line.tries.last()?.attempt.outcome is some(:interrupted(_)) {
+          <b>"The last soak was interrupted, so this one starts from zero. "</b>
+        }
+        "It takes {step.length_in_minutes()} minutes. It starts over if you stop it, reload the page or leave a round of readings for more than {grace / 1m} minutes."
+      </span>
+    </p>
+  }
+
+  // The limits are given first, so that she knows a bad reading the moment that she sees one.
+  if not step.gauges.is_empty() {
+    <dl class="expected">
+      for gauge in step.gauges key gauge.name {
+        <div><dt>{gauge.name}</dt><dd>{gauge.unit.range(bench.sheet.limits(gauge))}</dd></div>
+      }
+    </dl>
+  }
+  <div class="row">
+    <button class="switch-on" on.click={bench.perform([:begin(step)])}>
+      <Icon name={icons.zap}/>"Switch on"
+    </button>
+    <small class="muted">"Press this as you turn on the supply's output."</small>
+  </div>
+}
+
+view Running(run: Run) {
+  live asked = if run.is_waiting(bench.now) { none } else { run.next_prompt() }
+
+  if run.step.is_soak() {
+    <SoakBoxes step={run.step} readings={run.readings} asked={@asked}/>
+  }
+  if @asked is some(prompt) {
+    <ReadingEntry
+      step={run.step}
+      prompt={prompt}
+      key={run.readings.size}
+      on.record={bench.perform([value])}
+    />
+  } else if run.step.is_soak() {
+    <p class="countdown">
+      "Next readings in " <b role="timer">{wording.countdown(run.time_to_wait(bench.now))}</b>
+    </p>
+  } else {
+    <Checklist points={run.step.checklist} on.record={bench.perform([value])}/>
+  }
+  if not run.step.is_soak() and not run.readings.is_empty() {
+    taken = run.readings.map(it => "{it.prompt.gauge.name} {it.prompt.gauge.unit.amount(it.value)}")
+    <p class="note good"><Icon name={icons.check}/>{taken.join(" · ")}</p>
+  }
+}
+
+// This stays at the top of the window for as long as power is on.
+pub view PowerBar(run: Run) {
+  <div class="power-bar screen-only">
+    <b><Icon name={icons.zap}/>"Power is on"</b>
+    <button class="link" on.click={Window.scroll_to("card")}>
+      if run.is_waiting(bench.now) {
+        "Soaking, {wording.countdown(run.time_to_wait(bench.now))} to the next readings"
+      } else if run.next_prompt() is some(prompt) {
+        "Read now: {prompt.gauge.name}"
+      } else {
+        {run.step.title}
+      }
+    </button>
+    <span class="row end">
+      <button
+        class="panic"
+        on.click={bench.perform([:report_fault("smoke, smell, heat or a wild meter")])}
+      >
+        "Something's wrong"
+      </button>
+      <button class="stop" on.click={bench.perform([:interrupt(:stopped)])}>"Stop"</button>
+    </span>
+  </div>
+}
+
+// Escape doesn't close this, and the focus starts on its heading, so a stray Enter can't either.
+pub view PowerOffCall(attempt: Attempt) {
+  live is_urgent = attempt.outcome is :bad_reading | :fault(_)
+
+  <dialog.AlertDialog
+    class="power-off"
+    class.urgent={@is_urgent}
+    aria-labelledby="power-off"
+    on.close={}
+  >
+    <Icon name={icons.power}/>
+    <h2 id="power-off" tabindex="-1" autofocus>
+      if @is_urgent { "Power off now" } else { "Switch the supply off" }
+    </h2>
+    <p role="alert">
+      {wording.outcome(attempt)}
+      if attempt.outcome is :interrupted(_) { " This step will start over." }
+    </p>
+    <button
+      class="primary"
+      on.click={
+        bench.perform([:confirm_power_off])
+        Window.focus("card")
+      }
+    >
+      "The power is off"
+    </button>
+  </dialog.AlertDialog>
+}
