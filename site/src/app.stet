@@ -6,6 +6,7 @@ import ./bench
 import ./views/card { Card }
 import ./views/powered { PowerBar, PowerOffCall }
 import ./views/record { Record }
+import ./views/repairs { Repairs }
 import ./wording
 
 view Page() {
@@ -24,6 +25,7 @@ view Page() {
     <tabs.Panel id="machines">
       <main class="bench" key={bench.workshop.selected}>
         <Card/>
+        <Repairs/>
         <Record/>
       </main>
     </tabs.Panel>

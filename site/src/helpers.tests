@@ -41,3 +41,9 @@ pub fn open_at_soak() -> BrowserTab {
   run_powered(tab, ["950", "-5", "5", "12"])
   tab
 }
+
+pub fn replace_part(tab: BrowserTab, part: Str, reason: Str) {
+  tab.click(part)
+  tab.type("Why was it replaced?", reason)
+  tab.click("Mark as replaced")
+}

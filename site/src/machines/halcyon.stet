@@ -49,12 +49,12 @@ pub fn plan() -> Plan {
     steps.check_for_short(
       "2.2",
       Gauge("+5 V to ground", :ohms, 400, 8000, ["VR1", "C2"]),
-      "the + leg of C2",
+      "the positive leg of C2",
     ),
     steps.check_for_short(
       "2.3",
       Gauge("Bias to ground", :ohms, 2000, 40_000, ["T1", "C3", "U2"]),
-      "the − leg of C3",
+      "the negative leg of C3",
     ),
     steps.check_polarity(setting, "47 Ω, 2 W", plug),
     steps.soak_dummy_load([plug, load_current, plug_warmth]),

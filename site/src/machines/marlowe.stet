@@ -54,17 +54,17 @@ pub fn plan() -> Plan {
     steps.check_for_short(
       "2.2",
       Gauge("+5 V to ground", :ohms, 40, 600, ["VR1", "C2"]),
-      "the + leg of C2",
+      "the positive leg of C2",
     ),
     steps.check_for_short(
       "2.3",
       Gauge("+12 V to ground", :ohms, 200, 4000, ram + ["T1", "C3"]),
-      "the + leg of C3",
+      "the positive leg of C3",
     ),
     steps.check_for_short(
       "2.4",
       Gauge("−5 V to ground", :ohms, 200, 4000, ram + ["T1", "C4"]),
-      "the − leg of C4",
+      "the negative leg of C4",
     ),
     steps.check_polarity(setting, "8.2 Ω, 25 W", plug),
     steps.soak_dummy_load([plug, load_current, plug_warmth]),

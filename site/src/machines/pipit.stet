@@ -43,7 +43,7 @@ pub fn plan() -> Plan {
     steps.check_for_short(
       "2.2",
       Gauge("+5 V to ground", :ohms, 60, 900, ["VR1", "C2"]),
-      "the + leg of C2",
+      "the positive leg of C2",
     ),
     steps.check_polarity(setting, "15 Ω, 10 W", plug),
     steps.soak_dummy_load([plug, load_current, plug_warmth]),

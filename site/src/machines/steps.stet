@@ -132,7 +132,7 @@ pub fn soak_board(gauges: List<Gauge>, minutes: List<u8>, parts: List<Text>) -> 
     number: "6.1",
     section: :soak,
     title: "Warm soak",
-    instructions: "Leave the lid off and stay at the bench. Tired parts often behave when they're cold, so watch for a reading that keeps climbing.",
+    instructions: "Leave the lid off and stay at the bench. Tired parts often behave when they're cold, so watch for a reading that keeps moving.",
     power: :board,
     needs: ["5.2"],
     relies_on: parts,

@@ -108,6 +108,11 @@ fn status_before_pass(sheet: Sheet, step: Step, tries: [Try]) -> Status {
 
 pub fn Form.lines(self) -> List<Line> { @blocks.flat_map(block => block.lines) }
 
+// The entry that last struck out a pass of `step`.
+pub fn Form.last_strike(self, step: Step) -> Entry? {
+  @lines().filter(line => line.step.number == step.number).filter_map(line => line.struck_by).last()
+}
+
 // The one line of `step` that isn't struck.
 pub fn Form.line_of(self, step: Step) -> Line {
   for block in reverse @blocks {

@@ -15,6 +15,7 @@
   padding: 1.1rem clamp(1rem, 3vw, 2.25rem) 1.4rem;
 }
 
+.again { padding-left: 0.6rem; border-left: 3px solid var(--red); color: var(--red) }
 h2 { font-size: 1.7rem; line-height: 1.2 }
 
 .last-entry {

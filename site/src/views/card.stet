@@ -41,6 +41,11 @@ view StepInHand(line: Line) {
       </p>
       <h2>{@step.title}</h2>
     </hgroup>
+    if line.status != :passed and bench.form.last_strike(@step) is some(entry) {
+      <p class="again">
+        "Its earlier pass was struck out. {wording.headline(entry.event, bench.sheet.plan)}."
+      </p>
+    }
     <p>{@step.instructions}</p>
     if line.status == :failed { <LastFailure line={line}/> }
     match line.status {
