@@ -1,5 +1,6 @@
 // Lays a sheet out as a paper form: the plan's numbered sections, and then one more for each
 // repair.
+import ./gauge { Gauge, Limits }
 import ./log { Attempt, Entry, has_passed, struck_by }
 import ./plan { Section, Step }
 import ./sheet { Sheet }
@@ -70,6 +71,17 @@ fn undone_at(sheet: Sheet, index: Int) -> List<Step> {
 // The steps whose passes would be struck if this part were replaced now.
 pub fn at_stake(sheet: Sheet, label: Str) -> List<Step> {
   sheet.plan.steps.filter(step => sheet.has_passed(step) and step.relies_on.has(label))
+}
+
+// The steps whose passes would be struck if these gauges were given these limits now.
+pub fn struck_by_limits(sheet: Sheet, changes: [(Gauge, Limits)]) -> List<Step> {
+  last = sheet.log.last() else return []
+  after = sheet.log + changes.map(((gauge, to)) => Entry {
+    at: last.at,
+    event: :new_limits(gauge, sheet.limits(gauge), to),
+  })
+
+  sheet.plan.steps.filter(step => sheet.has_passed(step) and not has_passed(after, step))
 }
 
 // A repair's section has just the checks that had passed and relied on the part.

@@ -1,4 +1,3 @@
-import ./gauge { Limits }
 import ./log { Event, Outcome }
 import ./toy { after, pass, rail, sheet_after, toy_step }
 

@@ -5,12 +5,14 @@ import ../bench
 import ../rules/form { Block, Line, Try }
 import ../rules/log { Reading }
 import ../wording
+import ./limits { LimitsDialog }
 import ./soak_boxes { SoakBoxes }
 
 pub view Record() {
   <article class="record" aria-label="The record">
     <Heading/>
     for block in bench.form.blocks { <BlockOfLines block={block}/> }
+    <LimitChanges/>
     <footer>
       <p class="signatures"><span>"Tested by"</span><span>"Checked by"</span><span>"Date"</span></p>
       <p>
@@ -31,9 +33,7 @@ view Heading() {
       <h2>{@plan.name}</h2>
       <p>{@plan.summary}</p>
     </hgroup>
-    <div class="row screen-only">
-      <button on.click={Window.print()}><Icon name={icons.printer}/>"Print"</button>
-    </div>
+    <Tools/>
     <p class="tally">
       <b>
         if bench.sheet.is_finished() { "Finished" } else { "Not finished" }
@@ -42,6 +42,33 @@ view Heading() {
       " · {@struck.with_noun("pass", "passes")} struck out"
     </p>
   </header>
+}
+
+view Tools() {
+  var is_editing_limits = false
+
+  <div class="row screen-only">
+    <button disabled={bench.is_busy} on.click={@is_editing_limits = true}>
+      <Icon name={icons.sliders_horizontal}/>"Limits"
+    </button>
+    <button on.click={Window.print()}><Icon name={icons.printer}/>"Print"</button>
+  </div>
+  if @is_editing_limits { <LimitsDialog on.close={@is_editing_limits = false}/> }
+}
+
+view LimitChanges() {
+  live changes = bench.sheet.log.filter(entry => entry.event is :new_limits(_, _, _))
+
+  if @changes.is_empty() { return }
+  <section class="limit-changes">
+    <h3><span>"±"</span>"Changes to the limits"</h3>
+    for i, entry in @changes key i {
+      :new_limits(gauge, _, _) = entry.event else continue
+      <p class="why">
+        <span class="ink">"{gauge.name}: {wording.reason(entry.event)}"</span><When at={entry.at}/>
+      </p>
+    }
+  </section>
 }
 
 view BlockOfLines(block: Block) {

@@ -1,0 +1,53 @@
+import test_tabs { css, open_tab }
+import ./helpers { choose_machine, lines, record }
+
+with test_tabs
+
+test "a tighter limit warns of the passes that it breaks, and then strikes just those" {
+  tab = open_tab("/")
+  tab.click("Limits")
+
+  // Step 3.1 read 9.02 V, and the soak in 3.2 sagged to 8.99 V.
+  tab.type("Lowest Voltage at the plug", "9")
+  expect tab.is_visible("Saving will strike out 3.2.")
+  tab.click("Save limits")
+  expect lines(tab, "struck") == "1.2 2.3 3.2 5.1" and lines(tab, "open") == "7.2 8.1"
+  expect tab.texts(css("#section-3 .strike > span"))
+    == ["New limits for Voltage at the plug: Now 9.00 to 9.30 V, in place of 8.70 to 9.30 V"]
+  expect tab.texts(css("#section-3 .gauge"))[0] == "Voltage at the plug 8.70 to 9.30 V"
+
+  choose_machine(tab, "Pipit 16")
+  tab.click("Step 3.1")
+  expect tab.texts(css(".expected dd")) == ["8.70 to 9.30 V"]
+}
+
+test "a wider limit goes on the record, and leaves a failure to be tried again" {
+  tab = open_tab("/")
+  record(tab, ["150"])
+  tab.click("Limits")
+  tab.type("Lowest +12 V to ground", "100")
+  tab.click("Save limits")
+  tab.reload()
+  expect lines(tab, "failed") == "7.2"
+  expect tab.texts(css(".limit-changes .ink"))
+    == ["+12 V to ground: Now 100 to 4000 Ω, in place of 200 to 4000 Ω"]
+  record(tab, ["150"])
+  expect lines(tab, "open") == "7.3"
+}
+
+test "limits that are blank, crossed or too high aren't saved, and nor are the others beside them" {
+  tab = open_tab("/")
+  tab.click("Limits")
+  tab.type("Lowest Voltage at the plug", "9")
+  for mistake in ["", "11"] {
+    tab.type("Highest +12 V rail", mistake)
+    expect tab.is_visible("+12 V rail needs two numbers, the lowest first.")
+    expect tab.is_disabled("Save limits")
+  }
+
+  tab.type("Highest +12 V rail", "240")
+  tab.click("Save limits")
+  expect tab.is_visible("This sheet is for low voltages, up to 30 V.")
+  tab.press_in("Cancel", "enter")
+  expect lines(tab, "struck") == "1.2 2.3 5.1"
+}
