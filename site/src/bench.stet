@@ -1,5 +1,6 @@
 // The page's state: the saved workshop, and the only functions that change it.
 import storage
+import widgets/dialog
 import widgets/toasts
 import ./machines/catalog
 import ./rules/form { Form }
@@ -38,6 +39,27 @@ fn explain(refusal: Refusal) { toasts.show(refusal.message, kind: :warning) }
 pub fn select(index: Int) {
   @picked = none
   @saved.change(it => it.select(index)) catch refusal { explain(refusal) }
+}
+
+pub action ask_for_blank_sheet() {
+  skip if running
+
+  seen = copy @sheet
+  whose = if seen.pace == :practice { "practice record" } else { "record" }
+  is_sure = await dialog.confirm(
+    "Erase the {seen.plan.name}'s {whose}?",
+    detail: "Its readings, repairs and edited limits will be gone for good, so print it first if you need it.",
+    accept: "Erase it",
+    is_destructive: true,
+  )
+
+  if not is_sure { return }
+  if @sheet != seen {
+    return toasts.show("Another tab changed the sheet, so nothing was erased.")
+  }
+
+  @picked = none
+  @saved.change(it => it.start_blank_sheet()) catch refusal { explain(refusal) }
 }
 
 // Takes all of the actions, or else none of them and says why.

@@ -53,9 +53,7 @@ view StepInHand(line: Line) {
         <Icon name={icons.lock}/>
         "Locked until these have passed: {wording.numbers(bench.sheet.blockers(@step))}."
       </p>
-      :passed | :struck => <p class="note good">
-        <Icon name={icons.check}/>"This step has passed."
-      </p>
+      :passed | :struck => <Passed step={@step}/>
       :open | :failed | :running => if @step.is_powered() {
         <Powered line={line}/>
       } else {
@@ -63,6 +61,19 @@ view StepInHand(line: Line) {
       }
     }
   </div>
+}
+
+view Passed(step: Step) {
+  var reason = ""
+
+  <p class="note good"><Icon name={icons.check}/>"This step has passed."</p>
+  <form class="withdraw" on.submit={bench.perform([:withdraw(step, @reason)])}>
+    <label>
+      "If you doubt that pass, say why"
+      <input required autocomplete="off" maxlength="200" value={edit @reason}/>
+    </label>
+    <button>"Strike it out"</button>
+  </form>
 }
 
 view LastFailure(line: Line) {

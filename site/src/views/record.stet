@@ -48,6 +48,9 @@ view Tools() {
   var is_editing_limits = false
 
   <div class="row screen-only">
+    <button class="ghost" disabled={bench.is_busy} on.click={bench.ask_for_blank_sheet()}>
+      "Blank sheet"
+    </button>
     <button disabled={bench.is_busy} on.click={@is_editing_limits = true}>
       <Icon name={icons.sliders_horizontal}/>"Limits"
     </button>

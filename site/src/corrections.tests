@@ -1,0 +1,34 @@
+import test_tabs { css, open_tab }
+import ./helpers { choose_machine, lines, step_in_hand, tally }
+
+with test_tabs
+
+test "a doubtful pass is struck by hand, with its reason, and comes round again" {
+  tab = open_tab("/")
+  tab.click("Step 2.1")
+  tab.type("If you doubt that pass, say why", "Meter was on the wrong range")
+  tab.click("Strike it out")
+  expect lines(tab, "struck") == "1.2 2.1 2.3 5.1"
+  expect tab.texts(css(".strike > span"))[1]
+    == "Withdrew the pass of 2.1: Meter was on the wrong range"
+  expect step_in_hand(tab) == "Step 8.1 · repeats 2.1 · no power"
+}
+
+test "a record is erased only after a yes" {
+  tab = open_tab("/")
+  tab.click("Blank sheet")
+  tab.press("escape")
+  expect lines(tab, "struck") == "1.2 2.3 5.1"
+  tab.click("Blank sheet")
+  tab.click("Erase it")
+  expect tally(tab) == "Not finished · 0 of 17 passed · 0 repairs · 0 passes struck out"
+}
+
+test "a yes doesn't erase a machine that another tab has put on the bench since" {
+  (first, second) = (open_tab("/"), open_tab("/"))
+  choose_machine(first, "Pipit 16")
+  first.click("Blank sheet")
+  choose_machine(second, "Marlowe 64")
+  first.click("Erase it")
+  expect lines(first, "struck") == "1.2 2.3 5.1"
+}
