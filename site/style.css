@@ -15,6 +15,7 @@
   --red: #b3261e;
   --green: #1d6b40;
   --amber: #955a00;
+  --violet: #6940b5;
   --lamp: #ffc247;
   --lift: 0 1px 2px rgb(0 0 0 / 40%), 0 10px 28px rgb(0 0 0 / 28%);
   --mono: ui-monospace, "SF Mono", Consolas, "Liberation Mono", monospace;
@@ -76,6 +77,28 @@ h1, h2, h3 { font-family: var(--font-heading); letter-spacing: 0 }
 
 .masthead [aria-selected=true] { background: var(--paper); color: var(--print) }
 .masthead [aria-selected=true] small { color: var(--faint) }
+
+.practice-switch {
+  display: flex;
+  gap: 0.6rem;
+  align-items: center;
+  color: inherit;
+  line-height: 1.3;
+  cursor: pointer;
+}
+
+.practice-switch span { display: grid }
+.practice-switch input { margin: 0 }
+.practice-switch input:checked { background-color: #9a72e8 }
+
+.practice-banner {
+  margin-bottom: 0.9rem;
+  padding: 0.4rem 1rem;
+  border-radius: 10px;
+  background: var(--violet);
+  color: white;
+}
+
 [role=tabpanel] { margin: 0; padding: 0 }
 
 .bench {

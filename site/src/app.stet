@@ -13,6 +13,11 @@ import ./wording
 view Page() {
   <div class="page light">
     <Masthead/>
+    if bench.is_practice {
+      <p class="practice-banner screen-only">
+        "You're practicing on copies. Turning the practice clock off throws them away, and brings back the real sheets."
+      </p>
+    }
     if bench.is_unreadable {
       <p class="alert danger" role="alert">
         "The records saved in this browser couldn't be read, so these are fresh sheets."
@@ -24,7 +29,8 @@ view Page() {
       :awaiting_power_off(attempt) => <PowerOffCall attempt={attempt}/>
     }
     <tabs.Panel id="machines">
-      <main class="bench" key={bench.workshop.selected}>
+      // What was begun on one sheet is dropped if another tab puts a different one on the bench.
+      <main class="bench" key="{bench.workshop.selected} {bench.is_practice}">
         <Card/>
         <Repairs/>
         <Record/>
@@ -56,5 +62,15 @@ view Masthead() {
         <small>{wording.progress(@sheets[index])}</small>
       }
     </tabs.Tabs>
+    <label class="practice-switch">
+      <input
+        type="checkbox"
+        role="switch"
+        aria-label="Practice clock"
+        checked={bench.is_practice}
+        on.change={bench.set_practice(checked)}
+      />
+      <span><b>"Practice clock"</b> " " <small>"A minute a second"</small></span>
+    </label>
   </header>
 }

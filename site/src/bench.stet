@@ -16,6 +16,7 @@ pub live workshop = @saved.value
 pub live is_unreadable = @saved.is_unreadable
 pub live sheet = @workshop.sheet()
 pub live form = Form(@sheet)
+pub live is_practice = @sheet.pace == :practice
 pub live is_busy = @sheet.bench is not :idle
 
 // It's kept up to date only while a soak is running.
@@ -41,11 +42,22 @@ pub fn select(index: Int) {
   @saved.change(it => it.select(index)) catch refusal { explain(refusal) }
 }
 
+pub fn set_practice(is_wanted: Bool) {
+  @picked = none
+  @saved.change(it => if is_wanted {
+    it.start_practice()
+  } else {
+    it.end_practice()
+  }) catch refusal {
+    explain(refusal)
+  }
+}
+
 pub action ask_for_blank_sheet() {
   skip if running
 
   seen = copy @sheet
-  whose = if seen.pace == :practice { "practice record" } else { "record" }
+  whose = if @is_practice { "practice record" } else { "record" }
   is_sure = await dialog.confirm(
     "Erase the {seen.plan.name}'s {whose}?",
     detail: "Its readings, repairs and edited limits will be gone for good, so print it first if you need it.",
@@ -85,7 +97,7 @@ task keep_time {
   loop {
     @now = Clock.now()
     if @sheet.run()?.is_overdue(@now) == true { perform([:interrupt(:reading_missed)]) }
-    await sleep(if @sheet.pace == :real { 1s } else { 100ms })
+    await sleep(if @is_practice { 100ms } else { 1s })
   }
 }
 

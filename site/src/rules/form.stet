@@ -108,14 +108,26 @@ fn line_from(sheet: Sheet, start: Size, step: Step, number: Str) -> Line {
     }
   }
 
-  Line { number, step, status: status_before_pass(sheet, step, tries), tries, struck_by: none }
+  Line { number, step, status: status_before_pass(sheet, step), tries, struck_by: none }
 }
 
-fn status_before_pass(sheet: Sheet, step: Step, tries: [Try]) -> Status {
+fn status_before_pass(sheet: Sheet, step: Step) -> Status {
   if sheet.run()?.step.number == step.number { return :running }
   if not sheet.blockers(step).is_empty() { return :locked }
-  last = tries.last() else return :open
-  if last.attempt.outcome is :interrupted(_) { :open } else { :failed }
+  if has_unmended_failure(sheet.log, step) { :failed } else { :open }
+}
+
+// Whether the latest try failed, and nothing that it relied on has been replaced since.
+fn has_unmended_failure(log: [Entry], step: Step) -> Bool {
+  for entry in reverse log {
+    match entry.event {
+      :attempt(it) if it.step == step.number => return it.outcome is :bad_reading | :fault(_)
+      :repair(part, _) if step.relies_on.has(part) => return false
+      else => {}
+    }
+  }
+
+  false
 }
 
 pub fn Form.lines(self) -> List<Line> { @blocks.flat_map(block => block.lines) }

@@ -46,3 +46,13 @@ test "a line keeps its failed tries beside its pass" {
   outcomes = Form(sheet).lines()[0].tries.map(it => it.attempt.outcome)
   expect outcomes == [Outcome.fault("Green crust"), :passed]
 }
+
+test "a failed line opens again once a part that it relies on is replaced" {
+  var sheet = sheet_after([])
+  sheet.begin(toy_step("look"), after(0s))
+  sheet.report_fault("Green crust", after(0s))
+  sheet.replace_part("X1", "Cracked", after(0s))
+  expect outline(sheet)[0] == "look look failed"
+  sheet.replace_part("B1", "Leaked", after(0s))
+  expect outline(sheet)[0] == "look look open"
+}

@@ -15,7 +15,7 @@ pub view Card() {
     if bench.step_in_hand is some(step) {
       line = bench.form.line_of(step)
       // Ticks and typing never carry over to another line, another try or a new part.
-      <StepInHand line={line} key="{line.number} {bench.sheet.log.size} {bench.sheet.pace.name}"/>
+      <StepInHand line={line} key="{line.number} {bench.sheet.log.size}"/>
     } else {
       <Finished/>
     }

@@ -24,6 +24,16 @@ h2 { font-size: 2rem; line-height: 1.15 }
   border-bottom: 1px solid var(--print);
 }
 
+.practice {
+  flex-basis: 100%;
+  padding: 0.3rem;
+  border: 2px dashed;
+  color: var(--violet);
+  font: bold 0.9rem var(--mono);
+  text-align: center;
+  text-transform: uppercase;
+}
+
 section { margin-top: 1.75rem; scroll-margin-top: 4rem }
 
 h3 {

@@ -34,6 +34,9 @@ view Heading() {
       <p>{@plan.summary}</p>
     </hgroup>
     <Tools/>
+    if bench.is_practice {
+      <p class="practice">"Practice copy. Not a record of real tests."</p>
+    }
     <p class="tally">
       <b>
         if bench.sheet.is_finished() { "Finished" } else { "Not finished" }

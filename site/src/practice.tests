@@ -1,0 +1,32 @@
+import test_tabs { css, role, wait }
+import ./helpers { lines, open_at_soak, record }
+
+with test_tabs
+
+test "a half-hour soak takes half a minute in practice, and doesn't count for real" {
+  tab = open_at_soak()
+  tab.click("Practice clock")
+  expect tab.is_visible("Practice copy. Not a record of real tests.")
+  tab.click("Switch on")
+  record(tab, ["12", "950", "22"])
+  for minutes in [5, 5, 10, 10] {
+    wait(1s * (minutes - 2))
+    expect tab.texts(role(:timer)) == ["2:00"]
+    wait(2s)
+    record(tab, ["12", "950", "30"])
+  }
+
+  tab.click("The power is off")
+  expect lines(tab, "open") == "6.2"
+  tab.click("Practice clock")
+  expect lines(tab, "open") == "6.1" and not tab.is_visible(css(".practice"))
+}
+
+test "a real soak can't be hurried by changing clocks" {
+  tab = open_at_soak()
+  tab.click("Switch on")
+  record(tab, ["12", "950", "22"])
+  tab.click("Practice clock")
+  wait(10s)
+  expect not tab.is_checked("Practice clock") and tab.texts(role(:timer)) == ["4:50"]
+}
