@@ -15,7 +15,7 @@ view Page() {
     <Masthead/>
     if bench.is_practice {
       <p class="practice-banner screen-only">
-        "You're practicing on copies. Turning the practice clock off throws them away, and brings back the real sheets."
+        "You're practicing on copies, and each machine hides a fault to find. Turning the practice clock off throws the copies away, and brings back the real sheets."
       </p>
     }
     if bench.is_unreadable {

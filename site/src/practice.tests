@@ -1,5 +1,5 @@
-import test_tabs { css, role, wait }
-import ./helpers { lines, open_at_soak, record }
+import test_tabs { css, open_tab, role, wait }
+import ./helpers { choose_machine, lines, open_at_soak, record, replace_part }
 
 with test_tabs
 
@@ -29,4 +29,23 @@ test "a real soak can't be hurried by changing clocks" {
   tab.click("Practice clock")
   wait(10s)
   expect not tab.is_checked("Practice clock") and tab.texts(role(:timer)) == ["4:50"]
+}
+
+test "the pretend meter fills in the box only in practice" {
+  tab = open_tab("/")
+  tab.click("Practice clock")
+  expect tab.value(css("#reading")) != ""
+  tab.click("Record")
+  expect lines(tab, "open") == "7.3"
+  tab.click("Practice clock")
+  expect tab.value(css("#reading")) == ""
+}
+
+test "the Halcyon's battery looks bad until it's replaced" {
+  tab = open_tab("/")
+  tab.click("Practice clock")
+  choose_machine(tab, "Halcyon Folio")
+  expect tab.is_visible("On the pretend machine: B1 has a white crust at one end.")
+  replace_part(tab, "B1, memory battery", "Leaking")
+  expect tab.is_visible("On the pretend machine: Everything looks as it should.")
 }

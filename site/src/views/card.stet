@@ -100,7 +100,7 @@ view Unpowered(step: Step) {
   if step.prompts().first() is some(prompt) {
     <ReadingEntry step={step} prompt={prompt} on.record={record(value)}/>
   } else {
-    <Checklist points={step.checklist} on.record={record(value)}/>
+    <Checklist step={step} on.record={record(value)}/>
   }
 }
 

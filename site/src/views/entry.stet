@@ -1,11 +1,12 @@
 // The two ways of writing down a result. Each hands its caller the action to record.
 import ../bench
+import ../machines/practice
 import ../rules/gauge { Amount }
 import ../rules/plan { Prompt, Step }
 import ../rules/workshop { Action }
 
 pub view ReadingEntry(step: Step, prompt: Prompt, on.record: Action) {
-  var amount: Amount? = none
+  var amount: Amount? = if bench.is_practice { practice.meter(bench.sheet, prompt) } else { none }
   live gauge = prompt.gauge
   live limits = bench.sheet.limits(@gauge)
   live name = if step.is_soak() { "{@gauge.name} at {prompt.minute} min" } else { @gauge.name }
@@ -28,20 +29,26 @@ pub view ReadingEntry(step: Step, prompt: Prompt, on.record: Action) {
       {@gauge.unit.symbol}
     </span>
     <button class="primary">"Record"</button>
+    if bench.is_practice {
+      <p class="pretend">"A pretend meter read this. Record it, or type your own."</p>
+    }
   </form>
 }
 
-pub view Checklist(points: List<Text>, on.record: Action) {
+pub view Checklist(step: Step, on.record: Action) {
   var ticked = Set<Text>()
-  live unticked = points.filter(point => not @ticked.has(point))
+  live unticked = step.checklist.filter(point => not @ticked.has(point))
   live fault = "couldn't confirm {@unticked.map(point => "“{point}”").join(", ")}"
 
   fn tick(point: Str, is_ticked: Bool) {
     if is_ticked { @ticked.add(point) } else { @ticked.swap_remove(point) }
   }
 
+  if bench.is_practice {
+    <p class="pretend">"On the pretend machine: {practice.sight(bench.sheet, step)}"</p>
+  }
   <div class="checklist">
-    for point in points {
+    for point in step.checklist {
       <label>
         <input type="checkbox" checked={@ticked.has(point)} on.change={tick(point, checked)}/>
         {point}

@@ -66,7 +66,7 @@ view Running(run: Run) {
       "Next readings in " <b role="timer">{wording.countdown(run.time_to_wait(bench.now))}</b>
     </p>
   } else {
-    <Checklist points={run.step.checklist} on.record={bench.perform([value])}/>
+    <Checklist step={run.step} on.record={bench.perform([value])}/>
   }
   if not run.step.is_soak() and not run.readings.is_empty() {
     taken = run.readings.map(it => "{it.prompt.gauge.name} {it.prompt.gauge.unit.amount(it.value)}")
