@@ -31,7 +31,7 @@ test "a short fails its check, names the suspects and keeps the power locked" {
 test "what isn't a number is never recorded" {
   tab = open_tab("/")
   record(tab, [each("", "lots", "6 4 0x", "99999999999999999999")])
-  expect lines(tab, "open") == "7.2"
+  expect lines(tab, "open") == "7.2" and tab.has_text(css(".refused"), "Type just a number, in Ω")
   record(tab, ["640"])
   expect lines(tab, "open") == "7.3"
 }

@@ -1,6 +1,5 @@
 // What the machines seem to do in practice. Each hides faults, which last until their parts are
 // replaced.
-import ../rules/gauge { Amount, Number }
 import ../rules/log { was_replaced }
 import ../rules/plan { Prompt, Step }
 import ../rules/sheet { Sheet }
@@ -42,7 +41,7 @@ pub fn sight(sheet: Sheet, step: Step) -> Text {
   "Everything looks as it should."
 }
 
-pub fn meter(sheet: Sheet, prompt: Prompt) -> Amount? {
+pub fn meter(sheet: Sheet, prompt: Prompt) -> Text {
   var value = healthy(prompt)
   for symptom in symptoms(sheet) {
     match symptom {
@@ -52,7 +51,7 @@ pub fn meter(sheet: Sheet, prompt: Prompt) -> Amount? {
     }
   }
 
-  Amount.of(try Number.read(value.to_fixed(prompt.gauge.unit.places)))
+  value.to_fixed(prompt.gauge.unit.places)
 }
 
 // A sound part warms up and levels off. Anything else wavers around the middle of its usual limits.

@@ -1,4 +1,5 @@
 import ../rules/form { Form }
+import ../rules/gauge { read_amount }
 import ../rules/toy { after }
 import ./catalog { first_workshop }
 
@@ -6,7 +7,7 @@ fn follow_meter(edit sheet: Sheet, step: Step) {
   sheet.begin(step, after(0s))
   if step.gauges.is_empty() { sheet.sign_off(after(0s)) }
   while sheet.run()?.next_prompt() is some(prompt) {
-    value = meter(sheet, prompt) else panic("the meter shows nothing")
+    value = read_amount(meter(sheet, prompt)) else panic("the meter shows nothing")
     sheet.take_reading(prompt, value, after(1s * Int(prompt.minute)))
   }
 

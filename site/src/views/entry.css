@@ -64,3 +64,5 @@ button { min-height: 2.75rem; padding-inline: 1.1rem }
 .checklist input { margin: 0 }
 
 .pretend { flex: 1 1 12rem; color: var(--violet); font-size: 0.9rem }
+
+.refused { flex: 1 1 12rem; color: var(--red); font-size: 0.9rem }

@@ -1,17 +1,26 @@
 // The two ways of writing down a result. Each hands its caller the action to record.
+import browser
 import ../bench
 import ../machines/practice
-import ../rules/gauge { Amount }
+import ../rules/gauge { read_amount }
 import ../rules/plan { Prompt, Step }
 import ../rules/workshop { Action }
 
 pub view ReadingEntry(step: Step, prompt: Prompt, on.record: Action) {
-  var amount: Amount? = if bench.is_practice { practice.meter(bench.sheet, prompt) } else { none }
+  var typed = if bench.is_practice { practice.meter(bench.sheet, prompt) } else { "" }
+  var was_refused = false
   live gauge = prompt.gauge
   live limits = bench.sheet.limits(@gauge)
   live name = if step.is_soak() { "{@gauge.name} at {prompt.minute} min" } else { @gauge.name }
 
-  <form on.submit={if @amount is some(amount) { on.record(:take_reading(prompt, amount)) }}>
+  fn record() {
+    match read_amount(@typed) {
+      some(amount) => on.record(:take_reading(prompt, amount))
+      none => @was_refused = true
+    }
+  }
+
+  <form on.submit={record()}>
     <label for="reading">
       <b>{@name}</b> " " <small>"Good from {@gauge.unit.range(@limits)}"</small>
     </label>
@@ -23,13 +32,17 @@ pub view ReadingEntry(step: Step, prompt: Prompt, on.record: Action) {
         autocomplete="off"
         autofocus={step.is_powered()}
         placeholder="----"
-        required
-        value={edit @amount}
+        value={edit @typed}
+        on.focus={document.element("input#reading").select()}
       />
       {@gauge.unit.symbol}
     </span>
     <button class="primary">"Record"</button>
-    if bench.is_practice {
+    if @was_refused {
+      <p class="refused" role="alert">
+        "Type just a number, in {@gauge.unit.symbol}, with no thousands mark and up to three decimals."
+      </p>
+    } else if bench.is_practice {
       <p class="pretend">"A pretend meter read this. Record it, or type your own."</p>
     }
   </form>

@@ -4,17 +4,22 @@ import extra/data_table
 import widgets/dialog
 import ../bench
 import ../rules/form { struck_by_limits }
-import ../rules/gauge { Amount, Gauge, Limits }
+import ../rules/gauge { Gauge, Limits, read_amount }
 import ../rules/workshop { Action }
 
-data Draft { gauge: Gauge, first: Limits, low: Amount?, high: Amount? }
+data Draft { gauge: Gauge, first: Limits, low: Text, high: Text }
 
 fn Draft.new(gauge: Gauge, limits: Limits) -> Draft {
-  Draft { gauge, first: limits, low: limits.low, high: limits.high }
+  Draft {
+    gauge,
+    first: limits,
+    low: gauge.unit.digits(limits.low),
+    high: gauge.unit.digits(limits.high),
+  }
 }
 
 fn Draft.limits(self) -> Limits? {
-  (low, high) = (try @low, try @high)
+  (low, high) = (try read_amount(@low), try read_amount(@high))
   if low <= high { Limits { low, high } } else { none }
 }
 
