@@ -4,6 +4,7 @@ import widgets/tabs
 import widgets/toasts
 import widgets/tooltips
 import ./bench
+import ./views/attention { Attention }
 import ./views/card { Card }
 import ./views/powered { PowerBar, PowerOffCall }
 import ./views/record { Record }
@@ -12,6 +13,7 @@ import ./wording
 
 view Page() {
   <div class="page light">
+    <Attention/>
     <Masthead/>
     if bench.is_practice {
       <p class="practice-banner screen-only">

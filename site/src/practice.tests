@@ -49,3 +49,15 @@ test "the Halcyon's battery looks bad until it's replaced" {
   replace_part(tab, "B1, memory battery", "Leaking")
   expect tab.is_visible("On the pretend machine: Everything looks as it should.")
 }
+
+test "the title says when readings are due, and when to switch off" {
+  tab = open_at_soak()
+  tab.click("Practice clock")
+  tab.click("Switch on")
+  record(tab, ["12", "950", "22"])
+  expect tab.title() == "First Power-Up Record"
+  wait(5s)
+  expect tab.title() == "Readings due · First Power-Up Record"
+  record(tab, ["15"])
+  expect tab.title() == "Power off · First Power-Up Record"
+}
