@@ -158,13 +158,19 @@ h1, h2, h3 { font-family: var(--font-heading); letter-spacing: 0 }
   }
 }
 
+@media screen and (width < 40rem) {
+  .masthead [role=tablist] { flex-basis: 100% }
+  .masthead [role=tab] { flex: 1; padding-inline: 0.45rem; font-size: 0.9rem }
+}
+
 @media screen and (width >= 68rem) {
   .bench { grid-template: "card board" auto "record board" 1fr / minmax(0, 1fr) minmax(0, 36%) }
 }
 
 @media print {
   :root { --paper: white; font-size: 13px; --font-size: 12px; print-color-adjust: exact }
+  html, body { background: white }
   .page { padding: 0 }
   .bench { display: block }
-  .screen-only { display: none !important }
+  .screen-only, .bench button { display: none !important }
 }

@@ -17,7 +17,7 @@ view Page() {
     <Masthead/>
     if bench.is_practice {
       <p class="practice-banner screen-only">
-        "You're practicing on copies, and each machine hides a fault to find. Turning the practice clock off throws the copies away, and brings back the real sheets."
+        "A minute passes in a second, and each machine hides a fault. These sheets are copies, which are thrown away when you turn practice off."
       </p>
     }
     if bench.is_unreadable {
@@ -34,8 +34,8 @@ view Page() {
       // What was begun on one sheet is dropped if another tab puts a different one on the bench.
       <main class="bench" key="{bench.workshop.selected} {bench.is_practice}">
         <Card/>
-        <Repairs/>
         <Record/>
+        <Repairs/>
       </main>
     </tabs.Panel>
     <dialog.ConfirmDialog/>
@@ -72,7 +72,7 @@ view Masthead() {
         checked={bench.is_practice}
         on.change={bench.set_practice(checked)}
       />
-      <span><b>"Practice clock"</b> " " <small>"A minute a second"</small></span>
+      <span><b>"Practice clock"</b> " " <small>"Try it without a machine"</small></span>
     </label>
   </header>
 }

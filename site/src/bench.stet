@@ -96,9 +96,14 @@ task keep_time {
 
   loop {
     @now = Clock.now()
-    if @sheet.run()?.is_overdue(@now) == true { perform([:interrupt(:reading_missed)]) }
     await sleep(if @is_practice { 100ms } else { 1s })
   }
+}
+
+task end_unattended_soak {
+  restart on @now
+
+  if @sheet.run()?.is_overdue(@now) == true { perform([:interrupt(:reading_missed)]) }
 }
 
 // There's no knowing what happened on the bench while the page was closed.

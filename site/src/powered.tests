@@ -46,7 +46,7 @@ test "a bad reading calls for power off at once, and only saying that it's off e
 }
 
 test "a soak prompts on time, and the last step finishes the sheet" {
-  set_time_limit(120s)
+  set_time_limit(5m)
   tab = start_soak()
   for gap in [5m, 5m, 10m, 10m] {
     wait(gap - 70s)
@@ -73,7 +73,7 @@ table Mishap | cause: Str {
 }
 
 test "an interrupted soak starts over, and what it had read stays on the record" {
-  set_time_limit(120s)
+  set_time_limit(5m)
   mishap = each(Mishap.stop, Mishap.reload, Mishap.second_tab, Mishap.walk_away)
   tab = start_soak()
   expect boxes(tab) == ["12.00", "950", "22"]

@@ -17,7 +17,7 @@ pub view Attention() {
     restart on @demand
 
     loop {
-      await chime(if bench.sheet.bench is :running(_) { 880.0 } else { 440.0 })
+      chime(if bench.sheet.bench is :running(_) { 880.0 } else { 440.0 })
       await sleep(30s)
     }
   }
@@ -26,14 +26,10 @@ pub view Attention() {
 }
 
 fn chime(frequency: F64) {
+  // A context that's made before the page has been clicked would stay silent.
+  if not navigator.user_activation.has_been_active { return }
   if @audio is none and window.supports("AudioContext") { @audio = AudioContext() }
   context = @audio else return
-
-  // A browser holds back sound until the page has been clicked.
-  if context.state == :suspended {
-    await context.resume() catch _ { return }
-  }
-
   start = context.current_time
   tone = OscillatorNode(context, frequency: frequency, type: :triangle)
   volume = GainNode(context)

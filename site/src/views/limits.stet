@@ -47,7 +47,7 @@ pub view LimitsDialog(on.close) {
 
   <dialog.AlertDialog class="limits" aria-labelledby="limits" on.close={on.close()}>
     <form on.submit={save()}>
-      <h2 id="limits">"Limits for the {bench.sheet.plan.name}"</h2>
+      <h2 id="limits" tabindex="-1" autofocus>"Limits for the {bench.sheet.plan.name}"</h2>
       <p>"Each change goes on the record. A pass that breaks the new limits is struck out."</p>
       <LimitsTable drafts={edit @drafts}/>
       <footer>

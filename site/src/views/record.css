@@ -101,15 +101,19 @@ time { font-size: 0.78rem }
 
 .reading {
   display: grid;
-  grid-template-columns: minmax(0, 11rem) max-content 1fr;
+  grid-template-columns: minmax(0, 11rem) minmax(5.6rem, max-content) minmax(5rem, 1fr);
   gap: 0.75rem;
   align-items: center;
   margin-top: 0.25rem;
 }
 
-/* A hairline goes through the words, so that what was struck can still be read. */
+/* A struck box is slashed behind its digits, since a level line would hide a minus sign. */
 del { display: block; color: inherit; text-decoration: none }
-del .outcome > span, del :global(.box) { text-decoration: line-through 1px rgb(179 38 30 / 75%) }
+del .outcome > span { text-decoration: line-through 1px rgb(179 38 30 / 65%) }
+
+del :global(.box) {
+  background: linear-gradient(to bottom right, white 47%, #e0857f 49% 51%, white 53%);
+}
 
 .strike {
   margin-top: 0.4rem;

@@ -29,7 +29,8 @@ li b { white-space: nowrap }
 .at-stake p { font-weight: bold }
 
 @media screen and (width >= 68rem) {
-  aside { position: sticky; top: 1rem; max-height: calc(100dvh - 2rem); overflow-y: auto }
+  /* This leaves room above it for the power bar. */
+  aside { position: sticky; top: 3.5rem; max-height: calc(100dvh - 4.5rem); overflow-y: auto }
 }
 
 @media print {

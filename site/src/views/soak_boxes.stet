@@ -42,7 +42,7 @@ view Cell(step: Step, gauge: Gauge, readings: List<Reading>, field: Str, asked: 
   live limits = readings.first()?.limits else bench.sheet.limits(gauge)
 
   if step.minutes.first_where(it => "{it}" == field) is some(minute) {
-    reading = readings.first_where(it => it.prompt.minute == minute)
+    reading: read Reading? = readings.first_where(it => it.prompt.minute == minute)
     <span
       class="box"
       class.bad={reading?.is_good() == false}

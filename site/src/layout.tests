@@ -1,0 +1,29 @@
+import test_tabs { css, open_tab }
+import ./helpers { open_at_soak, replace_part }
+
+with test_tabs
+
+test "a soak and a long reason fit a phone, a tablet and a small laptop" {
+  set_time_limit(120s)
+  tab = open_at_soak()
+  tab.click("Switch on")
+  for width in [360, 780, 1100] {
+    tab.resize(width, 800)
+    expect not tab.overflows_horizontally(css("html, .soak, .power-bar"))
+  }
+
+  tab.resize(360, 800)
+  tab.click("Stop")
+  tab.click("The power is off")
+  replace_part(tab, "U7, fourth RAM chip", "x".repeat(120))
+  expect not tab.overflows_horizontally(css("html"))
+}
+
+test "the printout has the record and then the board, with no controls and no plot cut off" {
+  tab = open_tab("/")
+  tab.resize(660, 900)
+  tab.set_printing(true)
+  expect tab.bounding_box(css(".record")).y < tab.bounding_box(css("aside")).y
+  expect not tab.is_visible(css("button, input"))
+  expect not tab.overflows_horizontally(css("html, .soak"))
+}
