@@ -44,6 +44,13 @@ pub type Sheet {
   claim every method {
     @log.size >= (old @log).size and every i, entry in old @log { @log[i] == entry }
   }
+  // A powered step never ends without a call for power off, and nothing is written during the call.
+  claim every method {
+    if old @bench is :running(was) and was.step.is_powered() { @bench is not :idle }
+  }
+  claim every method except [confirm_power_off] {
+    if old @bench is :awaiting_power_off(_) { identical(self, old self) }
+  }
 
 pub Sheet is Json
 
@@ -108,6 +115,8 @@ pub fn Sheet.begin(edit self, step: Step, now: Moment) {
 
 // The caller names the prompt that it's answering, so a reading sent twice can't fill two boxes.
 pub fn Sheet.take_reading(edit self, prompt: Prompt, value: Amount, now: Moment) {
+  claim succeeds
+    == (old @bench is :running(was) and was.next_prompt() == prompt and not was.is_waiting(now))
   claim if fails { identical(self, old self) }
 
   // A bad reading ends the step at once, without a pass, and calls for power off if it was on.
@@ -153,6 +162,8 @@ pub fn Sheet.sign_off(edit self, now: Moment) {
 }
 
 pub fn Sheet.report_fault(edit self, seen: Str, now: Moment) {
+  claim every step: Step { @has_passed(step) == old @has_passed(step) }
+
   run = @run() else fail Refusal.not_asked
   @finish(run.step, run.ended(:fault(seen)), now)
 }
@@ -166,6 +177,7 @@ pub fn Sheet.interrupt(edit self, why: Interruption, now: Moment) {
 }
 
 fn Sheet.finish(edit self, step: Step, attempt: Attempt, now: Moment) {
+  proved require @bench is :running(run) and run.step == step
   proved require if attempt.outcome is :passed { are_within(attempt.readings, @edited_limits) }
 
   @bench = if step.is_powered() { :awaiting_power_off(attempt) } else { :idle }
