@@ -48,3 +48,17 @@ test "the failed soak shows its readings, and plots their drift beside them" {
   expect tab.attribute(css("{plot} polyline"), "points") == "4.0,20.1 20.0,22.7 36.0,28.1 68.0,40.0"
   expect tab.attribute(css("{plot} circle.bad"), "cx") == "68"
 }
+
+test "records that can't be read are reported, and aren't passed off as fresh sheets" {
+  tab = open_tab("/")
+  tab.store(:unsent, "workshop", `{"sheets": [], "selected": 4}`)
+  tab.reload()
+  expect tab.has_text(css(".alert"), "couldn't be read")
+}
+
+test "random use never breaks the page" {
+  set_time_limit(5m)
+  tab = open_tab("/")
+  if each(true, false) { tab.click("Practice clock") }
+  tab.run_random_steps(80)
+}
