@@ -1,5 +1,5 @@
 import test_tabs { css, open_tab }
-import ./helpers { choose_machine, lines, record }
+import ./helpers { choose_machine, lines, note, record }
 
 with test_tabs
 
@@ -50,4 +50,23 @@ test "limits that are blank, crossed or too high aren't saved, and nor are the o
   expect tab.is_visible("This sheet is for low voltages, up to 30 V.")
   tab.press_in("Cancel", "enter")
   expect lines(tab, "struck") == "1.2 2.3 5.1"
+}
+
+test "edited limits are the ones shown before, during and after a reading" {
+  tab = open_tab("/")
+  record(tab, ["1900"])
+  tab.click("Limits")
+  tab.type("Highest Supply current", "1000")
+  tab.click("Save limits")
+  expect tab.texts(css(".expected dd"))[0] == "800 to 1000 mA"
+  tab.click("Switch on")
+  expect tab.is_visible("Good from 800 to 1000 mA")
+  record(tab, ["950", "-5"])
+  expect note(tab) == "Supply current 950 mA · −5 V rail −5.00 V"
+  record(tab, ["5", "12"])
+  tab.click("The power is off")
+  expect tab.texts(css("#section-7 .reading"))[1] == "Supply current 950 mA 800 to 1000 mA"
+  expect tab.texts(css("#section-5 .reading"))[0] == "Supply current 985 mA 800 to 1150 mA"
+  tab.click("Switch on")
+  expect tab.texts(css("#card .gauge"))[1] == "Supply current 800 to 1000 mA"
 }

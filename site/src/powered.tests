@@ -116,3 +116,20 @@ test "two tabs share one run, and what's half typed in one doesn't land in the n
   record(first, ["2000"])
   expect dialog_text(second).starts_with("Power off now")
 }
+
+test "the box that's lit is the one that the next reading goes in" {
+  tab = open_at_soak()
+  tab.click("Switch on")
+  record(tab, ["12"])
+  expect tab.count(css(".asked")) == 1
+  expect tab.texts(css("tr:has(td:nth-child(2) .asked) .gauge"))
+    == ["Supply current 800 to 1150 mA"]
+}
+
+test "a bad reading calls for power off even when it can't be saved" {
+  tab = open_at_soak()
+  tab.click("Switch on")
+  tab.set_storage_full(true)
+  record(tab, ["15"])
+  expect dialog_text(tab).starts_with("Power off now")
+}
