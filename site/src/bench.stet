@@ -30,7 +30,11 @@ var picked: Text? = none
 pub live step_in_hand: Step? = match @sheet.bench {
   :running(run) => run.step
   :awaiting_power_off(attempt) => @sheet.plan.step(attempt.step)
-  :idle => if @picked is some(number) { @sheet.plan.step(number) } else { @sheet.next_step() }
+  :idle => if @picked is some(number) and @sheet.plan.step(number) is some(step) {
+    step
+  } else {
+    @sheet.next_step()
+  }
 }
 
 pub fn pick(step: Step) { @picked = step.number }

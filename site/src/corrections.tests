@@ -32,3 +32,10 @@ test "a yes doesn't erase a machine that another tab has put on the bench since"
   first.click("Erase it")
   expect lines(first, "struck") == "1.2 2.3 5.1"
 }
+
+test "a picked step that the next machine lacks doesn't make that one look finished" {
+  (first, second) = (open_tab("/"), open_tab("/"))
+  first.click("Step 2.4")
+  choose_machine(second, "Pipit 16")
+  expect step_in_hand(first) == "Step 1.1 · no power"
+}

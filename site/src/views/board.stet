@@ -22,7 +22,7 @@ pub view Board(on.choose: Part) {
       for part in bench.sheet.plan.parts {
         <Fitted
           part={part}
-          is_relied_on={@relied_on.has(part.label)}
+          is_relied_on={@suspects.is_empty() and @relied_on.has(part.label)}
           is_suspect={@suspects.has(part.label)}
           on.choose={on.choose(part)}
         />
