@@ -1,6 +1,6 @@
 // The rules hold for any plan. These check that the three plans ask for the right things.
 import ../rules/form { Form }
-import ../rules/plan { Plan }
+import ../rules/plan { Plan, Step }
 import ../rules/toy { after, pass }
 
 fn machine(index: Int) -> Plan { first_workshop().sheets[index].plan }
@@ -24,6 +24,61 @@ test "the steps name only parts that are on the board, and leave none of them ou
   expect (relied_on + suspects).all(label => plan.part(label) is not none)
   expect plan.parts.all(part => relied_on.has(part.label))
   expect plan.steps.all(step => step.gauges.all(gauge => plan.gauges().has(gauge)))
+}
+
+test "replacing a part that a reading casts suspicion on undoes that reading's step" {
+  for step in machine(each(0..3)).steps {
+    suspects = step.gauges.flat_map(gauge => gauge.suspects)
+    expect suspects.filter(label => not step.relies_on.has(label)) == []
+  }
+}
+
+test "a step relies on every part that it has her probe, look at or connect" {
+  plan = machine(each(0..3))
+  for step in plan.steps {
+    for word in step.instructions.words() {
+      part = plan.part(word.trim_chars(ascii_set(",."))) else continue
+      expect (step.number, step.relies_on.has(part.label)) == (step.number, true)
+    }
+  }
+}
+
+test "the supply is off for the cold checks, and on the dummy load before it's on the board" {
+  for step in machine(each(0..3)).steps {
+    match step.section {
+      :inspection | :shorts | :chips => expect step.power == :unpowered
+      :supply => expect step.power == :dummy_load
+      :first_power | :soak => expect step.power == :board
+    }
+  }
+}
+
+test "shorts wait for inspection, reseating for shorts, and the load's soak for its polarity" {
+  steps = machine(each(0..3)).steps
+  for i, step in steps {
+    needed = match step.section {
+      :inspection => List<Step>()
+      :shorts => steps.filter(it => it.section == :inspection)
+      :supply | :chips => steps[..i].filter(it => it.power == step.power)
+      :first_power | :soak => continue
+    }
+
+    expect step.needs == needed.map(it => it.number)
+  }
+}
+
+test "no usual limit lets through a short, a dead or reversed rail, or a burning part" {
+  for gauge in machine(each(0..3)).gauges() {
+    (low, high) = (gauge.usual_limits.low, gauge.usual_limits.high)
+    match gauge.unit {
+      :ohms => expect low >= 20
+      // A rail is held to a tenth either side of its middle.
+      :volts => expect -30 <= low and high <= 30 and (high - low) * 10 <= (high + low).abs()
+      :milliamps => expect low > 0 and high < 1500
+      :celsius => expect high <= 70
+      :megahertz => expect low > 0
+    }
+  }
 }
 
 test "power reaches a board only after every earlier step" {

@@ -74,7 +74,7 @@ pub fn plan() -> Plan {
     steps.recheck_rail("4.4", Gauge("+5 V to ground, reseated", :ohms, 40, 600, chips), "4.3"),
     steps.first_power(setting, [current, bias, rail, high_rail], chips + power_parts, "4.4"),
     steps.check_clock(
-      Gauge("Processor clock", :megahertz, 1.98, 2.02, ["X1", "U2"]),
+      Gauge("Processor clock", :megahertz, 1.98, 2.02, ["X1", "U2", "U1"]),
       "pin 37 of U1",
     ),
     steps.soak_board([high_rail, current, warmth], [0, 5, 10, 20, 30], all),

@@ -51,7 +51,10 @@ pub fn plan() -> Plan {
     steps.reseat("4.2", "the RAM bank", ["U4", "U5"], ["4.1"]),
     steps.recheck_rail("4.3", Gauge("+5 V to ground, reseated", :ohms, 60, 900, chips), "4.2"),
     steps.first_power(setting, [current, rail], chips + ["W1", "J1", "C1", "VR1", "C2"], "4.3"),
-    steps.check_clock(Gauge("Processor clock", :megahertz, 3.2, 3.3, ["X1", "U2"]), "pin 6 of U1"),
+    steps.check_clock(
+      Gauge("Processor clock", :megahertz, 3.2, 3.3, ["X1", "U2", "U1"]),
+      "pin 6 of U1",
+    ),
     steps.soak_board([rail, current, warmth], [0, 5, 10, 15, 20], all),
     steps.wake(
       "Connect the keyboard and a monitor, and then switch on.",
