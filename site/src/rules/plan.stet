@@ -61,9 +61,30 @@ pub type Plan {
   pub readonly parts: List<Part>,
   pub readonly steps: List<Step>,
 }
+  // The log knows a step only by its number, so two that shared one would share their passes.
+  claim has_distinct_numbers(@steps)
+  // A need that named no step would hold nothing up, and one that named a later step could leave
+  // both waiting for ever.
+  claim needs_only_earlier_steps(@steps)
   claim lists_indirect_needs(@steps)
+  // A part that isn't on the board can't be marked, so nothing could undo a pass that relied on it.
+  claim relies_only_on(@parts, @steps)
 
 pub Plan is Json
+
+fn has_distinct_numbers(steps: [Step]) -> Bool {
+  every i, step in steps { steps[..i].all(earlier => earlier.number != step.number) }
+}
+
+fn needs_only_earlier_steps(steps: [Step]) -> Bool {
+  every i, step in steps {
+    step.needs.all(number => steps[..i].any(earlier => earlier.number == number))
+  }
+}
+
+fn relies_only_on(parts: [Part], steps: [Step]) -> Bool {
+  steps.all(step => step.relies_on.all(label => parts.any(part => part.label == label)))
+}
 
 // Whether each step also needs whatever the steps that it needs do, however long the chain.
 fn lists_indirect_needs(steps: [Step]) -> Bool {
@@ -74,18 +95,40 @@ fn lists_indirect_needs(steps: [Step]) -> Bool {
 
 // Each of `steps` only has to name the earlier ones that it needs directly.
 pub fn Plan.new(name: Str, summary: Str, parts: List<Part>, steps: List<Step>) -> Plan {
+  require has_distinct_numbers(steps) and needs_only_earlier_steps(steps)
+  require relies_only_on(parts, steps)
+
+  claim result.steps.size == steps.size
+  claim every i, step in steps { only_adds_needs(step, result.steps[i]) }
+
   var completed = List<Step>()
-  for step in steps {
-    direct = completed.filter(earlier => step.needs.has(earlier.number))
-    if direct.size != step.needs.size { panic("a step can only need earlier steps") }
-    needs = completed
-      .map(earlier => earlier.number)
-      .filter(number => direct.any(it => it.number == number or it.needs.has(number)))
-    completed.push(Step { ..step, needs })
+  for done, step in steps {
+    invariant completed.size == done
+    invariant every i in 0..done { only_adds_needs(steps[i], completed[i]) }
+
+    completed.push(Step { ..step, needs: all_needs(step, completed) })
   }
 
   if not lists_indirect_needs(completed) { panic("an indirect need was left out") }
   Plan { name, summary, parts, steps: completed }
+}
+
+spec fn only_adds_needs(given: Step, kept: Step) -> Bool {
+  kept == Step { ..given, needs: kept.needs } and given.needs.all(number => kept.needs.has(number))
+}
+
+// What `step` needs and what those steps need, in the plan's order.
+fn all_needs(step: Step, earlier: [Step]) -> List<Text> {
+  claim every other in earlier {
+    if step.needs.has(other.number) { result.has(other.number) }
+  }
+
+  claim every number in result { earlier.any(other => other.number == number) }
+
+  direct = earlier.filter(other => step.needs.has(other.number))
+  earlier
+    .map(other => other.number)
+    .filter(number => step.needs.has(number) or direct.any(it => it.needs.has(number)))
 }
 
 pub fn Plan.step(self, number: Str) -> Step? { @steps.first_where(step => step.number == number) }

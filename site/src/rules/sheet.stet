@@ -30,6 +30,9 @@ pub type Sheet {
   edited_limits: Map<Text, Limits> = Map(),
 }
   claim if @bench is :running(run) { run.pace == @pace and is_cleared(@plan, @log, run.step) }
+  // A run has its own copy of its step, which has to be the plan's, with none of its needs left
+  // out.
+  claim if @bench is :running(run) { @plan.steps.has(run.step) }
   // A reading that's outside today's limits is never part of a pass that still counts.
   // allow(slow-guard): A log is written by hand, so it has a few hundred entries at most.
   claim every i, entry in @log {
@@ -243,4 +246,10 @@ pub proof fn no_power_on_an_unchecked_repair(sheet: Sheet, needed: Step, repair:
   claim any later in repair + 1..sheet.log.size {
     sheet.log[later].event is :attempt(it) and it.step == needed.number and it.outcome is :passed
   }
+}
+
+// No need is passed over: each one names a step of the plan, and that step's pass stands.
+pub proof fn every_need_has_passed(sheet: Sheet, number: Text) {
+  require sheet.bench is :running(run) and run.step.needs.has(number)
+  claim sheet.plan.step(number) is some(needed) and sheet.has_passed(needed)
 }

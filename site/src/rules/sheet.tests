@@ -1,3 +1,4 @@
+import json
 import ./toy { after, pass, rail, sheet_after, toy_step, warmth }
 
 fn soaking() -> Sheet {
@@ -23,6 +24,15 @@ test "a step opens once all that it needs has passed, and passes only once" {
 test "a step can't be opened by leaving out its needs" {
   var sheet = sheet_after([])
   expect sheet.begin(Step { ..toy_step("power"), needs: [] }, after(0s)) fails Refusal.not_on_sheet
+}
+
+test "a saved sheet is refused if the step that it's running has lost its needs" {
+  saved = json.encode(soaking())
+  expect json.try_decode<Sheet>(saved) == soaking()
+
+  (plan_and_log, some(run)) = saved.cut_text("running") else panic("no run was saved")
+  damaged = "{plan_and_log}running{run.replace(`["look","ohms","power"]`, "[]")}"
+  expect json.try_decode<Sheet>(damaged) is none
 }
 
 test "after a bad reading, nothing can start until the power is off" {
