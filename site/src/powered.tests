@@ -1,7 +1,7 @@
 import test_tabs { BrowserTab, css, open_tab, role, wait }
 import ./helpers {
-  choose_machine, dialog_text, lines, note, open_at_soak, record, step_in_hand, tally,
-  tick_and_pass,
+  choose_machine, dialog_text, lines, note, open_at_soak, record, replace_part, run_powered,
+  step_in_hand, tally, tick_and_pass,
 }
 
 with test_tabs
@@ -16,6 +16,8 @@ fn start_soak() -> BrowserTab {
 fn boxes(tab: BrowserTab) -> List<Text> {
   tab.texts(css("#card .box")).filter(it => not it.is_empty())
 }
+
+fn warning(tab: BrowserTab) -> Text { tab.texts(css("#card .note.bad")).join(" ") }
 
 test "there's no way to switch on until the undone check has passed again" {
   tab = open_tab("/")
@@ -97,6 +99,35 @@ test "smoke between readings calls for power off" {
   tab = start_soak()
   tab.click("Something's wrong")
   expect dialog_text(tab) == "Power off now | Failed: smoke, smell, heat or a wild meter."
+}
+
+test "a failure's warning, suspect and stamp outlast a retry that's cut short by a reload" {
+  tab = open_at_soak()
+  run_powered(tab, ["12", "950", "90"])
+  failure = "Failed: U6 warmth read 90 °C, above its limit of 55 °C."
+  tab.click("Switch on")
+  expect warning(tab)
+    == "{failure} That was an earlier try, so be ready to switch off. Look first at U6."
+
+  tab.reload()
+  tab.click("The power is off")
+  expect warning(tab) == "{failure} Keep the power off until you know why. Look first at U6."
+  expect tab.texts(css(".part.suspect")) == ["U6"] and lines(tab, "failed") == "6.1"
+
+  replace_part(tab, "U6, third RAM chip", "Ran hot")
+  tab.click("Step 6.1")
+  expect warning(tab) == "" and tab.count(css(".part.suspect")) == 0
+}
+
+test "a report of smoke outlasts a retry that's stopped" {
+  tab = start_soak()
+  for button in ["Something's wrong", "The power is off", "Switch on", "Stop", "The power is off"] {
+    tab.click(button)
+  }
+
+  expect warning(tab)
+    == "Failed: smoke, smell, heat or a wild meter. Keep the power off until you know why."
+  expect lines(tab, "failed") == "6.1"
 }
 
 test "a powered machine stays on the bench" {

@@ -1,7 +1,7 @@
 // Lays a sheet out as a paper form: the plan's numbered sections, and then one more for each
 // repair.
 import ./gauge { Gauge, Limits }
-import ./log { Attempt, Entry, has_passed, struck_by }
+import ./log { Attempt, Entry, has_passed, struck_by, unmended_failures }
 import ./plan { Section, Step }
 import ./sheet { Sheet }
 
@@ -17,12 +17,25 @@ pub table Status | label: Str {
 pub data Try { at: Moment, attempt: Attempt }
 
 // A line collects the tries at a step until its pass is struck. A new line then takes over.
-pub data Line { key number: Text, step: Step, tries: List<Try>, struck_by: Entry?, status: Status }
+pub data Line {
+  key number: Text,
+  step: Step,
+  tries: List<Try>,
+  struck_by: Entry?,
+  status: Status,
+  // The failed tries that no pass or repair has mended, which the card warns of.
+  failures: List<Attempt> = [],
+}
 
-// The parts to look at first, if the latest try ended in a bad reading.
+// The parts to look at first, for every bad reading that's still unmended.
 pub fn Line.suspects(self) -> List<Text> {
-  last = @tries.last() else return []
-  last.attempt.readings.filter(it => not it.is_good()).flat_map(it => it.prompt.gauge.suspects)
+  var labels = List<Text>()
+  for reading in @failures.flat_map(failure => failure.readings) {
+    if reading.is_good() { continue }
+    labels.append(reading.prompt.gauge.suspects.filter(label => not labels.has(label)))
+  }
+
+  labels
 }
 
 pub type Origin = planned(Section) | added_by(Entry)
@@ -94,6 +107,16 @@ pub proof fn repair_appends_just_those_checks(sheet: Sheet, index: Int, label: T
 
 fn line_from(sheet: Sheet, start: Size, step: Step, number: Str) -> Line {
   claim result.step == step
+  claim if result.status == :passed { sheet.has_passed(step) }
+
+  // A line that has yet to pass carries every unmended failure, and is never stamped Open over one.
+  claim if result.status is not (:passed | :struck) {
+    result.failures == unmended_failures(sheet.log, step)
+  }
+
+  claim if result.status is :open | :failed {
+    (result.status == :open) == result.failures.is_empty()
+  }
 
   var tries = List<Try>()
   for index in start..sheet.log.size {
@@ -108,26 +131,15 @@ fn line_from(sheet: Sheet, start: Size, step: Step, number: Str) -> Line {
     }
   }
 
-  Line { number, step, status: status_before_pass(sheet, step), tries, struck_by: none }
+  failures = unmended_failures(sheet.log, step)
+  status = status_before_pass(sheet, step, failures)
+  Line { number, step, tries, struck_by: none, status, failures }
 }
 
-fn status_before_pass(sheet: Sheet, step: Step) -> Status {
+fn status_before_pass(sheet: Sheet, step: Step, failures: [Attempt]) -> Status {
   if sheet.run()?.step.number == step.number { return :running }
   if not sheet.blockers(step).is_empty() { return :locked }
-  if has_unmended_failure(sheet.log, step) { :failed } else { :open }
-}
-
-// Whether the latest try failed, and nothing that it relied on has been replaced since.
-fn has_unmended_failure(log: [Entry], step: Step) -> Bool {
-  for entry in reverse log {
-    match entry.event {
-      :attempt(it) if it.step == step.number => return it.outcome is :bad_reading | :fault(_)
-      :repair(part, _) if step.relies_on.has(part) => return false
-      else => {}
-    }
-  }
-
-  false
+  if failures.is_empty() { :open } else { :failed }
 }
 
 pub fn Form.lines(self) -> List<Line> { @blocks.flat_map(block => block.lines) }

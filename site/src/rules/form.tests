@@ -1,3 +1,4 @@
+import ./gauge { Amount }
 import ./log { Event, Outcome }
 import ./toy { after, pass, rail, sheet_after, toy_step }
 
@@ -55,4 +56,24 @@ test "a failed line opens again once a part that it relies on is replaced" {
   expect outline(sheet)[0] == "look look failed"
   sheet.replace_part("B1", "Leaked", after(0s))
   expect outline(sheet)[0] == "look look open"
+}
+
+// A try that isn't ended by its readings ends in smoke.
+fn fail_power(edit sheet: Sheet, values: [Amount]) {
+  step = toy_step("power")
+  sheet.begin(step, after(0s))
+  for i, value in values { sheet.take_reading(step.prompts()[i], value, after(0s)) }
+  if sheet.run() is not none { sheet.report_fault("Smoke", after(0s)) }
+  sheet.confirm_power_off()
+}
+
+test "a later failure adds its suspects to an earlier one's, until the step passes" {
+  var sheet = sheet_after(["look", "ohms"])
+  fail_power(edit sheet, [5, 90])
+  fail_power(edit sheet, [5])
+  expect Form(sheet).line_of(toy_step("power")).suspects() == ["U1"]
+  fail_power(edit sheet, [7])
+  expect Form(sheet).line_of(toy_step("power")).suspects() == ["U1", "C1"]
+  pass(edit sheet, "power")
+  expect Form(sheet).line_of(toy_step("power")).suspects().is_empty()
 }

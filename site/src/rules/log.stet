@@ -16,6 +16,8 @@ pub type Outcome = passed | bad_reading | fault(seen: Text) | interrupted(Interr
 
 pub data Attempt { step: Text, started: Moment, readings: List<Reading>, outcome: Outcome }
 
+pub fn Attempt.has_failed(self) -> Bool { @outcome is :bad_reading | :fault(_) }
+
 pub type Event =
   | attempt(Attempt)
   | repair(part: Text, reason: Text)
@@ -77,6 +79,44 @@ pub fn has_passed(log: [Entry], step: Step) -> Bool {
   }
 
   false
+}
+
+// The failed tries at `step` that nothing has mended, oldest first.
+pub fn unmended_failures(log: [Entry], step: Step) -> List<Attempt> {
+  claim every index, entry in log {
+    if entry.event is :attempt(attempt) and is_unmended(log, index, step) { result.has(attempt) }
+  }
+
+  claim every attempt in result {
+    any index, entry in log {
+      entry.event == :attempt(attempt) and is_unmended(log, index, step)
+    }
+  }
+
+  start = log.find_last_where(entry => entry.mends(step)) else 0
+  log[start..].filter_map(entry => entry.failure_of(step))
+}
+
+// Only a pass, or a new part that the step relies on, mends a failure. An interrupted try doesn't.
+spec fn is_unmended(log: [Entry], index: Int, step: Step) -> Bool {
+  require 0 <= index < log.size
+
+  log[index].event is :attempt(attempt)
+    and attempt.step == step.number
+    and attempt.outcome is :bad_reading | :fault(_)
+    and every later in index + 1..log.size {
+      not log[later].is_pass_of(step)
+        and not (log[later].event is :repair(part, _) and step.relies_on.has(part))
+    }
+}
+
+fn Entry.mends(self, step: Step) -> Bool {
+  if @event is :repair(part, _) { step.relies_on.has(part) } else { @is_pass_of(step) }
+}
+
+fn Entry.failure_of(self, step: Step) -> Attempt? {
+  :attempt(attempt) = @event else return none
+  if attempt.step == step.number and attempt.has_failed() { attempt } else { none }
 }
 
 pub fn was_replaced(log: [Entry], label: Str) -> Bool {

@@ -4,8 +4,8 @@ import ./plan { Part, Plan, Step }
 import ./sheet { Sheet }
 
 pub const resistance = Gauge("Resistance", :ohms, 50, 900)
-pub const rail = Gauge("Rail", :volts, 4.75, 5.25)
-pub const warmth = Gauge("Warmth", :celsius, 10, 60)
+pub const rail = Gauge("Rail", :volts, 4.75, 5.25, ["C1", "U1"])
+pub const warmth = Gauge("Warmth", :celsius, 10, 60, ["U1"])
 
 pub fn toy_plan() -> Plan {
   blank = Step { number: "", section: :inspection, title: "", instructions: "" }

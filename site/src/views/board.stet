@@ -9,11 +9,7 @@ import ./shapes { Drawing }
 pub view Board(on.choose: Part) {
   live line = bench.step_in_hand.map(step => bench.form.line_of(step))
   live relied_on: List<Text> = @line?.step.relies_on else []
-  live suspects: List<Text> = if @line is some(line) and line.status == :failed {
-    line.suspects()
-  } else {
-    []
-  }
+  live suspects: List<Text> = @line?.suspects() else []
 
   <Zoomable label="Board diagram" most={3.0}>
     <svg viewBox="0 0 480 372" role="group" aria-label="Parts of the {bench.sheet.plan.name}">

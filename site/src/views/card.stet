@@ -47,7 +47,7 @@ view StepInHand(line: Line) {
       </p>
     }
     <p>{@step.instructions}</p>
-    if line.status == :failed { <LastFailure line={line}/> }
+    <LastFailure line={line}/>
     match line.status {
       :locked => <p class="note">
         <Icon name={icons.lock}/>
@@ -77,13 +77,17 @@ view Passed(step: Step) {
 }
 
 view LastFailure(line: Line) {
-  tried = line.tries.last() else return
+  failure = line.failures.last() else return
 
   <p class="note bad" role="alert">
     <Icon name={icons.triangle_alert}/>
     <span>
-      <b>{wording.outcome(tried.attempt)}</b>
-      " Keep the power off until you know why."
+      <b>{wording.outcome(failure)}</b>
+      if line.status == :running {
+        " That was an earlier try, so be ready to switch off."
+      } else {
+        " Keep the power off until you know why."
+      }
       if not line.suspects().is_empty() { " Look first at {line.suspects().join(", ")}." }
     </span>
   </p>

@@ -101,7 +101,7 @@ pub view PowerBar(run: Run) {
 
 // Escape doesn't close this, and the focus starts on its heading, so a stray Enter can't either.
 pub view PowerOffCall(attempt: Attempt) {
-  live is_urgent = attempt.outcome is :bad_reading | :fault(_)
+  live is_urgent = attempt.has_failed()
 
   <dialog.AlertDialog
     class="power-off"
