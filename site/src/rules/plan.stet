@@ -52,6 +52,11 @@ pub fn Step.is_soak(self) -> Bool { @minutes.size > 1 }
 pub fn Step.length_in_minutes(self) -> Int { @minutes.last() else 0 }
 
 pub fn Step.prompts(self) -> List<Prompt> {
+  // There's a box for every gauge at every one of the times.
+  claim every minute in @minutes {
+    every gauge in @gauges { result.has(Prompt { gauge, minute }) }
+  }
+
   @minutes.flat_map(minute => @gauges.map(gauge => Prompt { gauge, minute }))
 }
 

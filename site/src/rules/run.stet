@@ -48,10 +48,18 @@ pub fn Run.due_at(self, prompt: Prompt) -> Moment {
 }
 
 pub fn Run.is_waiting(self, now: Moment) -> Bool {
+  claim if @pace == :real and @next_prompt() is some(prompt) {
+    result == (@step.minutes.size > 1 and now < @started + 1m * Int(prompt.minute))
+  }
+
   @step.is_soak() and @next_prompt() is some(prompt) and now < @due_at(prompt)
 }
 
 pub fn Run.is_overdue(self, now: Moment) -> Bool {
+  claim if @pace == :real and @next_prompt() is some(prompt) {
+    result == (@step.minutes.size > 1 and now > @started + 1m * Int(prompt.minute) + 3m)
+  }
+
   @step.is_soak() and @next_prompt() is some(prompt) and now > @due_at(prompt) + grace
 }
 

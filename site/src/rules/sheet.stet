@@ -1,6 +1,7 @@
 // A sheet is one machine's plan, its log, and what's happening on the bench. Every change goes
 // through the methods here, and one that's refused changes nothing.
 import json { Json }
+import ./effects { changes_limits, ends_run, takes_reading, writes }
 import ./gauge { Amount, Gauge, Limits }
 import ./log { Attempt, Entry, Interruption, Reading, has_passed, stands }
 import ./plan { Plan, Prompt, Step }
@@ -47,6 +48,8 @@ pub type Sheet {
   claim every method {
     @log.size >= (old @log).size and every i, entry in old @log { @log[i] == entry }
   }
+  claim every method { @plan == old @plan and @pace == old @pace }
+  claim every method except [set_limits] { identical(@edited_limits, old @edited_limits) }
   // A powered step never ends without a call for power off, and nothing is written during the call.
   claim every method {
     if old @bench is :running(was) and was.step.is_powered() { @bench is not :idle }
@@ -104,6 +107,8 @@ pub fn Sheet.begin(edit self, step: Step, now: Moment) {
       and is_cleared(@plan, @log, step))
   claim if fails { identical(self, old self) }
 
+  claim @log == old @log
+
   // Nothing carries over from an earlier try, so an interrupted soak starts over.
   claim if succeeds {
     @bench is :running(run) and run.step == step and run.started == now and run.readings.is_empty()
@@ -121,6 +126,7 @@ pub fn Sheet.take_reading(edit self, prompt: Prompt, value: Amount, now: Moment)
   claim succeeds
     == (old @bench is :running(was) and was.next_prompt() == prompt and not was.is_waiting(now))
   claim if fails { identical(self, old self) }
+  claim if succeeds { takes_reading(old self, self, prompt, value, now) }
 
   // A bad reading ends the step at once, without a pass, and calls for power off if it was on.
   claim if succeeds and old @bench is :running(was) and not @limits(prompt.gauge).allow(value) {
@@ -158,6 +164,8 @@ spec fn is_earned(pass: Attempt, run: Run) -> Bool {
 // Passes a step that has only a checklist.
 pub fn Sheet.sign_off(edit self, now: Moment) {
   claim succeeds == (old @bench is :running(was) and was.step.gauges.is_empty())
+  claim if fails { identical(self, old self) } else { ends_run(old self, self, :passed, [], now) }
+  claim if succeeds and old @bench is :running(was) { @has_passed(was.step) }
 
   run = @run() else fail Refusal.not_asked
   if not run.step.gauges.is_empty() { fail Refusal.not_asked }
@@ -165,6 +173,9 @@ pub fn Sheet.sign_off(edit self, now: Moment) {
 }
 
 pub fn Sheet.report_fault(edit self, seen: Str, now: Moment) {
+  claim succeeds == (old @bench is :running(_))
+  claim if fails { identical(self, old self) }
+  claim if succeeds { ends_run(old self, self, :fault(seen), [], now) }
   claim every step: Step { @has_passed(step) == old @has_passed(step) }
 
   run = @run() else fail Refusal.not_asked
@@ -172,6 +183,8 @@ pub fn Sheet.report_fault(edit self, seen: Str, now: Moment) {
 }
 
 pub fn Sheet.interrupt(edit self, why: Interruption, now: Moment) {
+  claim if old @bench is :running(_) { ends_run(old self, self, :interrupted(why), [], now) }
+  claim if old @bench is not :running(_) { identical(self, old self) }
   claim @bench is not :running(_)
   claim every step: Step { @has_passed(step) == old @has_passed(step) }
 
@@ -188,6 +201,9 @@ fn Sheet.finish(edit self, step: Step, attempt: Attempt, now: Moment) {
 }
 
 pub fn Sheet.confirm_power_off(edit self) {
+  claim @bench == (if old @bench is :awaiting_power_off(_) { :idle } else { old @bench })
+  claim @log == old @log
+
   if @bench is :awaiting_power_off(_) { @bench = :idle }
 }
 
@@ -195,6 +211,7 @@ pub fn Sheet.replace_part(edit self, label: Str, reason: Str, now: Moment) {
   claim succeeds
     == (old @bench is :idle and @plan.part(label) is not none and not reason.is_blank())
   claim if fails { identical(self, old self) }
+  claim if succeeds { writes(old self, self, :repair(label, reason.trim()), now) }
 
   // It strikes out every pass that relied on the part, and no other.
   claim if succeeds {
@@ -211,7 +228,15 @@ pub fn Sheet.replace_part(edit self, label: Str, reason: Str, now: Moment) {
 
 // Strikes out a pass by hand, as when a reading was mistyped.
 pub fn Sheet.withdraw(edit self, step: Step, reason: Str, now: Moment) {
+  claim succeeds == old (@bench is :idle and @has_passed(step) and not reason.is_blank())
   claim if fails { identical(self, old self) } else { not @has_passed(step) }
+  claim if succeeds {
+    writes(old self, self, :withdrawal(step.number, reason.trim()), now)
+  }
+
+  claim every other in @plan.steps {
+    if other.number != step.number { @has_passed(other) == old @has_passed(other) }
+  }
 
   if @bench is not :idle { fail Refusal.busy }
   if not @has_passed(step) { fail Refusal.not_passed }
@@ -220,7 +245,19 @@ pub fn Sheet.withdraw(edit self, step: Step, reason: Str, now: Moment) {
 }
 
 pub fn Sheet.set_limits(edit self, gauge: Gauge, limits: Limits, now: Moment) {
+  spec is_low_voltage = gauge.unit != :volts or (-30 <= limits.low and limits.high <= 30)
+  claim succeeds == (old @bench is :idle and is_low_voltage)
   claim if fails { identical(self, old self) } else { @limits(gauge) == limits }
+  claim if succeeds { changes_limits(old self, self, gauge, limits, now) }
+
+  // A pass is struck only if one of its readings breaks the new limits.
+  claim every step in @plan.steps {
+    every i, entry in old @log {
+      if stands(old @log, i, step) and not @has_passed(step) and entry.event is :attempt(pass) {
+        pass.readings.any(it => it.prompt.gauge.name == gauge.name and not limits.allow(it.value))
+      }
+    }
+  }
 
   // Widening a limit never turns a failure into a pass, or brings back one that was struck.
   claim every step in @plan.steps {

@@ -62,6 +62,19 @@ test "a late reading interrupts a soak, which then starts over" {
   expect sheet.run()?.next_prompt() == Prompt { gauge: rail, minute: 0 }
 }
 
+test "however a soak is cut short, the log has the readings that it took" {
+  var sheet = soaking()
+  match each("stop", "smoke", "late") {
+    "stop" => sheet.interrupt(:stopped, after(9m))
+    "smoke" => sheet.report_fault("Smoke", after(9m))
+    else => sheet.take_reading(Prompt { gauge: rail, minute: 5 }, 5.1, after(9m))
+  }
+
+  expect sheet.log.last() is some(Entry { at, event: :attempt(attempt) })
+    and at == after(9m)
+    and attempt.readings.map(it => it.value) == [5, 25]
+}
+
 fn passed(sheet: Sheet) -> List<Text> {
   sheet.plan.steps.filter(step => sheet.has_passed(step)).map(step => step.number)
 }

@@ -1,0 +1,75 @@
+// The terms in which claims say what an action does to a sheet. None of this is built, and it's
+// kept apart from the code that it checks.
+import ./gauge { Amount, Gauge, Limits }
+import ./plan { Prompt }
+import ./log { Entry, Event, Outcome, Reading }
+import ./sheet { Sheet }
+
+// The log gains this one entry, and the bench stays as it was.
+pub spec fn writes(before: Sheet, after: Sheet, event: Event, now: Moment) -> Bool {
+  after.log == before.log + [Entry { at: now, event }] and after.bench == before.bench
+}
+
+// The step that was running is logged with this outcome, and with all the readings that it had and
+// then `last`. If it had any power, the sheet calls for power off and gives that try as the reason.
+pub spec fn ends_run(
+  before: Sheet,
+  after: Sheet,
+  outcome: Outcome,
+  last: [Reading],
+  now: Moment,
+) -> Bool {
+  :running(run) = before.bench else return false
+  some(Entry { event: :attempt(attempt), .. }) = after.log.last() else return false
+
+  after.log == before.log + [Entry { at: now, event: :attempt(attempt) }]
+    and attempt.step == run.step.number
+    and attempt.started == run.started
+    and attempt.readings == run.readings + last
+    and attempt.outcome == outcome
+    and after.bench
+      == (if run.step.power == :unpowered { :idle } else { :awaiting_power_off(attempt) })
+}
+
+// A bad reading fails the step, a good one in the last box passes it, and any other joins the run.
+// A soak that's already overdue is interrupted, and doesn't get the reading.
+pub spec fn takes_reading(
+  before: Sheet,
+  after: Sheet,
+  prompt: Prompt,
+  value: Amount,
+  now: Moment,
+) -> Bool {
+  :running(run) = before.bench else return false
+  limits = before.limits(prompt.gauge)
+  reading = Reading { prompt, value, limits, at: now }
+
+  if run.is_overdue(now) {
+    ends_run(before, after, :interrupted(:reading_missed), [], now)
+  } else if value < limits.low or value > limits.high {
+    ends_run(before, after, :bad_reading, [reading], now)
+  } else if run.readings.size + 1 == run.step.prompts().size {
+    ends_run(before, after, :passed, [reading], now) and after.has_passed(run.step)
+  } else {
+    after.log == before.log
+      and after.bench is :running(next)
+      and (next.step, next.started) == (run.step, run.started)
+      and next.readings == run.readings + [reading]
+  }
+}
+
+// That gauge's limits change and no other's, and the log gets both the old ones and the new.
+pub spec fn changes_limits(
+  before: Sheet,
+  after: Sheet,
+  gauge: Gauge,
+  to: Limits,
+  now: Moment,
+) -> Bool {
+  from = before.limits(gauge)
+  if from == to { return identical(after, before) }
+
+  writes(before, after, :new_limits(gauge, from, to), now) and every other: Gauge {
+    after.limits(other) == (if other.name == gauge.name { to } else { before.limits(other) })
+  }
+}
