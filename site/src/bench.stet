@@ -86,7 +86,8 @@ pub fn perform(actions: List<Action>) -> ignorable Bool {
   @saved.change(it => {
     for action in actions { it.apply(action, time) }
   }) catch refusal {
-    explain(refusal)
+    // The reading's box has its own hint.
+    if refusal != :unreadable { explain(refusal) }
     return false
   }
 

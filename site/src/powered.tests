@@ -47,6 +47,44 @@ test "a bad reading calls for power off at once, and only saying that it's off e
   expect lines(tab, "failed") == "7.3" and lines(tab, "locked") == "6.1 6.2"
 }
 
+// Switches the Marlowe on, and takes good readings as far as its +5 V rail.
+fn open_at_rail() -> BrowserTab {
+  tab = open_tab("/")
+  record(tab, ["1900"])
+  tab.click("Switch on")
+  record(tab, ["950", "-5"])
+  tab
+}
+
+test "a bad reading with a fourth decimal calls for power off, and names its suspects" {
+  tab = open_at_rail()
+  record(tab, ["7.2134"])
+  expect dialog_text(tab)
+    == "Power off now | Failed: +5 V rail read 7.213 V, above its limit of 5.25 V."
+  tab.click("The power is off")
+  expect tab.texts(css(".part.suspect")) == ["VR1", "C2"]
+}
+
+test "a bad reading that won't go in its box calls for power off, and is quoted as it was typed" {
+  tab = open_at_rail()
+  typed = each("7.2 V", "7,213", "99999999999999999999")
+  record(tab, [typed])
+  expect dialog_text(tab)
+    == "Power off now | Failed: +5 V rail read “{typed}”, outside its limits of 4.75 to 5.25 V."
+}
+
+test "a slip of typing that may be a good reading gets a hint, and the step goes on" {
+  tab = open_at_rail()
+  for typed in ["5.0123", "5,013", "5.o1", ""] {
+    record(tab, [typed])
+    expect tab.has_text(css(".refused"), "switch off and press “Something's wrong”")
+    expect lines(tab, "running") == "7.3"
+  }
+
+  record(tab, ["5.012"])
+  expect note(tab).ends_with("+5 V rail 5.012 V") and not tab.is_visible(css(".refused"))
+}
+
 test "a soak prompts on time, and the last step finishes the sheet" {
   set_time_limit(5m)
   tab = start_soak()

@@ -1,5 +1,4 @@
 import ../rules/form { Form }
-import ../rules/gauge { read_amount }
 import ../rules/toy { after }
 import ./catalog { first_workshop }
 
@@ -7,8 +6,7 @@ fn follow_meter(edit sheet: Sheet, step: Step) {
   sheet.begin(step, after(0s))
   if step.gauges.is_empty() { sheet.sign_off(after(0s)) }
   while sheet.run()?.next_prompt() is some(prompt) {
-    value = read_amount(meter(sheet, prompt)) else panic("the meter shows nothing")
-    sheet.take_reading(prompt, value, after(1s * Int(prompt.minute)))
+    sheet.enter_reading(prompt, meter(sheet, prompt), after(1s * Int(prompt.minute)))
   }
 
   sheet.confirm_power_off()

@@ -4,6 +4,7 @@ import ./gauge { Amount, Gauge, Limits }
 import ./plan { Prompt }
 import ./log { Entry, Event, Outcome, Reading }
 import ./sheet { Sheet }
+import ./typing { Exact, is_outside, read_amount }
 
 // The log gains this one entry, and the bench stays as it was.
 pub spec fn writes(before: Sheet, after: Sheet, event: Event, now: Moment) -> Bool {
@@ -56,6 +57,35 @@ pub spec fn takes_reading(
       and (next.step, next.started) == (run.step, run.started)
       and next.readings == run.readings + [reading]
   }
+}
+
+// Text that's an amount is taken as one. Other text changes nothing, or else calls for power off.
+// A number that won't go in the box calls for that just when it's bad and the power is on.
+pub spec fn enters_reading(
+  before: Sheet,
+  after: Sheet,
+  prompt: Prompt,
+  typed: Str,
+  now: Moment,
+) -> Bool {
+  if read_amount(typed) is some(value) { return takes_reading(before, after, prompt, value, now) }
+  if is_bad_under_power(before, prompt, typed) { return calls_for_power_off(before, after, now) }
+  identical(after, before)
+    or (Exact.read(typed) is none and calls_for_power_off(before, after, now))
+}
+
+pub spec fn is_bad_under_power(sheet: Sheet, prompt: Prompt, typed: Str) -> Bool {
+  sheet.bench is :running(run)
+    and run.step.power != :unpowered
+    and Exact.read(typed) is some(number)
+    and is_outside(number, sheet.limits(prompt.gauge))
+}
+
+// A try that didn't pass is logged, and given as the reason to switch off.
+pub spec fn calls_for_power_off(before: Sheet, after: Sheet, now: Moment) -> Bool {
+  after.bench is :awaiting_power_off(attempt)
+    and attempt.outcome is not :passed
+    and after.log == before.log + [Entry { at: now, event: :attempt(attempt) }]
 }
 
 // That gauge's limits change and no other's, and the log gets both the old ones and the new.

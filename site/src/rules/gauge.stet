@@ -60,14 +60,3 @@ pub fn Unit.amount(self, value: Number) -> Text { "{@digits(value)} {@symbol}" }
 pub fn Unit.range(self, limits: Limits) -> Text {
   "{@digits(limits.low)} to {@amount(limits.high)}"
 }
-
-// A comma is taken as a decimal mark, unless it might be marking thousands, as in "1,200".
-pub fn read_amount(typed: Str) -> Amount? {
-  text = typed.trim().replace("−", "-")
-  if text.cut(',').1?.size == 3 { return none }
-  exact = try text.replace(",", ".").to_float()
-  number = try Number.from_float(exact, :half_even)
-
-  // A fourth decimal place is refused, since rounding could bring a bad reading inside its limits.
-  if F64(number.units) / 1000.0 == exact { Amount.of(number) } else { none }
-}

@@ -12,18 +12,3 @@ test "an amount has its unit's usual places, and any more that were read" {
   expect Unit.celsius.amount(0) == "0 °C"
   expect Unit.volts.range(Limits { low: -5.25, high: -4.75 }) == "−5.25 to −4.75 V"
 }
-
-test "an amount is read in the ways that people type one" {
-  expect read_amount(" +5.013 ") == 5.013
-  expect read_amount("4,98") == 4.98
-  expect read_amount(".8") == 0.8
-  expect read_amount("-5") == -5
-}
-
-test "nothing doubtful is read as an amount" {
-  expect read_amount(each("", "OL", "4.7k", "1,200", "1,200.5", "5.2504", "NaN", "1e99")) is none
-}
-
-test "whatever is shown reads back the same" (unit: Unit, value: Amount) {
-  expect read_amount(unit.digits(value)) == value
-}

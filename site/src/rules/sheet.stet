@@ -1,11 +1,15 @@
 // A sheet is one machine's plan, its log, and what's happening on the bench. Every change goes
 // through the methods here, and one that's refused changes nothing.
 import json { Json }
-import ./effects { changes_limits, ends_run, takes_reading, writes }
+import ./effects {
+  calls_for_power_off, changes_limits, ends_run, enters_reading, is_bad_under_power, takes_reading,
+  writes,
+}
 import ./gauge { Amount, Gauge, Limits }
 import ./log { Attempt, Entry, Interruption, Reading, has_passed, stands }
 import ./plan { Plan, Prompt, Step }
 import ./run { Pace, Run, is_on_time }
+import ./typing { Exact, is_outside, is_surely_outside, read_amount, read_bad_amount }
 
 const highest_voltage: Amount = 30
 
@@ -18,6 +22,7 @@ pub table Refusal | message: Str {
   already_passed  | "That step has already passed."
   locked          | "That step is still waiting for others to pass."
   not_asked       | "The sheet isn't asking for that now."
+  unreadable      | "That isn't a number that will go in the box."
   no_reason       | "Give a reason, for the record."
   not_passed      | "That step has no pass to strike out."
   not_low_voltage | "This sheet is for low voltages, up to 30 V."
@@ -143,13 +148,43 @@ pub fn Sheet.take_reading(edit self, prompt: Prompt, value: Amount, now: Moment)
     }
   }
 
-  var run = @run() else fail Refusal.not_asked
-  if run.next_prompt() != prompt or run.is_waiting(now) { fail Refusal.not_asked }
+  var run = @run_asking_for(prompt, now)
   if run.is_overdue(now) { return @interrupt(:reading_missed, now) }
   match run.add(prompt, value, @limits(prompt.gauge), now) {
     some(attempt) => @finish(run.step, attempt, now)
     none => @bench = :running(run)
   }
+}
+
+// Text that won't go in the box is handed back to be typed again. But if the power is on and the
+// text is plainly a bad reading, there's no time for that, and it fails the step.
+pub fn Sheet.enter_reading(edit self, prompt: Prompt, typed: Str, now: Moment) {
+  spec is_asked =
+    old @bench is :running(was) and was.next_prompt() == prompt and not was.is_waiting(now)
+  claim if fails { identical(self, old self) } else { is_asked }
+  claim if is_asked { enters_reading(old self, self, prompt, typed, now) }
+  claim succeeds == (not identical(self, old self))
+
+  // The harm, from the typed text on: a machine is left on after a number that's out of limits.
+  claim if is_asked and is_bad_under_power(old self, prompt, typed) {
+    calls_for_power_off(old self, self, now)
+  }
+
+  if read_amount(typed) is some(value) { return @take_reading(prompt, value, now) }
+  run = @run_asking_for(prompt, now)
+  if not run.step.is_powered() { fail Refusal.unreadable }
+
+  (gauge, limits) = (prompt.gauge, @limits(prompt.gauge))
+  if read_bad_amount(typed, limits) is some(value) { return @take_reading(prompt, value, now) }
+  if not is_surely_outside(typed, gauge.unit, limits) { fail Refusal.unreadable }
+  range = gauge.unit.range(limits)
+  @report_fault("{gauge.name} read “{typed.trim()}”, outside its limits of {range}", now)
+}
+
+fn Sheet.run_asking_for(self, prompt: Prompt, now: Moment) -> Run {
+  run = @run() else fail Refusal.not_asked
+  if run.next_prompt() != prompt or run.is_waiting(now) { fail Refusal.not_asked }
+  run
 }
 
 // Every box has a good reading, and in a real soak each was taken on time.

@@ -44,6 +44,31 @@ test "after a bad reading, nothing can start until the power is off" {
   sheet.begin(toy_step("soak"), after(6m))
 }
 
+table Spelling | mark: Str | minus: Str | ending: Str {
+  plain        | "."       | "-"        | ""
+  comma        | ","       | "-"        | " "
+  typeset      | "."       | "−"        | " V"
+}
+
+// In hundred-thousandths of a volt, so that most have more decimals than a box holds.
+type Offset = Int where -2_000_000 <= it <= 2_000_000
+
+test "however it's spelled, a number calls for power off just when it's past a limit" (
+  offset: Offset,
+  is_from_low: Bool,
+  spelling: Spelling,
+) {
+  number = offset + (if is_from_low { 475_000 } else { 525_000 })
+  sign = if number < 0 { spelling.minus } else { "" }
+  (whole, decimals) = (number.abs() / 100_000, (number.abs() % 100_000).zero_pad(5))
+  typed = "{sign}{whole}{spelling.mark}{decimals}{spelling.ending}"
+
+  var sheet = sheet_after(["look", "ohms"])
+  sheet.begin(toy_step("power"), after(0s))
+  _ = sheet.enter_reading(Prompt { gauge: rail, minute: 0 }, typed, after(0s)) catch :unreadable {}
+  expect (sheet.bench is :running(_)) == (475_000 <= number <= 525_000)
+}
+
 test "a soak takes no reading early or twice, and can't be signed off" {
   var sheet = soaking()
   prompt = Prompt { gauge: rail, minute: 5 }

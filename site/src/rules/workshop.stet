@@ -1,13 +1,13 @@
 // The workshop is all that the page saves: a sheet for each machine, and which is on the bench.
 import json { Json }
-import ./gauge { Amount, Gauge, Limits }
+import ./gauge { Gauge, Limits }
 import ./log { Interruption }
 import ./plan { Prompt, Step }
 import ./sheet { Refusal, Sheet }
 
 pub type Action =
   | begin(Step)
-  | take_reading(Prompt, Amount)
+  | enter_reading(prompt: Prompt, typed: Text)
   | sign_off
   | report_fault(seen: Text)
   | interrupt(Interruption)
@@ -80,7 +80,7 @@ pub fn Workshop.apply(edit self, action: Action, now: Moment) {
   edit sheet = @sheets[@selected]
   match action {
     :begin(step) => sheet.begin(step, now)
-    :take_reading(prompt, value) => sheet.take_reading(prompt, value, now)
+    :enter_reading(prompt, typed) => sheet.enter_reading(prompt, typed, now)
     :sign_off => sheet.sign_off(now)
     :report_fault(seen) => sheet.report_fault(seen, now)
     :interrupt(why) => sheet.interrupt(why, now)

@@ -2,8 +2,8 @@
 import browser
 import ../bench
 import ../machines/practice
-import ../rules/gauge { read_amount }
 import ../rules/plan { Prompt, Step }
+import ../rules/typing { read_amount }
 import ../rules/workshop { Action }
 
 pub view ReadingEntry(step: Step, prompt: Prompt, on.record: Action) {
@@ -13,11 +13,10 @@ pub view ReadingEntry(step: Step, prompt: Prompt, on.record: Action) {
   live limits = bench.sheet.limits(@gauge)
   live name = if step.is_soak() { "{@gauge.name} at {prompt.minute} min" } else { @gauge.name }
 
+  // The sheet sees all that's typed, since even text that won't go in the box may be a bad reading.
   fn record() {
-    match read_amount(@typed) {
-      some(amount) => on.record(:take_reading(prompt, amount))
-      none => @was_refused = true
-    }
+    @was_refused = read_amount(@typed) is none
+    on.record(:enter_reading(prompt, @typed))
   }
 
   <form on.submit={record()}>
@@ -41,6 +40,9 @@ pub view ReadingEntry(step: Step, prompt: Prompt, on.record: Action) {
     if @was_refused {
       <p class="refused" role="alert">
         "Type just a number, in {@gauge.unit.symbol}, with no thousands mark and up to three decimals."
+        if step.is_powered() {
+          " If the meter is over its range or won't settle, switch off and press “Something's wrong”."
+        }
       </p>
     } else if bench.is_practice {
       <p class="pretend">"A pretend meter read this. Record it, or type your own."</p>

@@ -4,7 +4,8 @@ import extra/data_table
 import widgets/dialog
 import ../bench
 import ../rules/form { struck_by_limits }
-import ../rules/gauge { Gauge, Limits, read_amount }
+import ../rules/gauge { Gauge, Limits }
+import ../rules/typing { read_amount }
 import ../rules/workshop { Action }
 
 data Draft { gauge: Gauge, first: Limits, low: Text, high: Text }

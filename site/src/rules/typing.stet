@@ -1,0 +1,70 @@
+// Makes sense of what's typed for a reading or a limit.
+import ./gauge { Amount, Limits, Number, Unit }
+
+// A number just as it was typed. It has more decimals than any meter shows.
+pub type Exact = Decimal(9)
+
+// How many of an Exact's units make one of an Amount's.
+const scale = 1_000_000
+
+pub spec fn is_outside(number: Exact, limits: Limits) -> Bool {
+  number.units < limits.low.units * 1_000_000 or number.units > limits.high.units * 1_000_000
+}
+
+fn tidy(typed: Str) -> Text { typed.trim().replace("−", "-") }
+
+// A comma is taken as a decimal mark, unless it might be marking thousands, as in "1,200".
+fn read_exact(typed: Str) -> Exact? {
+  if Exact.read(typed) is some(plain) { return plain }
+  text = tidy(typed)
+  if text.cut(',').1?.size == 3 { none } else { Exact.read(text.replace(",", ".")) }
+}
+
+// A fourth decimal place is refused, since rounding could bring a bad reading inside its limits.
+pub fn read_amount(typed: Str) -> Amount? {
+  claim every amount: Amount {
+    if Exact.read(typed) is some(number) {
+      (result == amount) == (number.units == amount.units * 1_000_000)
+    }
+  }
+
+  number = try read_exact(typed)
+  if number.units % scale == 0 { Amount.of(Number.units(number.units / scale)) } else { none }
+}
+
+// For a number that's outside the limits, this is the nearest amount that's outside them too.
+pub fn read_bad_amount(typed: Str, limits: Limits) -> Amount? {
+  claim if result is some(amount) { not limits.allow(amount) }
+  claim if result is some(amount) and Exact.read(typed) is some(number) {
+    is_outside(number, limits) and (amount.units * 1_000_000 - number.units).abs() < 1_000_000
+  }
+
+  number = try read_exact(typed)
+  nearest = try Number.from_decimal(number, :half_even)
+  if number.units < limits.low.units * scale { return Amount.of(min(nearest, limits.low - 0.001)) }
+  if number.units > limits.high.units * scale {
+    return Amount.of(max(nearest, limits.high + 0.001))
+  }
+
+  none
+}
+
+// Whether text that won't go in a box is outside the limits whatever it means. It may be too large,
+// end with its unit, or have a comma that could mark either decimals or thousands.
+pub fn is_surely_outside(typed: Str, unit: Unit, limits: Limits) -> Bool {
+  claim if Exact.read(typed) is some(number) { result == is_outside(number, limits) }
+
+  if read_exact(typed) is some(number) {
+    return not (limits.low.units * scale <= number.units <= limits.high.units * scale)
+  }
+
+  lowered = tidy(typed).lower_ascii()
+  text = (lowered.strip_suffix(unit.symbol.lower_ascii()) else lowered).trim()
+  var spellings: List<Text> = [text.replace(",", ".")]
+  if text.split(',').list()[1..].all(group => group.cut('.').0.size == 3) {
+    spellings.push(text.replace(",", ""))
+  }
+
+  meanings = spellings.filter_map(it => it.to_float())
+  not meanings.is_empty() and meanings.all(it => it < F64(limits.low) or it > F64(limits.high))
+}
