@@ -4,12 +4,16 @@ import widgets/tabs
 import widgets/toasts
 import widgets/tooltips
 import ./bench
+import ./rules/workshop { Workshop }
 import ./views/attention { Attention }
 import ./views/card { Card }
 import ./views/powered { PowerBar, PowerOffCall }
 import ./views/record { Record }
 import ./views/repairs { Repairs }
 import ./wording
+
+// No handler erases a record without a yes.
+claim before Workshop.start_blank_sheet() { dialog.confirm returned true }
 
 view Page() {
   <div class="page light">

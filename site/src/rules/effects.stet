@@ -5,6 +5,51 @@ import ./plan { Prompt }
 import ./log { Entry, Event, Outcome, Reading }
 import ./sheet { Sheet }
 import ./typing { Exact, is_outside, read_amount }
+import ./workshop { Action }
+
+pub spec fn is_allowed(sheet: Sheet, action: Action, now: Moment) -> Bool {
+  is_idle = sheet.bench is :idle
+  match action {
+    :begin(step) => is_idle
+      and sheet.plan.steps.has(step)
+      and not sheet.has_passed(step)
+      and every number in step.needs {
+        any needed in sheet.plan.steps { needed.number == number and sheet.has_passed(needed) }
+      }
+    :enter_reading(prompt, _) =>
+      sheet.bench is :running(run) and run.next_prompt() == prompt and not run.is_waiting(now)
+    :sign_off => sheet.bench is :running(run) and run.step.gauges.is_empty()
+    :report_fault(_) => sheet.bench is :running(_)
+    :interrupt(_) | :confirm_power_off => true
+    :replace_part(label, reason) =>
+      is_idle and sheet.plan.parts.any(part => part.label == label) and not reason.is_blank()
+    :withdraw(step, reason) => is_idle and sheet.has_passed(step) and not reason.is_blank()
+    :set_limits(gauge, to) =>
+      is_idle and (gauge.unit != :volts or (-30 <= to.low and to.high <= 30))
+  }
+}
+
+// What an action does, if it's allowed.
+pub spec fn does(before: Sheet, after: Sheet, action: Action, now: Moment) -> Bool {
+  match action {
+    :begin(step) => after.log == before.log
+      and after.bench is :running(run)
+      and (run.step, run.started) == (step, now)
+      and run.readings.is_empty()
+    :enter_reading(prompt, typed) => enters_reading(before, after, prompt, typed, now)
+      and (if is_bad_under_power(before, prompt, typed) { calls_for_power_off(before, after, now) })
+    :sign_off => ends_run(before, after, :passed, [], now)
+    :report_fault(seen) => ends_run(before, after, :fault(seen), [], now)
+    :interrupt(why) if before.bench is :running(_) =>
+      ends_run(before, after, :interrupted(why), [], now)
+    :confirm_power_off if before.bench is :awaiting_power_off(_) =>
+      after.bench is :idle and after.log == before.log
+    :interrupt(_) | :confirm_power_off => identical(after, before)
+    :replace_part(label, reason) => writes(before, after, :repair(label, reason.trim()), now)
+    :withdraw(step, reason) => writes(before, after, :withdrawal(step.number, reason.trim()), now)
+    :set_limits(gauge, to) => changes_limits(before, after, gauge, to, now)
+  }
+}
 
 // The log gains this one entry, and the bench stays as it was.
 pub spec fn writes(before: Sheet, after: Sheet, event: Event, now: Moment) -> Bool {

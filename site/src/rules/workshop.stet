@@ -1,5 +1,6 @@
 // The workshop is all that the page saves: a sheet for each machine, and which is on the bench.
 import json { Json }
+import ./effects { does, is_allowed }
 import ./gauge { Gauge, Limits }
 import ./log { Interruption }
 import ./plan { Prompt, Step }
@@ -33,6 +34,19 @@ pub type Workshop {
   claim every method {
     if old @put_aside is some(real) { identical(@put_aside else @sheets, real) }
   }
+  // Nor is a practice sheet ever shown as a real one.
+  claim if @put_aside is not none {
+    every sheet in @sheets { sheet.pace == :practice }
+  }
+  // While a step is in hand, only an action on its own sheet changes anything.
+  claim every method except [apply] {
+    if old @sheet().bench is not :idle { identical(self, old self) }
+  }
+  // Only a blank sheet, or the end of practice, discards anything from a log.
+  claim every method except [start_blank_sheet, end_practice] {
+    @sheets.size == (old @sheets).size
+      and every i, sheet in old @sheets { sheet.log.is_prefix_of(@sheets[i].log) }
+  }
 
 pub Workshop is Json
 
@@ -52,12 +66,21 @@ fn Workshop.refuse_if_busy(self) {
 }
 
 pub fn Workshop.select(edit self, index: Int) {
+  claim succeeds == (old @sheet().bench is :idle and 0 <= index < @sheets.size)
+  claim @selected == (if succeeds { index } else { old @selected })
+  claim identical(@sheets, old @sheets) and identical(@put_aside, old @put_aside)
+
   @refuse_if_busy()
   if not (0 <= index < @sheets.size) { fail Refusal.not_on_sheet }
   @selected = index
 }
 
 pub fn Workshop.start_practice(edit self) {
+  claim succeeds == (old @sheet().bench is :idle)
+  claim if succeeds {
+    @put_aside is some(real) and identical(real, old (@put_aside else @sheets))
+  }
+
   @refuse_if_busy()
   if @is_practicing() { return }
   @put_aside = @sheets
@@ -65,18 +88,42 @@ pub fn Workshop.start_practice(edit self) {
 }
 
 pub fn Workshop.end_practice(edit self) {
+  claim succeeds == (old @sheet().bench is :idle)
+  claim if succeeds {
+    @put_aside is none and identical(@sheets, old (@put_aside else @sheets))
+  }
+
   @refuse_if_busy()
   @sheets = @put_aside.take() else return
 }
 
 // Throws away the record of the machine that's on the bench.
 pub fn Workshop.start_blank_sheet(edit self) {
+  claim succeeds == (old @sheet().bench is :idle)
+  claim if succeeds {
+    @sheet().log.is_empty() and @sheet().plan == old @sheet().plan
+  }
+
+  claim changes_only_its_sheet(old self, self)
+
   @refuse_if_busy()
   blank = Sheet(@sheet().plan)
   @sheets[@selected] = if @is_practicing() { blank.practice_copy() } else { blank }
 }
 
+// This is the page's only way to write on a sheet.
 pub fn Workshop.apply(edit self, action: Action, now: Moment) {
+  claim if is_allowed(old @sheet(), action, now) {
+    does(old @sheet(), @sheet(), action, now)
+  } else {
+    fails
+  }
+
+  // Text that can't be read is the only reason to refuse an action that's allowed.
+  claim if fails and is_allowed(old @sheet(), action, now) { action is :enter_reading(_, _) }
+  claim if fails { identical(self, old self) }
+  claim changes_only_its_sheet(old self, self)
+
   edit sheet = @sheets[@selected]
   match action {
     :begin(step) => sheet.begin(step, now)
@@ -89,4 +136,13 @@ pub fn Workshop.apply(edit self, action: Action, now: Moment) {
     :withdraw(step, reason) => sheet.withdraw(step, reason, now)
     :set_limits(gauge, limits) => sheet.set_limits(gauge, limits, now)
   }
+}
+
+spec fn changes_only_its_sheet(before: Workshop, after: Workshop) -> Bool {
+  after.selected == before.selected
+    and identical(after.put_aside, before.put_aside)
+    and after.sheets.size == before.sheets.size
+    and every i, sheet in before.sheets {
+      i == before.selected or identical(after.sheets[i], sheet)
+    }
 }
