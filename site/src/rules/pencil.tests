@@ -1,9 +1,10 @@
 // Compares the rules with a volunteer who keeps the toy plan's sheet in pencil: she ticks lines,
 // crosses them out and writes new ones at the bottom. She shares no code with the rules.
 import json
-import ./form { Form }
+import ./form { Form, Line, at_stake, struck_by_limits }
+import ./gauge { Limits }
 import ./sheet { Sheet }
-import ./toy { after, pass, sheet_after, toy_step }
+import ./toy { after, pass, rail, sheet_after, toy_step }
 
 type Check = look | ohms | power | soak
 
@@ -21,59 +22,140 @@ table relies_on(task: Check, spare: Spare) -> Bool {
   _               | _          => false
 }
 
-type Move = pass_next | try_to_pass(Check) | give_up(Check) | replace(Spare)
-type Mark = blank | ticked | crossed
+type Ending = good | bad | stopped
 
-data Pencil { lines: List<(Check, Mark)> }
+type Move =
+  | pass_up_to(Check)
+  | try_next(Ending)
+  | try_out_of_turn(Check, Ending)
+  | replace(Spare)
+  | doubt(Check)
+  | tighten_rail
+  | widen_rail
 
-fn Pencil.next(self) -> Check? { Check.all.first_where(it => not @lines.has((it, :ticked))) }
+type Mark = blank | ticked | crossed(why: Text)
 
-fn Pencil.tick(edit self, task: Check) {
-  for edit line in @lines {
-    if line == (task, :blank) { line.1 = :ticked }
-  }
-}
+data Row { task: Check, mark: Mark = :blank, tries: List<Ending> = [], has_warning: Bool = false }
 
-fn Pencil.replace(edit self, spare: Spare) {
-  for task in Check.all.filter(it => relies_on(it, spare)) {
-    at = @lines.find((task, :ticked)) else continue
-    @lines[at].1 = :crossed
-    @lines.push((task, :blank))
-  }
+data Pencil { rows: List<Row>, is_rail_tight: Bool = false, read_high: List<Check> = [] }
+
+fn Pencil.is_ticked(self, task: Check) -> Bool {
+  @rows.any(row => row.task == task and row.mark is :ticked)
 }
 
 // The toy plan is a chain, so only its first unticked step is ever open.
-fn try_step(edit sheet: Sheet, edit pencil: Pencil, task: Check, passes: Bool) {
-  if pencil.next() != task {
-    expect sheet.begin(toy_step(task.name), after(0s)) fails _
-  } else if passes {
-    pass(edit sheet, task.name)
-    pencil.tick(task)
-  } else {
-    sheet.begin(toy_step(task.name), after(0s))
-    sheet.interrupt(:stopped, after(0s))
-    sheet.confirm_power_off()
+fn Pencil.next(self) -> Check? { Check.all.first_where(it => not @is_ticked(it)) }
+
+fn Pencil.write(edit self, task: Check, ending: Ending) {
+  for edit row in @rows {
+    if row.task != task or row.mark is not :blank { continue }
+    row.tries.push(ending)
+    if ending != :stopped { row.has_warning = ending == :bad }
+    if ending == :good { row.mark = :ticked }
   }
+
+  // A pass reads the rail at its highest limit, so one on the usual limits breaks the tight ones.
+  if ending != :good { return }
+  @read_high.retain(it => it != task)
+  if task is :power | :soak and not @is_rail_tight { @read_high.push(task) }
+}
+
+// Returns the names of those that had a tick to cross out.
+fn Pencil.cross_out(edit self, tasks: [Check], why: Str) -> List<Text> {
+  struck = Check.all.filter(task => tasks.has(task) and @is_ticked(task))
+  for edit row in @rows {
+    if struck.has(row.task) and row.mark is :ticked { row.mark = :crossed(why) }
+  }
+
+  @rows.append(struck.map(task => Row { task }))
+  struck.map(task => Text(task.name))
+}
+
+fn Pencil.stamp(self, row: Row) -> Text {
+  match row.mark {
+    :ticked => "Passed"
+    :crossed(_) => "Struck out"
+    :blank if @next() != row.task => "Locked"
+    :blank => if row.has_warning { "Failed" } else { "Open" }
+  }
+}
+
+fn try_step(edit sheet: Sheet, edit pencil: Pencil, task: Check, ending: Ending) {
+  (step, now) = (toy_step(task.name), after(0s))
+  if pencil.next() != task {
+    expect sheet.begin(step, now) fails _
+    return
+  }
+
+  pencil.write(task, ending)
+  if ending == :good { return pass(edit sheet, task.name) }
+  sheet.begin(step, now)
+  match (ending, step.prompts().first()) {
+    (:stopped, _) => sheet.interrupt(:stopped, now)
+    (_, some(prompt)) => sheet.enter_reading(prompt, "0", now)
+    (_, none) => sheet.report_fault("Crust", now)
+  }
+
+  sheet.confirm_power_off()
+}
+
+fn make_move(edit sheet: Sheet, edit pencil: Pencil, move: Move, why: Str) {
+  match move {
+    :pass_up_to(last) => while pencil.next() is some(task) and Int(task) <= Int(last) {
+      try_step(edit sheet, edit pencil, task, :good)
+    }
+    :try_next(ending) => try_step(edit sheet, edit pencil, pencil.next() else return, ending)
+    :try_out_of_turn(task, ending) => try_step(edit sheet, edit pencil, task, ending)
+    :replace(spare) => {
+      tasks = Check.all.filter(task => relies_on(task, spare))
+      expect at_stake(sheet, spare.label).map(it => it.number) == pencil.cross_out(tasks, why)
+      sheet.replace_part(spare.label, why, after(0s))
+      for edit row in pencil.rows {
+        if tasks.has(row.task) { row.has_warning = false }
+      }
+    }
+    :doubt(task) => if pencil.cross_out([task], why).is_empty() {
+      expect sheet.withdraw(toy_step(task.name), why, after(0s)) fails _
+    } else {
+      sheet.withdraw(toy_step(task.name), why, after(0s))
+    }
+    :tighten_rail | :widen_rail => {
+      pencil.is_rail_tight = move is :tighten_rail
+      limits = Limits { low: 4.75, high: if pencil.is_rail_tight { 5.1 } else { 5.25 } }
+      broken = pencil.read_high.filter(_ => pencil.is_rail_tight)
+      warned_of = struck_by_limits(sheet, [(rail, limits)]).map(it => it.number)
+      expect warned_of == pencil.cross_out(broken, "Rail")
+      sheet.set_limits(rail, limits, after(0s))
+    }
+  }
+}
+
+fn as_row(line: Line) -> Row {
+  mark: Mark = match line.struck_by?.event {
+    some(:repair(_, why)) | some(:withdrawal(_, why)) => :crossed(why)
+    some(:new_limits(gauge, _, _)) => :crossed(gauge.name)
+    else => if line.status == :passed { :ticked } else { :blank }
+  }
+
+  tries = line.tries.map(it => match it.attempt.outcome {
+    :passed => Ending.good
+    :bad_reading | :fault(_) => Ending.bad
+    :interrupted(_) => Ending.stopped
+  })
+
+  task = Check.from_name(line.step.number) else panic("not a step of the toy plan")
+  Row { task, mark, tries, has_warning: not line.failures.is_empty() }
 }
 
 test "the form agrees with a sheet kept in pencil, and survives being saved" (moves: List<Move>) {
   var sheet = sheet_after([])
-  var pencil = Pencil { lines: Check.all.map(it => (it, Mark.blank)) }
-  for move in moves {
-    match move {
-      :pass_next => try_step(edit sheet, edit pencil, pencil.next() else continue, true)
-      :try_to_pass(task) => try_step(edit sheet, edit pencil, task, true)
-      :give_up(task) => try_step(edit sheet, edit pencil, task, false)
-      :replace(spare) => {
-        sheet.replace_part(spare.label, "Bad", after(0s))
-        pencil.replace(spare)
-      }
-    }
-
-    shown =
-      Form(sheet).lines().map(it => (it.step.number, it.status == :passed, it.status == :struck))
-    expect shown
-      == pencil.lines.map(((task, mark)) => (Text(task.name), mark == :ticked, mark == :crossed))
+  var pencil = Pencil { rows: Check.all.map(task => Row { task }) }
+  for i, move in moves {
+    make_move(edit sheet, edit pencil, move, "Reason {i}")
+    lines = Form(sheet).lines()
+    expect lines.map(as_row) == pencil.rows
+    expect lines.map(line => Text(line.status.label)) == pencil.rows.map(row => pencil.stamp(row))
+    expect sheet.is_finished() == (pencil.next() is none)
   }
 
   expect json.try_decode<Sheet>(json.encode(sheet)) == sheet
