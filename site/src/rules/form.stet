@@ -16,6 +16,8 @@ pub table Status | label: Str {
 
 pub data Try { at: Moment, attempt: Attempt }
 
+spec fn Try.entry(self) -> Entry { Entry { at: @at, event: :attempt(@attempt) } }
+
 // A line collects the tries at a step until its pass is struck. A new line then takes over.
 pub data Line {
   key number: Text,
@@ -45,14 +47,32 @@ pub data Block { key number: Int, origin: Origin, lines: List<Line> }
 pub data Form { blocks: List<Block> }
 
 pub fn Form.new(sheet: Sheet) -> Form {
+  // Every repair gets a section, which lists the passes that it undid.
+  claim every index, entry in sheet.log {
+    if entry.event is :repair(_, _) {
+      result.blocks.any(block => is_added_for(block, sheet, index))
+    }
+  }
+
   var blocks = Section.all.map(section => planned_block(sheet, section))
   for index, entry in sheet.log {
+    invariant every done in 0..index {
+      if sheet.log[done].event is :repair(_, _) { blocks.any(it => is_added_for(it, sheet, done)) }
+    }
+
     if entry.event is :attempt(_) { continue }
     block = added_block(sheet, index, blocks.size + 1)
     if entry.event is :repair(_, _) or not block.lines.is_empty() { blocks.push(block) }
   }
 
   Form { blocks }
+}
+
+spec fn is_added_for(block: Block, sheet: Sheet, index: Int) -> Bool {
+  require 0 <= index < sheet.log.size
+
+  block.origin == :added_by(sheet.log[index])
+    and block.lines.map(line => line.step) == undone_at(sheet, index)
 }
 
 fn planned_block(sheet: Sheet, section: Section) -> Block {
@@ -108,6 +128,16 @@ pub proof fn repair_appends_just_those_checks(sheet: Sheet, index: Int, label: T
 fn line_from(sheet: Sheet, start: Size, step: Step, number: Str) -> Line {
   claim result.step == step
   claim if result.status == :passed { sheet.has_passed(step) }
+
+  // A struck line still has its pass, and its reason is an entry that really undid that pass.
+  claim if result.status == :struck {
+    result.tries.last() is some(pass)
+      and result.struck_by is some(reason)
+      and sheet.log.has(pass.entry())
+      and pass.entry().is_pass_of(step)
+      and sheet.log.has(reason)
+      and reason.undoes(pass.entry(), step)
+  }
 
   // A line that has yet to pass carries every unmended failure, and is never stamped Open over one.
   claim if result.status is not (:passed | :struck) {

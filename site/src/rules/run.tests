@@ -1,6 +1,8 @@
 import ./toy { after, toy_step }
 
 fn enter(edit run: Run, value: Amount, time: Duration) -> Outcome? {
+  require not run.is_waiting(after(time)) and not run.is_overdue(after(time))
+
   prompt = run.next_prompt() else panic("no reading is asked for")
   run.add(prompt, value, prompt.gauge.usual_limits, after(time))?.outcome
 }

@@ -325,3 +325,12 @@ pub proof fn every_need_has_passed(sheet: Sheet, number: Text) {
   require sheet.bench is :running(run) and run.step.needs.has(number)
   claim sheet.plan.step(number) is some(needed) and sheet.has_passed(needed)
 }
+
+// A sheet is never called finished while a check is older than a part that it relies on.
+pub proof fn no_finish_on_an_unchecked_repair(sheet: Sheet, step: Step, repair: Int) {
+  require sheet.is_finished() and sheet.plan.steps.has(step) and 0 <= repair < sheet.log.size
+  require sheet.log[repair].event is :repair(part, _) and step.relies_on.has(part)
+  claim any later in repair + 1..sheet.log.size {
+    sheet.log[later].event is :attempt(it) and it.step == step.number and it.outcome is :passed
+  }
+}
