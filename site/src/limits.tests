@@ -70,3 +70,17 @@ test "edited limits are the ones shown before, during and after a reading" {
   tab.click("Switch on")
   expect tab.texts(css("#card .gauge"))[1] == "Supply current 800 to 1000 mA"
 }
+
+test "saving one limit doesn't undo what another tab has done to a second" {
+  (first, second) = (open_tab("/"), open_tab("/"))
+  first.click("Limits")
+  second.click("Limits")
+  first.type("Highest Supply current", "1000")
+  second.type("Lowest +12 V to ground", "500")
+  second.click("Save limits")
+  first.click("Save limits")
+  expect first.texts(css(".limit-changes .ink")) == [
+    "+12 V to ground: Now 500 to 4000 Ω, in place of 200 to 4000 Ω",
+    "Supply current: Now 800 to 1000 mA, in place of 800 to 1150 mA",
+  ]
+}

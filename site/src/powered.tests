@@ -133,6 +133,36 @@ test "an interrupted soak starts over, and what it had read stays on the record"
   expect boxes(tab).is_empty() and tab.is_visible("+12 V rail at 0 min")
 }
 
+test "a reload interrupts a powered step that isn't a soak too" {
+  tab = open_at_rail()
+  tab.reload()
+  expect dialog_text(tab).starts_with("Switch the supply off | Interrupted: the page was closed")
+}
+
+test "a soak whose save comes back only after the page has opened, as after a crash, is interrupted" {
+  tab = open_at_soak()
+  idle = tab.stored(:unsent, "workshop") else panic("nothing was saved")
+  tab.click("Switch on")
+  soaking = tab.stored(:unsent, "workshop") else panic("nothing was saved")
+  tab.store(:unsent, "workshop", idle)
+  wait(2s)
+  tab.reload()
+  expect dialog_text(tab) == ""
+
+  tab.store(:unsent, "workshop", soaking)
+  expect dialog_text(tab).starts_with("Switch the supply off | Interrupted: the page was closed")
+}
+
+test "a reversed lead on the dummy load calls for power off" {
+  tab = open_tab("/")
+  choose_machine(tab, "Pipit 16")
+  tab.click("Step 3.1")
+  tab.click("Switch on")
+  record(tab, ["-9"])
+  expect dialog_text(tab)
+    == "Power off now | Failed: Voltage at the plug read −9.00 V, below its limit of 8.70 V."
+}
+
 test "smoke between readings calls for power off" {
   tab = start_soak()
   tab.click("Something's wrong")

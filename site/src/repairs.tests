@@ -41,6 +41,13 @@ test "the panel says which undone checks are left, and the diagram what the step
   expect tab.texts(css(".part.suspect")) == ["T1", "C4"]
 }
 
+test "a recheck that a second repair undoes is no longer listed as passed" {
+  tab = open_tab("/")
+  replace_part(tab, "C3, 12 V capacitor", "Fitted backward")
+  expect tab.texts(css(".repair li"))[..2]
+    == ["1.2 Capacitors to repeat", "1.2 Capacitors struck again"]
+}
+
 test "a repair that's canceled, or has no reason, strikes nothing" {
   tab = open_tab("/")
   tab.press_in("X1, crystal", "enter")

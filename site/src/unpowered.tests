@@ -28,6 +28,15 @@ test "a short fails its check, names the suspects and keeps the power locked" {
   expect note(tab) == "Locked until these have passed: 2.3."
 }
 
+test "the card warns of the latest failure, and the record keeps them all beside the pass" {
+  tab = open_tab("/")
+  record(tab, ["0.8", "9000"])
+  expect note(tab).starts_with("Failed: +12 V to ground read 9000 Ω, above its limit of 4000 Ω.")
+  record(tab, ["640"])
+  expect tab.texts(css("#section-7 .box")) == ["0.8 Ω", "9000 Ω", "640 Ω"]
+  expect tab.texts(css("#section-7 .box.bad")) == ["0.8 Ω", "9000 Ω"]
+}
+
 test "what isn't a number is never recorded" {
   tab = open_tab("/")
   record(tab, [each("", "lots", "6 4 0x", "99999999999999999999")])

@@ -98,6 +98,18 @@ test "every soak reads voltage, current and warmth, at rising times" {
   }
 }
 
+test "first power reads the current before anything else, and then each of the machine's rails" {
+  index = each(0..3)
+  first = machine(index).steps.first_where(step => step.power == :board) else panic("no power")
+  rails = ["+5 V rail", "−5 V rail, +5 V rail, +12 V rail", "+5 V rail, Screen bias"][index]
+  expect first.gauges.map(gauge => gauge.name).join(", ") == "Supply current, {rails}"
+}
+
+test "the supply soaks for ten minutes, and the board for fifteen or more" {
+  [supply, board] = machine(each(0..3)).steps.filter(it => it.is_soak()) else panic("two soaks")
+  expect supply.length_in_minutes() == 10 and board.length_in_minutes() >= 15
+}
+
 test "whichever part is replaced, the board gets no power until something is checked without it" {
   plan = machine(each(0..3))
   var finished = Sheet(plan)
