@@ -18,33 +18,42 @@ The page can't see or switch the supply. It knows only what you tell it, and goe
 
 ## The rules, and what's proved
 
-These are proved of the code in site/src/rules, for any plan and any history.
+These are proved of the code in site/src/rules, for any plan and any history. They reach `Workshop.apply`, which the page calls: it's proved to take each action just when it's allowed, to change nothing when it refuses, and to touch no other sheet.
 
-- **A step runs only when all that it needs has passed** since the last repair of any part that those checks rely on. A step that's cleared and hasn't yet passed can always begin, if the bench is idle.
-- **A repair strikes every standing pass that relied on the part, and no other.** Its new section lists just those checks. No part can be marked during a step.
-- **A bad reading ends its step at once, without a pass.** However a powered step ends, the sheet calls for power off, and takes nothing else until you say that it's off.
+- **A step runs only when all that it needs has passed** since the last repair of any part that those checks rely on. A step that's cleared and hasn't yet passed can always begin, if the bench is idle. No sheet is finished with a check that's older than a part it relies on.
+- **A repair strikes every standing pass that relied on the part, and no other.** It gets a new section, which lists just those checks. No part can be marked during a step.
+- **A bad reading ends its step at once, without a pass.** With the power on, this is proved from the typed text, for any plain number of up to nine digits and nine decimals, such as `-7.2134`. However a powered step ends, the sheet calls for power off, and takes nothing else until you say that it's off.
+- **The log gets what was given.** A reading of up to three decimals is kept exactly, with its time and its limits. A failed or interrupted try keeps all its readings, and a good reading in the last box earns the pass. A reading that comes too late interrupts its soak, and isn't kept.
 - **An interrupted soak earns no pass, and the next one starts empty.** A soak passes only with a good reading in every box. On the real clock, each has to be taken within three minutes after it's due.
-- **A sheet's log only grows,** so a struck entry is never altered or dropped. Only a blank sheet, or the end of practice, discards a log.
-- **No standing pass has a reading outside the current limits.** Changing a limit never makes a pass, or brings one back.
+- **A failure counts until its step passes, or a part that the step relies on is replaced.** Until then the step's line carries it, and is never stamped Open.
+- **A sheet's log only grows,** so a struck entry is never altered or dropped. A struck line keeps its pass, and its reason is an entry that undoes that pass. Only a blank sheet, or the end of practice, discards a log. That no handler starts a blank sheet without a yes is proved too, on Stet's experimental model of a page.
+- **No standing pass has a reading outside the current limits.** Changing a limit strikes only the passes that break it, and never makes a pass or brings one back. No voltage limit can be set past 30 V.
 - **Practice never changes a real sheet,** and a real sheet never runs on the fast clock.
 
-That a step's needs include all its indirect ones is checked whenever a plan is made or loaded.
+## What's checked at run time
+
+Whenever a plan is made or loaded, it's checked that its step numbers are distinct, that each need names an earlier step, that indirect needs are listed, and that each part that's relied on is on the board. The proofs rely on those.
+
+A loaded sheet is also checked for a running step that isn't the plan's or isn't cleared, and for a standing pass outside its limits. Records that fail a check are reported as unreadable. Beyond that, a loaded log is taken on trust.
 
 ## What's only tested
 
-- That the three plans name the right needs and parts. One test replaces each part in turn, and sees that the board's power locks.
-- Noticing an interruption: Stop, a missed reading, a reload or a newly opened tab.
-- Putting the sections together, numbering the lines, and giving each strike its reason. The lines and strikes are also compared with a separate model, over random sessions.
-- Reading typed numbers, the 30 V ceiling on limits, the practice clock's speed and the pretend meter.
-- What the page shows: readings, drift plots, warnings, the printout and the layout on a phone.
+- That the three plans name the right needs, parts and readings. A table gives the passes that each part undoes. Apart from it, every new capacitor, regulator, coil or chip has to be checked for a short before power, and a new lead for polarity. The usual limits are only held to broad bounds.
+- Noticing an interruption: Stop, a missed reading, a reload, a newly opened tab, or a save that comes back after the page has opened.
+- Numbering the lines, putting each try on the right one, choosing the card's line, naming suspects, and the lists of passes at stake. The lines and those lists are also compared with a separate model, over random sessions.
+- Typed text that isn't a plain number, such as one with spaces, a comma, a typeset minus or a unit, and what's logged for a bad reading that won't go in its box.
+- That each control sends the right action, and that a checklist passes only with every point ticked.
+- The practice clock's speed, and the pretend meter.
+- What the page shows: readings, drift plots, warnings, the call for power off, the printout and the layout on a phone.
 - Saving, and two tabs at once.
 
-The chime's sound, the page breaks on paper and recovery from a browser's crash aren't tested.
+The chime's sound, the page breaks on paper and a real crash of the browser aren't tested.
 
 ## Where the brief was silent
 
 - A repair strikes only the passes that relied on that part. Later passes stand, but no step that needs a struck one opens, however indirectly it needs it.
-- A failed step can be tried again without a repair, since a probe may have slipped. The failure stays on the record, and the card warns of it.
+- A failed step can be tried again without a repair, since a probe may have slipped. The failure stays on the record. The card warns of the latest one and names the suspects of them all, during a retry too, until the step passes or any part that it relies on is replaced.
+- A box holds three decimals, and other text gets a hint. But with the power on, text that's plainly a bad reading fails the step. Extra decimals are rounded, though never onto the limit, so 5.2504 V is logged as 5.251 V. Text such as `7.2 V` or `7,213` is quoted as it was typed, and names no suspects. Text that might be good, or has no number in it, such as `OL`, gets only the hint.
 - Each change of limits goes on the record, and strikes any pass that breaks the new ones.
 - Opening the page, even in a second tab, interrupts a powered step, since the page can't tell that someone was watching.
 - A repair can't be unmarked. One that was marked by mistake costs its rechecks.
@@ -54,7 +63,7 @@ The chime's sound, the page breaks on paper and recovery from a browser's crash 
 
 | In site/src | |
 |-|-|
-| rules/ | The rules and their claims, with no vars or views. Start at sheet.stet |
+| rules/ | The rules and their claims, with no vars or views. Start at sheet.stet. For the claims, effects.stet says what each action does |
 | machines/ | The three plans, and their practice faults |
 | bench.stet | The saved state and the soak's timer |
 | wording.stet | The record's sentences |

@@ -12,7 +12,7 @@ import ./views/record { Record }
 import ./views/repairs { Repairs }
 import ./wording
 
-// No handler erases a record without a yes.
+// No handler starts a blank sheet without a yes.
 claim before Workshop.start_blank_sheet() { dialog.confirm returned true }
 
 view Page() {
