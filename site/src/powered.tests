@@ -187,6 +187,16 @@ test "a failure's warning, suspect and stamp outlast a retry that's cut short by
   expect warning(tab) == "" and tab.count(css(".part.suspect")) == 0
 }
 
+test "a new keyboard socket doesn't clear the warning of a chip that ran hot" {
+  set_time_limit(120s)
+  tab = open_at_soak()
+  run_powered(tab, ["12", "950", "90"])
+  replace_part(tab, "J2, keyboard socket", "Cracked")
+  tick_and_pass(tab)
+  expect warning(tab).starts_with("Failed: U6 warmth read 90 °C")
+  expect tab.texts(css(".part.suspect")) == ["U6"] and lines(tab, "failed") == "6.1"
+}
+
 test "a report of smoke outlasts a retry that's stopped" {
   tab = start_soak()
   for button in ["Something's wrong", "The power is off", "Switch on", "Stop", "The power is off"] {
