@@ -97,7 +97,8 @@ pub fn unmended_failures(log: [Entry], step: Step) -> List<Attempt> {
   log[start..].filter_map(entry => entry.failure_of(step))
 }
 
-// Only a pass, or a new part that the step relies on, mends a failure. An interrupted try doesn't.
+// Only a pass, or a new part that may have been its cause, mends a failure. An interrupted try
+// doesn't.
 spec fn is_unmended(log: [Entry], index: Int, step: Step) -> Bool {
   require 0 <= index < log.size
 
@@ -106,8 +107,16 @@ spec fn is_unmended(log: [Entry], index: Int, step: Step) -> Bool {
     and attempt.outcome is :bad_reading | :fault(_)
     and every later in index + 1..log.size {
       not log[later].is_pass_of(step)
-        and not (log[later].event is :repair(part, _) and step.relies_on.has(part))
+        and not (log[later].event is :repair(part, _) and is_cause(part, attempt, step))
     }
+}
+
+// A warning against switching on goes only with a part that the bad reading itself pointed to.
+spec fn is_cause(part: Str, failure: Attempt, step: Step) -> Bool {
+  step.relies_on.has(part)
+    and (step.power == :unpowered or any reading in failure.readings {
+      not reading.limits.allow(reading.value) and reading.prompt.gauge.suspects.has(part)
+    })
 }
 
 fn Entry.mends(self, step: Step) -> Bool {
