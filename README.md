@@ -25,7 +25,7 @@ These are proved of the code in site/src/rules, for any plan and any history. Th
 - **A bad reading ends its step at once, without a pass.** With the power on, this is proved from the typed text, for any plain number of up to nine digits and nine decimals, such as `-7.2134`. However a powered step ends, the sheet calls for power off, and takes nothing else until you say that it's off.
 - **The log gets what was given.** A reading of up to three decimals is kept exactly, with its time and its limits. A failed or interrupted try keeps all its readings, and a good reading in the last box earns the pass. A reading that comes too late interrupts its soak, and isn't kept.
 - **An interrupted soak earns no pass, and the next one starts empty.** A soak passes only with a good reading in every box. On the real clock, each has to be taken within three minutes after it's due.
-- **A failure counts until its step passes, or a part that the step relies on is replaced.** Until then the step's line carries it, and is never stamped Open.
+- **A failure counts until its step passes, or a part that may have caused it is replaced.** For a powered step, that has to be a suspect of the bad reading. For any other, it's a part that the step relies on. Until then the step's line carries it, and is never stamped Open.
 - **A sheet's log only grows,** so a struck entry is never altered or dropped. A struck line keeps its pass, and its reason is an entry that undoes that pass. Only a blank sheet, or the end of practice, discards a log. That no handler starts a blank sheet without a yes is proved too, on Stet's experimental model of a page.
 - **No standing pass has a reading outside the current limits.** Changing a limit strikes only the passes that break it, and never makes a pass or brings one back. No voltage limit can be set past 30 V.
 - **Practice never changes a real sheet,** and a real sheet never runs on the fast clock.
@@ -52,7 +52,7 @@ The chime's sound, the page breaks on paper and a real crash of the browser aren
 ## Where the brief was silent
 
 - A repair strikes only the passes that relied on that part. Later passes stand, but no step that needs a struck one opens, however indirectly it needs it.
-- A failed step can be tried again without a repair, since a probe may have slipped. The failure stays on the record. The card warns of the latest one and names the suspects of them all, during a retry too, until the step passes or any part that it relies on is replaced.
+- A failed step can be tried again without a repair, since a probe may have slipped. The failure stays on the record. The card warns of the latest one and names the suspects of them all, during a retry too, for as long as they count. A powered failure that names no suspects, such as smoke, counts until the step passes.
 - A box holds three decimals, and other text gets a hint. But with the power on, text that's plainly a bad reading fails the step. Extra decimals are rounded, though never onto the limit, so 5.2504 V is logged as 5.251 V. Text such as `7.2 V` or `7,213` is quoted as it was typed, and names no suspects. Text that might be good, or has no number in it, such as `OL`, gets only the hint.
 - Each change of limits goes on the record, and strikes any pass that breaks the new ones.
 - Opening the page, even in a second tab, interrupts a powered step, since the page can't tell that someone was watching.

@@ -48,7 +48,7 @@ test "a line keeps its failed tries beside its pass" {
   expect outcomes == [Outcome.fault("Green crust"), :passed]
 }
 
-test "a failed line opens again once a part that it relies on is replaced" {
+test "an unpowered line that failed opens again once a part that it relies on is replaced" {
   var sheet = sheet_after([])
   sheet.begin(toy_step("look"), after(0s))
   sheet.report_fault("Green crust", after(0s))
@@ -76,4 +76,16 @@ test "a later failure adds its suspects to an earlier one's, until the step pass
   expect Form(sheet).line_of(toy_step("power")).suspects() == ["U1", "C1"]
   pass(edit sheet, "power")
   expect Form(sheet).line_of(toy_step("power")).suspects().is_empty()
+}
+
+test "a new part mends only the powered failures that pointed to it, and never a report of smoke" {
+  var sheet = sheet_after(["look", "ohms"])
+  fail_power(edit sheet, [7])
+  fail_power(edit sheet, [5, 90])
+  fail_power(edit sheet, [])
+  sheet.replace_part("C1", "Short", after(0s))
+  expect Form(sheet).line_of(toy_step("power")).suspects() == ["U1"]
+  sheet.replace_part("U1", "Hot", after(0s))
+  left = Form(sheet).line_of(toy_step("power")).failures
+  expect left.map(it => it.outcome) == [Outcome.fault("Smoke")]
 }

@@ -93,8 +93,13 @@ pub fn unmended_failures(log: [Entry], step: Step) -> List<Attempt> {
     }
   }
 
-  start = log.find_last_where(entry => entry.mends(step)) else 0
-  log[start..].filter_map(entry => entry.failure_of(step))
+  var failures = List<Attempt>()
+  for index, entry in log {
+    failure = entry.failure_of(step) else continue
+    if not log[index + 1..].any(later => later.mends(failure, step)) { failures.push(failure) }
+  }
+
+  failures
 }
 
 // Only a pass, or a new part that may have been its cause, mends a failure. An interrupted try
@@ -119,8 +124,10 @@ spec fn is_cause(part: Str, failure: Attempt, step: Step) -> Bool {
     })
 }
 
-fn Entry.mends(self, step: Step) -> Bool {
-  if @event is :repair(part, _) { step.relies_on.has(part) } else { @is_pass_of(step) }
+fn Entry.mends(self, failure: Attempt, step: Step) -> Bool {
+  :repair(part, _) = @event else return @is_pass_of(step)
+  is_suspect = failure.readings.any(it => not it.is_good() and it.prompt.gauge.suspects.has(part))
+  step.relies_on.has(part) and (is_suspect or not step.is_powered())
 }
 
 fn Entry.failure_of(self, step: Step) -> Attempt? {
