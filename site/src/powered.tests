@@ -133,6 +133,18 @@ test "an interrupted soak starts over, and what it had read stays on the record"
   expect boxes(tab).is_empty() and tab.is_visible("+12 V rail at 0 min")
 }
 
+test "a bad reading that's a moment too late still fails the soak, and goes on the record" {
+  set_time_limit(120s)
+  tab = open_at_soak()
+  tab.click("Switch on")
+  wait(3m + 400ms)
+  record(tab, ["15"])
+  expect dialog_text(tab)
+    == "Power off now | Failed: +12 V rail read 15.00 V, above its limit of 12.60 V."
+  tab.click("The power is off")
+  expect lines(tab, "failed") == "6.1" and tab.texts(css(".box.bad")) == ["11.12", "15.00"]
+}
+
 test "a reload interrupts a powered step that isn't a soak too" {
   tab = open_at_rail()
   tab.reload()
