@@ -126,10 +126,11 @@ pub spec fn is_bad_under_power(sheet: Sheet, prompt: Prompt, typed: Str) -> Bool
     and is_outside(number, sheet.limits(prompt.gauge))
 }
 
-// A try that didn't pass is logged, and given as the reason to switch off.
+// A failed try is logged, and given as the reason to switch off. An interruption won't do, since it
+// leaves no warning.
 pub spec fn calls_for_power_off(before: Sheet, after: Sheet, now: Moment) -> Bool {
   after.bench is :awaiting_power_off(attempt)
-    and attempt.outcome is not :passed
+    and attempt.outcome is :bad_reading | :fault(_)
     and after.log == before.log + [Entry { at: now, event: :attempt(attempt) }]
 }
 
