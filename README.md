@@ -22,8 +22,8 @@ These are proved of the code in site/src/rules, for any plan and any history. Th
 
 - **A step runs only when all that it needs has passed** since the last repair of any part that those checks rely on. A step that's cleared and hasn't yet passed can always begin, if the bench is idle. No sheet is finished with a check that's older than a part it relies on.
 - **A repair strikes every standing pass that relied on the part, and no other.** It gets a new section, which lists just those checks. No part can be marked during a step.
-- **A bad reading ends its step at once, without a pass.** With the power on, this is proved from the typed text, for any plain number of up to nine digits and nine decimals, such as `-7.2134`. However a powered step ends, the sheet calls for power off, and takes nothing else until you say that it's off.
-- **The log gets what was given.** A reading of up to three decimals is kept exactly, with its time and its limits. A failed or interrupted try keeps all its readings, and a good reading in the last box earns the pass. A reading that comes too late interrupts its soak, and isn't kept.
+- **A bad reading fails its step at once.** With the power on, this is proved from the typed text, for any plain number of up to nine digits and nine decimals, such as `-7.2134`. However a powered step ends, the sheet calls for power off, and takes nothing else until you say that it's off.
+- **The log gets what was given.** A reading of up to three decimals is kept exactly, with its time and its limits. A failed or interrupted try keeps all its readings, and a good reading in the last box earns the pass. A good reading that comes too late interrupts its soak, and isn't kept. A bad one still fails it.
 - **An interrupted soak earns no pass, and the next one starts empty.** A soak passes only with a good reading in every box. On the real clock, each has to be taken within three minutes after it's due.
 - **A failure counts until its step passes, or a part that may have caused it is replaced.** For a powered step, that has to be a suspect of the bad reading. For any other, it's a part that the step relies on. Until then the step's line carries it, and is never stamped Open.
 - **A sheet's log only grows,** so a struck entry is never altered or dropped. A struck line keeps its pass, and its reason is an entry that undoes that pass. Only a blank sheet, or the end of practice, discards a log. That no handler starts a blank sheet without a yes is proved too, on Stet's experimental model of a page.

@@ -78,7 +78,7 @@ pub spec fn ends_run(
 }
 
 // A bad reading fails the step, a good one in the last box passes it, and any other joins the run.
-// A soak that's already overdue is interrupted, and doesn't get the reading.
+// But a good one that's overdue interrupts its soak, and isn't kept.
 pub spec fn takes_reading(
   before: Sheet,
   after: Sheet,
@@ -90,10 +90,10 @@ pub spec fn takes_reading(
   limits = before.limits(prompt.gauge)
   reading = Reading { prompt, value, limits, at: now }
 
-  if run.is_overdue(now) {
-    ends_run(before, after, :interrupted(:reading_missed), [], now)
-  } else if value < limits.low or value > limits.high {
+  if value < limits.low or value > limits.high {
     ends_run(before, after, :bad_reading, [reading], now)
+  } else if run.is_overdue(now) {
+    ends_run(before, after, :interrupted(:reading_missed), [], now)
   } else if run.readings.size + 1 == run.step.prompts().size {
     ends_run(before, after, :passed, [reading], now) and after.has_passed(run.step)
   } else {

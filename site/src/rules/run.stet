@@ -72,7 +72,8 @@ pub fn Run.time_to_wait(self, now: Moment) -> Duration {
 
 // Returns the finished attempt if this reading ends the run, by being bad or by being the last.
 pub fn Run.add(edit self, prompt: Prompt, value: Amount, limits: Limits, now: Moment) -> Attempt? {
-  proved require @next_prompt() == prompt and not @is_waiting(now) and not @is_overdue(now)
+  proved require @next_prompt() == prompt and not @is_waiting(now)
+  proved require if @is_overdue(now) { not limits.allow(value) }
 
   reading = Reading { prompt, value, limits, at: now }
   if not reading.is_good() {

@@ -149,8 +149,9 @@ pub fn Sheet.take_reading(edit self, prompt: Prompt, value: Amount, now: Moment)
   }
 
   var run = @run_asking_for(prompt, now)
-  if run.is_overdue(now) { return @interrupt(:reading_missed, now) }
-  match run.add(prompt, value, @limits(prompt.gauge), now) {
+  limits = @limits(prompt.gauge)
+  if limits.allow(value) and run.is_overdue(now) { return @interrupt(:reading_missed, now) }
+  match run.add(prompt, value, limits, now) {
     some(attempt) => @finish(run.step, attempt, now)
     none => @bench = :running(run)
   }
