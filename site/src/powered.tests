@@ -73,6 +73,17 @@ test "a bad reading that won't go in its box calls for power off, and is quoted 
     == "Power off now | Failed: +5 V rail read “{typed}”, outside its limits of 4.75 to 5.25 V."
 }
 
+test "too much current calls for power off when it's typed as the supply or the meter shows it" {
+  set_time_limit(120s)
+  tab = open_tab("/")
+  record(tab, ["1900"])
+  tab.click("Switch on")
+  typed = each("1.5 A", "OL")
+  record(tab, [typed])
+  expect dialog_text(tab)
+    == "Power off now | Failed: Supply current read “{typed}”, outside its limits of 800 to 1150 mA."
+}
+
 test "a slip of typing that may be a good reading gets a hint, and the step goes on" {
   tab = open_at_rail()
   for typed in ["5.0123", "5,013", "5.o1", ""] {
