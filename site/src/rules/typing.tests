@@ -37,3 +37,43 @@ test "text is surely outside its limits only if it is however it's read" {
     expect (typed, is_surely_outside(typed, :milliamps, current)) == (typed, false)
   }
 }
+
+// Each is a way to write a unit, and how many places that moves the point from the box's own.
+table Writing | unit: Unit | ending: Str | shift: Int {
+  volt        | :volts     | "V"         | 0
+  volts       | :volts     | " volts"    | 0
+  direct      | :volts     | " V DC"     | 0
+  pasted      | :volts     | "\u{a0}V"   | 0
+  millivolts  | :volts     | " mV"       | 3
+  milliamps   | :milliamps | " mA"       | 0
+  amp         | :milliamps | " A"        | -3
+  amps        | :milliamps | " Amps"     | -3
+  celsius     | :celsius   | " °C"       | 0
+  letter      | :celsius   | "C"         | 0
+  ring        | :celsius   | "°"         | 0
+  degrees     | :celsius   | " degrees"  | 0
+  ohms        | :ohms      | " Ω"        | 0
+  megahertz   | :megahertz | " MHz"      | 0
+  kilohertz   | :megahertz | "kHz"       | 3
+  hertz       | :megahertz | " Hz"       | 6
+}
+
+type Millionths = Int where -20_000_000 <= it <= 20_000_000
+
+test "a number with its unit, however that's written, is outside just when it's past a limit" (
+  distance: Millionths,
+) {
+  limits = Limits { low: 1.001, high: 8.13 }
+  for millionths in [1_001_000, 8_130_000].flat_map(limit => [limit, limit + distance]) {
+    for writing in Writing.all {
+      places = 7 - writing.shift
+      (digits, one) = (millionths.abs() * 10, 10.pow(places))
+      for minus in ["-", "−", "–", "- "] {
+        sign = if millionths < 0 { minus } else { "" }
+        typed = "{sign}{digits / one}.{(digits % one).zero_pad(places)}{writing.ending}"
+        is_bad = millionths < 1_001_000 or millionths > 8_130_000
+        expect (typed, is_surely_outside(typed, writing.unit, limits)) == (typed, is_bad)
+      }
+    }
+  }
+}
