@@ -7,11 +7,15 @@ pub type Exact = Decimal(9)
 // How many of an Exact's units make one of an Amount's.
 const scale = 1_000_000
 
+const number_characters = ascii_set("+-0123456789.,e")
+
 pub spec fn is_outside(number: Exact, limits: Limits) -> Bool {
   number.units < limits.low.units * 1_000_000 or number.units > limits.high.units * 1_000_000
 }
 
-fn tidy(typed: Str) -> Text { typed.trim().replace("−", "-") }
+fn tidy(typed: Str) -> Text {
+  typed.replace("\u{a0}", " ").trim().replace("−", "-").replace("–", "-").replace("- ", "-")
+}
 
 // A comma is taken as a decimal mark, unless it might be marking thousands, as in "1,200".
 fn read_exact(typed: Str) -> Exact? {
@@ -49,8 +53,25 @@ pub fn read_bad_amount(typed: Str, limits: Limits) -> Amount? {
   none
 }
 
+// What may follow a number, in lower case and without spaces, and the exponent that brings it to
+// the box's unit. Multiplying a float instead could tip a number that's on a limit past it.
+table exponent_for(unit: Unit, ending: Str) -> Str? {
+  _          | ""                                => ""
+  :volts     | "v" or "vdc" or "volt" or "volts" => ""
+  :volts     | "mv"                              => "e-3"
+  :milliamps | "ma" or "milliamps"               => ""
+  :milliamps | "a" or "amp" or "amps"            => "e3"
+  :celsius   | "°c" or "c" or "°" or "degrees"   => ""
+  :ohms      | "Ω" or "ohms"                     => ""
+  :megahertz | "mhz"                             => ""
+  :megahertz | "khz"                             => "e-3"
+  :megahertz | "hz"                              => "e-6"
+  _          | _                                 => none
+}
+
 // Whether text that won't go in a box is outside the limits whatever it means. It may be too large,
-// end with its unit, or have a comma that could mark either decimals or thousands.
+// end with a unit, have a comma that could mark either decimals or thousands, or be what a meter
+// shows when it's over its range.
 pub fn is_surely_outside(typed: Str, unit: Unit, limits: Limits) -> Bool {
   claim if Exact.read(typed) is some(number) { result == is_outside(number, limits) }
 
@@ -59,12 +80,16 @@ pub fn is_surely_outside(typed: Str, unit: Unit, limits: Limits) -> Bool {
   }
 
   lowered = tidy(typed).lower_ascii()
-  text = (lowered.strip_suffix(unit.symbol.lower_ascii()) else lowered).trim()
+  if lowered.replace(".", "").replace("-", "") is "ol" | "0l" { return true }
+
+  end = lowered.skip(0, number_characters)
+  text = lowered[..end]
+  exponent = exponent_for(unit, lowered[end..].replace(" ", "")) else return false
   var spellings: List<Text> = [text.replace(",", ".")]
   if text.split(',').list()[1..].all(group => group.cut('.').0.size == 3) {
     spellings.push(text.replace(",", ""))
   }
 
-  meanings = spellings.filter_map(it => it.to_float())
+  meanings = spellings.filter_map(it => "{it}{exponent}".to_float())
   not meanings.is_empty() and meanings.all(it => it < F64(limits.low) or it > F64(limits.high))
 }

@@ -33,9 +33,13 @@ test "text is surely outside its limits only if it is however it's read" {
     expect (typed, is_surely_outside(typed, :milliamps, current)) == (typed, true)
   }
 
-  for typed in ["", "OL", "mA", "1,000", "1,000.5", "950,0001", "95,,00", "1150 mA", "0.95 A"] {
+  for typed in ["", "1500 V", "mA", "1,000", "1,000.5", "950,0001", "95,,00", "1150 mA", "0.95 A"] {
     expect (typed, is_surely_outside(typed, :milliamps, current)) == (typed, false)
   }
+}
+
+test "a meter that's over its range is outside the limits" {
+  expect is_surely_outside(each("OL", "ol", "0L", "O.L", "-OL"), :volts, rail.usual_limits)
 }
 
 // Each is a way to write a unit, and how many places that moves the point from the box's own.
