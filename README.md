@@ -57,7 +57,7 @@ The chime's sound, the page breaks on paper and a real crash of the browser aren
 - Each change of limits goes on the record, and strikes any pass that breaks the new ones.
 - Opening the page, even in a second tab, interrupts a powered step, since the page can't tell that someone was watching.
 - A repair can't be unmarked. One that was marked by mistake costs its rechecks.
-- A saved sheet keeps the plan that it began with, so changing a machine's file affects only new visitors.
+- A sheet that's been written on keeps the steps, needs and gauges that it began with. But if a step has since come to rely on another part, so does the saved one, and an earlier repair of that part strikes its pass. A blank sheet always has today's plan.
 
 ## The code
 

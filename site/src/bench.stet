@@ -6,13 +6,13 @@ import ./machines/catalog
 import ./rules/form { Form }
 import ./rules/plan { Step }
 import ./rules/sheet { Refusal }
-import ./rules/workshop { Action }
+import ./rules/workshop { Action, Workshop }
 
 // The area `:unsent` outlasts a crash, which would otherwise lose a repair that was just marked.
 live saved =
   storage.slot("workshop", catalog.first_workshop(), area: :unsent, on.outside_change: catch_up())
 
-pub live workshop = @saved.value
+pub live workshop = @saved.value.updated(catalog.plans)
 pub live is_unreadable = @saved.is_unreadable
 pub live sheet = @workshop.sheet()
 pub live form = Form(@sheet)
@@ -41,18 +41,21 @@ pub fn pick(step: Step) { @picked = step.number }
 
 fn explain(refusal: Refusal) { toasts.show(refusal.message, kind: :warning) }
 
+fn change(make_change: pure fn(edit Workshop) fails Refusal) {
+  @saved.change(it => {
+    it = it.updated(catalog.plans)
+    make_change(edit it)
+  })
+}
+
 pub fn select(index: Int) {
   @picked = none
-  @saved.change(it => it.select(index)) catch refusal { explain(refusal) }
+  change(it => it.select(index)) catch refusal { explain(refusal) }
 }
 
 pub fn set_practice(is_wanted: Bool) {
   @picked = none
-  @saved.change(it => if is_wanted {
-    it.start_practice()
-  } else {
-    it.end_practice()
-  }) catch refusal {
+  change(it => if is_wanted { it.start_practice() } else { it.end_practice() }) catch refusal {
     explain(refusal)
   }
 }
@@ -75,7 +78,7 @@ pub action ask_for_blank_sheet() {
   }
 
   @picked = none
-  @saved.change(it => it.start_blank_sheet()) catch refusal { explain(refusal) }
+  change(it => it.start_blank_sheet()) catch refusal { explain(refusal) }
 }
 
 // Takes all of the actions, or else none of them and says why.
@@ -83,7 +86,7 @@ pub fn perform(actions: List<Action>) -> ignorable Bool {
   time = Clock.now()
   @now = time
   passed_before = @sheet.passed_count()
-  @saved.change(it => {
+  change(it => {
     for action in actions { it.apply(action, time) }
   }) catch refusal {
     // The reading's box has its own hint.

@@ -1,5 +1,6 @@
 import ./gauge { Amount }
 import ./log { Event, Outcome }
+import ./plan { Plan }
 import ./toy { after, pass, rail, sheet_after, toy_step }
 
 fn outline(sheet: Sheet) -> List<Text> {
@@ -88,4 +89,17 @@ test "a new part mends only the powered failures that pointed to it, and never a
   sheet.replace_part("U1", "Hot", after(0s))
   left = Form(sheet).line_of(toy_step("power")).failures
   expect left.map(it => it.outcome) == [Outcome.fault("Smoke")]
+}
+
+test "a mended plan adds the check that an earlier repair missed to that repair's section" {
+  var sheet = sheet_after(["look", "ohms"])
+  sheet.replace_part("X1", "Cracked", after(0s))
+  sheet.replace_part("B1", "Leaked", after(0s))
+  steps = sheet.plan.steps.map(it => Step {
+    ..it,
+    relies_on: if it.number == "ohms" { ["X1"] } else { [] },
+  })
+
+  expect outline(sheet.updated(Plan("Toy", "", sheet.plan.parts, steps)))[4..]
+    == ["7.1 ohms locked", "8.1 look open"]
 }

@@ -136,6 +136,34 @@ fn all_needs(step: Step, earlier: [Step]) -> List<Text> {
     .filter(number => step.needs.has(number) or direct.any(it => it.needs.has(number)))
 }
 
+// This plan, with each step also undone by whatever undoes it in `current`. Nothing is taken away,
+// since that could bring back a struck pass.
+pub fn Plan.as_strict_as(self, current: Plan) -> Plan {
+  claim result.steps.size == @steps.size
+  claim every i, step in @steps { is_tightened(step, result.steps[i], self, current) }
+
+  Plan { ..self, steps: @steps.map(step => @tightened(step, current)) }
+}
+
+fn Plan.tightened(self, step: Step, current: Plan) -> Step {
+  claim is_tightened(step, result, self, current)
+
+  newer = current.step(step.number) else return step
+  parts =
+    newer.relies_on.filter(label => @part(label) is not none and not step.relies_on.has(label))
+  Step { ..step, relies_on: step.relies_on + parts }
+}
+
+spec fn is_tightened(before: Step, after: Step, saved: Plan, current: Plan) -> Bool {
+  newer = current.step(before.number) else return after == before
+
+  after == Step { ..before, relies_on: after.relies_on } and every label: Text {
+    after.relies_on.has(label)
+      == (before.relies_on.has(label)
+        or (newer.relies_on.has(label) and saved.part(label) is not none))
+  }
+}
+
 pub fn Plan.step(self, number: Str) -> Step? { @steps.first_where(step => step.number == number) }
 
 pub fn Plan.part(self, label: Str) -> Part? { @parts.first_where(part => part.label == label) }

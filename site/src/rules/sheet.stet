@@ -81,6 +81,27 @@ pub fn Sheet.new(plan: Plan) -> Sheet { Sheet { plan, pace: :real } }
 
 pub fn Sheet.practice_copy(self) -> Sheet { Sheet { ..self, pace: :practice, bench: :idle } }
 
+// A saved sheet's plan may have been mended since. One that's been written on keeps its own steps,
+// which its log refers to, and one that's busy waits until the power is off.
+pub fn Sheet.updated(self, current: Plan) -> Sheet {
+  claim result.log == @log and result.bench == @bench and result.pace == @pace
+  claim identical(result.edited_limits, @edited_limits)
+  claim if @bench is :idle {
+    result.plan == (if @log.is_empty() { current } else { @plan.as_strict_as(current) })
+  }
+
+  // It never makes a pass, or brings one back.
+  claim every step in result.plan.steps {
+    if result.has_passed(step) {
+      @plan.steps.any(it => it.number == step.number and @has_passed(it))
+    }
+  }
+
+  if @bench is not :idle { return self }
+  if @log.is_empty() { return Sheet { ..self, plan: current } }
+  Sheet { ..self, plan: @plan.as_strict_as(current) }
+}
+
 pub fn Sheet.has_passed(self, step: Step) -> Bool { has_passed(@log, step) }
 
 pub fn Sheet.passed_count(self) -> Int { @plan.steps.count(step => @has_passed(step)) }

@@ -3,7 +3,7 @@ import json { Json }
 import ./effects { does, is_allowed }
 import ./gauge { Gauge, Limits }
 import ./log { Interruption }
-import ./plan { Prompt, Step }
+import ./plan { Plan, Prompt, Step }
 import ./sheet { Refusal, Sheet }
 
 pub type Action =
@@ -55,6 +55,19 @@ pub fn Workshop.new(sheets: List<Sheet>, selected: Int) -> Workshop {
   require sheets.all(sheet => sheet.pace == :real and sheet.bench is :idle)
 
   Workshop { sheets, selected }
+}
+
+// Brings each sheet into line with the plan that has its machine's name.
+pub fn Workshop.updated(take self, plans: [Plan]) -> Workshop {
+  claim result.selected == @selected and identical(result.put_aside, @put_aside)
+  claim result.sheets.map(sheet => sheet.log) == @sheets.map(sheet => sheet.log)
+
+  sheets = @sheets.map(sheet => {
+    current = plans.first_where(plan => plan.name == sheet.plan.name) else return sheet
+    sheet.updated(current)
+  })
+
+  Workshop { ..self, sheets }
 }
 
 pub fn Workshop.sheet(self) -> Sheet { @sheets[@selected] }
