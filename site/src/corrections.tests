@@ -1,5 +1,5 @@
 import test_tabs { css, open_tab }
-import ./helpers { choose_machine, lines, step_in_hand, tally }
+import ./helpers { choose_machine, lines, open_at_soak, record, step_in_hand, tally, tick_and_pass }
 
 with test_tabs
 
@@ -12,6 +12,17 @@ test "a doubtful pass is struck by hand, with its reason, and comes round again"
   expect tab.texts(css(".strike > span"))[1]
     == "Withdrew the pass of 2.1: Meter was on the wrong range"
   expect step_in_hand(tab) == "Step 8.1 · repeats 2.1 · no power"
+}
+
+test "a bank that's reseated after a doubt is checked for a short before it gets power" {
+  tab = open_at_soak()
+  tab.click("Step 4.2")
+  tab.type("If you doubt that pass, say why", "U4 sits proud")
+  tab.click("Strike it out")
+  tick_and_pass(tab)
+  expect step_in_hand(tab) == "Step 8.2 · repeats 4.4 · no power"
+  record(tab, ["200"])
+  expect step_in_hand(tab) == "Step 6.1 · powers the board"
 }
 
 test "a record is erased only after a yes" {
