@@ -110,3 +110,36 @@ test "no machine is finished with a new part that hasn't been through a warm soa
     expect (repair.part.label, is_soaked) == (repair.part.label, true)
   }
 }
+
+// The steps that are done again to finish the sheet, in order.
+fn finish(take sheet: Sheet) -> List<Step> {
+  var done = List<Step>()
+  while sheet.next_step() is some(step) {
+    pass(edit sheet, step.number)
+    done.push(step)
+  }
+
+  done
+}
+
+test "whatever has her reseat chips again, a check for a short comes before power or the end" {
+  plan = first_workshop().sheets[each(0..3)].plan
+  var finished = Sheet(plan)
+  for step in plan.steps { pass(edit finished, step.number) }
+
+  var doubted = List.filled(plan.steps.size, finished)
+  var repaired = List.filled(plan.parts.size, finished)
+  for i, step in plan.steps { doubted[i].withdraw(step, "Doubtful", after(0s)) }
+  for i, part in plan.parts { repaired[i].replace_part(part.label, "Worn", after(0s)) }
+
+  for sheet in doubted + repaired {
+    var unchecked = List<Text>()
+    for step in finish(sheet) {
+      if step.title.starts_with("Reseat") { unchecked.push(step.number) }
+      if step.gauges.any(gauge => gauge.unit == :ohms) { unchecked.clear() }
+      if step.power == :board { break }
+    }
+
+    expect unchecked == []
+  }
+}
