@@ -60,7 +60,9 @@ pub fn plan() -> Plan {
     steps.soak_dummy_load([plug, load_current, plug_warmth]),
     steps.reseat("4.1", "the logic bank", ["U1", "U2", "U3"], ["2.1", "2.2", "2.3"]),
     steps.reseat("4.2", "the RAM bank", ["U4", "U5"], ["4.1"]),
-    steps.recheck_rail("4.3", Gauge("+5 V to ground, reseated", :ohms, 400, 8000, chips), "4.2"),
+    steps.recheck_rail("4.3", Gauge("+5 V to ground, reseated", :ohms, 400, 8000, chips), [
+      "4.1", "4.2",
+    ]),
     steps.first_power(setting, [current, rail, bias], chips + power_parts, "4.3"),
     steps.check_clock(
       Gauge("Processor clock", :megahertz, 2.43, 2.49, ["X1", "U1"]),

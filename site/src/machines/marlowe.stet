@@ -71,7 +71,9 @@ pub fn plan() -> Plan {
     steps.reseat("4.1", "the logic bank", logic, ["2.1", "2.2", "2.3", "2.4"]),
     steps.reseat("4.2", "RAM bank A", ["U4", "U5"], ["4.1"]),
     steps.reseat("4.3", "RAM bank B", ["U6", "U7"], ["4.2"]),
-    steps.recheck_rail("4.4", Gauge("+5 V to ground, reseated", :ohms, 40, 600, chips), "4.3"),
+    steps.recheck_rail("4.4", Gauge("+5 V to ground, reseated", :ohms, 40, 600, chips), [
+      "4.1", "4.2", "4.3",
+    ]),
     steps.first_power(setting, [current, bias, rail, high_rail], chips + power_parts, "4.4"),
     steps.check_clock(
       Gauge("Processor clock", :megahertz, 1.98, 2.02, ["X1", "U2", "U1"]),

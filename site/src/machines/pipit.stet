@@ -49,7 +49,9 @@ pub fn plan() -> Plan {
     steps.soak_dummy_load([plug, load_current, plug_warmth]),
     steps.reseat("4.1", "the logic bank", ["U1", "U2", "U3"], ["2.1", "2.2"]),
     steps.reseat("4.2", "the RAM bank", ["U4", "U5"], ["4.1"]),
-    steps.recheck_rail("4.3", Gauge("+5 V to ground, reseated", :ohms, 60, 900, chips), "4.2"),
+    steps.recheck_rail("4.3", Gauge("+5 V to ground, reseated", :ohms, 60, 900, chips), [
+      "4.1", "4.2",
+    ]),
     steps.first_power(setting, [current, rail], chips + ["W1", "J1", "C1", "VR1", "C2"], "4.3"),
     steps.check_clock(
       Gauge("Processor clock", :megahertz, 3.2, 3.3, ["X1", "U2", "U1"]),

@@ -36,7 +36,7 @@ pub fn Entry.undoes(self, pass: Entry, step: Step) -> Bool {
     :attempt(_) => false
     :repair(part, _) => step.relies_on.has(part)
     :new_limits(gauge, _, limits) => pass.has_reading_outside(gauge, limits)
-    :withdrawal(number, _) => number == step.number
+    :withdrawal(number, _) => number == step.number or step.verifies.has(number)
   }
 }
 

@@ -39,6 +39,8 @@ pub data Step {
   needs: List<Text> = [],
   // The labels of the parts that a pass vouches for.
   relies_on: List<Text> = [],
+  // The numbers of the steps whose handiwork it checks. If one is withdrawn, this is repeated too.
+  verifies: List<Text> = [],
   // A step either has things to see to, or gauges to read at each of `minutes`.
   checklist: List<Text> = [],
   gauges: List<Gauge> = [],
@@ -151,17 +153,19 @@ fn Plan.tightened(self, step: Step, current: Plan) -> Step {
   newer = current.step(step.number) else return step
   parts =
     newer.relies_on.filter(label => @part(label) is not none and not step.relies_on.has(label))
-  Step { ..step, relies_on: step.relies_on + parts }
+  numbers = newer.verifies.filter(number => not step.verifies.has(number))
+  Step { ..step, relies_on: step.relies_on + parts, verifies: step.verifies + numbers }
 }
 
 spec fn is_tightened(before: Step, after: Step, saved: Plan, current: Plan) -> Bool {
   newer = current.step(before.number) else return after == before
 
-  after == Step { ..before, relies_on: after.relies_on } and every label: Text {
-    after.relies_on.has(label)
-      == (before.relies_on.has(label)
-        or (newer.relies_on.has(label) and saved.part(label) is not none))
-  }
+  after == Step { ..before, relies_on: after.relies_on, verifies: after.verifies }
+    and every name: Text {
+      is_new_part = newer.relies_on.has(name) and saved.part(name) is not none
+      after.relies_on.has(name) == (before.relies_on.has(name) or is_new_part)
+        and after.verifies.has(name) == (before.verifies.has(name) or newer.verifies.has(name))
+    }
 }
 
 pub fn Plan.step(self, number: Str) -> Step? { @steps.first_where(step => step.number == number) }

@@ -291,8 +291,11 @@ pub fn Sheet.withdraw(edit self, step: Step, reason: Str, now: Moment) {
     writes(old self, self, :withdrawal(step.number, reason.trim()), now)
   }
 
+  // It also strikes out any check of that step's handiwork, and no other pass.
   claim every other in @plan.steps {
-    if other.number != step.number { @has_passed(other) == old @has_passed(other) }
+    if succeeds and other.number != step.number {
+      @has_passed(other) == (old @has_passed(other) and not other.verifies.has(step.number))
+    }
   }
 
   if @bench is not :idle { fail Refusal.busy }
