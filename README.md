@@ -57,6 +57,7 @@ The chime's sound, the page breaks on paper and a real crash of the browser aren
 - A box holds three decimals, and other text gets a hint. But with the power on, text that's plainly a bad reading fails the step. Extra decimals are rounded, though never onto the limit, so 5.2504 V is logged as 5.251 V. Text such as `7.2 V`, `1.5 A`, `90C`, `7,213` or a meter's `OL` is quoted as it was typed, and names no suspects. Text that might be good, or can't be made out, gets only the hint.
 - Each change of limits goes on the record, and strikes any pass that breaks the new ones.
 - Opening the page, even in a second tab, interrupts a powered step, since the page can't tell that someone was watching.
+- A tab that hasn't yet heard of another's change to the sheet refuses the next press, says why, and catches up.
 - A repair can't be unmarked. One that was marked by mistake costs its rechecks.
 - A sheet that's been written on keeps the steps, needs and gauges that it began with. But if a step has since come to rely on another part, so does the saved one, and an earlier repair of that part strikes its pass. A blank sheet always has today's plan.
 

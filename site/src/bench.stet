@@ -5,7 +5,7 @@ import widgets/toasts
 import ./machines/catalog
 import ./rules/form { Form }
 import ./rules/plan { Step }
-import ./rules/sheet { Refusal }
+import ./rules/sheet { Refusal, Sheet }
 import ./rules/workshop { Action, Workshop }
 
 // The area `:unsent` outlasts a crash, which would otherwise lose a repair that was just marked.
@@ -41,21 +41,28 @@ pub fn pick(step: Step) { @picked = step.number }
 
 fn explain(refusal: Refusal) { toasts.show(refusal.message, kind: :warning) }
 
-fn change(make_change: pure fn(edit Workshop) fails Refusal) {
+// The newest save may be another tab's, which this one hasn't heard of yet. So a change is made
+// only if the sheet on the bench is still the one that she has `seen`.
+fn change(seen: Sheet, make_change: pure fn(edit Workshop) fails Refusal) {
   @saved.change(it => {
     it = it.updated(catalog.plans)
+    if it.sheet() != seen { fail Refusal.out_of_date }
     make_change(edit it)
   })
 }
 
 pub fn select(index: Int) {
   @picked = none
-  change(it => it.select(index)) catch refusal { explain(refusal) }
+  change(@sheet, it => it.select(index)) catch refusal { explain(refusal) }
 }
 
 pub fn set_practice(is_wanted: Bool) {
   @picked = none
-  change(it => if is_wanted { it.start_practice() } else { it.end_practice() }) catch refusal {
+  change(@sheet, it => if is_wanted {
+    it.start_practice()
+  } else {
+    it.end_practice()
+  }) catch refusal {
     explain(refusal)
   }
 }
@@ -73,12 +80,8 @@ pub action ask_for_blank_sheet() {
   )
 
   if not is_sure { return }
-  if @sheet != seen {
-    return toasts.show("Another tab changed the sheet, so nothing was erased.")
-  }
-
   @picked = none
-  change(it => it.start_blank_sheet()) catch refusal { explain(refusal) }
+  change(seen, it => it.start_blank_sheet()) catch refusal { explain(refusal) }
 }
 
 // Takes all of the actions, or else none of them and says why.
@@ -86,7 +89,7 @@ pub fn perform(actions: List<Action>) -> ignorable Bool {
   time = Clock.now()
   @now = time
   passed_before = @sheet.passed_count()
-  change(it => {
+  change(@sheet, it => {
     for action in actions { it.apply(action, time) }
   }) catch refusal {
     // The reading's box has its own hint.

@@ -48,4 +48,5 @@ test "nothing is done to a sheet that she wasn't looking at, and she's shown the
 
   expect saved(tab) == saved(other)
   expect tally(tab) == tally(other)
+  expect tab.is_visible("Another tab changed the sheet, so that wasn't done.")
 }

@@ -26,6 +26,7 @@ pub table Refusal | message: Str {
   no_reason       | "Give a reason, for the record."
   not_passed      | "That step has no pass to strike out."
   not_low_voltage | "This sheet is for low voltages, up to 30 V."
+  out_of_date     | "Another tab changed the sheet, so that wasn't done."
 }
 
 pub type Sheet {
