@@ -27,7 +27,8 @@ These are proved of the code in site/src/rules, for any plan and any history. Th
 - **An interrupted soak earns no pass, and the next one starts empty.** A soak passes only with a good reading in every box. On the real clock, each has to be taken within three minutes after it's due.
 - **A failure counts until its step passes, or a part that may have caused it is replaced.** For a powered step, that has to be a suspect of the bad reading. For any other, it's a part that the step relies on. Until then the step's line carries it, and is never stamped Open.
 - **A sheet's log only grows,** so a struck entry is never altered or dropped. A struck line keeps its pass, and its reason is an entry that undoes that pass. Only a blank sheet, or the end of practice, discards a log. That no handler starts a blank sheet without a yes is proved too, on Stet's experimental model of a page.
-- **No standing pass has a reading outside the current limits.** Changing a limit strikes only the passes that break it, and never makes a pass or brings one back. No voltage limit can be set past 30 V.
+- **No standing pass has a reading outside the current limits.** Changing a limit strikes only the passes that break it, and never makes a pass or brings one back. A limit past 30 V is refused for a gauge that's given as volts. That the dialog gives the plan's own gauge is only tested.
+- **A mended plan never alters a saved sheet's log, makes a pass or brings one back.** While its bench is idle, whatever undoes a step in today's plan undoes the saved step too, apart from a part that the saved board lacks.
 - **Practice never changes a real sheet,** and a real sheet never runs on the fast clock.
 
 ## What's checked at run time
@@ -38,16 +39,16 @@ A loaded sheet is also checked for a running step that isn't the plan's or isn't
 
 ## What's only tested
 
-- That the three plans name the right needs, parts and readings. A table gives the passes that each part undoes. Apart from it, every new capacitor, regulator, coil or chip has to be checked for a short before power, and a new lead for polarity. The usual limits are only held to broad bounds.
+- That the three plans name the right needs, parts and readings. A table gives the passes that each part undoes. Apart from it, every new capacitor, regulator, coil or chip has to be checked for a short before power, as has any bank that's reseated again, and a new lead for polarity. The usual limits are only held to broad bounds.
 - Noticing an interruption: Stop, a missed reading, a reload, a newly opened tab, or a save that comes back after the page has opened.
 - Numbering the lines, putting each try on the right one, choosing the card's line, naming suspects, and the lists of passes at stake. The lines and those lists are also compared with a separate model, over random sessions.
 - Typed text that isn't a plain number, such as one with spaces, a comma, a typeset minus or a unit, and what's logged for a bad reading that won't go in its box.
 - That each control sends the right action, and that a checklist passes only with every point ticked.
 - The practice clock's speed, and the pretend meter.
 - What the page shows: readings, drift plots, warnings, the call for power off, the printout and the layout on a phone.
-- Saving, and two tabs at once.
+- Saving, matching each saved sheet with today's plan, two tabs at once, and refusing a change from a tab that's behind.
 
-The chime's sound, the page breaks on paper and a real crash of the browser aren't tested.
+The chime's sound, the page breaks on paper and a real crash of the browser have no tests, and have only been tried by hand in Chromium.
 
 ## Where the brief was silent
 
