@@ -15,6 +15,7 @@ test "a doubtful pass is struck by hand, with its reason, and comes round again"
 }
 
 test "a bank that's reseated after a doubt is checked for a short before it gets power" {
+  set_time_limit(120s)
   tab = open_at_soak()
   tab.click("Step 4.2")
   tab.type("If you doubt that pass, say why", "U4 sits proud")
