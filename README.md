@@ -7,6 +7,17 @@ It's written in Stet, whose pages are experimental, and has been tried only in C
     stet run --watch    # serves the page
     stet prove --thorough && stet test --thorough --scripts
 
+## Questions for the owner
+
+The brief is silent on these, and each could do harm as it stands.
+
+- **Should every powered step give the supply's setting?** Only 3.1 and 5.1 do. Someone who turns from the 9 V Marlowe to the 6 V Halcyon's soak is told just to switch on.
+- **Should a failure lock the power until there's a repair?** Even after smoke, the step can be tried again. The warning shows only on that step, and not on a powered recheck that comes before it.
+- **Should some limits be out of bounds?** Only 30 V is enforced, so they can be widened until a dead short or a reversed lead passes. The change does go on the record.
+- **Should every rail be checked after reseating?** Only +5 V is, though the Marlowe's RAM and the Halcyon's screen driver sit on others too.
+- **Should `OL` go on the record in a check for shorts?** It gets a hint, so the step doesn't pass, but the open circuit isn't written down.
+- **Should records have a backup?** The printout is the only copy outside the browser, and the page can't recover records that it reports as unreadable.
+
 ## Using it
 
 - **Do what the top card says.** The numbered buttons pick another step. On one that has passed, you can strike out a pass that you doubt.
@@ -57,7 +68,7 @@ The chime's sound, the page breaks on paper and a real crash of the browser have
 - A failed step can be tried again without a repair, since a probe may have slipped. The failure stays on the record. The card warns of the latest one and names the suspects of them all, during a retry too, for as long as they count. A powered failure that names no suspects, such as smoke, counts until the step passes.
 - A box holds three decimals, and other text gets a hint. But with the power on, text that's plainly a bad reading fails the step. Extra decimals are rounded, though never onto the limit, so 5.2504 V is logged as 5.251 V. Text such as `7.2 V`, `1.5 A`, `90C`, `7,213` or a meter's `OL` is quoted as it was typed, and names no suspects. Text that might be good, or can't be made out, gets only the hint.
 - Each change of limits goes on the record, and strikes any pass that breaks the new ones.
-- Opening the page, even in a second tab, interrupts a powered step, since the page can't tell that someone was watching.
+- Opening the page, even in a second tab, interrupts a powered step, since the page can't tell that someone was watching. Coming Back to a page that the browser kept alive doesn't, so long as no reading was missed.
 - A tab that hasn't yet heard of another's change to the sheet refuses the next press, says why, and catches up.
 - A repair can't be unmarked. One that was marked by mistake costs its rechecks.
 - A sheet that's been written on keeps the steps, needs and gauges that it began with. But if a step has since come to rely on another part, so does the saved one, and an earlier repair of that part strikes its pass. A blank sheet always has today's plan.
