@@ -47,3 +47,13 @@ pub fn replace_part(tab: BrowserTab, part: Str, reason: Str) {
   tab.type("Why was it replaced?", reason)
   tab.click("Mark as replaced")
 }
+
+// What the page saved of a Marlowe at its soak, back when 4.4 read only +5 V.
+pub const old_marlowe: Str = embed "old_marlowe.json"
+
+pub fn open_saved(saved: Str) -> BrowserTab {
+  tab = open_tab("/")
+  tab.store(:unsent, "workshop", saved)
+  tab.reload()
+  tab
+}
