@@ -1,5 +1,8 @@
 // Steps and questions that the page tests share.
+import json
 import test_tabs { BrowserTab, css, open_tab }
+import ./rules/sheet { Sheet }
+import ./rules/workshop { Workshop }
 
 pub fn choose_machine(tab: BrowserTab, name: Str) { tab.click(css("[role=tab]", showing: name)) }
 
@@ -56,4 +59,9 @@ pub fn open_saved(saved: Str) -> BrowserTab {
   tab.store(:unsent, "workshop", saved)
   tab.reload()
   tab
+}
+
+// The page takes the sheet as if another tab had saved it.
+pub fn put_on_bench(tab: BrowserTab, sheet: Sheet) {
+  tab.store(:unsent, "workshop", json.encode(Workshop([sheet], 0)))
 }

@@ -1,6 +1,11 @@
 // What she's told about the supply before she switches it on.
 import test_tabs { BrowserTab, css, open_tab }
-import ./helpers { choose_machine, old_marlowe, open_saved, run_powered, step_in_hand }
+import ./helpers {
+  choose_machine, old_marlowe, open_saved, put_on_bench, run_powered, step_in_hand,
+}
+import ./machines/catalog
+import ./rules/sheet { Sheet }
+import ./rules/toy { after, pass }
 
 with test_tabs
 
@@ -22,4 +27,30 @@ test "a sheet that was saved with no setting on its soak gives one" {
   tab = open_saved(old_marlowe)
   expect step_in_hand(tab) == "Step 6.1 · powers the board"
   expect setup(tab) == "Set the supply to 9.0 V with a 1.5 A limit. Lead W1 goes to the machine."
+}
+
+test "every powered step and recheck gives its own machine's setting, and says where W1 goes" {
+  set_time_limit(5m)
+  (machine, setting, load) = each(
+    (0, "9.0 V with a 0.8 A limit", "15 Ω, 10 W"),
+    (1, "9.0 V with a 1.5 A limit", "8.2 Ω, 25 W"),
+    (2, "6.0 V with a 0.25 A limit", "47 Ω, 2 W"),
+  )
+
+  tab = open_tab("/")
+  var sheet = Sheet(catalog.plans[machine])
+  for is_recheck in [false, true] {
+    for step in catalog.plans[machine].steps {
+      if is_recheck and not step.is_powered() { continue }
+      if is_recheck { sheet.withdraw(step, "Doubtful", after(0s)) }
+      if step.is_powered() {
+        put_on_bench(tab, sheet)
+        place = if step.section == :supply { "a dummy load of {load}" } else { "the machine" }
+        expect step_in_hand(tab).contains(step.number) and tab.is_visible("Switch on")
+        expect setup(tab) == "Set the supply to {setting}. Lead W1 goes to {place}."
+      }
+
+      pass(edit sheet, step.number)
+    }
+  }
 }
