@@ -11,7 +11,6 @@ It's written in Stet, whose pages are experimental, and has been tried only in C
 
 The brief is silent on these, and each could do harm as it stands.
 
-- **Should every powered step give the supply's setting?** Only 3.1 and 5.1 do. Someone who turns from the 9 V Marlowe to the 6 V Halcyon's soak is told just to switch on.
 - **Should a failure lock the power until there's a repair?** Even after smoke, the step can be tried again. The warning shows only on that step, and not on a powered recheck that comes before it.
 - **Should some limits be out of bounds?** Only 30 V is enforced, so they can be widened until a dead short or a reversed lead passes. The change does go on the record.
 - **Should every rail be checked after reseating?** Only +5 V is, though the Marlowe's RAM and the Halcyon's screen driver sit on others too.
@@ -21,6 +20,7 @@ The brief is silent on these, and each could do harm as it stands.
 ## Using it
 
 - **Do what the top card says.** The numbered buttons pick another step. On one that has passed, you can strike out a pass that you doubt.
+- **Before you switch on, set the supply as the card says.** Every powered step and recheck gives its machine's setting, and says where lead W1 goes.
 - **When you've fitted a new part, press it on the board diagram.** You'll see which passes it undoes before you confirm.
 - **Limits** edits what counts as a good reading. **Print** prints the record, with the board. **Blank sheet** erases that machine's record.
 - **With no machine to hand, turn on the practice clock.** A minute passes in a second, the clock waits while you take readings, and a pretend meter fills in the boxes. Each machine hides faults to find. Practice is done on copies, which are thrown away when you turn it off.
@@ -56,7 +56,7 @@ A loaded sheet is also checked for a running step that isn't the plan's or isn't
 - Typed text that isn't a plain number, such as one with spaces, a comma, a typeset minus or a unit, and what's logged for a bad reading that won't go in its box.
 - That each control sends the right action, and that a checklist passes only with every point ticked.
 - The practice clock's speed, and the pretend meter.
-- What the page shows: readings, drift plots, warnings, the call for power off, the printout and the layout on a phone.
+- What the page shows: the supply's setting, readings, drift plots, warnings, the call for power off, the printout and the layout on a phone.
 - Saving, matching each saved sheet with today's plan, two tabs at once, and refusing a change from a tab that's behind.
 
 The chime's sound, the page breaks on paper and a real crash of the browser have no tests, and have only been tried by hand in Chromium.

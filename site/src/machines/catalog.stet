@@ -4,8 +4,22 @@ import ../rules/workshop { Workshop }
 import ./halcyon
 import ./marlowe
 import ./pipit
+import ./steps { Supply }
 
-pub const plans: List<Plan> = [pipit.plan(), marlowe.plan(), halcyon.plan()]
+data Machine { plan: Plan, supply: Supply }
+
+const machines: List<Machine> = [
+  Machine { plan: pipit.plan(), supply: pipit.supply },
+  Machine { plan: marlowe.plan(), supply: marlowe.supply },
+  Machine { plan: halcyon.plan(), supply: halcyon.supply },
+]
+
+pub const plans: List<Plan> = machines.map(machine => machine.plan)
+
+// The supply isn't saved with a sheet, so even the oldest one is given today's.
+pub fn supply_for(plan: Plan) -> Supply {
+  machines.first_where(it => it.plan.name == plan.name)?.supply else panic("an unknown machine")
+}
 
 // The page opens on the machine that's mid-repair, since it has the most to show.
 pub fn first_workshop() -> Workshop {

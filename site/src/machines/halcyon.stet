@@ -25,7 +25,7 @@ const chips: List<Text> = ["U1", "U2", "U3", "U4", "U5"]
 
 // The memory battery charges from the supply, so it counts toward the current.
 const power_parts: List<Text> = ["W1", "J1", "C1", "VR1", "C2", "T1", "C3", "B1"]
-const setting = "6.0 V with a 0.25 A limit"
+pub const supply = steps.Supply { setting: "6.0 V with a 0.25 A limit", load: "47 Ω, 2 W" }
 
 const plug = Gauge("Voltage at the plug", :volts, 5.8, 6.2, ["W1"])
 const load_current = Gauge("Load current", :milliamps, 115, 140, ["W1"])
@@ -56,14 +56,14 @@ pub fn plan() -> Plan {
       Gauge("Bias to ground", :ohms, 2000, 40_000, ["T1", "C3", "U2"]),
       "the negative leg of C3",
     ),
-    steps.check_polarity(setting, "47 Ω, 2 W", plug),
+    steps.check_polarity(supply, plug),
     steps.soak_dummy_load([plug, load_current, plug_warmth]),
     steps.reseat("4.1", "the logic bank", ["U1", "U2", "U3"], ["2.1", "2.2", "2.3"]),
     steps.reseat("4.2", "the RAM bank", ["U4", "U5"], ["4.1"]),
     steps.recheck_rail("4.3", Gauge("+5 V to ground, reseated", :ohms, 400, 8000, chips), [
       "4.1", "4.2",
     ]),
-    steps.first_power(setting, [current, rail, bias], chips + power_parts, "4.3"),
+    steps.first_power(supply, [current, rail, bias], chips + power_parts, "4.3"),
     steps.check_clock(
       Gauge("Processor clock", :megahertz, 2.43, 2.49, ["X1", "U1"]),
       "pin 37 of U1",

@@ -29,7 +29,7 @@ const ram: List<Text> = ["U4", "U5", "U6", "U7"]
 const logic: List<Text> = ["U1", "U2", "U3"]
 const chips: List<Text> = logic + ram
 const power_parts: List<Text> = ["W1", "J1", "C1", "VR1", "C2", "T1", "C3", "C4"]
-const setting = "9.0 V with a 1.5 A limit"
+pub const supply = steps.Supply { setting: "9.0 V with a 1.5 A limit", load: "8.2 Ω, 25 W" }
 
 const plug = Gauge("Voltage at the plug", :volts, 8.7, 9.3, ["W1"])
 const load_current = Gauge("Load current", :milliamps, 1000, 1200, ["W1"])
@@ -66,7 +66,7 @@ pub fn plan() -> Plan {
       Gauge("−5 V to ground", :ohms, 200, 4000, ram + ["T1", "C4"]),
       "the negative leg of C4",
     ),
-    steps.check_polarity(setting, "8.2 Ω, 25 W", plug),
+    steps.check_polarity(supply, plug),
     steps.soak_dummy_load([plug, load_current, plug_warmth]),
     steps.reseat("4.1", "the logic bank", logic, ["2.1", "2.2", "2.3", "2.4"]),
     steps.reseat("4.2", "RAM bank A", ["U4", "U5"], ["4.1"]),
@@ -74,7 +74,7 @@ pub fn plan() -> Plan {
     steps.recheck_rail("4.4", Gauge("+5 V to ground, reseated", :ohms, 40, 600, chips), [
       "4.1", "4.2", "4.3",
     ]),
-    steps.first_power(setting, [current, bias, rail, high_rail], chips + power_parts, "4.4"),
+    steps.first_power(supply, [current, bias, rail, high_rail], chips + power_parts, "4.4"),
     steps.check_clock(
       Gauge("Processor clock", :megahertz, 1.98, 2.02, ["X1", "U2", "U1"]),
       "pin 37 of U1",

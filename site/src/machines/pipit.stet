@@ -20,7 +20,7 @@ const parts: List<Part> = [
 ]
 
 const chips: List<Text> = ["U1", "U2", "U3", "U4", "U5"]
-const setting = "9.0 V with a 0.8 A limit"
+pub const supply = steps.Supply { setting: "9.0 V with a 0.8 A limit", load: "15 Ω, 10 W" }
 
 const plug = Gauge("Voltage at the plug", :volts, 8.7, 9.3, ["W1"])
 const load_current = Gauge("Load current", :milliamps, 550, 650, ["W1"])
@@ -45,14 +45,14 @@ pub fn plan() -> Plan {
       Gauge("+5 V to ground", :ohms, 60, 900, ["VR1", "C2"]),
       "the positive leg of C2",
     ),
-    steps.check_polarity(setting, "15 Ω, 10 W", plug),
+    steps.check_polarity(supply, plug),
     steps.soak_dummy_load([plug, load_current, plug_warmth]),
     steps.reseat("4.1", "the logic bank", ["U1", "U2", "U3"], ["2.1", "2.2"]),
     steps.reseat("4.2", "the RAM bank", ["U4", "U5"], ["4.1"]),
     steps.recheck_rail("4.3", Gauge("+5 V to ground, reseated", :ohms, 60, 900, chips), [
       "4.1", "4.2",
     ]),
-    steps.first_power(setting, [current, rail], chips + ["W1", "J1", "C1", "VR1", "C2"], "4.3"),
+    steps.first_power(supply, [current, rail], chips + ["W1", "J1", "C1", "VR1", "C2"], "4.3"),
     steps.check_clock(
       Gauge("Processor clock", :megahertz, 3.2, 3.3, ["X1", "U2", "U1"]),
       "pin 6 of U1",

@@ -2,6 +2,9 @@
 import ../rules/gauge { Gauge }
 import ../rules/plan { Step }
 
+// How the bench supply is set for a machine, and the dummy load that stands in for it.
+pub data Supply { setting: Text, load: Text }
+
 pub fn inspect_battery(battery: Str, neighbor: Str) -> Step {
   Step {
     number: "1.1",
@@ -51,12 +54,12 @@ pub fn check_for_short(number: Str, gauge: Gauge, probe_at: Str) -> Step {
   }
 }
 
-pub fn check_polarity(setting: Str, load: Str, voltage: Gauge) -> Step {
+pub fn check_polarity(supply: Supply, voltage: Gauge) -> Step {
   Step {
     number: "3.1",
     section: :supply,
     title: "Voltage and polarity at the plug",
-    instructions: "Set the bench supply to {setting}. Connect lead W1 to a dummy load of {load}, and not to the machine. Put the red probe on the plug's center.",
+    instructions: "Set the bench supply to {supply.setting}. Connect lead W1 to a dummy load of {supply.load}, and not to the machine. Put the red probe on the plug's center.",
     power: :dummy_load,
     relies_on: ["W1"],
     gauges: [voltage],
@@ -102,12 +105,17 @@ pub fn recheck_rail(number: Str, gauge: Gauge, banks: List<Text>) -> Step {
   }
 }
 
-pub fn first_power(setting: Str, gauges: List<Gauge>, parts: List<Text>, last_check: Str) -> Step {
+pub fn first_power(
+  supply: Supply,
+  gauges: List<Gauge>,
+  parts: List<Text>,
+  last_check: Str,
+) -> Step {
   Step {
     number: "5.1",
     section: :first_power,
     title: "Current and rails",
-    instructions: "Set the supply to {setting}, and move lead W1 to the machine. Keep one hand on the output switch, and read the current first.",
+    instructions: "Set the supply to {supply.setting}, and move lead W1 to the machine. Keep one hand on the output switch, and read the current first.",
     power: :board,
     needs: ["3.2", last_check],
     relies_on: parts,

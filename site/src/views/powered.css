@@ -2,6 +2,13 @@
 .expected dt { color: var(--faint); font-size: 0.85rem }
 .expected dd { margin: 0; font: bold 0.9rem var(--mono) }
 
+.setup {
+  padding: 0.55rem 0.8rem;
+  border-left: 3px solid var(--amber);
+  background: #fff6e0;
+  font-size: 1.05rem;
+}
+
 .switch-on {
   min-height: 2.75rem;
   padding-inline: 1.3rem;

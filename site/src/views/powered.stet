@@ -2,6 +2,7 @@
 import icons { Icon }
 import widgets/dialog
 import ../bench
+import ../machines/catalog
 import ../rules/form { Line }
 import ../rules/log { Attempt }
 import ../rules/run { Run, grace }
@@ -19,6 +20,7 @@ pub view Powered(line: Line) {
 
 view SwitchOn(line: Line) {
   step = line.step
+  supply = catalog.supply_for(bench.sheet.plan)
 
   if step.is_soak() {
     <p class="note">
@@ -40,6 +42,13 @@ view SwitchOn(line: Line) {
       }
     </dl>
   }
+  <p class="setup">
+    "Set the supply to " <b>{supply.setting}</b> ". Lead W1 goes to "
+    <b>
+      if step.power == :board { "the machine" } else { "a dummy load of {supply.load}" }
+    </b>
+    "."
+  </p>
   <div class="row">
     <button class="switch-on" on.click={bench.perform([:begin(step)])}>
       <Icon name={icons.zap}/>"Switch on"
