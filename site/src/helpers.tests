@@ -17,6 +17,8 @@ pub fn step_in_hand(tab: BrowserTab) -> Text { tab.texts(css("#card .eyebrow")).
 
 pub fn note(tab: BrowserTab) -> Text { tab.texts(css("#card .note")).join(" ") }
 
+pub fn warning(tab: BrowserTab) -> Text { tab.texts(css("#card .note.bad")).join(" ") }
+
 pub fn record(tab: BrowserTab, readings: [Str]) {
   for reading in readings {
     tab.type(css("#reading"), reading)

@@ -1,7 +1,7 @@
 import test_tabs { BrowserTab, css, open_tab, role, wait }
 import ./helpers {
   choose_machine, dialog_text, lines, note, open_at_soak, record, replace_part, run_powered,
-  step_in_hand, tally, tick_and_pass,
+  step_in_hand, tally, tick_and_pass, warning,
 }
 
 with test_tabs
@@ -16,8 +16,6 @@ fn start_soak() -> BrowserTab {
 fn boxes(tab: BrowserTab) -> List<Text> {
   tab.texts(css("#card .box")).filter(it => not it.is_empty())
 }
-
-fn warning(tab: BrowserTab) -> Text { tab.texts(css("#card .note.bad")).join(" ") }
 
 test "there's no way to switch on until the undone check has passed again" {
   tab = open_tab("/")
