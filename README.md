@@ -65,7 +65,7 @@ The chime's sound, the page breaks on paper and a real crash of the browser have
 
 - A repair strikes only the passes that relied on that part. Later passes stand, but no step that needs a struck one opens, however indirectly it needs it.
 - Striking out a bank's reseating also strikes the check for a short that followed it, since its chips will come out again. Any other doubt strikes just its own pass.
-- A failed step can be tried again without a repair, since a probe may have slipped. The failure stays on the record. The card warns of the latest one and names the suspects of them all, during a retry too, for as long as they count. A powered failure that names no suspects, such as smoke, counts until the step passes.
+- A failed step can be tried again without a repair, since a probe may have slipped. The failure stays on the record. For as long as a failure under power counts, every step that powers the same thing (the board, or the dummy load) warns of it, before and during its try, with the failed line, what went wrong and any suspects. An unpowered step warns of its own latest failure, and names the suspects of them all. A powered failure that names no suspects, such as smoke, counts until the step passes.
 - A box holds three decimals, and other text gets a hint. But with the power on, text that's plainly a bad reading fails the step. Extra decimals are rounded, though never onto the limit, so 5.2504 V is logged as 5.251 V. Text such as `7.2 V`, `1.5 A`, `90C`, `7,213` or a meter's `OL` is quoted as it was typed, and names no suspects. Text that might be good, or can't be made out, gets only the hint.
 - Each change of limits goes on the record, and strikes any pass that breaks the new ones.
 - Opening the page, even in a second tab, interrupts a powered step, since the page can't tell that someone was watching. Coming Back to a page that the browser kept alive doesn't, so long as no reading was missed.

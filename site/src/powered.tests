@@ -193,7 +193,7 @@ test "smoke between readings calls for power off" {
 test "a failure's warning, suspect and stamp outlast a retry that's cut short by a reload" {
   tab = open_at_soak()
   run_powered(tab, ["12", "950", "90"])
-  failure = "Failed: U6 warmth read 90 °C, above its limit of 55 °C."
+  failure = "Failed in 6.1: U6 warmth read 90 °C, above its limit of 55 °C."
   tab.click("Switch on")
   expect warning(tab)
     == "{failure} That was an earlier try, so be ready to switch off. Look first at U6."
@@ -214,7 +214,7 @@ test "a new keyboard socket doesn't clear the warning of a chip that ran hot" {
   run_powered(tab, ["12", "950", "90"])
   replace_part(tab, "J2, keyboard socket", "Cracked")
   tick_and_pass(tab)
-  expect warning(tab).starts_with("Failed: U6 warmth read 90 °C")
+  expect warning(tab).starts_with("Failed in 6.1: U6 warmth read 90 °C")
   expect tab.texts(css(".part.suspect")) == ["U6"] and lines(tab, "failed") == "6.1"
 }
 
@@ -225,7 +225,7 @@ test "a report of smoke outlasts a retry that's stopped" {
   }
 
   expect warning(tab)
-    == "Failed: smoke, smell, heat or a wild meter. Keep the power off until you know why."
+    == "Failed in 6.1: smoke, smell, heat or a wild meter. Keep the power off until you know why."
   expect lines(tab, "failed") == "6.1"
 }
 

@@ -15,12 +15,13 @@ table cause(why: Interruption) -> Str {
   :page_reopened  => "the page was closed or opened again"
 }
 
-pub fn outcome(attempt: Attempt) -> Text {
+pub fn outcome(attempt: Attempt, line_number: Str? = none) -> Text {
+  failed = if line_number is some(number) { "Failed in {number}" } else { "Failed" }
   match attempt.outcome {
     :passed => "Passed."
     :bad_reading =>
-      "Failed: {attempt.readings.filter(it => not it.is_good()).map(breach).join(", ")}."
-    :fault(seen) => "Failed: {seen}."
+      "{failed}: {attempt.readings.filter(it => not it.is_good()).map(breach).join(", ")}."
+    :fault(seen) => "{failed}: {seen}."
     :interrupted(why) => "Interrupted: {cause(why)}."
   }
 }

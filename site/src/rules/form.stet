@@ -174,6 +174,16 @@ fn status_before_pass(sheet: Sheet, step: Step, failures: [Attempt]) -> Status {
 
 pub fn Form.lines(self) -> List<Line> { @blocks.flat_map(block => block.lines) }
 
+// The lines whose failures the card for `line` warns of: its own, and any other that powers the
+// same thing.
+pub fn Form.warnings(self, line: Line) -> List<Line> {
+  if line.status is :passed | :struck { return [] }
+  @lines().filter(other => {
+    is_same_thing = line.step.is_powered() and other.step.power == line.step.power
+    not other.failures.is_empty() and (is_same_thing or other.number == line.number)
+  })
+}
+
 // The entry that last struck out a pass of `step`.
 pub fn Form.last_strike(self, step: Step) -> Entry? {
   @lines().filter(line => line.step.number == step.number).filter_map(line => line.struck_by).last()

@@ -2,14 +2,21 @@
 import markup
 import extra/zoomable { Zoomable }
 import ../bench
+import ../rules/form { Line }
 import ../rules/log { was_replaced }
 import ../rules/plan { Part }
 import ./shapes { Drawing }
 
 pub view Board(on.choose: Part) {
   live line = bench.step_in_hand.map(step => bench.form.line_of(step))
-  live relied_on: List<Text> = @line?.step.relies_on else []
-  live suspects: List<Text> = @line?.suspects() else []
+  live relied_on: List<Text> = if @line is some(it) and it.suspects().is_empty() {
+    it.step.relies_on
+  } else {
+    []
+  }
+
+  live warnings: List<Line> = @line.map(it => bench.form.warnings(it)) else []
+  live suspects = @warnings.flat_map(failed => failed.suspects())
 
   <Zoomable label="Board diagram" most={3.0}>
     <svg viewBox="0 0 480 372" role="group" aria-label="Parts of the {bench.sheet.plan.name}">
@@ -18,7 +25,7 @@ pub view Board(on.choose: Part) {
       for part in bench.sheet.plan.parts {
         <Fitted
           part={part}
-          is_relied_on={@suspects.is_empty() and @relied_on.has(part.label)}
+          is_relied_on={@relied_on.has(part.label)}
           is_suspect={@suspects.has(part.label)}
           on.choose={on.choose(part)}
         />

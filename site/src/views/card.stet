@@ -47,7 +47,9 @@ view StepInHand(line: Line) {
       </p>
     }
     <p>{@step.instructions}</p>
-    <LastFailure line={line}/>
+    for failed in bench.form.warnings(line) {
+      <Warning failed={failed} is_power_on={line.status == :running}/>
+    }
     match line.status {
       :locked => <p class="note">
         <Icon name={icons.lock}/>
@@ -76,19 +78,23 @@ view Passed(step: Step) {
   </form>
 }
 
-view LastFailure(line: Line) {
-  failure = line.failures.last() else return
-
+view Warning(failed: Line, is_power_on: Bool) {
   <p class="note bad" role="alert">
     <Icon name={icons.triangle_alert}/>
     <span>
-      <b>{wording.outcome(failure)}</b>
-      if line.status == :running {
+      if failed.step.is_powered() {
+        <b>
+          {failed.failures.map(it => wording.outcome(it, line_number: failed.number)).join(" ")}
+        </b>
+      } else if failed.failures.last() is some(latest) {
+        <b>{wording.outcome(latest)}</b>
+      }
+      if is_power_on {
         " That was an earlier try, so be ready to switch off."
       } else {
         " Keep the power off until you know why."
       }
-      if not line.suspects().is_empty() { " Look first at {line.suspects().join(", ")}." }
+      if not failed.suspects().is_empty() { " Look first at {failed.suspects().join(", ")}." }
     </span>
   </p>
 }
