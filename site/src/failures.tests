@@ -29,6 +29,12 @@ test "the clock's recheck warns of the chip that ran hot in the soak" {
   expect tab.texts(css(".part.relied-on")) == ["U1", "X1", "U2"]
 }
 
+test "a board that has failed can't be switched on without a reason" {
+  set_time_limit(120s)
+  tab = open_at_recheck()
+  expect tab.is_disabled("Switch on")
+}
+
 test "whichever powered step fails, just those that power the same thing warn of it" {
   set_time_limit(5m)
   plan = catalog.plans[2]
