@@ -43,13 +43,14 @@ pub fn headline(event: Event, plan: Plan) -> Text {
     :repair(label, _) => "Replaced {label}, the {plan.part(label)?.name else "part"}"
     :new_limits(gauge, _, _) => "New limits for {gauge.name}"
     :withdrawal(number, _) => "Withdrew the pass of {number}"
+    :go_ahead(_, _) => "Safe to go on"
   }
 }
 
 pub fn reason(event: Event) -> Text {
   match event {
     :attempt(attempt) => outcome(attempt)
-    :repair(_, given) | :withdrawal(_, given) => given
+    :repair(_, given) | :withdrawal(_, given) | :go_ahead(_, given) => given
     :new_limits(gauge, from, to) =>
       "Now {gauge.unit.range(to)}, in place of {gauge.unit.range(from)}"
   }

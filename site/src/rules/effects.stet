@@ -1,8 +1,8 @@
 // The terms in which claims say what an action does to a sheet. None of this is built, and it's
 // kept apart from the code that it checks.
 import ./gauge { Amount, Gauge, Limits }
-import ./plan { Prompt }
-import ./log { Entry, Event, Outcome, Reading }
+import ./plan { Power, Prompt }
+import ./log { Entry, Event, Outcome, Reading, is_unmended }
 import ./sheet { Sheet }
 import ./typing { Exact, is_outside, read_amount }
 import ./workshop { Action }
@@ -26,6 +26,17 @@ pub spec fn is_allowed(sheet: Sheet, action: Action, now: Moment) -> Bool {
     :withdraw(step, reason) => is_idle and sheet.has_passed(step) and not reason.is_blank()
     :set_limits(gauge, to) =>
       is_idle and (gauge.unit != :volts or (-30 <= to.low and to.high <= 30))
+  }
+}
+
+// Something failed under this power, the failure still counts, and no reason has been given since.
+pub spec fn is_unanswered(sheet: Sheet, power: Power) -> Bool {
+  power != :unpowered and any step in sheet.plan.steps {
+    step.power == power and any failure in 0..sheet.log.size {
+      is_unmended(sheet.log, failure, step) and every later in failure + 1..sheet.log.size {
+        not (sheet.log[later].event is :go_ahead(answered, _) and answered == power)
+      }
+    }
   }
 }
 

@@ -3,7 +3,7 @@
 // so a wrong clock can't bring a pass back.
 import json { Json }
 import ./gauge { Amount, Gauge, Limits }
-import ./plan { Prompt, Step }
+import ./plan { Power, Prompt, Step }
 
 // `limits` are those that applied when it was taken.
 pub data Reading { prompt: Prompt, value: Amount, limits: Limits, at: Moment }
@@ -23,6 +23,8 @@ pub type Event =
   | repair(part: Text, reason: Text)
   | new_limits(gauge: Gauge, from: Limits, to: Limits)
   | withdrawal(step: Text, reason: Text)
+  // Why it's safe to power something again. It answers all of that thing's failures so far.
+  | go_ahead(power: Power, reason: Text)
 
 pub data Entry is Json { at: Moment, event: Event }
 
@@ -33,7 +35,7 @@ pub fn Entry.is_pass_of(self, step: Step) -> Bool {
 // Whether this entry strikes out `pass`, an earlier pass of `step`.
 pub fn Entry.undoes(self, pass: Entry, step: Step) -> Bool {
   match @event {
-    :attempt(_) => false
+    :attempt(_) | :go_ahead(_, _) => false
     :repair(part, _) => step.relies_on.has(part)
     :new_limits(gauge, _, limits) => pass.has_reading_outside(gauge, limits)
     :withdrawal(number, _) => number == step.number or step.verifies.has(number)
@@ -104,7 +106,7 @@ pub fn unmended_failures(log: [Entry], step: Step) -> List<Attempt> {
 
 // Only a pass, or a new part that may have been its cause, mends a failure. An interrupted try
 // doesn't.
-spec fn is_unmended(log: [Entry], index: Int, step: Step) -> Bool {
+pub spec fn is_unmended(log: [Entry], index: Int, step: Step) -> Bool {
   require 0 <= index < log.size
 
   log[index].event is :attempt(attempt)

@@ -2,8 +2,8 @@
 // through the methods here, and one that's refused changes nothing.
 import json { Json }
 import ./effects {
-  calls_for_power_off, changes_limits, ends_run, enters_reading, is_bad_under_power, takes_reading,
-  writes,
+  calls_for_power_off, changes_limits, ends_run, enters_reading, is_bad_under_power, is_unanswered,
+  takes_reading, writes,
 }
 import ./gauge { Amount, Gauge, Limits }
 import ./log { Attempt, Entry, Interruption, Reading, has_passed, stands }
@@ -62,6 +62,13 @@ pub type Sheet {
   }
   claim every method except [confirm_power_off] {
     if old @bench is :awaiting_power_off(_) { identical(self, old self) }
+  }
+  // What has failed under power is never powered again without a later reason. This is said of each
+  // change and not of the sheet, since an old save may be partway through such a retry.
+  claim every method {
+    if @bench is :running(run) and not (old @bench is :running(was) and was.step == run.step) {
+      not is_unanswered(self, run.step.power)
+    }
   }
 
 pub Sheet is Json
