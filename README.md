@@ -11,7 +11,6 @@ It's written in Stet, whose pages are experimental, and has been tried only in C
 
 The brief is silent on these, and each could do harm as it stands.
 
-- **Should a failure lock the power until there's a repair?** Even after smoke, the step can be tried again. The warning shows only on that step, and not on a powered recheck that comes before it.
 - **Should some limits be out of bounds?** Only 30 V is enforced, so they can be widened until a dead short or a reversed lead passes. The change does go on the record.
 - **Should every rail be checked after reseating?** Only +5 V is, though the Marlowe's RAM and the Halcyon's screen driver sit on others too.
 - **Should `OL` go on the record in a check for shorts?** It gets a hint, so the step doesn't pass, but the open circuit isn't written down.
@@ -31,12 +30,13 @@ The page can't see or switch the supply. It knows only what you tell it, and goe
 
 These are proved of the code in site/src/rules, for any plan and any history. They reach `Workshop.apply`, which the page calls: it's proved to take each action just when it's allowed, to change nothing when it refuses, and to touch no other sheet.
 
-- **A step runs only when all that it needs has passed** since the last repair of any part that those checks rely on. A step that's cleared and hasn't yet passed can always begin, if the bench is idle. No sheet is finished with a check that's older than a part it relies on.
+- **A step runs only when all that it needs has passed** since the last repair of any part that those checks rely on. A step that's cleared and hasn't yet passed can always begin, if the bench is idle and no reason is owed. No sheet is finished with a check that's older than a part it relies on.
 - **A repair strikes every standing pass that relied on the part, and no other.** It gets a new section, which lists just those checks. No part can be marked during a step.
 - **A bad reading fails its step at once.** With the power on, this is proved from the typed text, for any plain number of up to nine digits and nine decimals, such as `-7.2134`. However a powered step ends, the sheet calls for power off, and takes nothing else until you say that it's off.
 - **The log gets what was given.** A reading of up to three decimals is kept exactly, with its time and its limits. A failed or interrupted try keeps all its readings, and a good reading in the last box earns the pass. A good reading that comes too late interrupts its soak, and isn't kept. A bad one still fails it.
 - **An interrupted soak earns no pass, and the next one starts empty.** A soak passes only with a good reading in every box. On the real clock, each has to be taken within three minutes after it's due.
 - **A failure counts until its step passes, or a part that may have caused it is replaced.** For a powered step, that has to be a suspect of the bad reading. For any other, it's a part that the step relies on. Until then the step's line carries it, and is never stamped Open.
+- **After a failure under power, the same thing is never powered again while that failure counts, unless a later reason is on the record.** The board is one thing, and the dummy load another. One reason answers all of that thing's failures so far, and a blank one is refused. It mends no failure, and neither makes a pass nor strikes one, so it opens no locked step. An interruption, an unpowered failure or a failure that no longer counts needs none.
 - **A sheet's log only grows,** so a struck entry is never altered or dropped. A struck line keeps its pass, and its reason is an entry that undoes that pass. Only a blank sheet, or the end of practice, discards a log. That no handler starts a blank sheet without a yes is proved too, on Stet's experimental model of a page.
 - **No standing pass has a reading outside the current limits.** Changing a limit strikes only the passes that break it, and never makes a pass or brings one back. A limit past 30 V is refused for a gauge that's given as volts. That the dialog gives the plan's own gauge is only tested.
 - **A mended plan never alters a saved sheet's log, makes a pass or brings one back.** While its bench is idle, whatever undoes a step in today's plan undoes the saved step too, apart from a part that the saved board lacks.
@@ -52,7 +52,7 @@ A loaded sheet is also checked for a running step that isn't the plan's or isn't
 
 - That the three plans name the right needs, parts and readings. A table gives the passes that each part undoes. Apart from it, every new capacitor, regulator, coil or chip has to be checked for a short before power, as has any bank that's reseated again, and a new lead for polarity. The usual limits are only held to broad bounds.
 - Noticing an interruption: Stop, a missed reading, a reload, a newly opened tab, or a save that comes back after the page has opened.
-- Numbering the lines, putting each try on the right one, choosing the card's line, naming suspects, and the lists of passes at stake. The lines and those lists are also compared with a separate model, over random sessions.
+- Numbering the lines, putting each try on the right one and each reason by its failure, choosing the card's line and its warnings, naming suspects, and the lists of passes at stake. The lines and those lists are also compared with a separate model, over random sessions.
 - Typed text that isn't a plain number, such as one with spaces, a comma, a typeset minus or a unit, and what's logged for a bad reading that won't go in its box.
 - That each control sends the right action, and that a checklist passes only with every point ticked.
 - The practice clock's speed, and the pretend meter.
@@ -66,6 +66,7 @@ The chime's sound, the page breaks on paper and a real crash of the browser have
 - A repair strikes only the passes that relied on that part. Later passes stand, but no step that needs a struck one opens, however indirectly it needs it.
 - Striking out a bank's reseating also strikes the check for a short that followed it, since its chips will come out again. Any other doubt strikes just its own pass.
 - A failed step can be tried again without a repair, since a probe may have slipped. The failure stays on the record. For as long as a failure under power counts, every step that powers the same thing (the board, or the dummy load) warns of it, before and during its try, with the failed line, what went wrong and any suspects. An unpowered step warns of its own latest failure, and names the suspects of them all. A powered failure that names no suspects, such as smoke, counts until the step passes.
+- A reason for going on is asked for on any open step that would power what failed. It's printed with its time under each failure that was waiting for one, and adds no numbered section.
 - A box holds three decimals, and other text gets a hint. But with the power on, text that's plainly a bad reading fails the step. Extra decimals are rounded, though never onto the limit, so 5.2504 V is logged as 5.251 V. Text such as `7.2 V`, `1.5 A`, `90C`, `7,213` or a meter's `OL` is quoted as it was typed, and names no suspects. Text that might be good, or can't be made out, gets only the hint.
 - Each change of limits goes on the record, and strikes any pass that breaks the new ones.
 - Opening the page, even in a second tab, interrupts a powered step, since the page can't tell that someone was watching. Coming Back to a page that the browser kept alive doesn't, so long as no reading was missed.

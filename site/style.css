@@ -127,6 +127,11 @@ h1, h2, h3 { font-family: var(--font-heading); letter-spacing: 0 }
 .note.good { background: #eff7ee; color: var(--green) }
 .note.bad { background: #fdecea; color: #8c1d17 }
 
+/* A field for a reason, with its button beside it. */
+.reason { display: flex; flex-flow: row wrap; gap: 0.5rem; align-items: end }
+.reason label { flex: 1 1 14rem }
+.reason button { align-self: end }
+
 /* A box on the form, with or without a reading written in it. */
 .box {
   display: inline-block;

@@ -1,7 +1,8 @@
 // What a failure under power means for the steps that would power the same thing again.
-import test_tabs { BrowserTab, css, open_tab }
+import test_tabs { BrowserTab, css, open_tab, wait }
 import ./helpers {
-  open_at_soak, put_on_bench, replace_part, run_powered, step_in_hand, tick_and_pass, warning,
+  give_reason, lines, open_at_soak, put_on_bench, reason_field, record, replace_part, run_powered,
+  step_in_hand, tick_and_pass, warning,
 }
 import ./machines/catalog
 import ./rules/sheet { Sheet }
@@ -33,9 +34,71 @@ test "a board that has failed can't be switched on without a reason" {
   set_time_limit(120s)
   tab = open_at_recheck()
   expect tab.is_disabled("Switch on")
+  give_reason(tab, "   ")
+  expect tab.is_visible("Give a reason, for the record.") and tab.is_disabled("Switch on")
 }
 
-test "whichever powered step fails, just those that power the same thing warn of it" {
+test "one reason serves every step until the next failure, and is printed by the one it answers" {
+  set_time_limit(5m)
+  tab = open_at_recheck()
+  wait(10m)
+  give_reason(tab, "Probe was on VR1")
+  tab.reload()
+  run_powered(tab, ["2.00"])
+  expect lines(tab, "failed") == "6.1" and warning(tab).starts_with(hot_chip)
+  for button in ["Switch on", "Something's wrong", "The power is off"] { tab.click(button) }
+  expect warning(tab).starts_with("{hot_chip} Failed in 6.1: smoke, smell, heat or a wild meter.")
+  expect tab.is_disabled("Switch on") and tab.is_visible(reason_field)
+
+  tab.set_printing(true)
+  expect tab.texts(css("#section-6 :is(.outcome, .answer) > span")) == [
+    "Failed: +12 V rail read 11.12 V, below its limit of 11.40 V.",
+    "Failed: U6 warmth read 90 °C, above its limit of 55 °C.",
+    "Safe to go on: Probe was on VR1",
+    "Failed: smoke, smell, heat or a wild meter.",
+  ]
+  [_, failed_at, answered_at, _] = tab.texts(css("#section-6 time")) else panic("four times")
+  expect answered_at != failed_at
+  expect tab.is_visible(css("#section-8")) and not tab.is_visible(css("#section-9"))
+}
+
+fn neither_warns_nor_asks(tab: BrowserTab) -> Bool {
+  warning(tab) == "" and not tab.is_visible(reason_field) and not tab.is_disabled("Switch on")
+}
+
+test "a failure whose suspect has been replaced needs no reason" {
+  set_time_limit(120s)
+  tab = open_at_soak()
+  run_powered(tab, ["12", "950", "90"])
+  replace_part(tab, "U6, third RAM chip", "Ran hot")
+  record(tab, ["640", "1870"])
+  tick_and_pass(tab)
+  record(tab, ["208"])
+  expect neither_warns_nor_asks(tab)
+  run_powered(tab, ["950", "-5", "5", "12"])
+  expect step_in_hand(tab) == "Step 6.1 · powers the board" and neither_warns_nor_asks(tab)
+}
+
+test "smoke from the board holds up a new lead's rechecks only once they reach the board" {
+  set_time_limit(5m)
+  tab = open_at_soak()
+  for button in ["Switch on", "Something's wrong", "The power is off"] { tab.click(button) }
+  replace_part(tab, "W1, power lead", "Scorched")
+  expect neither_warns_nor_asks(tab)
+  run_powered(tab, ["9"])
+  expect neither_warns_nor_asks(tab)
+  tab.click("Switch on")
+  for gap in [0s, 2m, 3m, 5m] {
+    wait(gap)
+    record(tab, ["9", "1100", "22"])
+  }
+
+  tab.click("The power is off")
+  expect step_in_hand(tab) == "Step 8.3 · repeats 5.1 · powers the board"
+  expect warning(tab).starts_with("Failed in 6.1: smoke") and tab.is_disabled("Switch on")
+}
+
+test "whichever powered step fails, just those that power the same thing warn and ask" {
   set_time_limit(5m)
   plan = catalog.plans[2]
   powered = plan.steps.filter(step => step.is_powered())
@@ -57,7 +120,11 @@ test "whichever powered step fails, just those that power the same thing warn of
     expected = if is_same_thing { ["Failed in 7.1: smoke."] } else { List<Text>() }
     expect tab.texts(css("#card .note.bad b")) == expected
 
-    if step.needs.has(failed.number) { continue }
+    is_locked = step.needs.has(failed.number)
+    expect tab.is_visible(reason_field) == (is_same_thing and not is_locked)
+    if is_locked { continue }
+    expect tab.is_disabled("Switch on") == is_same_thing
+    if is_same_thing { give_reason(tab, "It was the soldering iron") }
     tab.click("Switch on")
     expect tab.is_visible("Power is on") and tab.texts(css("#card .note.bad b")) == expected
   }

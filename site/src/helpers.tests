@@ -39,6 +39,13 @@ pub fn run_powered(tab: BrowserTab, readings: [Str]) {
   tab.click("The power is off")
 }
 
+pub const reason_field = "Before you switch on, say why it's safe to go on"
+
+pub fn give_reason(tab: BrowserTab, reason: Str) {
+  tab.type(reason_field, reason)
+  tab.click("Record the reason")
+}
+
 // Opens the page, and repeats the Marlowe's two remaining checks, which brings it to its soak.
 pub fn open_at_soak() -> BrowserTab {
   tab = open_tab("/")

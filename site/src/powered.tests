@@ -1,7 +1,7 @@
 import test_tabs { BrowserTab, css, open_tab, role, wait }
 import ./helpers {
-  choose_machine, dialog_text, lines, note, open_at_soak, record, replace_part, run_powered,
-  step_in_hand, tally, tick_and_pass, warning,
+  choose_machine, dialog_text, give_reason, lines, note, open_at_soak, record, replace_part,
+  run_powered, step_in_hand, tally, tick_and_pass, warning,
 }
 
 with test_tabs
@@ -194,6 +194,7 @@ test "a failure's warning, suspect and stamp outlast a retry that's cut short by
   tab = open_at_soak()
   run_powered(tab, ["12", "950", "90"])
   failure = "Failed in 6.1: U6 warmth read 90 °C, above its limit of 55 °C."
+  give_reason(tab, "Probe slipped")
   tab.click("Switch on")
   expect warning(tab)
     == "{failure} That was an earlier try, so be ready to switch off. Look first at U6."
@@ -220,9 +221,9 @@ test "a new keyboard socket doesn't clear the warning of a chip that ran hot" {
 
 test "a report of smoke outlasts a retry that's stopped" {
   tab = start_soak()
-  for button in ["Something's wrong", "The power is off", "Switch on", "Stop", "The power is off"] {
-    tab.click(button)
-  }
+  for button in ["Something's wrong", "The power is off"] { tab.click(button) }
+  give_reason(tab, "It was the soldering iron")
+  for button in ["Switch on", "Stop", "The power is off"] { tab.click(button) }
 
   expect warning(tab)
     == "Failed in 6.1: smoke, smell, heat or a wild meter. Keep the power off until you know why."

@@ -13,6 +13,7 @@ pub spec fn is_allowed(sheet: Sheet, action: Action, now: Moment) -> Bool {
     :begin(step) => is_idle
       and sheet.plan.steps.has(step)
       and not sheet.has_passed(step)
+      and not is_unanswered(sheet, step.power)
       and every number in step.needs {
         any needed in sheet.plan.steps { needed.number == number and sheet.has_passed(needed) }
       }
@@ -21,6 +22,7 @@ pub spec fn is_allowed(sheet: Sheet, action: Action, now: Moment) -> Bool {
     :sign_off => sheet.bench is :running(run) and run.step.gauges.is_empty()
     :report_fault(_) => sheet.bench is :running(_)
     :interrupt(_) | :confirm_power_off => true
+    :go_ahead(power, reason) => is_idle and is_unanswered(sheet, power) and not reason.is_blank()
     :replace_part(label, reason) =>
       is_idle and sheet.plan.parts.any(part => part.label == label) and not reason.is_blank()
     :withdraw(step, reason) => is_idle and sheet.has_passed(step) and not reason.is_blank()
@@ -56,6 +58,7 @@ pub spec fn does(before: Sheet, after: Sheet, action: Action, now: Moment) -> Bo
     :confirm_power_off if before.bench is :awaiting_power_off(_) =>
       after.bench is :idle and after.log == before.log
     :interrupt(_) | :confirm_power_off => identical(after, before)
+    :go_ahead(power, reason) => writes(before, after, :go_ahead(power, reason.trim()), now)
     :replace_part(label, reason) => writes(before, after, :repair(label, reason.trim()), now)
     :withdraw(step, reason) => writes(before, after, :withdrawal(step.number, reason.trim()), now)
     :set_limits(gauge, to) => changes_limits(before, after, gauge, to, now)

@@ -1,7 +1,7 @@
 // Lays a sheet out as a paper form: the plan's numbered sections, and then one more for each
 // repair.
 import ./gauge { Gauge, Limits }
-import ./log { Attempt, Entry, has_passed, struck_by, unmended_failures }
+import ./log { Attempt, Entry, answer_to, has_passed, struck_by, unmended_failures }
 import ./plan { Section, Step }
 import ./sheet { Sheet }
 
@@ -14,7 +14,8 @@ pub table Status | label: Str {
   struck         | "Struck out"
 }
 
-pub data Try { at: Moment, attempt: Attempt }
+// `answer` is the reason that was given for going on after it failed.
+pub data Try { at: Moment, attempt: Attempt, answer: Entry? }
 
 spec fn Try.entry(self) -> Entry { Entry { at: @at, event: :attempt(@attempt) } }
 
@@ -60,7 +61,7 @@ pub fn Form.new(sheet: Sheet) -> Form {
       if sheet.log[done].event is :repair(_, _) { blocks.any(it => is_added_for(it, sheet, done)) }
     }
 
-    if entry.event is :attempt(_) { continue }
+    if entry.event is :attempt(_) | :go_ahead(_, _) { continue }
     block = added_block(sheet, index, blocks.size + 1)
     if entry.event is :repair(_, _) or not block.lines.is_empty() { blocks.push(block) }
   }
@@ -153,7 +154,7 @@ fn line_from(sheet: Sheet, start: Size, step: Step, number: Str) -> Line {
     entry = sheet.log[index]
     :attempt(attempt) = entry.event else continue
     if attempt.step != step.number { continue }
-    tries.push(Try { at: entry.at, attempt })
+    tries.push(Try { at: entry.at, attempt, answer: answer_to(sheet.log, index, step) })
     if attempt.outcome is :passed {
       strike = struck_by(sheet.log, index, step).map(later => sheet.log[later])
       status: Status = if strike is none { :passed } else { :struck }

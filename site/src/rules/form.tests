@@ -62,6 +62,7 @@ test "an unpowered line that failed opens again once a part that it relies on is
 // A try that isn't ended by its readings ends in smoke.
 fn fail_power(edit sheet: Sheet, values: [Amount]) {
   step = toy_step("power")
+  if sheet.needs_reason(:board) { sheet.go_ahead(:board, "Probe slipped", after(0s)) }
   sheet.begin(step, after(0s))
   for i, value in values { sheet.take_reading(step.prompts()[i], value, after(0s)) }
   if sheet.run() is not none { sheet.report_fault("Smoke", after(0s)) }
@@ -75,6 +76,7 @@ test "a later failure adds its suspects to an earlier one's, until the step pass
   expect Form(sheet).line_of(toy_step("power")).suspects() == ["U1"]
   fail_power(edit sheet, [7])
   expect Form(sheet).line_of(toy_step("power")).suspects() == ["U1", "C1"]
+  sheet.go_ahead(:board, "Probe slipped", after(0s))
   pass(edit sheet, "power")
   expect Form(sheet).line_of(toy_step("power")).suspects().is_empty()
 }

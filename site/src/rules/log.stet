@@ -126,6 +126,33 @@ spec fn is_cause(part: Str, failure: Attempt, step: Step) -> Bool {
     })
 }
 
+// Whether a failure of `step` still counts, with no reason given since for powering it again.
+pub fn has_unanswered_failure(log: [Entry], step: Step) -> Bool {
+  for index, entry in log {
+    failure = entry.failure_of(step) else continue
+    if not log[index + 1..].any(later => later.mends(failure, step) or later.answers(step)) {
+      return true
+    }
+  }
+
+  false
+}
+
+// The first reason that was given for going on while the failure at `index` counted.
+pub fn answer_to(log: [Entry], index: Int, step: Step) -> Entry? {
+  require 0 <= index < log.size
+
+  failure = try log[index].failure_of(step)
+  for later in log[index + 1..] {
+    if later.mends(failure, step) { return none }
+    if later.answers(step) { return later }
+  }
+
+  none
+}
+
+fn Entry.answers(self, step: Step) -> Bool { @event is :go_ahead(power, _) and power == step.power }
+
 fn Entry.mends(self, failure: Attempt, step: Step) -> Bool {
   :repair(part, _) = @event else return @is_pass_of(step)
   is_suspect = failure.readings.any(it => not it.is_good() and it.prompt.gauge.suspects.has(part))

@@ -28,6 +28,7 @@ type Move =
   | pass_up_to(Check)
   | try_next(Ending)
   | try_out_of_turn(Check, Ending)
+  | give_reason
   | replace(Spare)
   | doubt(Check)
   | tighten_rail
@@ -35,9 +36,22 @@ type Move =
 
 type Mark = blank | ticked | crossed(why: Text)
 
-data Row { task: Check, mark: Mark = :blank, tries: List<Ending> = [], has_warning: Bool = false }
+data Row {
+  task: Check,
+  mark: Mark = :blank,
+  tries: List<Ending> = [],
+  has_warning: Bool = false,
+  // Each reason for going on, with the position of the try that it's written by.
+  reasons: List<(Int, Text)> = [],
+}
 
-data Pencil { rows: List<Row>, is_rail_tight: Bool = false, read_high: List<Check> = [] }
+data Pencil {
+  rows: List<Row>,
+  is_rail_tight: Bool = false,
+  read_high: List<Check> = [],
+  // The powered check whose failure she has yet to explain.
+  unexplained: Check? = none,
+}
 
 fn Pencil.is_ticked(self, task: Check) -> Bool {
   @rows.any(row => row.task == task and row.mark is :ticked)
@@ -53,6 +67,8 @@ fn Pencil.write(edit self, task: Check, ending: Ending) {
     if ending != :stopped { row.has_warning = ending == :bad }
     if ending == :good { row.mark = :ticked }
   }
+
+  if ending == :bad and task is :power | :soak { @unexplained = task }
 
   // A pass reads the rail at its highest limit, so one on the usual limits breaks the tight ones.
   if ending != :good { return }
@@ -80,11 +96,28 @@ fn Pencil.stamp(self, row: Row) -> Text {
   }
 }
 
+fn give_reason(edit sheet: Sheet, edit pencil: Pencil, why: Str) {
+  task = pencil.unexplained.take() else {
+    expect sheet.go_ahead(:board, why, after(0s)) fails _
+    return
+  }
+
+  sheet.go_ahead(:board, why, after(0s))
+  for edit row in pencil.rows {
+    if row.task == task and row.mark is :blank { row.reasons.push((row.tries.size - 1, why)) }
+  }
+}
+
 fn try_step(edit sheet: Sheet, edit pencil: Pencil, task: Check, ending: Ending) {
   (step, now) = (toy_step(task.name), after(0s))
   if pencil.next() != task {
     expect sheet.begin(step, now) fails _
     return
+  }
+
+  if task is :power | :soak and pencil.unexplained is not none {
+    expect sheet.begin(step, now) fails _
+    give_reason(edit sheet, edit pencil, "To try {task.name}")
   }
 
   pencil.write(task, ending)
@@ -106,10 +139,12 @@ fn make_move(edit sheet: Sheet, edit pencil: Pencil, move: Move, why: Str) {
     }
     :try_next(ending) => try_step(edit sheet, edit pencil, pencil.next() else return, ending)
     :try_out_of_turn(task, ending) => try_step(edit sheet, edit pencil, task, ending)
+    :give_reason => give_reason(edit sheet, edit pencil, why)
     :replace(spare) => {
       tasks = Check.all.filter(task => relies_on(task, spare))
       expect at_stake(sheet, spare.label).map(it => it.number) == pencil.cross_out(tasks, why)
       sheet.replace_part(spare.label, why, after(0s))
+      if pencil.unexplained is some(task) and tasks.has(task) { pencil.unexplained = none }
       for edit row in pencil.rows {
         if tasks.has(row.task) { row.has_warning = false }
       }
@@ -143,8 +178,13 @@ fn as_row(line: Line) -> Row {
     :interrupted(_) => Ending.stopped
   })
 
+  var reasons = List<(Int, Text)>()
+  for i, tried in line.tries {
+    if tried.answer?.event is some(:go_ahead(_, why)) { reasons.push((i, why)) }
+  }
+
   task = Check.from_name(line.step.number) else panic("not a step of the toy plan")
-  Row { task, mark, tries, has_warning: not line.failures.is_empty() }
+  Row { task, mark, tries, has_warning: not line.failures.is_empty(), reasons }
 }
 
 test "the form agrees with a sheet kept in pencil, and survives being saved" (moves: List<Move>) {

@@ -6,8 +6,10 @@ import ./effects {
   takes_reading, writes,
 }
 import ./gauge { Amount, Gauge, Limits }
-import ./log { Attempt, Entry, Interruption, Reading, has_passed, stands }
-import ./plan { Plan, Prompt, Step }
+import ./log {
+  Attempt, Entry, Interruption, Reading, has_passed, has_unanswered_failure, is_unmended, stands,
+}
+import ./plan { Plan, Power, Prompt, Step }
 import ./run { Pace, Run, is_on_time }
 import ./typing { Exact, is_outside, is_surely_outside, read_amount, read_bad_amount }
 
@@ -21,6 +23,7 @@ pub table Refusal | message: Str {
   not_on_sheet    | "That isn't on this sheet."
   already_passed  | "That step has already passed."
   locked          | "That step is still waiting for others to pass."
+  unanswered      | "Say why it's safe to go on first."
   not_asked       | "The sheet isn't asking for that now."
   unreadable      | "That isn't a number that will go in the box."
   no_reason       | "Give a reason, for the record."
@@ -125,6 +128,14 @@ pub fn Sheet.blockers(self, step: Step) -> List<Step> {
   @plan.steps.filter(other => step.needs.has(other.number) and not @has_passed(other))
 }
 
+// Whether she has to say why it's safe to go on before this power is applied again.
+pub fn Sheet.needs_reason(self, power: Power) -> Bool {
+  claim result == is_unanswered(self, power)
+
+  power != :unpowered
+    and @plan.steps.any(step => step.power == power and has_unanswered_failure(@log, step))
+}
+
 pub fn Sheet.limits(self, gauge: Gauge) -> Limits {
   @edited_limits.get(gauge.name) else gauge.usual_limits
 }
@@ -138,7 +149,8 @@ pub fn Sheet.begin(edit self, step: Step, now: Moment) {
     == old (@bench is :idle
       and @plan.steps.has(step)
       and not @has_passed(step)
-      and is_cleared(@plan, @log, step))
+      and is_cleared(@plan, @log, step)
+      and not is_unanswered(self, step.power))
   claim if fails { identical(self, old self) }
 
   claim @log == old @log
@@ -152,6 +164,7 @@ pub fn Sheet.begin(edit self, step: Step, now: Moment) {
   if not @plan.steps.has(step) { fail Refusal.not_on_sheet }
   if @has_passed(step) { fail Refusal.already_passed }
   if not @blockers(step).is_empty() { fail Refusal.locked }
+  if @needs_reason(step.power) { fail Refusal.unanswered }
   @bench = :running(Run(step, @pace, now))
 }
 
@@ -270,6 +283,29 @@ pub fn Sheet.confirm_power_off(edit self) {
   claim @log == old @log
 
   if @bench is :awaiting_power_off(_) { @bench = :idle }
+}
+
+// Records why it's safe to go on after a failure under this power.
+pub fn Sheet.go_ahead(edit self, power: Power, reason: Str, now: Moment) {
+  claim succeeds == old (@bench is :idle and is_unanswered(self, power) and not reason.is_blank())
+  claim if fails { identical(self, old self) } else { not is_unanswered(self, power) }
+  claim if succeeds { writes(old self, self, :go_ahead(power, reason.trim()), now) }
+
+  // It answers for nothing else, mends no failure, and neither makes a pass nor strikes one.
+  claim every other: Power {
+    other == power or is_unanswered(self, other) == is_unanswered(old self, other)
+  }
+
+  claim every step: Step {
+    every i in 0..(old @log).size { is_unmended(@log, i, step) == is_unmended(old @log, i, step) }
+  }
+
+  claim every step: Step { @has_passed(step) == old @has_passed(step) }
+
+  if @bench is not :idle { fail Refusal.busy }
+  if not @needs_reason(power) { fail Refusal.not_asked }
+  if reason.is_blank() { fail Refusal.no_reason }
+  @log.push(Entry { at: now, event: :go_ahead(power, reason.trim()) })
 }
 
 pub fn Sheet.replace_part(edit self, label: Str, reason: Str, now: Moment) {

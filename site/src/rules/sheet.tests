@@ -35,13 +35,32 @@ test "a saved sheet is refused if the step that it's running has lost its needs"
   expect json.try_decode<Sheet>(damaged) is none
 }
 
-test "after a bad reading, nothing can start until the power is off" {
+test "after a bad reading, nothing can start until the power is off and a reason is given" {
   var sheet = soaking()
   sheet.take_reading(Prompt { gauge: rail, minute: 5 }, 5.6, after(5m))
   expect sheet.bench is :awaiting_power_off(Attempt { outcome: :bad_reading, .. })
   expect sheet.begin(toy_step("soak"), after(6m)) fails Refusal.busy
+  expect sheet.go_ahead(:board, "Probe slipped", after(6m)) fails Refusal.busy
   sheet.confirm_power_off()
+  expect sheet.begin(toy_step("soak"), after(6m)) fails Refusal.unanswered
+  expect sheet.go_ahead(:board, each("", " \t", "\u{a0}"), after(6m)) fails Refusal.no_reason
+  expect sheet.go_ahead(:dummy_load, "Probe slipped", after(6m)) fails Refusal.not_asked
+  sheet.go_ahead(:board, "Probe slipped", after(6m))
   sheet.begin(toy_step("soak"), after(6m))
+}
+
+test "a sheet that was saved during a retry with no reason still opens, and then needs one" {
+  var sheet = soaking()
+  sheet.report_fault("Smoke", after(1m))
+  sheet.confirm_power_off()
+  sheet.go_ahead(:board, "Flux", after(2m))
+  sheet.begin(toy_step("soak"), after(2m))
+  reason = json.encode(sheet.log[sheet.log.size - 1])
+
+  var opened = json.decode<Sheet>(json.encode(sheet).replace(",{reason}", ""))
+  opened.interrupt(:page_reopened, after(3m))
+  opened.confirm_power_off()
+  expect opened.begin(toy_step("soak"), after(3m)) fails Refusal.unanswered
 }
 
 table Spelling | mark: Str | minus: Str | ending: Str {

@@ -3,7 +3,7 @@ import json { Json }
 import ./effects { does, is_allowed }
 import ./gauge { Gauge, Limits }
 import ./log { Interruption }
-import ./plan { Plan, Prompt, Step }
+import ./plan { Plan, Power, Prompt, Step }
 import ./sheet { Refusal, Sheet }
 
 pub type Action =
@@ -13,6 +13,7 @@ pub type Action =
   | report_fault(seen: Text)
   | interrupt(Interruption)
   | confirm_power_off
+  | go_ahead(power: Power, reason: Text)
   | replace_part(label: Text, reason: Text)
   | withdraw(step: Step, reason: Text)
   | set_limits(Gauge, Limits)
@@ -145,6 +146,7 @@ pub fn Workshop.apply(edit self, action: Action, now: Moment) {
     :report_fault(seen) => sheet.report_fault(seen, now)
     :interrupt(why) => sheet.interrupt(why, now)
     :confirm_power_off => sheet.confirm_power_off()
+    :go_ahead(power, reason) => sheet.go_ahead(power, reason, now)
     :replace_part(label, reason) => sheet.replace_part(label, reason, now)
     :withdraw(step, reason) => sheet.withdraw(step, reason, now)
     :set_limits(gauge, limits) => sheet.set_limits(gauge, limits, now)

@@ -16,9 +16,6 @@
 }
 
 .again { padding-left: 0.6rem; border-left: 3px solid var(--red); color: var(--red) }
-.withdraw { display: flex; flex-flow: row wrap; gap: 0.5rem; align-items: end }
-.withdraw label { flex: 1 1 14rem }
-.withdraw button { align-self: end }
 h2 { font-size: 1.7rem; line-height: 1.2 }
 
 .last-entry {

@@ -69,7 +69,7 @@ view Passed(step: Step) {
   var reason = ""
 
   <p class="note good"><Icon name={icons.check}/>"This step has passed."</p>
-  <form class="withdraw" on.submit={bench.perform([:withdraw(step, @reason)])}>
+  <form class="reason" on.submit={bench.perform([:withdraw(step, @reason)])}>
     <label>
       "If you doubt that pass, say why"
       <input required autocomplete="off" maxlength="200" value={edit @reason}/>

@@ -5,6 +5,7 @@ import ../bench
 import ../machines/catalog
 import ../rules/form { Line }
 import ../rules/log { Attempt }
+import ../rules/plan { Power }
 import ../rules/run { Run, grace }
 import ../wording
 import ./entry { Checklist, ReadingEntry }
@@ -21,7 +22,9 @@ pub view Powered(line: Line) {
 view SwitchOn(line: Line) {
   step = line.step
   supply = catalog.supply_for(bench.sheet.plan)
+  needs_reason = bench.sheet.needs_reason(step.power)
 
+  if needs_reason { <GoAhead power={step.power}/> }
   if step.is_soak() {
     <p class="note">
       <Icon name={icons.timer}/>
@@ -50,11 +53,26 @@ view SwitchOn(line: Line) {
     "."
   </p>
   <div class="row">
-    <button class="switch-on" on.click={bench.perform([:begin(step)])}>
+    <button class="switch-on" disabled={needs_reason} on.click={bench.perform([:begin(step)])}>
       <Icon name={icons.zap}/>"Switch on"
     </button>
     <small class="muted">"Press this as you turn on the supply's output."</small>
   </div>
+}
+
+view GoAhead(power: Power) {
+  var reason = ""
+
+  <form
+    class="reason"
+    on.submit={if bench.perform([:go_ahead(power, @reason)]) { Window.focus("card") }}
+  >
+    <label>
+      "Before you switch on, say why it's safe to go on"
+      <input required autocomplete="off" value={edit @reason}/>
+    </label>
+    <button>"Record the reason"</button>
+  </form>
 }
 
 view Running(run: Run) {

@@ -92,8 +92,14 @@ h4 :global(svg) { display: inline; margin-left: 0.4rem; color: var(--amber) }
 
 .entries { grid-column: 2 / -1; font-size: 0.9rem }
 .try { margin-top: 0.35rem }
-.outcome, .strike, .why { display: flex; flex-wrap: wrap; gap: 0 1rem; align-items: baseline }
-:is(.outcome, .strike, .why) > span { flex: 1 1 14rem }
+.outcome, .strike, .answer, .why {
+  display: flex;
+  flex-wrap: wrap;
+  gap: 0 1rem;
+  align-items: baseline;
+}
+
+:is(.outcome, .strike, .answer, .why) > span { flex: 1 1 14rem }
 .outcome, .ink { color: var(--ink) }
 .outcome.bad { color: var(--red) }
 .waits, time { color: var(--faint) }
@@ -115,12 +121,9 @@ del :global(.box) {
   background: linear-gradient(to bottom right, white 47%, #e0857f 49% 51%, white 53%);
 }
 
-.strike {
-  margin-top: 0.4rem;
-  padding-left: 0.6rem;
-  border-left: 3px solid var(--red);
-  color: var(--red);
-}
+.strike, .answer { margin-top: 0.4rem; padding-left: 0.6rem; border-left: 3px solid }
+.strike { color: var(--red) }
+.answer { color: var(--ink) }
 
 footer { margin-top: 3.5rem; color: var(--faint); font-size: 0.8rem; break-inside: avoid }
 

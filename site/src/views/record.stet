@@ -3,7 +3,7 @@ import icons { Icon }
 import locale
 import ../bench
 import ../rules/form { Block, Line, Try }
-import ../rules/log { Reading }
+import ../rules/log { Entry, Reading }
 import ../wording
 import ./limits { LimitsDialog }
 import ./soak_boxes { SoakBoxes }
@@ -115,13 +115,7 @@ view LineOfForm(line: Line) {
         }
       }
       if line.struck_by is some(entry) {
-        <p class="strike">
-          <span>
-            <b>"{wording.headline(entry.event, bench.sheet.plan)}: "</b>
-            {wording.reason(entry.event)}
-          </span>
-          <When at={entry.at}/>
-        </p>
+        <p class="strike"><Remark entry={entry}/></p>
       }
       if line.status == :locked {
         <p class="waits">"Waits for {wording.numbers(bench.sheet.blockers(line.step))}"</p>
@@ -148,6 +142,7 @@ view WrittenTry(tried: Try, line: Line) {
     } else {
       for i, reading in tried.attempt.readings key i { <WrittenReading reading={reading}/> }
     }
+    if tried.answer is some(entry) { <p class="answer"><Remark entry={entry}/></p> }
   </div>
 }
 
@@ -159,6 +154,14 @@ view WrittenReading(reading: Reading) {
     <span class="box" class.bad={not reading.is_good()}>{gauge.unit.amount(reading.value)}</span>
     <small>{gauge.unit.range(reading.limits)}</small>
   </p>
+}
+
+view Remark(entry: Entry) {
+  <span>
+    <b>"{wording.headline(entry.event, bench.sheet.plan)}: "</b>
+    {wording.reason(entry.event)}
+  </span>
+  <When at={entry.at}/>
 }
 
 view When(at: Moment) { <time>{locale.date_time(at)}</time> }
