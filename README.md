@@ -4,23 +4,18 @@ A bench form for waking a long-stored computer. It leads you through leaks, shor
 
 It's written in Stet, whose pages are experimental, and has been tried only in Chromium. There's no server, and the records stay in your browser.
 
+**Records have no backup.** The printout is the only copy outside the browser, and the page can't recover records that it reports as unreadable.
+
     stet run --watch    # serves the page
     stet prove --thorough && stet test --thorough --scripts
-
-## Questions for the owner
-
-The brief is silent on these, and each could do harm as it stands.
-
-- **Should some limits be out of bounds?** Only 30 V is enforced, so they can be widened until a dead short or a reversed lead passes. The change does go on the record.
-- **Should every rail be checked after reseating?** Only +5 V is, though the Marlowe's RAM and the Halcyon's screen driver sit on others too.
-- **Should `OL` go on the record in a check for shorts?** It gets a hint, so the step doesn't pass, but the open circuit isn't written down.
-- **Should records have a backup?** The printout is the only copy outside the browser, and the page can't recover records that it reports as unreadable.
 
 ## Using it
 
 - **Do what the top card says.** The numbered buttons pick another step. On one that has passed, you can strike out a pass that you doubt.
 - **Before you switch on, set the supply as the card says.** Every powered step and recheck gives its machine's setting, and says where lead W1 goes.
 - **When you've fitted a new part, press it on the board diagram.** You'll see which passes it undoes before you confirm.
+- **After reseating, you measure every rail that the chips sit on,** one box at a time, each with its own limits. Leaving part-way earns no pass.
+- **If the meter shows `OL` in a resistance check, type that.** It fails the step, and is quoted on the record as over the meter's range.
 - **Limits** edits what counts as a good reading. **Print** prints the record, with the board. **Blank sheet** erases that machine's record.
 - **With no machine to hand, turn on the practice clock.** A minute passes in a second, the clock waits while you take readings, and a pretend meter fills in the boxes. Each machine hides faults to find. Practice is done on copies, which are thrown away when you turn it off.
 
@@ -38,7 +33,8 @@ These are proved of the code in site/src/rules, for any plan and any history. Th
 - **A failure counts until its step passes, or a part that may have caused it is replaced.** For a powered step, that has to be a suspect of the bad reading. For any other, it's a part that the step relies on. Until then the step's line carries it, and is never stamped Open.
 - **After a failure under power, the same thing is never powered again while that failure counts, unless a later reason is on the record.** The board is one thing, and the dummy load another. One reason answers all of that thing's failures so far, and a blank one is refused. It mends no failure, and neither makes a pass nor strikes one, so it opens no locked step. An interruption, an unpowered failure or a failure that no longer counts needs none.
 - **A sheet's log only grows,** so a struck entry is never altered or dropped. A struck line keeps its pass, and its reason is an entry that undoes that pass. Only a blank sheet, or the end of practice, discards a log. That no handler starts a blank sheet without a yes is proved too, on Stet's experimental model of a page.
-- **No standing pass has a reading outside the current limits.** Changing a limit strikes only the passes that break it, and never makes a pass or brings one back. A limit past 30 V is refused for a gauge that's given as volts. That the dialog gives the plan's own gauge is only tested.
+- **No standing pass has a reading outside the current limits.** Changing a limit strikes only the passes that break it, and never makes a pass or brings one back.
+- **Some limits are out of bounds.** A voltage limit is refused if it's past 30 V, zero, or on the other side of zero from the gauge's usual limits. So is a resistance limit below 5 Ω. That the dialog gives the plan's own gauge is only tested.
 - **A mended plan never alters a saved sheet's log, makes a pass or brings one back.** While its bench is idle, whatever undoes a step in today's plan undoes the saved step too, apart from a part that the saved board lacks.
 - **Practice never changes a real sheet,** and a real sheet never runs on the fast clock.
 
@@ -68,11 +64,11 @@ The chime's sound, the page breaks on paper and a real crash of the browser have
 - A failed step can be tried again without a repair, since a probe may have slipped. The failure stays on the record. For as long as a failure under power counts, every step that powers the same thing (the board, or the dummy load) warns of it, before and during its try, with the failed line, what went wrong and any suspects. An unpowered step warns of its own latest failure, and names the suspects of them all. A powered failure that names no suspects, such as smoke, counts until the step passes.
 - A reason for going on is asked for on any open step that would power what failed. It's printed with its time under each failure that was waiting for one, and adds no numbered section.
 - A box holds three decimals, and other text gets a hint. But with the power on, text that's plainly a bad reading fails the step. Extra decimals are rounded, though never onto the limit, so 5.2504 V is logged as 5.251 V. Text such as `7.2 V`, `1.5 A`, `90C`, `7,213` or a meter's `OL` is quoted as it was typed, and names no suspects. Text that might be good, or can't be made out, gets only the hint.
-- Each change of limits goes on the record, and strikes any pass that breaks the new ones.
+- Each change of limits goes on the record, and strikes any pass that breaks the new ones. If one row is refused, none is saved. A saved limit that's out of bounds stays until its row is edited.
 - Opening the page, even in a second tab, interrupts a powered step, since the page can't tell that someone was watching. Coming Back to a page that the browser kept alive doesn't, so long as no reading was missed.
 - A tab that hasn't yet heard of another's change to the sheet refuses the next press, says why, and catches up.
 - A repair can't be unmarked. One that was marked by mistake costs its rechecks.
-- A sheet that's been written on keeps the steps, needs and gauges that it began with. But if a step has since come to rely on another part, so does the saved one, and an earlier repair of that part strikes its pass. A blank sheet always has today's plan.
+- A sheet that's been written on keeps the steps and needs that it began with. But if a step has since come to rely on another part, so does the saved one, and an earlier repair of that part strikes its pass. If a step has gained a gauge, its old pass stands, and any new try reads them all. A blank sheet always has today's plan.
 
 ## The code
 
