@@ -35,7 +35,7 @@ These are proved of the code in site/src/rules, for any plan and any history. Th
 - **A sheet's log only grows,** so a struck entry is never altered or dropped. A struck line keeps its pass, and its reason is an entry that undoes that pass. Only a blank sheet, or the end of practice, discards a log. That no handler starts a blank sheet without a yes is proved too, on Stet's experimental model of a page.
 - **No standing pass has a reading outside the current limits.** Changing a limit strikes only the passes that break it, and never makes a pass or brings one back.
 - **Some limits are out of bounds.** A voltage limit is refused if it's past 30 V, zero, or on the other side of zero from the gauge's usual limits. So is a resistance limit below 5 Ω. That the dialog gives the plan's own gauge is only tested.
-- **A mended plan never alters a saved sheet's log, makes a pass or brings one back.** While its bench is idle, whatever undoes a step in today's plan undoes the saved step too, apart from a part that the saved board lacks.
+- **A mended plan never alters a saved sheet's log, makes a pass or brings one back.** While its bench is idle, whatever undoes a step in today's plan undoes the saved step too, apart from a part that the saved board lacks, and the saved step has a gauge for each of today's.
 - **Practice never changes a real sheet,** and a real sheet never runs on the fast clock.
 
 ## What's checked at run time

@@ -31,7 +31,7 @@ view Page() {
     }
     match bench.sheet.bench {
       :idle => {}
-      :running(run) => <PowerBar run={run}/>
+      :running(run) => if run.step.is_powered() { <PowerBar run={run}/> }
       :awaiting_power_off(attempt) => <PowerOffCall attempt={attempt}/>
     }
     <tabs.Panel id="machines">

@@ -18,6 +18,7 @@ pub live sheet = @workshop.sheet()
 pub live form = Form(@sheet)
 pub live is_practice = @sheet.pace == :practice
 pub live is_busy = @sheet.bench is not :idle
+pub live is_busy_without_power = @sheet.run()?.step.is_powered() == false
 
 // It's kept up to date only while a soak is running.
 pub var now = Clock.now()
@@ -39,7 +40,15 @@ pub live step_in_hand: Step? = match @sheet.bench {
 
 pub fn pick(step: Step) { @picked = step.number }
 
-fn explain(refusal: Refusal) { toasts.show(refusal.message, kind: :warning) }
+pub fn explain(refusal: Refusal) {
+  message = if refusal == :busy and @is_busy_without_power {
+    "Finish or stop the step in hand first."
+  } else {
+    refusal.message
+  }
+
+  toasts.show(message, kind: :warning)
+}
 
 // The newest save may be another tab's, which this one hasn't heard of yet. So a change is made
 // only if the sheet on the bench is still the one that she has `seen`.

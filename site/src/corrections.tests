@@ -22,7 +22,7 @@ test "a bank that's reseated after a doubt is checked for a short before it gets
   tab.click("Strike it out")
   tick_and_pass(tab)
   expect step_in_hand(tab) == "Step 8.2 · repeats 4.4 · no power"
-  record(tab, ["200"])
+  record(tab, ["200", "640", "1870"])
   expect step_in_hand(tab) == "Step 6.1 · powers the board"
 }
 

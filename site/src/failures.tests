@@ -73,7 +73,7 @@ test "a failure whose suspect has been replaced needs no reason" {
   replace_part(tab, "U6, third RAM chip", "Ran hot")
   record(tab, ["640", "1870"])
   tick_and_pass(tab)
-  record(tab, ["208"])
+  record(tab, ["208", "640", "1870"])
   expect neither_warns_nor_asks(tab)
   run_powered(tab, ["950", "-5", "5", "12"])
   expect step_in_hand(tab) == "Step 6.1 · powers the board" and neither_warns_nor_asks(tab)

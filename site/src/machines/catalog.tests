@@ -12,8 +12,8 @@ test "steps are numbered in order, and each has either a checklist or gauges" {
     expect step.number == "{step.section.number}.{place}"
     expect step.checklist.is_empty() != step.gauges.is_empty()
 
-    // The page records an unpowered step in one go.
-    expect step.is_powered() or step.prompts().size <= 1
+    // The page has no timer for an unpowered step.
+    expect step.is_powered() or not step.is_soak()
   }
 }
 
@@ -103,6 +103,15 @@ test "first power reads the current before anything else, and then each of the m
   first = machine(index).steps.first_where(step => step.power == :board) else panic("no power")
   rails = ["+5 V rail", "−5 V rail, +5 V rail, +12 V rail", "+5 V rail, Screen bias"][index]
   expect first.gauges.map(gauge => gauge.name).join(", ") == "Supply current, {rails}"
+}
+
+test "each rail that's checked for a short is checked again after reseating, to the same limits" {
+  steps = machine(each(0..3)).steps
+  shorts = steps.filter(it => it.section == :shorts).flat_map(it => it.gauges)
+  rails = shorts.filter(it => it.name != "Inlet to ground")
+  again = steps.filter(it => it.section == :chips).flat_map(it => it.gauges)
+  expect again.map(it => (it.name, it.unit, it.usual_limits))
+    == rails.map(it => ("{it.name}, reseated", it.unit, it.usual_limits))
 }
 
 test "the supply soaks for ten minutes, and the board for fifteen or more" {

@@ -35,6 +35,11 @@ const rail = Gauge("+5 V rail", :volts, 4.8, 5.2, ["VR1", "C2"])
 const bias = Gauge("Screen bias", :volts, -7.5, -6.5, ["T1", "C3"])
 const warmth = Gauge("B1 warmth", :celsius, 5, 38, ["B1"])
 
+const reseated: List<Gauge> = [
+  Gauge("+5 V to ground, reseated", :ohms, 400, 8000, chips),
+  Gauge("Bias to ground, reseated", :ohms, 2000, 40_000, ["U2"]),
+]
+
 pub fn plan() -> Plan {
   all = parts.map(part => part.label)
   Plan("Halcyon Folio", "1986 · LCD portable · 6 V DC", parts, [
@@ -60,9 +65,7 @@ pub fn plan() -> Plan {
     steps.soak_dummy_load([plug, load_current, plug_warmth]),
     steps.reseat("4.1", "the logic bank", ["U1", "U2", "U3"], ["2.1", "2.2", "2.3"]),
     steps.reseat("4.2", "the RAM bank", ["U4", "U5"], ["4.1"]),
-    steps.recheck_rail("4.3", Gauge("+5 V to ground, reseated", :ohms, 400, 8000, chips), [
-      "4.1", "4.2",
-    ]),
+    steps.recheck_rails("4.3", "+5 V and then the bias", reseated, chips, ["4.1", "4.2"]),
     steps.first_power(supply, [current, rail, bias], chips + power_parts, "4.3"),
     steps.check_clock(
       Gauge("Processor clock", :megahertz, 2.43, 2.49, ["X1", "U1"]),

@@ -40,6 +40,12 @@ const bias = Gauge("−5 V rail", :volts, -5.5, -4.5, ["T1", "C4"])
 const high_rail = Gauge("+12 V rail", :volts, 11.4, 12.6, ["T1", "C3"])
 const warmth = Gauge("U6 warmth", :celsius, 5, 55, ["U6"])
 
+const reseated: List<Gauge> = [
+  Gauge("+5 V to ground, reseated", :ohms, 40, 600, chips),
+  Gauge("+12 V to ground, reseated", :ohms, 200, 4000, ram),
+  Gauge("−5 V to ground, reseated", :ohms, 200, 4000, ram),
+]
+
 pub fn plan() -> Plan {
   all = parts.map(part => part.label)
   Plan("Marlowe 64", "1984 · three rails · 9 V DC", parts, [
@@ -71,9 +77,7 @@ pub fn plan() -> Plan {
     steps.reseat("4.1", "the logic bank", logic, ["2.1", "2.2", "2.3", "2.4"]),
     steps.reseat("4.2", "RAM bank A", ["U4", "U5"], ["4.1"]),
     steps.reseat("4.3", "RAM bank B", ["U6", "U7"], ["4.2"]),
-    steps.recheck_rail("4.4", Gauge("+5 V to ground, reseated", :ohms, 40, 600, chips), [
-      "4.1", "4.2", "4.3",
-    ]),
+    steps.recheck_rails("4.4", "+5 V, +12 V and then −5 V", reseated, chips, ["4.1", "4.2", "4.3"]),
     steps.first_power(supply, [current, bias, rail, high_rail], chips + power_parts, "4.4"),
     steps.check_clock(
       Gauge("Processor clock", :megahertz, 1.98, 2.02, ["X1", "U2", "U1"]),
@@ -108,7 +112,7 @@ fn replay_last_session(edit sheet: Sheet) {
   replay(edit sheet, "3.1", [9.02])
   replay(edit sheet, "3.2", [9.02, 1101, 19, 9.01, 1097, 21, 8.99, 1094, 23, 8.99, 1092, 24])
   for number in ["4.1", "4.2", "4.3"] { replay(edit sheet, number, []) }
-  replay(edit sheet, "4.4", [208])
+  replay(edit sheet, "4.4", [208, 635, 1860])
   replay(edit sheet, "5.1", [985, -5.04, 5.02, 11.92])
   replay(edit sheet, "5.2", [2])
   replay(edit sheet, "6.1", [11.94, 982, 21, 11.83, 1015, 33, 11.61, 1088, 38, 11.12])

@@ -25,6 +25,7 @@ pub const supply = steps.Supply { setting: "9.0 V with a 0.8 A limit", load: "15
 const plug = Gauge("Voltage at the plug", :volts, 8.7, 9.3, ["W1"])
 const load_current = Gauge("Load current", :milliamps, 550, 650, ["W1"])
 const plug_warmth = Gauge("Plug warmth", :celsius, 5, 40, ["W1"])
+const reseated = Gauge("+5 V to ground, reseated", :ohms, 60, 900, chips)
 const current = Gauge("Supply current", :milliamps, 380, 620, chips + ["C2"])
 const rail = Gauge("+5 V rail", :volts, 4.75, 5.25, ["VR1", "C2"])
 const warmth = Gauge("VR1 warmth", :celsius, 5, 70, ["VR1"])
@@ -49,9 +50,7 @@ pub fn plan() -> Plan {
     steps.soak_dummy_load([plug, load_current, plug_warmth]),
     steps.reseat("4.1", "the logic bank", ["U1", "U2", "U3"], ["2.1", "2.2"]),
     steps.reseat("4.2", "the RAM bank", ["U4", "U5"], ["4.1"]),
-    steps.recheck_rail("4.3", Gauge("+5 V to ground, reseated", :ohms, 60, 900, chips), [
-      "4.1", "4.2",
-    ]),
+    steps.recheck_rails("4.3", "+5 V", [reseated], chips, ["4.1", "4.2"]),
     steps.first_power(supply, [current, rail], chips + ["W1", "J1", "C1", "VR1", "C2"], "4.3"),
     steps.check_clock(
       Gauge("Processor clock", :megahertz, 3.2, 3.3, ["X1", "U2", "U1"]),

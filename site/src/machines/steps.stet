@@ -92,16 +92,22 @@ pub fn reseat(number: Str, bank: Str, chips: List<Text>, needs: List<Text>) -> S
   }
 }
 
-pub fn recheck_rail(number: Str, gauge: Gauge, banks: List<Text>) -> Step {
+pub fn recheck_rails(
+  number: Str,
+  rails: Str,
+  gauges: List<Gauge>,
+  chips: List<Text>,
+  banks: List<Text>,
+) -> Step {
   Step {
     number,
     section: :chips,
     title: "No short after reseating",
-    instructions: "A bent pin or a reversed chip can short the rail. With no supply connected, measure from +5 V to ground once more.",
+    instructions: "A bent pin or a reversed chip can short the rail. With no supply connected, measure from {rails} to ground once more.",
     needs: banks,
     verifies: banks,
-    relies_on: gauge.suspects,
-    gauges: [gauge],
+    relies_on: chips,
+    gauges,
   }
 }
 

@@ -138,8 +138,8 @@ fn all_needs(step: Step, earlier: [Step]) -> List<Text> {
     .filter(number => step.needs.has(number) or direct.any(it => it.needs.has(number)))
 }
 
-// This plan, with each step also undone by whatever undoes it in `current`. Nothing is taken away,
-// since that could bring back a struck pass.
+// This plan, with each step also undone by whatever undoes it in `current`, and reading whatever it
+// reads there. Nothing is taken away, since that could bring back a struck pass.
 pub fn Plan.as_strict_as(self, current: Plan) -> Plan {
   claim result.steps.size == @steps.size
   claim every i, step in @steps { is_tightened(step, result.steps[i], self, current) }
@@ -154,13 +154,27 @@ fn Plan.tightened(self, step: Step, current: Plan) -> Step {
   parts =
     newer.relies_on.filter(label => @part(label) is not none and not step.relies_on.has(label))
   numbers = newer.verifies.filter(number => not step.verifies.has(number))
-  Step { ..step, relies_on: step.relies_on + parts, verifies: step.verifies + numbers }
+  gauges = newer.gauges.filter(gauge => not step.gauges.any(it => it.name == gauge.name))
+  Step {
+    ..step,
+    relies_on: step.relies_on + parts,
+    verifies: step.verifies + numbers,
+    gauges: step.gauges + gauges,
+    // The old instructions wouldn't mention a new gauge.
+    instructions: if gauges.is_empty() { step.instructions } else { newer.instructions },
+  }
 }
 
 spec fn is_tightened(before: Step, after: Step, saved: Plan, current: Plan) -> Bool {
   newer = current.step(before.number) else return after == before
+  Step { relies_on, verifies, gauges, instructions, .. } = after
 
-  after == Step { ..before, relies_on: after.relies_on, verifies: after.verifies }
+  after == Step { ..before, relies_on, verifies, gauges, instructions }
+    and before.gauges.is_prefix_of(gauges)
+    and newer.gauges.all(gauge => gauges.any(it => it.name == gauge.name))
+    and gauges.all(gauge => before.gauges.has(gauge) or newer.gauges.has(gauge))
+    and instructions
+      == (if gauges.size == before.gauges.size { before } else { newer }).instructions
     and every name: Text {
       is_new_part = newer.relies_on.has(name) and saved.part(name) is not none
       after.relies_on.has(name) == (before.relies_on.has(name) or is_new_part)

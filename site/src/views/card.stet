@@ -5,7 +5,7 @@ import ../rules/form { Line }
 import ../rules/plan { Step }
 import ../rules/workshop { Action }
 import ../wording
-import ./entry { Checklist, ReadingEntry }
+import ./entry { Checklist, ReadingEntry, Taken }
 import ./powered { Powered }
 import ./step_strip { StepStrip }
 
@@ -48,7 +48,7 @@ view StepInHand(line: Line) {
     }
     <p>{@step.instructions}</p>
     for failed in bench.form.warnings(line) {
-      <Warning failed={failed} is_power_on={line.status == :running}/>
+      <Warning failed={failed} is_power_on={line.status == :running and @step.is_powered()}/>
     }
     match line.status {
       :locked => <p class="note">
@@ -99,18 +99,28 @@ view Warning(failed: Line, is_power_on: Bool) {
   </p>
 }
 
-// With no power to switch on, a step begins and ends in one press.
+// With no power to switch on, a step begins with its first finding.
 view Unpowered(step: Step) {
+  live run = bench.sheet.run()
+  live filled = @run?.readings.size else 0
+
   fn record(finding: Action) {
-    bench.perform([:begin(step), finding])
+    bench.perform(if @run is none { [:begin(step), finding] } else { [finding] })
     next = bench.step_in_hand else return
     if not next.is_powered() and not next.gauges.is_empty() { Window.focus("reading") }
   }
 
-  if step.prompts().first() is some(prompt) {
-    <ReadingEntry step={step} prompt={prompt} on.record={record(value)}/>
+  if step.prompts().get(@filled) is some(prompt) {
+    <ReadingEntry step={step} prompt={prompt} key={@filled} on.record={record(value)}/>
   } else {
     <Checklist step={step} on.record={record(value)}/>
+  }
+  if @run is some(run) {
+    <Taken readings={run.readings}/>
+    <div class="row">
+      <button on.click={record(:interrupt(:stopped))}>"Stop"</button>
+      <small class="muted">"If you stop or reload the page, this step starts over."</small>
+    </div>
   }
 }
 

@@ -1,7 +1,9 @@
 // The two ways of writing down a result. Each hands its caller the action to record.
 import browser
+import icons { Icon }
 import ../bench
 import ../machines/practice
+import ../rules/log { Reading }
 import ../rules/plan { Prompt, Step }
 import ../rules/typing { read_amount }
 import ../rules/workshop { Action }
@@ -48,6 +50,13 @@ pub view ReadingEntry(step: Step, prompt: Prompt, on.record: Action) {
       <p class="pretend">"A pretend meter read this. Record it, or type your own."</p>
     }
   </form>
+}
+
+// The good readings that a try has had so far.
+pub view Taken(readings: List<Reading>) {
+  taken = readings.map(it => "{it.prompt.gauge.name} {it.prompt.gauge.unit.amount(it.value)}")
+
+  <p class="note good"><Icon name={icons.check}/>{taken.join(" · ")}</p>
 }
 
 pub view Checklist(step: Step, on.record: Action) {

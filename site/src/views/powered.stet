@@ -8,7 +8,7 @@ import ../rules/log { Attempt }
 import ../rules/plan { Power }
 import ../rules/run { Run, grace }
 import ../wording
-import ./entry { Checklist, ReadingEntry }
+import ./entry { Checklist, ReadingEntry, Taken }
 import ./soak_boxes { SoakBoxes }
 
 pub view Powered(line: Line) {
@@ -96,8 +96,7 @@ view Running(run: Run) {
     <Checklist step={run.step} on.record={bench.perform([value])}/>
   }
   if not run.step.is_soak() and not run.readings.is_empty() {
-    taken = run.readings.map(it => "{it.prompt.gauge.name} {it.prompt.gauge.unit.amount(it.value)}")
-    <p class="note good"><Icon name={icons.check}/>{taken.join(" · ")}</p>
+    <Taken readings={run.readings}/>
   }
 }
 

@@ -12,7 +12,9 @@ pub view Repairs() {
   live added = bench.form.blocks.filter(block => block.origin is :added_by(_))
 
   fn choose(part: Part) {
-    if bench.is_busy {
+    if bench.is_busy_without_power {
+      bench.explain(:busy)
+    } else if bench.is_busy {
       toasts.show("Switch off before you touch the board.", kind: :warning)
     } else {
       @chosen = part

@@ -1,0 +1,94 @@
+// The check after reseating, which is the only unpowered step with more than one box.
+import test_tabs { BrowserTab, css, open_tab }
+import ./helpers {
+  dialog_text, lines, note, old_marlowe, open_saved, put_on_bench, record, step_in_hand, tally,
+  tick_and_pass, warning,
+}
+import ./machines/catalog
+import ./rules/sheet { Sheet }
+import ./rules/toy { pass }
+
+with test_tabs
+
+fn open_at_recheck() -> BrowserTab {
+  tab = open_saved(old_marlowe)
+  tab.click("Step 4.2")
+  tab.type("If you doubt that pass, say why", "U4 sits proud")
+  tab.click("Strike it out")
+  tick_and_pass(tab)
+  expect step_in_hand(tab) == "Step 8.2 · repeats 4.4 · no power"
+  tab
+}
+
+test "a saved pass with +5 V alone stands" {
+  tab = open_saved(old_marlowe)
+  expect tally(tab) == "Not finished · 15 of 17 passed · 1 repair · 3 passes struck out"
+  expect tab.texts(css("#section-4 .box")) == ["208 Ω"] and lines(tab, "open") == "6.1"
+}
+
+test "a new try on a saved sheet passes only with a good reading of every rail" {
+  set_time_limit(120s)
+  tab = open_at_recheck()
+  expect tab.has_text(css("#card"), "measure from +5 V, +12 V and then −5 V to ground")
+  record(tab, ["208", "3"])
+  expect warning(tab)
+    == "Failed: +12 V to ground, reseated read 3 Ω, below its limit of 200 Ω. Keep the power off until you know why. Look first at U4, U5, U6, U7."
+  expect tab.texts(css("#section-8 .box")) == ["208 Ω", "3 Ω"]
+  expect dialog_text(tab) == "" and lines(tab, "locked") == "6.1 6.2"
+
+  record(tab, ["208"])
+  tab.reload()
+  expect dialog_text(tab) == "" and lines(tab, "failed") == "8.2"
+
+  record(tab, ["208", "640"])
+  expect lines(tab, "locked") == "6.1 6.2"
+  record(tab, ["1870"])
+  expect lines(tab, "open") == "6.1" and not tab.is_disabled("Switch on")
+}
+
+test "stopping part-way keeps the readings, earns no pass and starts over" {
+  tab = open_at_recheck()
+  record(tab, ["208"])
+  expect tab.value(css("#reading")) == "" and tab.is_focused(css("#reading"))
+  record(tab, ["lots", "640"])
+  expect note(tab) == "+5 V to ground, reseated 208 Ω · +12 V to ground, reseated 640 Ω"
+  tab.click("Stop")
+  expect dialog_text(tab) == "" and lines(tab, "open") == "8.2"
+  expect tab.texts(css("#section-8 .box")) == ["208 Ω", "640 Ω"]
+  expect tab.texts(css("#card label b")) == ["+5 V to ground, reseated"]
+}
+
+test "part-way through a retry, nothing says that the power is on or has to be switched off" {
+  tab = open_at_recheck()
+  record(tab, ["3", "208"])
+  tab.click(each("X1, crystal", "Practice clock"))
+  expect tab.is_visible("Finish or stop the step in hand first.")
+  expect not tab.is_visible(css(".power-bar")) and tab.title() == "First Power-Up Record"
+  expect not tab.screen().lower_ascii().contains("switch off")
+}
+
+fn open_blank_at_check(machine: Int) -> BrowserTab {
+  var sheet = Sheet(catalog.plans[machine])
+  while sheet.next_step() is some(step) and step.number != "4.3" { pass(edit sheet, step.number) }
+  tab = open_tab("/")
+  put_on_bench(tab, sheet)
+  tab
+}
+
+test "the Pipit's check has one box" {
+  tab = open_blank_at_check(0)
+  record(tab, ["208"])
+  expect lines(tab, "open") == "5.1"
+}
+
+test "the Halcyon's bias is checked too, by limits of its own, and points to U2" {
+  tab = open_blank_at_check(2)
+  tab.click("Limits")
+  tab.type("Lowest Bias to ground, reseated", "3000")
+  tab.click("Save limits")
+  record(tab, ["900", "2500"])
+  expect warning(tab)
+    == "Failed: Bias to ground, reseated read 2500 Ω, below its limit of 3000 Ω. Keep the power off until you know why. Look first at U2."
+  tab.click("Limits")
+  expect tab.value("Lowest Bias to ground") == "2000"
+}
