@@ -1,5 +1,5 @@
 import test_tabs { css, open_tab }
-import ./helpers { choose_machine, lines, note, record }
+import ./helpers { choose_machine, lines, note, old_marlowe, open_saved, record }
 
 with test_tabs
 
@@ -82,5 +82,42 @@ test "saving one limit doesn't undo what another tab has done to a second" {
   expect first.texts(css(".limit-changes .ink")) == [
     "+12 V to ground: Now 500 to 4000 Ω, in place of 200 to 4000 Ω",
     "Supply current: Now 800 to 1000 mA, in place of 800 to 1150 mA",
+  ]
+}
+
+test "a limit that's out of bounds is refused by name, and so is a good change beside it" {
+  wrong_sign = "A limit on the wrong side of zero would pass a dead or reversed rail."
+  (end, gauge, typed, why) = each(
+    ("Highest", "−5 V rail", "4.5", wrong_sign),
+    ("Highest", "−5 V rail", "0", "A limit of 0 V would pass a dead rail."),
+    ("Lowest", "Voltage at the plug", "−9.3", wrong_sign),
+    ("Lowest", "+12 V to ground", "4.999", "A limit below 5 Ω would pass a short."),
+  )
+
+  tab = open_tab("/")
+  tab.click("Limits")
+  tab.type("Highest Supply current", "1000")
+  tab.type("{end} {gauge}", typed)
+  tab.press("enter")
+  expect tab.is_visible("{gauge}: {why}") and tab.is_disabled("Save limits")
+  tab.reload()
+  expect not tab.is_visible(css(".limit-changes"))
+}
+
+test "a saved limit of 0 Ω stays while other rows are edited, and its own row then takes 5 Ω" {
+  edited = `"edited_limits":{"+12 V to ground":{"low":0,"high":4000}}`
+  tab = open_saved(old_marlowe.replace(`"edited_limits":{}`, edited))
+  tab.click("Limits")
+  tab.type("Highest Supply current", "1000")
+  tab.click("Save limits")
+
+  tab.click("Limits")
+  tab.type("Highest +12 V to ground", "5000")
+  expect tab.is_disabled("Save limits")
+  tab.type("Lowest +12 V to ground", "5")
+  tab.click("Save limits")
+  expect tab.texts(css(".limit-changes .ink")) == [
+    "Supply current: Now 800 to 1000 mA, in place of 800 to 1150 mA",
+    "+12 V to ground: Now 5 to 5000 Ω, in place of 0 to 4000 Ω",
   ]
 }

@@ -26,8 +26,20 @@ pub spec fn is_allowed(sheet: Sheet, action: Action, now: Moment) -> Bool {
     :replace_part(label, reason) =>
       is_idle and sheet.plan.parts.any(part => part.label == label) and not reason.is_blank()
     :withdraw(step, reason) => is_idle and sheet.has_passed(step) and not reason.is_blank()
-    :set_limits(gauge, to) =>
-      is_idle and (gauge.unit != :volts or (-30 <= to.low and to.high <= 30))
+    :set_limits(gauge, to) => is_idle and are_in_bounds(gauge, to)
+  }
+}
+
+pub spec fn are_in_bounds(gauge: Gauge, limits: Limits) -> Bool {
+  is_in_bounds(gauge, limits.low) and is_in_bounds(gauge, limits.high)
+}
+
+spec fn is_in_bounds(gauge: Gauge, limit: Amount) -> Bool {
+  match gauge.unit {
+    :volts => (0 < limit <= 30 and gauge.usual_limits.high >= 0)
+      or (-30 <= limit < 0 and gauge.usual_limits.low <= 0)
+    :ohms => limit >= 5
+    :milliamps | :celsius | :megahertz => true
   }
 }
 

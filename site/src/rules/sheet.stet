@@ -2,8 +2,8 @@
 // through the methods here, and one that's refused changes nothing.
 import json { Json }
 import ./effects {
-  calls_for_power_off, changes_limits, ends_run, enters_reading, is_bad_under_power, is_unanswered,
-  takes_reading, writes,
+  are_in_bounds, calls_for_power_off, changes_limits, ends_run, enters_reading, is_bad_under_power,
+  is_unanswered, takes_reading, writes,
 }
 import ./gauge { Amount, Gauge, Limits }
 import ./log {
@@ -14,6 +14,7 @@ import ./run { Pace, Run, is_on_time }
 import ./typing { Exact, is_outside, is_surely_outside, read_amount, read_bad_amount }
 
 const highest_voltage: Amount = 30
+const lowest_resistance: Amount = 5
 
 // However a powered step ends, nothing more can be done until the supply is said to be off.
 pub type Bench = idle | running(Run) | awaiting_power_off(Attempt)
@@ -29,6 +30,9 @@ pub table Refusal | message: Str {
   no_reason       | "Give a reason, for the record."
   not_passed      | "That step has no pass to strike out."
   not_low_voltage | "This sheet is for low voltages, up to 30 V."
+  zero_volts      | "A limit of 0 V would pass a dead rail."
+  wrong_sign      | "A limit on the wrong side of zero would pass a dead or reversed rail."
+  near_short      | "A limit below 5 Ω would pass a short."
   out_of_date     | "Another tab changed the sheet, so that wasn't done."
 }
 
@@ -348,11 +352,33 @@ pub fn Sheet.withdraw(edit self, step: Step, reason: Str, now: Moment) {
   @log.push(Entry { at: now, event: :withdrawal(step.number, reason.trim()) })
 }
 
+// Why these limits would pass a fault that the gauge is there to find, if they would.
+pub fn objection_to(gauge: Gauge, limits: Limits) -> Refusal? {
+  if gauge.unit == :ohms and limits.low < lowest_resistance { return :near_short }
+  if gauge.unit != :volts { return none }
+  if limits.low == 0 or limits.high == 0 { return :zero_volts }
+
+  usual = gauge.usual_limits
+  if (usual.low > 0 and limits.low < 0) or (usual.high < 0 and limits.high > 0) {
+    return :wrong_sign
+  }
+
+  none
+}
+
 pub fn Sheet.set_limits(edit self, gauge: Gauge, limits: Limits, now: Moment) {
-  spec is_low_voltage = gauge.unit != :volts or (-30 <= limits.low and limits.high <= 30)
-  claim succeeds == (old @bench is :idle and is_low_voltage)
+  claim succeeds == (old @bench is :idle and are_in_bounds(gauge, limits))
   claim if fails { identical(self, old self) } else { @limits(gauge) == limits }
   claim if succeeds { changes_limits(old self, self, gauge, limits, now) }
+
+  // The harm: new limits take a short, or a dead or reversed rail, as good.
+  claim every value: Amount {
+    if succeeds and @limits(gauge).allow(value) {
+      (if gauge.unit == :ohms { value >= 5 })
+        and (if gauge.unit == :volts and gauge.usual_limits.low > 0 { value > 0 })
+        and (if gauge.unit == :volts and gauge.usual_limits.high < 0 { value < 0 })
+    }
+  }
 
   // A pass is struck only if one of its readings breaks the new limits.
   claim every step in @plan.steps {
@@ -373,6 +399,7 @@ pub fn Sheet.set_limits(edit self, gauge: Gauge, limits: Limits, now: Moment) {
     fail Refusal.not_low_voltage
   }
 
+  if objection_to(gauge, limits) is some(refusal) { fail refusal }
   if limits == @limits(gauge) { return }
   @log.push(Entry { at: now, event: :new_limits(gauge, @limits(gauge), limits) })
   @edited_limits[gauge.name] = limits

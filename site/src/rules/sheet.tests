@@ -1,5 +1,5 @@
 import json
-import ./toy { after, pass, rail, sheet_after, toy_step, warmth }
+import ./toy { after, pass, rail, resistance, sheet_after, toy_step, warmth }
 
 fn soaking() -> Sheet {
   var sheet = sheet_after(["look", "ohms", "power"])
@@ -162,10 +162,22 @@ test "tighter limits strike the passes that break them, and judge the next readi
   expect sheet.bench is :awaiting_power_off(_)
 }
 
+const bias = Gauge("Bias", :volts, -5.5, -4.5)
+
 test "a voltage limit can't go past 30 V either way" {
   var sheet = sheet_after([])
-  sheet.set_limits(rail, Limits { low: -30, high: 30 }, after(0s))
+  sheet.set_limits(rail, Limits { low: 0.001, high: 30 }, after(0s))
+  sheet.set_limits(bias, Limits { low: -30, high: -0.001 }, after(0s))
   for limits in [Limits { low: 0, high: 30.001 }, Limits { low: -230, high: 0 }] {
     expect sheet.set_limits(rail, limits, after(0s)) fails Refusal.not_low_voltage
   }
+}
+
+test "only voltages and resistances are kept away from zero" {
+  var sheet = sheet_after([])
+  limits = Limits { low: -10, high: 0 }
+  sheet.set_limits(warmth, limits, after(0s))
+  expect sheet.set_limits(bias, limits, after(0s)) fails Refusal.zero_volts
+  expect sheet.set_limits(resistance, limits, after(0s)) fails Refusal.near_short
+  expect sheet.set_limits(bias, rail.usual_limits, after(0s)) fails Refusal.wrong_sign
 }

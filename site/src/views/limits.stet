@@ -5,6 +5,7 @@ import widgets/dialog
 import ../bench
 import ../rules/form { struck_by_limits }
 import ../rules/gauge { Gauge, Limits }
+import ../rules/sheet { objection_to }
 import ../rules/typing { read_amount }
 import ../rules/workshop { Action }
 
@@ -30,13 +31,20 @@ fn Draft.change(self) -> (Gauge, Limits)? {
   if limits == @first { none } else { (@gauge, limits) }
 }
 
+fn Draft.mistake(self) -> Text? {
+  if @limits() is none { return "{@gauge.name} needs two numbers, the lowest first." }
+  (gauge, limits) = try @change()
+  refusal = try objection_to(gauge, limits)
+  "{gauge.name}: {refusal.message}"
+}
+
 data Row { position: Int }
 Row is fields.Fields
 
 pub view LimitsDialog(on.close) {
   var drafts = bench.sheet.plan.gauges().map(gauge => Draft(gauge, bench.sheet.limits(gauge)))
   live changes = @drafts.filter_map(draft => draft.change())
-  live mistake = @drafts.first_where(draft => draft.limits() is none)
+  live mistake = @drafts.filter_map(draft => draft.mistake()).first()
   live struck = struck_by_limits(bench.sheet, @changes).map(step => step.number)
 
   fn save() {
@@ -53,8 +61,8 @@ pub view LimitsDialog(on.close) {
       <LimitsTable drafts={edit @drafts}/>
       <footer>
         <p role="status">
-          if @mistake is some(draft) {
-            "{draft.gauge.name} needs two numbers, the lowest first."
+          if @mistake is some(mistake) {
+            {mistake}
           } else if not @struck.is_empty() {
             "Saving will strike out {@struck.join(", ")}."
           }
