@@ -58,6 +58,13 @@ test "stopping part-way keeps the readings, earns no pass and starts over" {
   expect tab.texts(css("#card label b")) == ["+5 V to ground, reseated"]
 }
 
+test "OL on a later rail fails the step, and keeps the readings before it" {
+  tab = open_at_recheck()
+  record(tab, ["208", "OL"])
+  expect warning(tab).starts_with("Failed: +12 V to ground, reseated read “OL”, over the meter's")
+  expect tab.texts(css("#section-8 .box")) == ["208 Ω"] and dialog_text(tab) == ""
+}
+
 test "part-way through a retry, nothing says that the power is on or has to be switched off" {
   tab = open_at_recheck()
   record(tab, ["3", "208"])

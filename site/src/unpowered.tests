@@ -1,5 +1,5 @@
 import test_tabs { css, open_tab }
-import ./helpers { choose_machine, lines, note, record, step_in_hand, tick_and_pass }
+import ./helpers { choose_machine, dialog_text, lines, note, record, step_in_hand, tick_and_pass }
 
 with test_tabs
 
@@ -43,4 +43,20 @@ test "what isn't a number is never recorded" {
   expect lines(tab, "open") == "7.2" and tab.has_text(css(".refused"), "Type just a number, in Ω")
   record(tab, ["640"])
   expect lines(tab, "open") == "7.3"
+}
+
+test "a meter's OL fails a resistance check and is quoted, but other text gets only the hint" {
+  tab = open_tab("/")
+  expect tab.attribute(css("#reading"), "inputmode") == "text"
+  typed = each("OL", "ol", "0.L")
+  record(tab, [" {typed} "])
+  expect lines(tab, "failed") == "7.2" and dialog_text(tab) == ""
+  expect not tab.is_visible(css(".refused"))
+
+  record(tab, ["1.9k"])
+  expect tab.has_text(css(".refused"), "Type just a number, in Ω")
+  expect tab.texts(css("#section-7 .outcome.bad > span"))
+    == ["Failed: +12 V to ground read “{typed}”, over the meter's range."]
+  record(tab, ["1900"])
+  expect lines(tab, "open") == "7.3" and not tab.is_disabled("Switch on")
 }

@@ -4,7 +4,7 @@ import ./gauge { Amount, Gauge, Limits }
 import ./plan { Power, Prompt }
 import ./log { Entry, Event, Outcome, Reading, is_unmended }
 import ./sheet { Sheet }
-import ./typing { Exact, is_outside, read_amount }
+import ./typing { Exact, is_outside, is_over_range, read_amount }
 import ./workshop { Action }
 
 pub spec fn is_allowed(sheet: Sheet, action: Action, now: Moment) -> Bool {
@@ -130,8 +130,9 @@ pub spec fn takes_reading(
   }
 }
 
-// Text that's an amount is taken as one. Other text changes nothing, or else calls for power off.
-// A number that won't go in the box calls for that just when it's bad and the power is on.
+// Text that's an amount is taken as one, and OL fails a resistance check. Other text changes
+// nothing, or else calls for power off. A number that won't go in the box calls for that just when
+// it's bad and the power is on.
 pub spec fn enters_reading(
   before: Sheet,
   after: Sheet,
@@ -140,6 +141,11 @@ pub spec fn enters_reading(
   now: Moment,
 ) -> Bool {
   if read_amount(typed) is some(value) { return takes_reading(before, after, prompt, value, now) }
+  if prompt.gauge.unit == :ohms and is_over_range(typed) {
+    seen = "{prompt.gauge.name} read “{typed.trim()}”, over the meter's range"
+    return ends_run(before, after, :fault(seen), [], now)
+  }
+
   if is_bad_under_power(before, prompt, typed) { return calls_for_power_off(before, after, now) }
   identical(after, before)
     or (Exact.read(typed) is none and calls_for_power_off(before, after, now))

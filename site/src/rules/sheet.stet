@@ -11,7 +11,9 @@ import ./log {
 }
 import ./plan { Plan, Power, Prompt, Step }
 import ./run { Pace, Run, is_on_time }
-import ./typing { Exact, is_outside, is_surely_outside, read_amount, read_bad_amount }
+import ./typing {
+  Exact, is_outside, is_over_range, is_surely_outside, read_amount, read_bad_amount,
+}
 
 const highest_voltage: Amount = 30
 const lowest_resistance: Amount = 5
@@ -204,7 +206,8 @@ pub fn Sheet.take_reading(edit self, prompt: Prompt, value: Amount, now: Moment)
 }
 
 // Text that won't go in the box is handed back to be typed again. But if the power is on and the
-// text is plainly a bad reading, there's no time for that, and it fails the step.
+// text is plainly a bad reading, there's no time for that, and it fails the step. So does a meter's
+// OL in a resistance check, since there's no number to type.
 pub fn Sheet.enter_reading(edit self, prompt: Prompt, typed: Str, now: Moment) {
   spec is_asked =
     old @bench is :running(was) and was.next_prompt() == prompt and not was.is_waiting(now)
@@ -219,9 +222,12 @@ pub fn Sheet.enter_reading(edit self, prompt: Prompt, typed: Str, now: Moment) {
 
   if read_amount(typed) is some(value) { return @take_reading(prompt, value, now) }
   run = @run_asking_for(prompt, now)
-  if not run.step.is_powered() { fail Refusal.unreadable }
-
   (gauge, limits) = (prompt.gauge, @limits(prompt.gauge))
+  if gauge.unit == :ohms and is_over_range(typed) {
+    return @report_fault("{gauge.name} read “{typed.trim()}”, over the meter's range", now)
+  }
+
+  if not run.step.is_powered() { fail Refusal.unreadable }
   if read_bad_amount(typed, limits) is some(value) { return @take_reading(prompt, value, now) }
   if not is_surely_outside(typed, gauge.unit, limits) { fail Refusal.unreadable }
   range = gauge.unit.range(limits)

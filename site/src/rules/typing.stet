@@ -69,6 +69,11 @@ table exponent_for(unit: Unit, ending: Str) -> Str? {
   _          | _                                 => none
 }
 
+// Whether this is a meter's OL, in any of the ways that displays show it.
+pub fn is_over_range(typed: Str) -> Bool {
+  tidy(typed).lower_ascii().replace(".", "").replace("-", "") is "ol" | "0l"
+}
+
 // Whether text that won't go in a box is outside the limits whatever it means. It may be too large,
 // end with a unit, have a comma that could mark either decimals or thousands, or be what a meter
 // shows when it's over its range.
@@ -79,9 +84,9 @@ pub fn is_surely_outside(typed: Str, unit: Unit, limits: Limits) -> Bool {
     return not (limits.low.units * scale <= number.units <= limits.high.units * scale)
   }
 
-  lowered = tidy(typed).lower_ascii()
-  if lowered.replace(".", "").replace("-", "") is "ol" | "0l" { return true }
+  if is_over_range(typed) { return true }
 
+  lowered = tidy(typed).lower_ascii()
   end = lowered.skip(0, number_characters)
   text = lowered[..end]
   exponent = exponent_for(unit, lowered[end..].replace(" ", "")) else return false

@@ -26,10 +26,10 @@ pub view ReadingEntry(step: Step, prompt: Prompt, on.record: Action) {
       <b>{@name}</b> " " <small>"Good from {@gauge.unit.range(@limits)}"</small>
     </label>
     <span class="meter">
-      // A phone's keypad for decimals may have no minus sign, which a reversed supply needs.
+      // A phone's keypad for decimals may have no minus sign for a reversed supply, and has no OL.
       <input
         id="reading"
-        inputmode={if @gauge.unit == :volts { "text" } else { "decimal" }}
+        inputmode={if @gauge.unit is :volts | :ohms { "text" } else { "decimal" }}
         autocomplete="off"
         autofocus={step.is_powered()}
         placeholder="----"
