@@ -42,14 +42,14 @@ These are proved of the code in site/src/rules, for any plan and any history. Th
 
 Whenever a plan is made or loaded, it's checked that its step numbers are distinct, that each need names an earlier step, that indirect needs are listed, and that each part that's relied on is on the board. The proofs rely on those.
 
-A loaded sheet is also checked for a running step that isn't the plan's or isn't cleared, and for a standing pass outside its limits. Records that fail a check are reported as unreadable. Beyond that, a loaded log is taken on trust.
+A loaded sheet is also checked for a running step that isn't the plan's or isn't cleared, and for a standing pass outside its limits. Records that fail a check are reported as unreadable. Beyond that, a loaded log is taken on trust, so an old one may have a retry with no reason, or a limit that's out of bounds.
 
 ## What's only tested
 
 - That the three plans name the right needs, parts and readings. A table gives the passes that each part undoes. Apart from it, every new capacitor, regulator, coil or chip has to be checked for a short before power, as has any bank that's reseated again, and a new lead for polarity. The usual limits are only held to broad bounds.
 - Noticing an interruption: Stop, a missed reading, a reload, a newly opened tab, or a save that comes back after the page has opened.
 - Numbering the lines, putting each try on the right one and each reason by its failure, choosing the card's line and its warnings, naming suspects, and the lists of passes at stake. The lines and those lists are also compared with a separate model, over random sessions.
-- Typed text that isn't a plain number, such as one with spaces, a comma, a typeset minus or a unit, and what's logged for a bad reading that won't go in its box.
+- Typed text that isn't a plain number, such as a meter's `OL`, or a number with spaces, a comma, a typeset minus or a unit, and what's logged for a bad reading that won't go in its box.
 - That each control sends the right action, and that a checklist passes only with every point ticked.
 - The practice clock's speed, and the pretend meter.
 - What the page shows: the supply's setting, readings, drift plots, warnings, the call for power off, the printout and the layout on a phone.
@@ -63,9 +63,10 @@ The chime's sound, the page breaks on paper and a real crash of the browser have
 - Striking out a bank's reseating also strikes the check for a short that followed it, since its chips will come out again. Any other doubt strikes just its own pass.
 - A failed step can be tried again without a repair, since a probe may have slipped. The failure stays on the record. For as long as a failure under power counts, every step that powers the same thing (the board, or the dummy load) warns of it, before and during its try, with the failed line, what went wrong and any suspects. An unpowered step warns of its own latest failure, and names the suspects of them all. A powered failure that names no suspects, such as smoke, counts until the step passes.
 - A reason for going on is asked for on any open step that would power what failed. It's printed with its time under each failure that was waiting for one, and adds no numbered section.
-- A box holds three decimals, and other text gets a hint. But with the power on, text that's plainly a bad reading fails the step. Extra decimals are rounded, though never onto the limit, so 5.2504 V is logged as 5.251 V. Text such as `7.2 V`, `1.5 A`, `90C`, `7,213` or a meter's `OL` is quoted as it was typed, and names no suspects. Text that might be good, or can't be made out, gets only the hint.
+- A box holds three decimals, and other text gets a hint, apart from `OL` in a resistance check. But with the power on, text that's plainly a bad reading fails the step. Extra decimals are rounded, though never onto the limit, so 5.2504 V is logged as 5.251 V. Text such as `7.2 V`, `1.5 A`, `90C`, `7,213` or a meter's `OL` is quoted as it was typed, and names no suspects. Text that might be good, or can't be made out, gets only the hint.
 - Each change of limits goes on the record, and strikes any pass that breaks the new ones. If one row is refused, none is saved. A saved limit that's out of bounds stays until its row is edited.
 - Opening the page, even in a second tab, interrupts a powered step, since the page can't tell that someone was watching. Coming Back to a page that the browser kept alive doesn't, so long as no reading was missed.
+- A check of several rails is under way from its first reading, and has to be finished or stopped before anything else is done. Stop, or opening the page, puts it on the record as interrupted, with its readings.
 - A tab that hasn't yet heard of another's change to the sheet refuses the next press, says why, and catches up.
 - A repair can't be unmarked. One that was marked by mistake costs its rechecks.
 - A sheet that's been written on keeps the steps and needs that it began with. But if a step has since come to rely on another part, so does the saved one, and an earlier repair of that part strikes its pass. If a step has gained a gauge, its old pass stands, and any new try reads them all. A blank sheet always has today's plan.
