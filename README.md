@@ -21,6 +21,18 @@ It's written in Stet, whose pages are experimental, and has been tried only in C
 
 The page can't see or switch the supply. It knows only what you tell it, and goes by the device's clock.
 
+## Records and files
+
+- **Each machine has its own record,** up to 50. The list at the top picks the one for the bench, and marks any with a failure that counts.
+- **New record** takes a model and an accession number. A number is trimmed, has 1 to 40 characters, and can't be changed. No two records share one, ignoring the case of A to Z. The first three records have none until you give them one.
+- **Remove** discards the bench's record after a yes, and the list's first takes its place. The only record can't be removed.
+- **Save to file** downloads the bench's record, once it has a number.
+- **Open a file** goes by the number inside it. A new number adds a record, and a later state of a record brings it up to date. The same state, or an earlier one, changes nothing. If each has gone its own way, the file is refused, and the entries that only it has are listed until you dismiss them. Nothing is merged.
+- A file is also refused if its number is another model's here, or if it isn't a record, is cut short or has been changed.
+- Making, numbering, removing, saving and opening are refused during a step, during the call for power off, and in practice.
+
+A file's checksum catches damage and casual edits. **The page can't detect a deliberate forgery, or know of work that was done after a file was saved.**
+
 ## The rules, and what's proved
 
 These are proved of the code in site/src/rules, for any plan and any history. They reach `Workshop.apply`, which the page calls: it's proved to take each action just when it's allowed, to change nothing when it refuses, and to touch no other sheet.
@@ -64,10 +76,12 @@ The chime's sound, the page breaks on paper and a real crash of the browser have
 - A failed step can be tried again without a repair, since a probe may have slipped. The failure stays on the record. For as long as a failure under power counts, every step that powers the same thing (the board, or the dummy load) warns of it, before and during its try, with the failed line, what went wrong and any suspects. An unpowered step warns of its own latest failure, and names the suspects of them all. A powered failure that names no suspects, such as smoke, counts until the step passes.
 - A reason for going on is asked for on any open step that would power what failed. It's printed with its time under each failure that was waiting for one, and adds no numbered section.
 - A box holds three decimals, and other text gets a hint, apart from `OL` in a resistance check. But with the power on, text that's plainly a bad reading fails the step. Extra decimals are rounded, though never onto the limit, so 5.2504 V is logged as 5.251 V. Text such as `7.2 V`, `1.5 A`, `90C`, `7,213` or a meter's `OL` is quoted as it was typed, and names no suspects. Text that might be good, or can't be made out, gets only the hint.
-- Each change of limits goes on the record, and strikes any pass that breaks the new ones. If one row is refused, none is saved. A saved limit that's out of bounds stays until its row is edited.
+- Each change of limits goes on the record, and strikes any pass that breaks the new ones. The dialog names any gauge whose limit is out of bounds, and if one row is refused, none is saved. A saved limit that's out of bounds stays until its row is edited.
 - Opening the page, even in a second tab, interrupts a powered step, since the page can't tell that someone was watching. Coming Back to a page that the browser kept alive doesn't, so long as no reading was missed.
 - A check of several rails is under way from its first reading, and has to be finished or stopped before anything else is done. Stop, or opening the page, puts it on the record as interrupted, with its readings.
 - A tab that hasn't yet heard of another's change to the sheet refuses the next press, says why, and catches up.
+- A locked step names the live line of each check that it waits for, as in "7.2 (repeats 2.3)".
+- A struck reading has a dashed red box, and nothing is drawn over its digits.
 - A repair can't be unmarked. One that was marked by mistake costs its rechecks.
 - A sheet that's been written on keeps the steps and needs that it began with. But if a step has since come to rely on another part, so does the saved one, and an earlier repair of that part strikes its pass. If a step has gained a gauge, its old pass stands, and any new try reads them all. A blank sheet always has today's plan.
 
