@@ -11,8 +11,11 @@ test "the page opens on the machine that's mid-repair" {
   expect lines(tab, "struck") == "1.2 2.3 5.1"
   expect lines(tab, "open") == "7.2"
   expect lines(tab, "locked") == "6.1 6.2 7.3"
-  expect tab.texts(css(".waits"))
-    == ["Waits for 2.3, 5.1", "Waits for 2.3, 5.1, 6.1", "Waits for 2.3"]
+  expect tab.texts(css(".waits")) == [
+    "Waits for 7.2 (repeats 2.3), 7.3 (repeats 5.1)",
+    "Waits for 7.2 (repeats 2.3), 7.3 (repeats 5.1), 6.1",
+    "Waits for 7.2 (repeats 2.3)",
+  ]
 }
 
 test "each machine has its own sheet, and the choice outlasts a reload" {

@@ -22,7 +22,7 @@ test "a new crystal strikes the two passes that relied on it, and appends just t
   expect step_in_hand(tab) == "Step 8.1 · repeats 1.3 · no power"
   expect tab.is_visible("Its earlier pass was struck out. Replaced X1, the crystal.")
   tab.click("Step 6.1")
-  expect note(tab) == "Locked until these have passed: 1.3, 5.2."
+  expect note(tab) == "Locked until these have passed: 8.1 (repeats 1.3), 8.2 (repeats 5.2)."
 }
 
 test "the panel says which undone checks are left, and the diagram what the step relies on" {

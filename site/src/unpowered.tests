@@ -25,7 +25,7 @@ test "a short fails its check, names the suspects and keeps the power locked" {
   expect note(tab)
     == "Failed: +12 V to ground read 0.8 Ω, below its limit of 200 Ω. Keep the power off until you know why. Look first at U4, U5, U6, U7, T1, C3."
   tab.click("Step 5.1")
-  expect note(tab) == "Locked until these have passed: 2.3."
+  expect note(tab) == "Locked until these have passed: 7.2 (repeats 2.3)."
 }
 
 test "the card warns of the latest failure, and the record keeps them all beside the pass" {

@@ -1,4 +1,5 @@
 // The sentences in which the record is written.
+import ./rules/form { Form }
 import ./rules/log { Attempt, Event, Interruption, Reading }
 import ./rules/plan { Plan, Power, Step }
 import ./rules/sheet { Sheet }
@@ -57,8 +58,12 @@ pub fn reason(event: Event) -> Text {
 }
 
 // A long list is cut short, since a late step waits for nearly the whole sheet.
-pub fn numbers(steps: [Step]) -> Text {
-  all = steps.map(step => step.number)
+pub fn live_lines(steps: [Step], form: Form) -> Text {
+  all = steps.map(step => {
+    number = form.line_of(step).number
+    if number == step.number { number } else { "{number} (repeats {step.number})" }
+  })
+
   if all.size <= 6 { all.join(", ") } else { "{all[..5].join(", ")} and {all.size - 5} more" }
 }
 

@@ -53,7 +53,7 @@ view StepInHand(line: Line) {
     match line.status {
       :locked => <p class="note">
         <Icon name={icons.lock}/>
-        "Locked until these have passed: {wording.numbers(bench.sheet.blockers(@step))}."
+        "Locked until these have passed: {wording.live_lines(bench.sheet.blockers(@step), bench.form)}."
       </p>
       :passed | :struck => <Passed step={@step}/>
       :open | :failed | :running => if @step.is_powered() {

@@ -118,7 +118,7 @@ view LineOfForm(line: Line) {
         <p class="strike"><Remark entry={entry}/></p>
       }
       if line.status == :locked {
-        <p class="waits">"Waits for {wording.numbers(bench.sheet.blockers(line.step))}"</p>
+        <p class="waits">"Waits for {wording.live_lines(bench.sheet.blockers(line.step), bench.form)}"</p>
       }
     </div>
   </li>
