@@ -46,8 +46,8 @@ test "limits that are blank, crossed or too high aren't saved, and nor are the o
   }
 
   tab.type("Highest +12 V rail", "240")
-  tab.click("Save limits")
-  expect tab.is_visible("This sheet is for low voltages, up to 30 V.")
+  tab.press("enter")
+  expect tab.is_visible("+12 V rail: This sheet is for low voltages, up to 30 V.")
   tab.press_in("Cancel", "enter")
   expect lines(tab, "struck") == "1.2 2.3 5.1"
 }
@@ -92,6 +92,8 @@ test "a limit that's out of bounds is refused by name, and so is a good change b
     ("Highest", "−5 V rail", "0", "A limit of 0 V would pass a dead rail."),
     ("Lowest", "Voltage at the plug", "−9.3", wrong_sign),
     ("Lowest", "+12 V to ground", "4.999", "A limit below 5 Ω would pass a short."),
+    ("Highest", "+12 V rail", "31", "This sheet is for low voltages, up to 30 V."),
+    ("Lowest", "−5 V rail", "-30.001", "This sheet is for low voltages, up to 30 V."),
   )
 
   tab = open_tab("/")

@@ -358,10 +358,11 @@ pub fn Sheet.withdraw(edit self, step: Step, reason: Str, now: Moment) {
   @log.push(Entry { at: now, event: :withdrawal(step.number, reason.trim()) })
 }
 
-// Why these limits would pass a fault that the gauge is there to find, if they would.
+// Why these limits are out of bounds, if they are.
 pub fn objection_to(gauge: Gauge, limits: Limits) -> Refusal? {
   if gauge.unit == :ohms and limits.low < lowest_resistance { return :near_short }
   if gauge.unit != :volts { return none }
+  if limits.low < -highest_voltage or limits.high > highest_voltage { return :not_low_voltage }
   if limits.low == 0 or limits.high == 0 { return :zero_volts }
 
   usual = gauge.usual_limits
@@ -401,10 +402,6 @@ pub fn Sheet.set_limits(edit self, gauge: Gauge, limits: Limits, now: Moment) {
   }
 
   if @bench is not :idle { fail Refusal.busy }
-  if gauge.unit == :volts and (limits.low < -highest_voltage or limits.high > highest_voltage) {
-    fail Refusal.not_low_voltage
-  }
-
   if objection_to(gauge, limits) is some(refusal) { fail refusal }
   if limits == @limits(gauge) { return }
   @log.push(Entry { at: now, event: :new_limits(gauge, @limits(gauge), limits) })
