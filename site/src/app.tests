@@ -32,6 +32,7 @@ test "the printout keeps each struck entry, with its readings and its reason" {
   tab.set_printing(true)
   expect not tab.is_visible(css(".masthead"))
   expect tab.texts(css("del .box")) == ["640 Ω", "985 mA", "−5.04 V", "5.02 V", "11.92 V"]
+  expect tab.texts(css("#section-2 .is-struck > span")) == ["2.3", "Struck out"]
   reason = "Replaced C3, the 12 V capacitor: Leaky when warm, and dragging the 12 V rail down"
   expect tab.texts(css(".strike > span")) == [reason, reason, reason]
 }

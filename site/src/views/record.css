@@ -113,13 +113,11 @@ time { font-size: 0.78rem }
   margin-top: 0.25rem;
 }
 
-/* A struck box is slashed behind its digits, since a level line would hide a minus sign. */
 del { display: block; color: inherit; text-decoration: none }
 del .outcome > span { text-decoration: line-through 1px rgb(179 38 30 / 65%) }
 
-del :global(.box) {
-  background: linear-gradient(to bottom right, white 47%, #e0857f 49% 51%, white 53%);
-}
+/* A struck reading is marked by its box, so that no stroke crosses its digits. */
+del :global(.box) { border: 1px dashed var(--red) }
 
 .strike, .answer { margin-top: 0.4rem; padding-left: 0.6rem; border-left: 3px solid }
 .strike { color: var(--red) }
