@@ -51,33 +51,6 @@ h1, h2, h3 { font-family: var(--font-heading); letter-spacing: 0 }
 .masthead hgroup p, .masthead small { color: var(--faint-on-mat) }
 .masthead :focus-visible { outline-color: var(--lamp) }
 
-.masthead [role=tablist] {
-  gap: 0.25rem;
-  margin: 0;
-  padding: 0.25rem;
-  border: 0;
-  border-radius: 9px;
-  background: #15242a;
-  box-shadow: none;
-}
-
-.masthead [role=tab] {
-  display: grid;
-  gap: 0;
-  justify-items: start;
-  height: auto;
-  margin: 0;
-  padding: 0.4rem 0.8rem;
-  border: 0;
-  border-radius: 6px;
-  color: inherit;
-  box-shadow: none;
-  line-height: 1.3;
-}
-
-.masthead [aria-selected=true] { background: var(--paper); color: var(--print) }
-.masthead [aria-selected=true] small { color: var(--faint) }
-
 .practice-switch {
   display: flex;
   gap: 0.6rem;
@@ -98,8 +71,6 @@ h1, h2, h3 { font-family: var(--font-heading); letter-spacing: 0 }
   background: var(--violet);
   color: white;
 }
-
-[role=tabpanel] { margin: 0; padding: 0 }
 
 .bench {
   display: grid;
@@ -161,11 +132,6 @@ h1, h2, h3 { font-family: var(--font-heading); letter-spacing: 0 }
       linear-gradient(90deg, rgb(255 255 255 / 3.5%) 1px, transparent 1px) 0 0 / 32px 32px,
       var(--mat);
   }
-}
-
-@media screen and (width < 40rem) {
-  .masthead [role=tablist] { flex-basis: 100% }
-  .masthead [role=tab] { flex: 1; padding-inline: 0.45rem; font-size: 0.9rem }
 }
 
 @media screen and (width >= 68rem) {

@@ -1,6 +1,5 @@
 import icons { Icon }
 import widgets/dialog
-import widgets/tabs
 import widgets/toasts
 import widgets/tooltips
 import ./bench
@@ -10,7 +9,7 @@ import ./views/card { Card }
 import ./views/powered { PowerBar, PowerOffCall }
 import ./views/record { Record }
 import ./views/repairs { Repairs }
-import ./wording
+import ./views/shelf { Shelf }
 
 // No handler starts a blank sheet without a yes.
 claim before Workshop.start_blank_sheet() { dialog.confirm returned true }
@@ -19,6 +18,7 @@ view Page() {
   <div class="page light">
     <Attention/>
     <Masthead/>
+    <Shelf/>
     if bench.is_practice {
       <p class="practice-banner screen-only">
         "A minute passes in a second, and each machine hides a fault. These sheets are copies, which are thrown away when you turn practice off."
@@ -34,14 +34,12 @@ view Page() {
       :running(run) => if run.step.is_powered() { <PowerBar run={run}/> }
       :awaiting_power_off(attempt) => <PowerOffCall attempt={attempt}/>
     }
-    <tabs.Panel id="machines">
-      // What was begun on one sheet is dropped if another tab puts a different one on the bench.
-      <main class="bench" key="{bench.workshop.selected} {bench.is_practice}">
-        <Card/>
-        <Record/>
-        <Repairs/>
-      </main>
-    </tabs.Panel>
+    // What was begun on one sheet is dropped if another tab puts a different one on the bench.
+    <main class="bench" key="{bench.workshop.selected} {bench.is_practice}">
+      <Card/>
+      <Record/>
+      <Repairs/>
+    </main>
     <dialog.ConfirmDialog/>
     <toasts.ToastList/>
     <tooltips.Tooltips/>
@@ -49,25 +47,11 @@ view Page() {
 }
 
 view Masthead() {
-  live sheets = bench.workshop.sheets
-
   <header class="masthead screen-only">
     <hgroup>
       <h1><Icon name={icons.power}/>"First Power-Up Record"</h1>
       <p>"Wake a long-stored computer, one checked step at a time."</p>
     </hgroup>
-    <tabs.Tabs
-      id="machines"
-      aria-label="Machines"
-      items={List.filled_by(@sheets.size, i => Int(i))}
-      selected={bench.workshop.selected}
-      on.select={bench.select(value)}
-    >
-      view label(index) {
-        <b>{@sheets[index].plan.name}</b>
-        <small>{wording.progress(@sheets[index])}</small>
-      }
-    </tabs.Tabs>
     <label class="practice-switch">
       <input
         type="checkbox"

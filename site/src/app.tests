@@ -1,12 +1,15 @@
 import test_tabs { css, open_tab }
-import ./helpers { choose_machine, lines, tally }
+import ./helpers { choose_machine, lines, listed, tally }
 
 with test_tabs
 
 test "the page opens on the machine that's mid-repair" {
   tab = open_tab("/")
-  expect tab.texts(css("[role=tab] small"))
-    == ["0 of 14 passed", "13 of 17 passed", "0 of 15 passed"]
+  expect listed(tab) == [
+    "Pipit 16 0 of 14 passed · No entries",
+    "Marlowe 64 13 of 17 passed · Last entry Nov 14, 2026",
+    "Halcyon Folio 0 of 15 passed · No entries",
+  ]
   expect tally(tab) == "Not finished · 13 of 17 passed · 1 repair · 3 passes struck out"
   expect lines(tab, "struck") == "1.2 2.3 5.1"
   expect lines(tab, "open") == "7.2"

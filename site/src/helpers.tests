@@ -4,7 +4,18 @@ import test_tabs { BrowserTab, css, open_tab }
 import ./rules/sheet { Sheet }
 import ./rules/workshop { Workshop }
 
-pub fn choose_machine(tab: BrowserTab, name: Str) { tab.click(css("[role=tab]", showing: name)) }
+pub fn choose_machine(tab: BrowserTab, name: Str) {
+  tab.click("Record on the bench")
+  tab.click(css("[role=option]", showing: name))
+}
+
+// Opens the list of records, reads this part of each row, and closes it.
+pub fn listed(tab: BrowserTab, part: Str = "") -> List<Text> {
+  tab.click("Record on the bench")
+  rows = tab.texts(css("[role=option] {part}"))
+  tab.press("escape")
+  rows
+}
 
 pub fn tally(tab: BrowserTab) -> Text { tab.texts(css(".tally")).join("") }
 

@@ -8,6 +8,7 @@ import ./effects {
 import ./gauge { Amount, Gauge, Limits }
 import ./log {
   Attempt, Entry, Interruption, Reading, has_passed, has_unanswered_failure, is_unmended, stands,
+  unmended_failures,
 }
 import ./plan { Plan, Power, Prompt, Step }
 import ./run { Pace, Run, is_on_time }
@@ -140,6 +141,10 @@ pub fn Sheet.needs_reason(self, power: Power) -> Bool {
 
   power != :unpowered
     and @plan.steps.any(step => step.power == power and has_unanswered_failure(@log, step))
+}
+
+pub fn Sheet.has_unmended_failure(self) -> Bool {
+  @plan.steps.any(step => not unmended_failures(@log, step).is_empty())
 }
 
 pub fn Sheet.limits(self, gauge: Gauge) -> Limits {

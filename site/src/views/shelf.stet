@@ -1,0 +1,36 @@
+// The bar above the bench: the list of records, and what can be done to a whole one.
+import locale
+import widgets/menus
+import ../bench
+import ../rules/sheet { Sheet }
+import ../wording
+
+pub view Shelf() {
+  <div class="shelf screen-only">
+    <menus.Select aria-label="Record on the bench" class="picker" popup_class="record-list">
+      view label() {
+        <span class="chosen">
+          <b>{bench.sheet.plan.name}</b>
+          " "
+          <small>"Record {bench.workshop.selected + 1} of {bench.workshop.sheets.size}"</small>
+        </span>
+      }
+      for index, sheet in bench.workshop.sheets key index {
+        <menus.Option selected={index == bench.workshop.selected} on.click={bench.select(index)}>
+          <Summary sheet={sheet}/>
+        </menus.Option>
+      }
+    </menus.Select>
+  </div>
+}
+
+view Summary(sheet: Sheet) {
+  last = (sheet.log.last()?.at).map(at => "Last entry {locale.moment_date(at)}")
+
+  <span class="summary">
+    <b>{sheet.plan.name}</b>
+    " "
+    <small>"{wording.progress(sheet)} · {last else "No entries"}"</small>
+    if sheet.has_unmended_failure() { " " <span class="badge danger">"Failure"</span> }
+  </span>
+}
