@@ -34,8 +34,7 @@ view Page() {
       :running(run) => if run.step.is_powered() { <PowerBar run={run}/> }
       :awaiting_power_off(attempt) => <PowerOffCall attempt={attempt}/>
     }
-    // What was begun on one sheet is dropped if another tab puts a different one on the bench.
-    <main class="bench" key="{bench.workshop.selected} {bench.is_practice}">
+    <main class="bench" key={bench.sheet_key}>
       <Card/>
       <Record/>
       <Repairs/>

@@ -6,9 +6,9 @@ with test_tabs
 test "the page opens on the machine that's mid-repair" {
   tab = open_tab("/")
   expect listed(tab) == [
-    "Pipit 16 0 of 14 passed · No entries",
-    "Marlowe 64 13 of 17 passed · Last entry Nov 14, 2026",
-    "Halcyon Folio 0 of 15 passed · No entries",
+    "Pipit 16 No number 0 of 14 passed · No entries",
+    "Marlowe 64 No number 13 of 17 passed · Last entry Nov 14, 2026",
+    "Halcyon Folio No number 0 of 15 passed · No entries",
   ]
   expect tally(tab) == "Not finished · 13 of 17 passed · 1 repair · 3 passes struck out"
   expect lines(tab, "struck") == "1.2 2.3 5.1"

@@ -7,6 +7,7 @@ import ./rules/form { Form }
 import ./rules/plan { Step }
 import ./rules/sheet { Refusal, Sheet }
 import ./rules/workshop { Action, Workshop }
+import ./wording
 
 // The area `:unsent` outlasts a crash, which would otherwise lose a repair that was just marked.
 live saved =
@@ -19,6 +20,9 @@ pub live form = Form(@sheet)
 pub live is_practice = @sheet.pace == :practice
 pub live is_busy = @sheet.bench is not :idle
 pub live is_busy_without_power = @sheet.run()?.step.is_powered() == false
+
+// What was begun on one sheet is dropped when this changes, as when another tab picks a record.
+pub live sheet_key = "{@workshop.selected} {@is_practice} {wording.name(@sheet)}"
 
 // It's kept up to date only while a soak is running.
 pub var now = Clock.now()
@@ -76,13 +80,25 @@ pub fn set_practice(is_wanted: Bool) {
   }
 }
 
+// Says why, if whole records can't be dealt with now.
+pub fn check_at_rest() -> Bool {
+  @workshop.refuse_unless_at_rest() catch refusal {
+    explain(refusal)
+    return false
+  }
+
+  true
+}
+
+pub fn give_number(typed: Str) { change(@sheet, it => it.give_number(typed)) }
+
 pub action ask_for_blank_sheet() {
   skip if running
 
   seen = copy @sheet
   whose = if @is_practice { "practice record" } else { "record" }
   is_sure = await dialog.confirm(
-    "Erase the {seen.plan.name}'s {whose}?",
+    "Erase the {wording.name(seen)}'s {whose}?",
     detail: "Its readings, repairs and edited limits will be gone for good, so print it first if you need it.",
     accept: "Erase it",
     is_destructive: true,

@@ -17,6 +17,17 @@ pub fn listed(tab: BrowserTab, part: Str = "") -> List<Text> {
   rows
 }
 
+// The model and number at the head of the record.
+pub fn on_bench(tab: BrowserTab) -> Text { tab.texts(css(".record .machine")).join("") }
+
+pub fn last_toast(tab: BrowserTab) -> Text { tab.texts(css(".toast")).last() else "" }
+
+pub fn give_number(tab: BrowserTab, number: Str) {
+  tab.click("Give it a number")
+  tab.type("Accession number", number)
+  tab.click("Save the number")
+}
+
 pub fn tally(tab: BrowserTab) -> Text { tab.texts(css(".tally")).join("") }
 
 // The numbers of the record's lines that have this status.

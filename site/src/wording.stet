@@ -67,6 +67,13 @@ pub fn live_lines(steps: [Step], form: Form) -> Text {
   if all.size <= 6 { all.join(", ") } else { "{all[..5].join(", ")} and {all.size - 5} more" }
 }
 
+pub fn accession(sheet: Sheet) -> Text { sheet.accession else "No number" }
+
+// What a record is called in a sentence.
+pub fn name(sheet: Sheet) -> Text {
+  if sheet.accession is some(number) { "{sheet.plan.name} {number}" } else { sheet.plan.name }
+}
+
 pub fn progress(sheet: Sheet) -> Text { "{sheet.passed_count()} of {sheet.plan.steps.size} passed" }
 
 pub fn countdown(left: Duration) -> Text {

@@ -1,6 +1,7 @@
 // A sheet is one machine's plan, its log, and what's happening on the bench. Every change goes
 // through the methods here, and one that's refused changes nothing.
 import json { Json }
+import ./accession { Accession }
 import ./effects {
   are_in_bounds, calls_for_power_off, changes_limits, ends_run, enters_reading, is_bad_under_power,
   is_unanswered, takes_reading, writes,
@@ -37,9 +38,15 @@ pub table Refusal | message: Str {
   wrong_sign      | "A limit on the wrong side of zero would pass a dead or reversed rail."
   near_short      | "A limit below 5 Ω would pass a short."
   out_of_date     | "Another tab changed the sheet, so that wasn't done."
+  practicing | "That can't be done in practice. Turn off the practice clock first."
+  bad_number | "A number needs 1 to 40 characters, apart from spaces at its ends."
+  number_taken | "Another record already has that number."
+  has_number | "A record's number can't be changed."
 }
 
 pub type Sheet {
+  // Only the three sheets that the page starts with can be without a number.
+  pub readonly accession: Accession? = none,
   pub readonly plan: Plan,
   pub readonly pace: Pace,
   pub readonly log: List<Entry> = [],
@@ -65,6 +72,7 @@ pub type Sheet {
     @log.size >= (old @log).size and every i, entry in old @log { @log[i] == entry }
   }
   claim every method { @plan == old @plan and @pace == old @pace }
+  claim every method { @accession == old @accession }
   claim every method except [set_limits] { identical(@edited_limits, old @edited_limits) }
   // A powered step never ends without a call for power off, and nothing is written during the call.
   claim every method {
@@ -97,13 +105,15 @@ fn are_within(readings: [Reading], edited_limits: Map<Text, Limits>) -> Bool {
 
 pub fn Sheet.new(plan: Plan) -> Sheet { Sheet { plan, pace: :real } }
 
+pub fn Sheet.numbered(self, accession: Accession?) -> Sheet { Sheet { ..self, accession } }
+
 pub fn Sheet.practice_copy(self) -> Sheet { Sheet { ..self, pace: :practice, bench: :idle } }
 
 // A saved sheet's plan may have been mended since. One that's been written on keeps its own steps,
 // which its log refers to, and one that's busy waits until the power is off.
 pub fn Sheet.updated(self, current: Plan) -> Sheet {
   claim result.log == @log and result.bench == @bench and result.pace == @pace
-  claim identical(result.edited_limits, @edited_limits)
+  claim identical(result.edited_limits, @edited_limits) and result.accession == @accession
   claim if @bench is :idle {
     result.plan == (if @log.is_empty() { current } else { @plan.as_strict_as(current) })
   }

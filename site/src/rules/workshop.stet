@@ -1,5 +1,6 @@
 // The workshop is all that the page saves: a sheet for each machine, and which is on the bench.
 import json { Json }
+import ./accession { Accession, is_same_number, read_accession }
 import ./effects { does, is_allowed }
 import ./gauge { Gauge, Limits }
 import ./log { Interruption }
@@ -48,12 +49,30 @@ pub type Workshop {
     @sheets.size == (old @sheets).size
       and every i, sheet in old @sheets { sheet.log.is_prefix_of(@sheets[i].log) }
   }
+  // No two records share a number, and a practice copy has its real sheet's.
+  claim has_distinct_numbers(@sheets)
+  claim if @put_aside is some(real) {
+    every i, sheet in real { @sheets.get(i)?.accession == sheet.accession }
+  }
+  // A number is never changed, even by a blank sheet.
+  claim every method {
+    every i, sheet in old @sheets {
+      sheet.accession is none or @sheets.get(i)?.accession == sheet.accession
+    }
+  }
 
 pub Workshop is Json
+
+fn has_distinct_numbers(sheets: [Sheet]) -> Bool {
+  every i, sheet in sheets {
+    sheets[..i].all(earlier => not is_same_number(earlier.accession, sheet.accession))
+  }
+}
 
 pub fn Workshop.new(sheets: List<Sheet>, selected: Int) -> Workshop {
   require 0 <= selected < sheets.size
   require sheets.all(sheet => sheet.pace == :real and sheet.bench is :idle)
+  require has_distinct_numbers(sheets)
 
   Workshop { sheets, selected }
 }
@@ -62,6 +81,7 @@ pub fn Workshop.new(sheets: List<Sheet>, selected: Int) -> Workshop {
 pub fn Workshop.updated(take self, plans: [Plan]) -> Workshop {
   claim result.selected == @selected and identical(result.put_aside, @put_aside)
   claim result.sheets.map(sheet => sheet.log) == @sheets.map(sheet => sheet.log)
+  claim result.sheets.map(sheet => sheet.accession) == @sheets.map(sheet => sheet.accession)
 
   sheets = @sheets.map(sheet => {
     current = plans.first_where(plan => plan.name == sheet.plan.name) else return sheet
@@ -77,6 +97,41 @@ pub fn Workshop.is_practicing(self) -> Bool { @put_aside is not none }
 
 fn Workshop.refuse_if_busy(self) {
   if @sheets[@selected].bench is not :idle { fail Refusal.busy }
+}
+
+// Whole records are dealt with only between steps, with the power off, and on the real clock.
+spec fn Workshop.is_at_rest(self) -> Bool { @sheet().bench is :idle and @put_aside is none }
+
+pub fn Workshop.refuse_unless_at_rest(self) {
+  claim succeeds == @is_at_rest()
+
+  @refuse_if_busy()
+  if @is_practicing() { fail Refusal.practicing }
+}
+
+spec fn Workshop.is_free(self, typed: Str) -> Bool {
+  read_accession(typed) is some(number)
+    and every sheet in @sheets { not is_same_number(sheet.accession, number) }
+}
+
+fn Workshop.free_number(self, typed: Str) -> Accession {
+  number = read_accession(typed) else fail Refusal.bad_number
+  if @sheets.any(sheet => is_same_number(sheet.accession, number)) { fail Refusal.number_taken }
+  number
+}
+
+pub fn Workshop.give_number(edit self, typed: Str) {
+  claim succeeds == old (@is_at_rest() and @sheet().accession is none and @is_free(typed))
+  claim if fails { identical(self, old self) }
+  claim if succeeds {
+    identical(@sheet(), (old @sheet()).numbered(read_accession(typed)))
+  }
+
+  claim changes_only_its_sheet(old self, self)
+
+  @refuse_unless_at_rest()
+  if @sheet().accession is not none { fail Refusal.has_number }
+  @sheets[@selected] = @sheet().numbered(@free_number(typed))
 }
 
 pub fn Workshop.select(edit self, index: Int) {
@@ -111,7 +166,7 @@ pub fn Workshop.end_practice(edit self) {
   @sheets = @put_aside.take() else return
 }
 
-// Throws away the record of the machine that's on the bench.
+// Throws away all that's written about the machine on the bench, apart from its number.
 pub fn Workshop.start_blank_sheet(edit self) {
   claim succeeds == (old @sheet().bench is :idle)
   claim if succeeds {
@@ -121,7 +176,7 @@ pub fn Workshop.start_blank_sheet(edit self) {
   claim changes_only_its_sheet(old self, self)
 
   @refuse_if_busy()
-  blank = Sheet(@sheet().plan)
+  blank = Sheet(@sheet().plan).numbered(@sheet().accession)
   @sheets[@selected] = if @is_practicing() { blank.practice_copy() } else { blank }
 }
 

@@ -28,3 +28,9 @@ test "a blank sheet replaces only the one on the bench" {
   workshop.start_blank_sheet()
   expect workshop.sheets.map(sheet => sheet.passed_count()) == [0, 1]
 }
+
+test "a number is given once" {
+  var workshop = two_machines()
+  workshop.give_number("A")
+  expect workshop.give_number("B") fails Refusal.has_number
+}

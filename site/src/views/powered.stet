@@ -9,6 +9,7 @@ import ../rules/plan { Power }
 import ../rules/run { Run, grace }
 import ../wording
 import ./entry { Checklist, ReadingEntry, Taken }
+import ./numbers { Machine }
 import ./soak_boxes { SoakBoxes }
 
 pub view Powered(line: Line) {
@@ -56,6 +57,7 @@ view SwitchOn(line: Line) {
     <button class="switch-on" disabled={needs_reason} on.click={bench.perform([:begin(step)])}>
       <Icon name={icons.zap}/>"Switch on"
     </button>
+    <Machine sheet={bench.sheet}/>
     <small class="muted">"Press this as you turn on the supply's output."</small>
   </div>
 }

@@ -6,6 +6,7 @@ import ../rules/form { Block, Line, Try }
 import ../rules/log { Entry, Reading }
 import ../wording
 import ./limits { LimitsDialog }
+import ./numbers { Machine }
 import ./soak_boxes { SoakBoxes }
 
 pub view Record() {
@@ -30,7 +31,7 @@ view Heading() {
   <header>
     <hgroup>
       <p class="eyebrow">"First power-up record"</p>
-      <h2>{@plan.name}</h2>
+      <h2><Machine sheet={bench.sheet}/></h2>
       <p>{@plan.summary}</p>
     </hgroup>
     <Tools/>

@@ -6,6 +6,7 @@ import ../rules/form { Block, at_stake }
 import ../rules/plan { Part }
 import ../wording
 import ./board { Board }
+import ./numbers { Machine }
 
 pub view Repairs() {
   var chosen: Part? = none
@@ -64,6 +65,7 @@ view RepairDialog(part: Part, on.close) {
   <dialog.Dialog aria-labelledby="repair" on.close={on.close()}>
     <form on.submit={if bench.perform([:replace_part(part.label, @reason)]) { on.close() }}>
       <h2 id="repair">"Replace {part.label}, the {part.name}"</h2>
+      <div><Machine sheet={bench.sheet}/></div>
       if @steps.is_empty() {
         <p class="note">"No standing pass relies on it, so nothing will be struck out."</p>
       } else {

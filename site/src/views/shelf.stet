@@ -4,13 +4,14 @@ import widgets/menus
 import ../bench
 import ../rules/sheet { Sheet }
 import ../wording
+import ./numbers { GiveNumber, Machine }
 
 pub view Shelf() {
   <div class="shelf screen-only">
     <menus.Select aria-label="Record on the bench" class="picker" popup_class="record-list">
       view label() {
         <span class="chosen">
-          <b>{bench.sheet.plan.name}</b>
+          <Machine sheet={bench.sheet}/>
           " "
           <small>"Record {bench.workshop.selected + 1} of {bench.workshop.sheets.size}"</small>
         </span>
@@ -21,6 +22,7 @@ pub view Shelf() {
         </menus.Option>
       }
     </menus.Select>
+    if bench.sheet.accession is none { <GiveNumber key={bench.sheet_key}/> }
   </div>
 }
 
@@ -28,7 +30,7 @@ view Summary(sheet: Sheet) {
   last = (sheet.log.last()?.at).map(at => "Last entry {locale.moment_date(at)}")
 
   <span class="summary">
-    <b>{sheet.plan.name}</b>
+    <Machine sheet={sheet}/>
     " "
     <small>"{wording.progress(sheet)} · {last else "No entries"}"</small>
     if sheet.has_unmended_failure() { " " <span class="badge danger">"Failure"</span> }
