@@ -4,7 +4,7 @@ import widgets/dialog
 import widgets/toasts
 import ./machines/catalog
 import ./rules/form { Form }
-import ./rules/plan { Step }
+import ./rules/plan { Plan, Step }
 import ./rules/sheet { Refusal, Sheet }
 import ./rules/workshop { Action, Workshop }
 import ./wording
@@ -80,9 +80,9 @@ pub fn set_practice(is_wanted: Bool) {
   }
 }
 
-// Says why, if whole records can't be dealt with now.
-pub fn check_at_rest() -> Bool {
-  @workshop.refuse_unless_at_rest() catch refusal {
+// Explains a refusal before she's asked for anything.
+pub fn allows(check: fn(Workshop) fails Refusal) -> Bool {
+  check(@workshop) catch refusal {
     explain(refusal)
     return false
   }
@@ -91,6 +91,11 @@ pub fn check_at_rest() -> Bool {
 }
 
 pub fn give_number(typed: Str) { change(@sheet, it => it.give_number(typed)) }
+
+pub fn add_record(plan: Plan, typed: Str) {
+  change(@sheet, it => it.add_record(plan, typed))
+  @picked = none
+}
 
 pub action ask_for_blank_sheet() {
   skip if running

@@ -1,6 +1,7 @@
 // Steps and questions that the page tests share.
 import json
 import test_tabs { BrowserTab, css, open_tab }
+import ./machines/catalog
 import ./rules/sheet { Sheet }
 import ./rules/workshop { Workshop }
 
@@ -20,12 +21,25 @@ pub fn listed(tab: BrowserTab, part: Str = "") -> List<Text> {
 // The model and number at the head of the record.
 pub fn on_bench(tab: BrowserTab) -> Text { tab.texts(css(".record .machine")).join("") }
 
-pub fn last_toast(tab: BrowserTab) -> Text { tab.texts(css(".toast")).last() else "" }
+pub fn last_toast(tab: BrowserTab) -> Text { (tab.texts(css(".toast")).last() else "").replace(" ×", "") }
 
 pub fn give_number(tab: BrowserTab, number: Str) {
   tab.click("Give it a number")
   tab.type("Accession number", number)
   tab.click("Save the number")
+}
+
+pub fn new_record(tab: BrowserTab, model: Str, number: Str) {
+  tab.click("New record")
+  tab.type("Model", model)
+  tab.type("Accession number", number)
+  tab.click("Make the record")
+}
+
+pub fn set_limit(tab: BrowserTab, field: Str, typed: Str) {
+  tab.click("Limits")
+  tab.type(field, typed)
+  tab.click("Save limits")
 }
 
 pub fn tally(tab: BrowserTab) -> Text { tab.texts(css(".tally")).join("") }
@@ -95,4 +109,14 @@ pub fn open_saved(saved: Str) -> BrowserTab {
 // The page takes the sheet as if another tab had saved it.
 pub fn put_on_bench(tab: BrowserTab, sheet: Sheet) {
   tab.store(:unsent, "workshop", json.encode(Workshop([sheet], 0)))
+}
+
+// Opens the first three records, and then Pipits that are numbered from P/4 on.
+pub fn open_with_records(count: Int) -> BrowserTab {
+  var workshop = catalog.first_workshop()
+  for number in 4..=count {
+    _ = workshop.add_record(catalog.plans[0], "P/{number}") catch _ { panic("no room") }
+  }
+
+  open_saved(json.encode(workshop))
 }

@@ -1,5 +1,7 @@
 import test_tabs { css, open_tab }
-import ./helpers { open_at_soak, replace_part }
+import ./helpers {
+  choose_machine, new_record, on_bench, open_at_soak, open_with_records, replace_part,
+}
 
 with test_tabs
 
@@ -26,4 +28,21 @@ test "the printout has the record and then the board, with no controls and no pl
   expect tab.bounding_box(css(".record")).y < tab.bounding_box(css("aside")).y
   expect not tab.is_visible(css("button, input"))
   expect not tab.overflows_horizontally(css("html, .soak"))
+}
+
+test "50 records and the longest number fit a phone" {
+  set_time_limit(120s)
+  tab = open_with_records(49)
+  tab.resize(360, 640)
+  new_record(tab, "Halcyon Folio", "W".repeat(40))
+  expect not tab.overflows_horizontally(css("html, .shelf, .record"))
+
+  tab.click("Record on the bench")
+  list = tab.bounding_box(css(".record-list"))
+  expect list.x >= 0.0 and list.x + list.width <= 360.0
+  expect list.y >= 0.0 and list.y + list.height <= 640.0
+  expect not tab.overflows_horizontally(css(".record-list"))
+  tab.press("escape")
+  choose_machine(tab, "P/25")
+  expect on_bench(tab) == "Pipit 16 P/25"
 }

@@ -1,7 +1,7 @@
 import test_tabs { css, open_tab }
 import ./helpers {
-  choose_machine, dialog_text, give_number, listed, old_marlowe, on_bench, open_saved, record,
-  tally,
+  choose_machine, dialog_text, give_number, last_toast, lines, listed, new_record, old_marlowe,
+  on_bench, open_saved, open_with_records, record, replace_part, set_limit, tally, tick_and_pass,
 }
 
 with test_tabs
@@ -48,4 +48,56 @@ test "a number that's being typed is dropped if another tab picks another record
   tab.type("Accession number", "M/7")
   choose_machine(other, "Pipit 16")
   expect not tab.is_visible("Accession number")
+}
+
+test "two Pipits each have their own passes, limits and repairs" {
+  set_time_limit(120s)
+  tab = open_tab("/")
+  new_record(tab, "Pipit 16", " 1998.12a ")
+  new_record(tab, "Pipit 16", "1998.12b")
+  expect on_bench(tab) == "Pipit 16 1998.12b"
+  expect listed(tab, ".accession")
+    == ["No number", "No number", "No number", "1998.12a", "1998.12b"]
+
+  choose_machine(tab, "1998.12a")
+  for _ in 0..3 { tick_and_pass(tab) }
+  set_limit(tab, "Highest VR1 warmth", "60")
+  choose_machine(tab, "1998.12b")
+  expect tally(tab) == "Not finished · 0 of 14 passed · 0 repairs · 0 passes struck out"
+  expect lines(tab, "locked").starts_with("2.1 ")
+  tab.click("Limits")
+  expect tab.value("Highest VR1 warmth") == "70"
+  tab.click("Cancel")
+
+  replace_part(tab, "C1, inlet capacitor", "Bulging")
+  tab.reload()
+  choose_machine(tab, "1998.12a")
+  expect tally(tab) == "Not finished · 3 of 14 passed · 0 repairs · 0 passes struck out"
+}
+
+test "a new record needs a number of its own, whatever its model" {
+  bad_length = "A number needs 1 to 40 characters, apart from spaces at its ends."
+  tab = open_tab("/")
+  new_record(tab, "Pipit 16", "1998.12a")
+  (number, why) = each(
+    ("1998.12A", "Another record already has that number."),
+    ("   ", bad_length),
+    ("12345678901234567890123456789012345678901", bad_length),
+  )
+
+  new_record(tab, "Halcyon Folio", number)
+  expect tab.texts(css("dialog [role=alert]")) == [why]
+  tab.type("Accession number", "H/1")
+  tab.press("enter")
+  expect listed(tab, ".machine")[3..] == ["Pipit 16 1998.12a", "Halcyon Folio H/1"]
+}
+
+test "a 50th record is made, and a 51st is refused" {
+  set_time_limit(120s)
+  tab = open_with_records(49)
+  new_record(tab, "Marlowe 64", "M/50")
+  expect listed(tab)[49..] == ["Marlowe 64 M/50 0 of 17 passed · No entries"]
+  tab.click("New record")
+  expect last_toast(tab) == "The list already has 50 records. Remove one first."
+  expect dialog_text(tab) == ""
 }

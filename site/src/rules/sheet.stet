@@ -42,6 +42,7 @@ pub table Refusal | message: Str {
   bad_number | "A number needs 1 to 40 characters, apart from spaces at its ends."
   number_taken | "Another record already has that number."
   has_number | "A record's number can't be changed."
+  no_room | "The list already has 50 records. Remove one first."
 }
 
 pub type Sheet {

@@ -7,6 +7,8 @@ import ./log { Interruption }
 import ./plan { Plan, Power, Prompt, Step }
 import ./sheet { Refusal, Sheet }
 
+const max_records = 50
+
 pub type Action =
   | begin(Step)
   | enter_reading(prompt: Prompt, typed: Text)
@@ -46,9 +48,10 @@ pub type Workshop {
   }
   // Only a blank sheet, or the end of practice, discards anything from a log.
   claim every method except [start_blank_sheet, end_practice] {
-    @sheets.size == (old @sheets).size
+    @sheets.size >= (old @sheets).size
       and every i, sheet in old @sheets { sheet.log.is_prefix_of(@sheets[i].log) }
   }
+  claim every method except [add_record] { @sheets.size == (old @sheets).size }
   // No two records share a number, and a practice copy has its real sheet's.
   claim has_distinct_numbers(@sheets)
   claim if @put_aside is some(real) {
@@ -134,6 +137,21 @@ pub fn Workshop.give_number(edit self, typed: Str) {
   @sheets[@selected] = @sheet().numbered(@free_number(typed))
 }
 
+pub fn Workshop.add_record(edit self, plan: Plan, typed: Str) {
+  claim succeeds == old (@is_at_rest() and @sheets.size < 50 and @is_free(typed))
+  claim if fails { identical(self, old self) }
+  claim if succeeds { only_adds(old self, self, Sheet(plan).numbered(read_accession(typed))) }
+
+  @refuse_unless_room()
+  @sheets.push(Sheet(plan).numbered(@free_number(typed)))
+  @selected = @sheets.size - 1
+}
+
+pub fn Workshop.refuse_unless_room(self) {
+  @refuse_unless_at_rest()
+  if @sheets.size >= max_records { fail Refusal.no_room }
+}
+
 pub fn Workshop.select(edit self, index: Int) {
   claim succeeds == (old @sheet().bench is :idle and 0 <= index < @sheets.size)
   claim @selected == (if succeeds { index } else { old @selected })
@@ -215,4 +233,10 @@ spec fn changes_only_its_sheet(before: Workshop, after: Workshop) -> Bool {
     and every i, sheet in before.sheets {
       i == before.selected or identical(after.sheets[i], sheet)
     }
+}
+
+spec fn only_adds(before: Workshop, after: Workshop, added: Sheet) -> Bool {
+  identical(after.sheets, before.sheets + [added])
+    and after.selected == before.sheets.size
+    and after.put_aside is none
 }

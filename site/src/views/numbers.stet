@@ -1,6 +1,8 @@
 // Showing a record's accession number, and asking for one.
+import icons { Icon }
 import widgets/dialog
 import ../bench
+import ../machines/catalog
 import ../rules/sheet { Refusal, Sheet }
 import ../wording
 
@@ -15,16 +17,26 @@ pub view Machine(sheet: Sheet) {
 pub view GiveNumber() {
   var is_asking = false
 
-  <button on.click={@is_asking = bench.check_at_rest()}>"Give it a number"</button>
-  if @is_asking { <NumberDialog on.close={@is_asking = false}/> }
+  <button on.click={@is_asking = bench.allows(it => it.refuse_unless_at_rest())}>"Give it a number"</button>
+  if @is_asking { <NumberDialog is_new={false} on.close={@is_asking = false}/> }
 }
 
-view NumberDialog(on.close) {
+pub view NewRecord() {
+  var is_asking = false
+
+  <button on.click={@is_asking = bench.allows(it => it.refuse_unless_room())}>
+    <Icon name={icons.plus}/>"New record"
+  </button>
+  if @is_asking { <NumberDialog is_new={true} on.close={@is_asking = false}/> }
+}
+
+view NumberDialog(is_new: Bool, on.close) {
+  var model = 0
   var typed = ""
   var mistake: Refusal? = none
 
   fn save() {
-    bench.give_number(@typed) catch refusal {
+    (if is_new { bench.add_record(catalog.plans[@model], @typed) } else { bench.give_number(@typed) }) catch refusal {
       if refusal is :bad_number | :number_taken { @mistake = refusal } else { bench.explain(refusal) }
       return
     }
@@ -35,16 +47,24 @@ view NumberDialog(on.close) {
 
   <dialog.Dialog aria-labelledby="number" on.close={on.close()}>
     <form on.submit={save()}>
-      <h2 id="number">"Number this {bench.sheet.plan.name}"</h2>
+      <h2 id="number">if is_new { "New record" } else { "Number this {bench.sheet.plan.name}" }</h2>
+      if is_new {
+        <label>
+          "Model"
+          <select value={edit @model}>
+            for index, plan in catalog.plans key index { <option value="{index}">{plan.name}</option> }
+          </select>
+        </label>
+      }
       <label>
         "Accession number"
-        <input autofocus autocomplete="off" value={edit @typed} on.input={@mistake = none}/>
+        <input autocomplete="off" value={edit @typed} on.input={@mistake = none}/>
       </label>
       <p>"Check it against the machine's label, since it can't be changed."</p>
       if @mistake is some(refusal) { <p class="note bad" role="alert">{refusal.message}</p> }
       <footer>
         <button type="button" on.click={on.close()}>"Cancel"</button>
-        <button class="primary">"Save the number"</button>
+        <button class="primary">if is_new { "Make the record" } else { "Save the number" }</button>
       </footer>
     </form>
   </dialog.Dialog>

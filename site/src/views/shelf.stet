@@ -4,7 +4,7 @@ import widgets/menus
 import ../bench
 import ../rules/sheet { Sheet }
 import ../wording
-import ./numbers { GiveNumber, Machine }
+import ./numbers { GiveNumber, Machine, NewRecord }
 
 pub view Shelf() {
   <div class="shelf screen-only">
@@ -23,6 +23,7 @@ pub view Shelf() {
       }
     </menus.Select>
     if bench.sheet.accession is none { <GiveNumber key={bench.sheet_key}/> }
+    <NewRecord/>
   </div>
 }
 
