@@ -11,8 +11,9 @@ import ./views/record { Record }
 import ./views/repairs { Repairs }
 import ./views/shelf { Shelf }
 
-// No handler starts a blank sheet without a yes.
+// No handler starts a blank sheet, or removes a record, without a yes.
 claim before Workshop.start_blank_sheet() { dialog.confirm returned true }
+claim before Workshop.remove_record() { dialog.confirm returned true }
 
 view Page() {
   <div class="page light">

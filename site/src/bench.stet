@@ -66,7 +66,13 @@ fn change(seen: Sheet, make_change: pure fn(edit Workshop) fails Refusal) {
 
 pub fn select(index: Int) {
   @picked = none
-  change(@sheet, it => it.select(index)) catch refusal { explain(refusal) }
+  wanted = wording.name(@workshop.sheets[index])
+  change(@sheet, it => {
+    it.select(index)
+
+    // The rows have moved if another tab has removed one.
+    if wording.name(it.sheet()) != wanted { fail Refusal.out_of_date }
+  }) catch refusal { explain(refusal) }
 }
 
 pub fn set_practice(is_wanted: Bool) {
@@ -112,6 +118,24 @@ pub action ask_for_blank_sheet() {
   if not is_sure { return }
   @picked = none
   change(seen, it => it.start_blank_sheet()) catch refusal { explain(refusal) }
+}
+
+pub action ask_to_remove() {
+  skip if running
+
+  if not allows(it => it.refuse_unless_removable()) { return }
+  seen = copy @sheet
+  which = if seen.accession is none { "the {seen.plan.name} with no number" } else { wording.name(seen) }
+  is_sure = await dialog.confirm(
+    "Remove the record of {which}?",
+    detail: "It will be gone from this browser for good, so save it to a file first if you need it.",
+    accept: "Remove it",
+    is_destructive: true,
+  )
+
+  if not is_sure { return }
+  @picked = none
+  change(seen, it => it.remove_record()) catch refusal { explain(refusal) }
 }
 
 // Takes all of the actions, or else none of them and says why.

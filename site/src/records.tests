@@ -1,7 +1,8 @@
 import test_tabs { css, open_tab }
 import ./helpers {
   choose_machine, dialog_text, give_number, last_toast, lines, listed, new_record, old_marlowe,
-  on_bench, open_saved, open_with_records, record, replace_part, set_limit, tally, tick_and_pass,
+  on_bench, open_at_soak, open_saved, open_with_records, record, replace_part, set_limit, tally,
+  tick_and_pass,
 }
 
 with test_tabs
@@ -100,4 +101,46 @@ test "a 50th record is made, and a 51st is refused" {
   tab.click("New record")
   expect last_toast(tab) == "The list already has 50 records. Remove one first."
   expect dialog_text(tab) == ""
+}
+
+test "a record is removed only after a yes, and the list's first takes its place" {
+  tab = open_tab("/")
+  before = listed(tab)
+  new_record(tab, "Marlowe 64", "M/8")
+  tab.click("Remove")
+  expect dialog_text(tab).starts_with("Remove the record of Marlowe 64 M/8?")
+  tab.click("Cancel")
+  expect on_bench(tab) == "Marlowe 64 M/8"
+
+  tab.click("Remove")
+  tab.click("Remove it")
+  tab.reload()
+  expect on_bench(tab) == "Pipit 16 No number" and listed(tab) == before
+}
+
+test "ticks don't carry over to the record that takes a removed one's place" {
+  tab = open_tab("/")
+  tab.click("Remove")
+  expect dialog_text(tab).starts_with("Remove the record of the Marlowe 64 with no number?")
+  tab.click("Remove it")
+  tab.click("No crust or fur on B1")
+  tab.click("Remove")
+  tab.click("Remove it")
+  expect on_bench(tab) == "Halcyon Folio No number" and not tab.is_checked("No crust or fur on B1")
+}
+
+test "the only record can't be removed" {
+  tab = open_saved(old_marlowe)
+  tab.click("Remove")
+  expect last_toast(tab) == "The only record can't be removed." and dialog_text(tab) == ""
+}
+
+test "a yes removes nothing once another tab has switched on" {
+  set_time_limit(120s)
+  (tab, other) = (open_at_soak(), open_tab("/"))
+  tab.click("Remove")
+  other.click("Switch on")
+  tab.click("Remove it")
+  expect last_toast(tab) == "Another tab changed the sheet, so that wasn't done."
+  expect listed(tab).size == 3 and other.is_visible("Power is on")
 }

@@ -1,6 +1,9 @@
 // A tab hears of another's save only after a while, and until then it shows an old sheet.
 import test_tabs { BrowserTab, open_tab }
-import ./helpers { choose_machine, lines, record, replace_part, tally, tick_and_pass }
+import ./helpers {
+  choose_machine, give_number, last_toast, lines, new_record, on_bench, record, replace_part, tally,
+  tick_and_pass,
+}
 
 with test_tabs
 
@@ -20,7 +23,7 @@ test "a yes to erasing the Marlowe's record never erases the Pipit's" {
 }
 
 type Elsewhere = other_machine | practice | repair
-type Deed = reading | repair | limits | erasure
+type Deed = reading | repair | limits | erasure | numbering | removal
 
 test "nothing is done to a sheet that she wasn't looking at, and she's shown the one that's saved" {
   set_time_limit(5m)
@@ -32,7 +35,7 @@ test "nothing is done to a sheet that she wasn't looking at, and she's shown the
   }
 
   tab.store(:unsent, "workshop", saved(other), is_heard: false)
-  match each(Deed.reading, Deed.repair, Deed.limits, Deed.erasure) {
+  match each(Deed.reading, Deed.repair, Deed.limits, Deed.erasure, Deed.numbering, Deed.removal) {
     :reading => record(tab, ["1900"])
     :repair => replace_part(tab, "C1, inlet capacitor", "Bulging")
     :limits => {
@@ -44,9 +47,27 @@ test "nothing is done to a sheet that she wasn't looking at, and she's shown the
       tab.click("Blank sheet")
       tab.click("Erase it")
     }
+    :numbering => give_number(tab, "M/7")
+    :removal => {
+      tab.click("Remove")
+      tab.click("Remove it")
+    }
   }
 
   expect saved(tab) == saved(other)
   expect tally(tab) == tally(other)
   expect tab.is_visible("Another tab changed the sheet, so that wasn't done.")
+}
+
+test "a pick never brings up the record that has moved into its row" {
+  (tab, other) = (open_tab("/"), open_tab("/", browser: "other"))
+  new_record(other, "Halcyon Folio", "H/2")
+  choose_machine(other, "Pipit 16")
+  other.click("Remove")
+  other.click("Remove it")
+
+  tab.store(:unsent, "workshop", saved(other), is_heard: false)
+  choose_machine(tab, "Halcyon Folio")
+  expect on_bench(tab) == "Marlowe 64 No number"
+  expect last_toast(tab) == "Another tab changed the sheet, so that wasn't done."
 }

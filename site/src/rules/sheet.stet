@@ -43,6 +43,7 @@ pub table Refusal | message: Str {
   number_taken | "Another record already has that number."
   has_number | "A record's number can't be changed."
   no_room | "The list already has 50 records. Remove one first."
+  only_record | "The only record can't be removed."
 }
 
 pub type Sheet {

@@ -46,19 +46,19 @@ pub type Workshop {
   claim every method except [apply] {
     if old @sheet().bench is not :idle { identical(self, old self) }
   }
-  // Only a blank sheet, or the end of practice, discards anything from a log.
-  claim every method except [start_blank_sheet, end_practice] {
+  // Only a blank sheet, a removal or the end of practice discards anything from a log.
+  claim every method except [start_blank_sheet, remove_record, end_practice] {
     @sheets.size >= (old @sheets).size
       and every i, sheet in old @sheets { sheet.log.is_prefix_of(@sheets[i].log) }
   }
-  claim every method except [add_record] { @sheets.size == (old @sheets).size }
+  claim every method except [add_record, remove_record] { @sheets.size == (old @sheets).size }
   // No two records share a number, and a practice copy has its real sheet's.
   claim has_distinct_numbers(@sheets)
   claim if @put_aside is some(real) {
     every i, sheet in real { @sheets.get(i)?.accession == sheet.accession }
   }
   // A number is never changed, even by a blank sheet.
-  claim every method {
+  claim every method except [remove_record] {
     every i, sheet in old @sheets {
       sheet.accession is none or @sheets.get(i)?.accession == sheet.accession
     }
@@ -150,6 +150,22 @@ pub fn Workshop.add_record(edit self, plan: Plan, typed: Str) {
 pub fn Workshop.refuse_unless_room(self) {
   @refuse_unless_at_rest()
   if @sheets.size >= max_records { fail Refusal.no_room }
+}
+
+// Throws away the record that's on the bench.
+pub fn Workshop.remove_record(edit self) {
+  claim succeeds == old (@is_at_rest() and @sheets.size > 1)
+  claim if fails { identical(self, old self) } else { @selected == 0 and @put_aside is none }
+  claim if succeeds { identical(@sheets, old (@sheets[..@selected] + @sheets[@selected + 1..])) }
+
+  @refuse_unless_removable()
+  _ = @sheets.remove(@selected)
+  @selected = 0
+}
+
+pub fn Workshop.refuse_unless_removable(self) {
+  @refuse_unless_at_rest()
+  if @sheets.size == 1 { fail Refusal.only_record }
 }
 
 pub fn Workshop.select(edit self, index: Int) {

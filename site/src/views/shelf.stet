@@ -23,6 +23,7 @@ pub view Shelf() {
       }
     </menus.Select>
     if bench.sheet.accession is none { <GiveNumber key={bench.sheet_key}/> }
+    <button on.click={bench.ask_to_remove()}>"Remove"</button>
     <NewRecord/>
   </div>
 }
