@@ -1,10 +1,12 @@
 // The page's state: the saved workshop, and the only functions that change it.
+import browser
 import storage
 import widgets/dialog
 import widgets/toasts
 import ./machines/catalog
 import ./rules/form { Form }
 import ./rules/plan { Plan, Step }
+import ./rules/record_file
 import ./rules/sheet { Refusal, Sheet }
 import ./rules/workshop { Action, Workshop }
 import ./wording
@@ -56,7 +58,7 @@ pub fn explain(refusal: Refusal) {
 
 // The newest save may be another tab's, which this one hasn't heard of yet. So a change is made
 // only if the sheet on the bench is still the one that she has `seen`.
-fn change(seen: Sheet, make_change: pure fn(edit Workshop) fails Refusal) {
+fn change<R: Owned>(seen: Sheet, make_change: pure fn(edit Workshop) -> R fails Refusal) -> R {
   @saved.change(it => {
     it = it.updated(catalog.plans)
     if it.sheet() != seen { fail Refusal.out_of_date }
@@ -136,6 +138,13 @@ pub action ask_to_remove() {
   if not is_sure { return }
   @picked = none
   change(seen, it => it.remove_record()) catch refusal { explain(refusal) }
+}
+
+pub fn save_file() {
+  // It goes through `change`, so that a tab that's behind can't save an old state.
+  newest = change(@sheet, it => it.sheet_to_file()) catch refusal { return explain(refusal) }
+  name = "{wording.name(newest)}.txt"
+  Files.download(Files.from_bytes(name, "text/plain", record_file.encode(newest)))
 }
 
 // Takes all of the actions, or else none of them and says why.

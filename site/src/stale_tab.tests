@@ -71,3 +71,16 @@ test "a pick never brings up the record that has moved into its row" {
   expect on_bench(tab) == "Marlowe 64 No number"
   expect last_toast(tab) == "Another tab changed the sheet, so that wasn't done."
 }
+
+test "a tab that hasn't heard of a repair saves no file without it" {
+  (tab, other) = (open_tab("/"), open_tab("/", browser: "other"))
+  give_number(tab, "M/7")
+  give_number(other, "M/7")
+  replace_part(other, "T1, converter coil", "Open winding")
+
+  tab.store(:unsent, "workshop", saved(other), is_heard: false)
+  tab.click("Save to file")
+  expect tab.downloads().is_empty()
+  tab.click("Save to file")
+  expect tab.downloads()[0].text().contains("Open winding")
+}

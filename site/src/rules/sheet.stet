@@ -44,6 +44,9 @@ pub table Refusal | message: Str {
   has_number | "A record's number can't be changed."
   no_room | "The list already has 50 records. Remove one first."
   only_record | "The only record can't be removed."
+  no_number | "Give this record a number first."
+  not_a_record | "That file isn't a record that this page can read."
+  damaged_file | "That file is cut short, or has been changed since it was saved."
 }
 
 pub type Sheet {
@@ -108,6 +111,8 @@ fn are_within(readings: [Reading], edited_limits: Map<Text, Limits>) -> Bool {
 pub fn Sheet.new(plan: Plan) -> Sheet { Sheet { plan, pace: :real } }
 
 pub fn Sheet.numbered(self, accession: Accession?) -> Sheet { Sheet { ..self, accession } }
+
+pub fn Sheet.can_be_filed(self) -> Bool { @accession is not none and @pace == :real and @bench is :idle }
 
 pub fn Sheet.practice_copy(self) -> Sheet { Sheet { ..self, pace: :practice, bench: :idle } }
 

@@ -168,6 +168,15 @@ pub fn Workshop.refuse_unless_removable(self) {
   if @sheets.size == 1 { fail Refusal.only_record }
 }
 
+pub fn Workshop.sheet_to_file(self) -> Sheet {
+  claim succeeds == (@is_at_rest() and @sheet().accession is not none)
+  claim if succeeds { identical(result, @sheet()) and result.can_be_filed() }
+
+  @refuse_unless_at_rest()
+  if @sheet().accession is none { fail Refusal.no_number }
+  @sheet()
+}
+
 pub fn Workshop.select(edit self, index: Int) {
   claim succeeds == (old @sheet().bench is :idle and 0 <= index < @sheets.size)
   claim @selected == (if succeeds { index } else { old @selected })

@@ -1,4 +1,5 @@
 // The bar above the bench: the list of records, and what can be done to a whole one.
+import icons { Icon }
 import locale
 import widgets/menus
 import ../bench
@@ -23,6 +24,7 @@ pub view Shelf() {
       }
     </menus.Select>
     if bench.sheet.accession is none { <GiveNumber key={bench.sheet_key}/> }
+    <button on.click={bench.save_file()}><Icon name={icons.download}/>"Save to file"</button>
     <button on.click={bench.ask_to_remove()}>"Remove"</button>
     <NewRecord/>
   </div>
