@@ -1,5 +1,6 @@
 // The page's state: the saved workshop, and the only functions that change it.
 import browser
+import locale
 import storage
 import widgets/dialog
 import widgets/toasts
@@ -145,6 +146,29 @@ pub fn save_file() {
   newest = change(@sheet, it => it.sheet_to_file()) catch refusal { return explain(refusal) }
   name = "{wording.name(newest)}.txt"
   Files.download(Files.from_bytes(name, "text/plain", record_file.encode(newest)))
+}
+
+pub action open_file(file: File) {
+  queue if running
+
+  text = await Files.read_text(file)
+  take_in(text) catch refusal { explain(refusal) }
+}
+
+fn take_in(text: Str?) {
+  @workshop.refuse_unless_at_rest()
+  file = record_file.decode(text else fail Refusal.not_a_record, catalog.plans)
+  name = wording.name(file)
+  match change(@sheet, it => it.open_file(file)) {
+    :came_in(count) => {
+      @picked = none
+      last = (file.log.last()?.at).map(at => " The last is dated {locale.date_time(at)}.")
+      news = "{name}: {count.with_noun("entry", "entries")} came in.{last else ""}"
+      toasts.show(news, kind: :success, duration: 15s)
+    }
+    :nothing_new => toasts.show("That file has nothing new for {name}, so nothing has changed.")
+    :diverged(_) => toasts.show("That file and the record of {name} have each gone their own way.", kind: :warning)
+  }
 }
 
 // Takes all of the actions, or else none of them and says why.

@@ -1,9 +1,28 @@
 import test_tabs { BrowserTab, css, open_tab }
-import ./helpers { give_number, last_toast, old_marlowe, open_saved }
+import ./helpers {
+  choose_machine, give_number, last_toast, lines, listed, new_record, old_marlowe, on_bench,
+  open_at_soak, open_saved, open_with_records, reason_field, record, replace_part, run_powered,
+  set_limit, tally, tick_and_pass, warning,
+}
 import ./machines/catalog
 import ./rules/record_file
 
 with test_tabs
+
+fn save_file(tab: BrowserTab) -> Text {
+  count = tab.downloads().size
+  tab.click("Save to file")
+  tab.downloads()[count].text()
+}
+
+fn open_file(tab: BrowserTab, contents: [u8]) {
+  tab.add_file("chosen.txt", "text/plain", contents)
+  tab.type(css("input[type=file]"), "chosen.txt")
+}
+
+fn printout(tab: BrowserTab) -> List<Text> { tab.texts(css(".record, aside")) }
+
+const nothing_new = "That file has nothing new for Marlowe 64 M/7, so nothing has changed."
 
 test "a record gives no file until it has a number, and then one that's named for it" {
   tab = open_saved(old_marlowe)
@@ -14,4 +33,95 @@ test "a record gives no file until it has a number, and then one that's named fo
   tab.click("Save to file")
   expect tab.downloads().map(file => file.name) == ["Marlowe 64 1984.7.txt"]
   expect record_file.decode(tab.downloads()[0].text(), catalog.plans).passed_count() == 15
+}
+
+test "a record goes to a second bench and back, and an old file undoes no repair" {
+  set_time_limit(5m)
+  (first, second) = (open_at_soak(), open_tab("/", browser: "second"))
+  give_number(first, "M/7")
+  a = save_file(first)
+  open_file(second, a)
+  expect last_toast(second).starts_with("Marlowe 64 M/7: 20 entries came in.")
+  expect listed(second).size == 4 and printout(second) == printout(first)
+  expect lines(second, "open") == "6.1"
+  expect second.texts(css(".switch-on + .machine")) == ["Marlowe 64 M/7"]
+
+  set_limit(second, "Highest U6 warmth", "50")
+  run_powered(second, ["12", "950", "90"])
+  b = save_file(second)
+  choose_machine(first, "Pipit 16")
+  open_file(first, b)
+  expect last_toast(first)
+    == "Marlowe 64 M/7: 2 entries came in. The last is dated Mar 1, 2027, 9:00 AM."
+  expect listed(first) == [
+    "Pipit 16 No number 0 of 14 passed · No entries",
+    "Marlowe 64 M/7 15 of 17 passed · Last entry Mar 1, 2027 Failure",
+    "Halcyon Folio No number 0 of 15 passed · No entries",
+  ]
+  expect first.texts(css(".expected dd"))[2] == "5 to 50 °C"
+  expect warning(first).ends_with("Look first at U6.")
+  expect first.is_visible(reason_field) and first.is_disabled("Switch on")
+
+  replace_part(first, "U6, third RAM chip", "Ran hot")
+  for file in [a, b] {
+    first.reload()
+    open_file(first, file)
+    expect last_toast(first) == nothing_new
+    expect tally(first).contains(" 10 of 17 ") and lines(first, "locked").starts_with("6.1 ")
+  }
+}
+
+test "a record travels with a 4.4 that read +5 V alone, or with a limit of 0 Ω" {
+  set_time_limit(120s)
+  (edited, lowest) = each((`{}`, "200"), (`{"+12 V to ground":{"low":0,"high":4000}}`, "0"))
+  first = open_saved(old_marlowe.replace(`"edited_limits":{}`, `"edited_limits":` + edited))
+  give_number(first, "M/7")
+  second = open_tab("/", browser: "second")
+  open_file(second, save_file(first))
+  expect printout(second) == printout(first) and lines(second, "open") == "6.1"
+  expect second.texts(css("#section-4 .box")) == ["208 Ω"]
+  second.click("Limits")
+  expect second.value("Lowest +12 V to ground") == lowest
+}
+
+test "a file that's unsound, or for another model, is refused and changes nothing" {
+  set_time_limit(120s)
+  first = open_saved(old_marlowe)
+  give_number(first, "M/7")
+  a = save_file(first)
+  not_a_record = "That file isn't a record that this page can read."
+  damaged = "That file is cut short, or has been changed since it was saved."
+  files: List<(List<u8>, Text)> = [
+    ([], not_a_record),
+    ([0x89, 'P', 'N', 'G', 0x0d, 0x0a, 0x1a, 0x0a], not_a_record),
+    (a.first_bytes(a.size / 2).bytes, damaged),
+    (a.replace(`"value":1900`, `"value":1901`).bytes, damaged),
+  ]
+
+  second = open_tab("/", browser: "second")
+  for (contents, why) in files {
+    second.reload()
+    open_file(second, contents)
+    expect last_toast(second) == why
+    expect listed(second).size == 3 and second.stored(:unsent, "workshop") is none
+  }
+
+  new_record(second, "Pipit 16", "m/7")
+  open_file(second, a)
+  expect last_toast(second) == "That file's number belongs to another model here."
+  expect listed(second)[3..] == ["Pipit 16 m/7 0 of 14 passed · No entries"]
+}
+
+test "with 50 records, a file can bring one up to date but can't add another" {
+  set_time_limit(5m)
+  (full, other) = (open_with_records(50), open_tab("/", browser: "other"))
+  new_record(other, "Pipit 16", "P/51")
+  open_file(full, save_file(other))
+  expect last_toast(full) == "The list already has 50 records. Remove one first."
+
+  new_record(other, "Pipit 16", "p/20")
+  tick_and_pass(other)
+  open_file(full, save_file(other))
+  expect on_bench(full) == "Pipit 16 P/20" and tally(full).contains(" 1 of 14 ")
+  expect listed(full).size == 50
 }

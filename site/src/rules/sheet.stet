@@ -47,6 +47,7 @@ pub table Refusal | message: Str {
   no_number | "Give this record a number first."
   not_a_record | "That file isn't a record that this page can read."
   damaged_file | "That file is cut short, or has been changed since it was saved."
+  other_model | "That file's number belongs to another model here."
 }
 
 pub type Sheet {

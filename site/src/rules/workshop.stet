@@ -3,7 +3,7 @@ import json { Json }
 import ./accession { Accession, is_same_number, read_accession }
 import ./effects { does, is_allowed }
 import ./gauge { Gauge, Limits }
-import ./log { Interruption }
+import ./log { Entry, Interruption }
 import ./plan { Plan, Power, Prompt, Step }
 import ./sheet { Refusal, Sheet }
 
@@ -20,6 +20,9 @@ pub type Action =
   | replace_part(label: Text, reason: Text)
   | withdraw(step: Step, reason: Text)
   | set_limits(Gauge, Limits)
+
+// What came of opening a sound file.
+pub type Opened = came_in(count: Int) | nothing_new | diverged(only_in_file: List<Entry>)
 
 pub type Workshop {
   pub readonly sheets: List<Sheet>,
@@ -51,7 +54,9 @@ pub type Workshop {
     @sheets.size >= (old @sheets).size
       and every i, sheet in old @sheets { sheet.log.is_prefix_of(@sheets[i].log) }
   }
-  claim every method except [add_record, remove_record] { @sheets.size == (old @sheets).size }
+  claim every method except [add_record, remove_record, open_file] {
+    @sheets.size == (old @sheets).size
+  }
   // No two records share a number, and a practice copy has its real sheet's.
   claim has_distinct_numbers(@sheets)
   claim if @put_aside is some(real) {
@@ -140,7 +145,9 @@ pub fn Workshop.give_number(edit self, typed: Str) {
 pub fn Workshop.add_record(edit self, plan: Plan, typed: Str) {
   claim succeeds == old (@is_at_rest() and @sheets.size < 50 and @is_free(typed))
   claim if fails { identical(self, old self) }
-  claim if succeeds { only_adds(old self, self, Sheet(plan).numbered(read_accession(typed))) }
+  claim if succeeds {
+    only_adds(old self, self, Sheet(plan).numbered(read_accession(typed)))
+  }
 
   @refuse_unless_room()
   @sheets.push(Sheet(plan).numbered(@free_number(typed)))
@@ -156,7 +163,9 @@ pub fn Workshop.refuse_unless_room(self) {
 pub fn Workshop.remove_record(edit self) {
   claim succeeds == old (@is_at_rest() and @sheets.size > 1)
   claim if fails { identical(self, old self) } else { @selected == 0 and @put_aside is none }
-  claim if succeeds { identical(@sheets, old (@sheets[..@selected] + @sheets[@selected + 1..])) }
+  claim if succeeds {
+    identical(@sheets, old (@sheets[..@selected] + @sheets[@selected + 1..]))
+  }
 
   @refuse_unless_removable()
   _ = @sheets.remove(@selected)
@@ -175,6 +184,36 @@ pub fn Workshop.sheet_to_file(self) -> Sheet {
   @refuse_unless_at_rest()
   if @sheet().accession is none { fail Refusal.no_number }
   @sheet()
+}
+
+pub fn Workshop.open_file(edit self, file: Sheet) -> Opened {
+  require file.can_be_filed()
+
+  @refuse_unless_at_rest()
+  index = @sheets.find_where(sheet => is_same_number(sheet.accession, file.accession)) else {
+    @refuse_unless_room()
+    @sheets.push(file)
+    @selected = @sheets.size - 1
+    return :came_in(file.log.size)
+  }
+
+  here = @sheets[index]
+  if not is_same_model(here, file) { fail Refusal.other_model }
+  if here.log.starts_with(file.log) { return :nothing_new }
+  if not file.log.starts_with(here.log) {
+    return :diverged(file.log.filter(entry => not here.log.has(entry)))
+  }
+
+  // The file's plan may be older than this record's, and strike less.
+  @sheets[index] = file.updated(here.plan).numbered(here.accession)
+  @selected = index
+  :came_in(file.log.size - here.log.size)
+}
+
+// If the file's board lacked a part that was replaced here, that repair would strike nothing.
+fn is_same_model(here: Sheet, file: Sheet) -> Bool {
+  here.plan.name == file.plan.name
+    and here.log.all(it => not (it.event is :repair(part, _) and file.plan.part(part) is none))
 }
 
 pub fn Workshop.select(edit self, index: Int) {

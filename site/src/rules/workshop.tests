@@ -1,4 +1,5 @@
-import ./toy { after, sheet_after, toy_step }
+import json
+import ./toy { after, pass, sheet_after, toy_step }
 
 fn two_machines() -> Workshop {
   Workshop([sheet_after(["look", "ohms"]), sheet_after(["look"])], 0)
@@ -33,4 +34,30 @@ test "a number is given once" {
   var workshop = two_machines()
   workshop.give_number("A")
   expect workshop.give_number("B") fails Refusal.has_number
+}
+
+test "a file whose plan strikes less brings back no pass that's struck here" {
+  var workshop = two_machines()
+  workshop.give_number("T/1")
+  workshop.apply(:replace_part("C1", "Leaky"), after(1m))
+  var file = json.decode<Sheet>(
+    json.encode(workshop.sheet()).replace(`"relies_on":["C1"]`, `"relies_on":[]`)
+  )
+  pass(edit file, "power")
+
+  expect workshop.open_file(file) == :came_in(1)
+  expect workshop.sheet().next_step()?.number == "ohms"
+  expect workshop.apply(:begin(toy_step("soak")), after(2m)) fails Refusal.locked
+}
+
+test "an entry that both have isn't listed as the file's, even after they've parted" {
+  var here = sheet_after(["look"]).numbered(read_accession("T/1"))
+  var file = copy here
+  file.replace_part("X1", "Cracked", after(1m))
+  file.replace_part("C1", "Leaky", after(2m))
+  here.replace_part("C1", "Leaky", after(2m))
+
+  var workshop = Workshop([here], 0)
+  expect workshop.open_file(file) == :diverged([file.log[1]])
+  expect workshop == Workshop([here], 0)
 }

@@ -1,6 +1,7 @@
 // The bar above the bench: the list of records, and what can be done to a whole one.
 import icons { Icon }
 import locale
+import uploads
 import widgets/menus
 import ../bench
 import ../rules/sheet { Sheet }
@@ -27,6 +28,9 @@ pub view Shelf() {
     <button on.click={bench.save_file()}><Icon name={icons.download}/>"Save to file"</button>
     <button on.click={bench.ask_to_remove()}>"Remove"</button>
     <NewRecord/>
+    <uploads.FileButton multiple={false} on.files={for file in value { bench.open_file(file) }}>
+      <Icon name={icons.folder_open}/>"Open a file"
+    </uploads.FileButton>
   </div>
 }
 
