@@ -8,6 +8,7 @@ import ./views/attention { Attention }
 import ./views/card { Card }
 import ./views/powered { PowerBar, PowerOffCall }
 import ./views/record { Record }
+import ./views/refused_files { RefusedFiles }
 import ./views/repairs { Repairs }
 import ./views/shelf { Shelf }
 
@@ -35,6 +36,7 @@ view Page() {
       :running(run) => if run.step.is_powered() { <PowerBar run={run}/> }
       :awaiting_power_off(attempt) => <PowerOffCall attempt={attempt}/>
     }
+    <RefusedFiles/>
     <main class="bench" key={bench.sheet_key}>
       <Card/>
       <Record/>

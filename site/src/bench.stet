@@ -4,6 +4,7 @@ import locale
 import storage
 import widgets/dialog
 import widgets/toasts
+import ./divergences
 import ./machines/catalog
 import ./rules/form { Form }
 import ./rules/plan { Plan, Step }
@@ -162,12 +163,16 @@ fn take_in(text: Str?) {
   match change(@sheet, it => it.open_file(file)) {
     :came_in(count) => {
       @picked = none
+      divergences.settle(file)
       last = (file.log.last()?.at).map(at => " The last is dated {locale.date_time(at)}.")
       news = "{name}: {count.with_noun("entry", "entries")} came in.{last else ""}"
       toasts.show(news, kind: :success, duration: 15s)
     }
     :nothing_new => toasts.show("That file has nothing new for {name}, so nothing has changed.")
-    :diverged(_) => toasts.show("That file and the record of {name} have each gone their own way.", kind: :warning)
+    :diverged(only_in_file) => {
+      divergences.add(file, only_in_file)
+      toasts.show("That file and {name} have each gone their own way.", kind: :warning)
+    }
   }
 }
 

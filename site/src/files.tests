@@ -22,6 +22,8 @@ fn open_file(tab: BrowserTab, contents: [u8]) {
 
 fn printout(tab: BrowserTab) -> List<Text> { tab.texts(css(".record, aside")) }
 
+fn only_in_file(tab: BrowserTab) -> List<Text> { tab.texts(css(".refused-file li > span")) }
+
 const nothing_new = "That file has nothing new for Marlowe 64 M/7, so nothing has changed."
 
 test "a record gives no file until it has a number, and then one that's named for it" {
@@ -35,7 +37,7 @@ test "a record gives no file until it has a number, and then one that's named fo
   expect record_file.decode(tab.downloads()[0].text(), catalog.plans).passed_count() == 15
 }
 
-test "a record goes to a second bench and back, and an old file undoes no repair" {
+test "a record goes to a second bench and back, and no file undoes a repair or is merged" {
   set_time_limit(5m)
   (first, second) = (open_at_soak(), open_tab("/", browser: "second"))
   give_number(first, "M/7")
@@ -69,6 +71,28 @@ test "a record goes to a second bench and back, and an old file undoes no repair
     expect last_toast(first) == nothing_new
     expect tally(first).contains(" 10 of 17 ") and lines(first, "locked").starts_with("6.1 ")
   }
+
+  replace_part(second, "X1, crystal", "Cracked can")
+  c = save_file(second)
+  before = printout(first)
+  open_file(first, c)
+  expect only_in_file(first) == ["Replaced X1, the crystal: Cracked can"]
+  first.click("Remove")
+  first.click("Cancel")
+  expect printout(first) == before
+
+  others = listed(first).filter(row => not row.contains("M/7"))
+  first.click("Remove")
+  first.click("Remove it")
+  expect listed(first) == others and only_in_file(first).size == 1
+  open_file(first, c)
+  expect tally(first).contains(" 13 of 17 ") and only_in_file(first) == []
+
+  first.click("Blank sheet")
+  first.click("Erase it")
+  expect on_bench(first) == "Marlowe 64 M/7" and tally(first).contains(" 0 of 17 ")
+  open_file(first, c)
+  expect printout(first) == printout(second)
 }
 
 test "a record travels with a 4.4 that read +5 V alone, or with a limit of 0 Ω" {
@@ -124,4 +148,26 @@ test "with 50 records, a file can bring one up to date but can't add another" {
   open_file(full, save_file(other))
   expect on_bench(full) == "Pipit 16 P/20" and tally(full).contains(" 1 of 14 ")
   expect listed(full).size == 50
+}
+
+test "a refused file's entries outlast a repair, another file and a reload, until dismissed" {
+  set_time_limit(120s)
+  (first, second) = (open_tab("/"), open_tab("/", browser: "second"))
+  for tab in [first, second] { give_number(tab, "M/7") }
+  earlier = save_file(second)
+  record(first, ["1900"])
+  record(second, ["3"])
+  replace_part(second, "T1, converter coil", "Shorted")
+
+  later = save_file(second)
+  for file in [later, later, earlier] { open_file(first, file) }
+  replace_part(first, "T1, converter coil", "At the other bench")
+  choose_machine(first, "Pipit 16")
+  first.reload()
+  expect only_in_file(first) == [
+    "Step 2.3: Failed: +12 V to ground read 3 Ω, below its limit of 200 Ω.",
+    "Replaced T1, the converter coil: Shorted",
+  ]
+  first.click("Dismiss this list")
+  expect not first.is_visible(css(".refused-file"))
 }

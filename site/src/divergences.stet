@@ -1,0 +1,42 @@
+// The files that were refused for having gone their own way. They may tell of a repair that isn't
+// marked here, so they're saved until she dismisses them.
+import json { Json }
+import storage
+import ./rules/log { Entry }
+import ./rules/sheet { Sheet }
+import ./wording
+
+pub data Mention { at: Moment, text: Text, is_repair: Bool }
+
+pub data Divergence is Json { record: Text, only_in_file: List<Mention> }
+
+live saved = storage.slot("divergences", List<Divergence>())
+
+pub live all = @saved.value
+
+fn mentions(file: Sheet, entries: [Entry]) -> List<Mention> {
+  entries.map(entry => Mention {
+    at: entry.at,
+    text: "{wording.headline(entry.event, file.plan)}: {wording.reason(entry.event)}",
+    is_repair: entry.event is :repair(_, _),
+  })
+}
+
+pub fn add(file: Sheet, only_in_file: [Entry]) {
+  found = Divergence { record: wording.name(file), only_in_file: mentions(file, only_in_file) }
+  @saved.change(it => if not it.has(found) { it.insert(0, found) })
+}
+
+pub fn dismiss(divergence: Divergence) {
+  @saved.change(it => it.retain(other => other != divergence))
+}
+
+// Once a list's entries have all come in after all, it would have her mark a repair twice.
+pub fn settle(taken_in: Sheet) {
+  (record, held) = (wording.name(taken_in), mentions(taken_in, taken_in.log))
+  for divergence in copy @all {
+    if divergence.record == record and divergence.only_in_file.all(it => held.has(it)) {
+      dismiss(divergence)
+    }
+  }
+}
