@@ -1,11 +1,12 @@
 import test_tabs { BrowserTab, css, open_tab }
 import ./helpers {
-  choose_machine, give_number, last_toast, lines, listed, new_record, old_marlowe, on_bench,
-  open_at_soak, open_saved, open_with_records, reason_field, record, replace_part, run_powered,
-  set_limit, tally, tick_and_pass, warning,
+  choose_machine, dialog_text, give_number, last_toast, lines, listed, new_record, old_marlowe,
+  on_bench, open_at_soak, open_saved, open_with_records, reason_field, record, replace_part,
+  run_powered, set_limit, tally, tick_and_pass, warning,
 }
 import ./machines/catalog
 import ./rules/record_file
+import ./rules/sheet { Sheet }
 
 with test_tabs
 
@@ -23,6 +24,8 @@ fn open_file(tab: BrowserTab, contents: [u8]) {
 fn printout(tab: BrowserTab) -> List<Text> { tab.texts(css(".record, aside")) }
 
 fn only_in_file(tab: BrowserTab) -> List<Text> { tab.texts(css(".refused-file li > span")) }
+
+fn blank_pipit_file() -> Text { record_file.encode(Sheet(catalog.plans[0]).numbered("P/1")) }
 
 const nothing_new = "That file has nothing new for Marlowe 64 M/7, so nothing has changed."
 
@@ -170,4 +173,56 @@ test "a refused file's entries outlast a repair, another file and a reload, unti
   ]
   first.click("Dismiss this list")
   expect not first.is_visible(css(".refused-file"))
+}
+
+type Doing = soak | rails | practice
+
+test "no record is made, numbered, removed, saved or opened during a step, or in practice" {
+  set_time_limit(5m)
+  tab = open_at_soak()
+  why = match each(Doing.soak, Doing.rails, Doing.practice) {
+    :soak => {
+      tab.click("Switch on")
+      "Finish the step in hand and switch off first."
+    }
+    :rails => {
+      tab.click("Step 4.4")
+      tab.type("If you doubt that pass, say why", "A probe slipped")
+      tab.click("Strike it out")
+      record(tab, ["208"])
+      "Finish or stop the step in hand first."
+    }
+    :practice => {
+      tab.click("Practice clock")
+      "That can't be done in practice. Turn off the practice clock first."
+    }
+  }
+
+  before = tab.stored(:unsent, "workshop")
+  for button in ["New record", "Give it a number", "Remove", "Save to file"] {
+    tab.click(button)
+    expect last_toast(tab) == why and dialog_text(tab) == ""
+    tab.click(css(".toast button"))
+    expect last_toast(tab) == ""
+  }
+
+  open_file(tab, blank_pipit_file())
+  expect last_toast(tab) == why
+  expect tab.stored(:unsent, "workshop") == before and tab.downloads().is_empty()
+}
+
+test "a record that's asked for just as another tab calls for power off isn't made" {
+  set_time_limit(120s)
+  (tab, other) = (open_tab("/", browser: "behind"), open_at_soak())
+  other.click("Switch on")
+  other.click("Stop")
+  calling = other.stored(:unsent, "workshop")
+  tab.store(:unsent, "workshop", calling, is_heard: false)
+  if each(true, false) {
+    new_record(tab, "Pipit 16", "P/1")
+  } else {
+    open_file(tab, blank_pipit_file())
+  }
+
+  expect tab.stored(:unsent, "workshop") == calling and tab.is_visible("The power is off")
 }

@@ -1,5 +1,5 @@
 import json
-import ./toy { after, pass, sheet_after, toy_step }
+import ./toy { after, pass, sheet_after, toy_plan, toy_step }
 
 fn two_machines() -> Workshop {
   Workshop([sheet_after(["look", "ohms"]), sheet_after(["look"])], 0)
@@ -60,4 +60,28 @@ test "an entry that both have isn't listed as the file's, even after they've par
   var workshop = Workshop([here], 0)
   expect workshop.open_file(file) == :diverged([file.log[1]])
   expect workshop == Workshop([here], 0)
+}
+
+fn refusal_of(deed: fn() fails Refusal) -> Refusal? {
+  deed() catch refusal { return refusal }
+  none
+}
+
+test "whole records wait for the step, the call for power off and practice to end" {
+  var workshop = two_machines()
+  workshop.give_number("T/1")
+  file = workshop.sheet_to_file().numbered("T/2")
+  why = each(Refusal.busy, Refusal.practicing)
+  if why == :practicing {
+    workshop.start_practice()
+  } else {
+    workshop.apply(:begin(toy_step("power")), after(0s))
+    if each(true, false) { workshop.apply(:interrupt(:stopped), after(0s)) }
+  }
+
+  expect refusal_of(() => workshop.add_record(toy_plan(), "T/2")) == why
+  expect refusal_of(() => workshop.give_number("T/2")) == why
+  expect refusal_of(() => workshop.remove_record()) == why
+  expect refusal_of(() => { _ = workshop.sheet_to_file() }) == why
+  expect refusal_of(() => { _ = workshop.open_file(file) }) == why
 }
