@@ -42,7 +42,9 @@ view NumberDialog(is_new: Bool, on.close) {
     }
 
     on.close()
-    Window.focus("card")
+
+    // Once a record has its number, the button that had the focus is gone.
+    if not is_new { Window.focus("card") }
   }
 
   <dialog.Dialog aria-labelledby="number" on.close={on.close()}>

@@ -28,5 +28,11 @@
   overflow-wrap: anywhere;
 }
 
+.summary { padding-block: 0.45rem }
 small { grid-column: 1; color: var(--faint) }
 .badge { grid-area: 1 / 2 / 3; margin-left: 0.5rem }
+
+@media (width < 40rem) {
+  .shelf { gap: 0.3rem }
+  .shelf > :global(button) { flex-grow: 1; padding-inline: 0.45rem; font-size: 0.85rem }
+}
