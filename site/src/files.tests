@@ -199,7 +199,7 @@ test "no record is made, numbered, removed, saved or opened during a step, or in
   }
 
   before = tab.stored(:unsent, "workshop")
-  for button in ["New record", "Give it a number", "Remove", "Save to file"] {
+  for button in ["New record", "Give it a number", "Remove", "Save to file", "Open a file"] {
     tab.click(button)
     expect last_toast(tab) == why and dialog_text(tab) == ""
     tab.click(css(".toast button"))

@@ -28,10 +28,23 @@ pub view Shelf() {
     <button on.click={bench.save_file()}><Icon name={icons.download}/>"Save to file"</button>
     <button on.click={bench.ask_to_remove()}>"Remove"</button>
     <NewRecord/>
-    <uploads.FileButton multiple={false} on.files={for file in value { bench.open_file(file) }}>
-      <Icon name={icons.folder_open}/>"Open a file"
-    </uploads.FileButton>
+    <OpenFile/>
   </div>
+}
+
+// She's refused before she goes looking for a file. The chooser is only hidden, so that a file
+// that's chosen just as another tab switches on still gets its answer.
+view OpenFile() {
+  live is_refused = bench.is_busy or bench.is_practice
+
+  <uploads.FileButton multiple={false} hidden={@is_refused} on.files={for file in value { bench.open_file(file) }}>
+    <Icon name={icons.folder_open}/>"Open a file"
+  </uploads.FileButton>
+  if @is_refused {
+    <button on.click={_ = bench.allows(it => it.refuse_unless_at_rest())}>
+      <Icon name={icons.folder_open}/>"Open a file"
+    </button>
+  }
 }
 
 view Summary(sheet: Sheet) {
