@@ -76,7 +76,9 @@ pub fn select(index: Int) {
 
     // The rows have moved if another tab has removed one.
     if wording.name(it.sheet()) != wanted { fail Refusal.out_of_date }
-  }) catch refusal { explain(refusal) }
+  }) catch refusal {
+    explain(refusal)
+  }
 }
 
 pub fn set_practice(is_wanted: Bool) {
@@ -129,7 +131,12 @@ pub action ask_to_remove() {
 
   if not allows(it => it.refuse_unless_removable()) { return }
   seen = copy @sheet
-  which = if seen.accession is none { "the {seen.plan.name} with no number" } else { wording.name(seen) }
+  which = if seen.accession is none {
+    "the {seen.plan.name} with no number"
+  } else {
+    wording.name(seen)
+  }
+
   is_sure = await dialog.confirm(
     "Remove the record of {which}?",
     detail: "It will be gone from this browser for good, so save it to a file first if you need it.",

@@ -21,7 +21,9 @@ pub fn listed(tab: BrowserTab, part: Str = "") -> List<Text> {
 // The model and number at the head of the record.
 pub fn on_bench(tab: BrowserTab) -> Text { tab.texts(css(".record .machine")).join("") }
 
-pub fn last_toast(tab: BrowserTab) -> Text { (tab.texts(css(".toast")).first() else "").replace(" ×", "") }
+pub fn last_toast(tab: BrowserTab) -> Text {
+  (tab.texts(css(".toast")).first() else "").replace(" ×", "")
+}
 
 pub fn give_number(tab: BrowserTab, number: Str) {
   tab.click("Give it a number")

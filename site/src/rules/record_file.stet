@@ -17,6 +17,17 @@ pub fn encode(sheet: Sheet) -> Text {
 }
 
 pub fn decode(text: Str, models: [Plan]) -> Sheet {
+  claim if succeeds { result.can_be_filed() }
+
+  // Whatever the page saved is sound, and reads back as it was.
+  claim every saved: Sheet {
+    if text == encode(saved)
+        and saved.can_be_filed()
+        and models.any(it => it.name == saved.plan.name) {
+      succeeds and result == saved
+    }
+  }
+
   if not text.starts_with(title) { fail Refusal.not_a_record }
   (heading, some(body)) = text.cut('\n') else fail Refusal.damaged_file
   if heading.trim() != heading_for(body) { fail Refusal.damaged_file }

@@ -38,16 +38,16 @@ pub table Refusal | message: Str {
   wrong_sign      | "A limit on the wrong side of zero would pass a dead or reversed rail."
   near_short      | "A limit below 5 Ω would pass a short."
   out_of_date     | "Another tab changed the sheet, so that wasn't done."
-  practicing | "That can't be done in practice. Turn off the practice clock first."
-  bad_number | "A number needs 1 to 40 characters, apart from spaces at its ends."
-  number_taken | "Another record already has that number."
-  has_number | "A record's number can't be changed."
-  no_room | "The list already has 50 records. Remove one first."
-  only_record | "The only record can't be removed."
-  no_number | "Give this record a number first."
-  not_a_record | "That file isn't a record that this page can read."
-  damaged_file | "That file is cut short, or has been changed since it was saved."
-  other_model | "That file's number belongs to another model here."
+  practicing      | "That can't be done in practice. Turn off the practice clock first."
+  bad_number      | "A number needs 1 to 40 characters, apart from spaces at its ends."
+  number_taken    | "Another record already has that number."
+  has_number      | "A record's number can't be changed."
+  no_room         | "The list already has 50 records. Remove one first."
+  only_record     | "The only record can't be removed."
+  no_number       | "Give this record a number first."
+  not_a_record    | "That file isn't a record that this page can read."
+  damaged_file    | "That file is cut short, or has been changed since it was saved."
+  other_model     | "That file's number belongs to another model here."
 }
 
 pub type Sheet {
@@ -111,9 +111,16 @@ fn are_within(readings: [Reading], edited_limits: Map<Text, Limits>) -> Bool {
 
 pub fn Sheet.new(plan: Plan) -> Sheet { Sheet { plan, pace: :real } }
 
-pub fn Sheet.numbered(self, accession: Accession?) -> Sheet { Sheet { ..self, accession } }
+pub fn Sheet.numbered(self, accession: Accession?) -> Sheet {
+  claim result.accession == accession and identical(result.edited_limits, @edited_limits)
+  claim (result.plan, result.pace, result.log, result.bench) == (@plan, @pace, @log, @bench)
 
-pub fn Sheet.can_be_filed(self) -> Bool { @accession is not none and @pace == :real and @bench is :idle }
+  Sheet { ..self, accession }
+}
+
+pub fn Sheet.can_be_filed(self) -> Bool {
+  @accession is not none and @pace == :real and @bench is :idle
+}
 
 pub fn Sheet.practice_copy(self) -> Sheet { Sheet { ..self, pace: :practice, bench: :idle } }
 
@@ -162,6 +169,10 @@ pub fn Sheet.needs_reason(self, power: Power) -> Bool {
 }
 
 pub fn Sheet.has_unmended_failure(self) -> Bool {
+  claim result == any step in @plan.steps {
+    any i in 0..@log.size { is_unmended(@log, i, step) }
+  }
+
   @plan.steps.any(step => not unmended_failures(@log, step).is_empty())
 }
 

@@ -3,7 +3,7 @@ import json { Json }
 import ./accession { Accession, is_same_number, read_accession }
 import ./effects { does, is_allowed }
 import ./gauge { Gauge, Limits }
-import ./log { Entry, Interruption }
+import ./log { Entry, Interruption, stands }
 import ./plan { Plan, Power, Prompt, Step }
 import ./sheet { Refusal, Sheet }
 
@@ -188,6 +188,33 @@ pub fn Workshop.sheet_to_file(self) -> Sheet {
 
 pub fn Workshop.open_file(edit self, file: Sheet) -> Opened {
   require file.can_be_filed()
+  claim if not old @is_at_rest() { fails }
+  claim if fails or result is not :came_in(_) { identical(self, old self) }
+
+  // A new number adds the record just as it was saved, if there's room.
+  claim if old (@is_at_rest()
+      and @sheets.all(it => not is_same_number(it.accession, file.accession))) {
+    succeeds == ((old @sheets).size < 50)
+      and (if succeeds {
+        result == :came_in(file.log.size) and only_adds(old self, self, file)
+      })
+  }
+
+  claim every i, here in old @sheets {
+    if not is_same_number(here.accession, file.accession) {
+      identical(@sheets[i], here)
+    } else if old @is_at_rest() {
+      succeeds == is_same_model(here, file)
+        and @sheets.size == (old @sheets).size
+        and (if succeeds { compares(here, file, result) })
+        and (if succeeds and result is :came_in(_) {
+          @selected == i and identical(@sheet(), file.updated(here.plan).numbered(here.accession))
+        })
+    }
+  }
+
+  // The harm: a file brings back a pass that's struck here.
+  claim every i, here in old @sheets { keeps_strikes(here, @sheets[i]) }
 
   @refuse_unless_at_rest()
   index = @sheets.find_where(sheet => is_same_number(sheet.accession, file.accession)) else {
@@ -212,6 +239,11 @@ pub fn Workshop.open_file(edit self, file: Sheet) -> Opened {
 
 // If the file's board lacked a part that was replaced here, that repair would strike nothing.
 fn is_same_model(here: Sheet, file: Sheet) -> Bool {
+  claim result
+    == (here.plan.name == file.plan.name and every entry in here.log {
+      if entry.event is :repair(label, _) { file.plan.parts.any(part => part.label == label) }
+    })
+
   here.plan.name == file.plan.name
     and here.log.all(it => not (it.event is :repair(part, _) and file.plan.part(part) is none))
 }
@@ -303,4 +335,27 @@ spec fn only_adds(before: Workshop, after: Workshop, added: Sheet) -> Bool {
   identical(after.sheets, before.sheets + [added])
     and after.selected == before.sheets.size
     and after.put_aside is none
+}
+
+spec fn compares(here: Sheet, file: Sheet, opened: Opened) -> Bool {
+  match opened {
+    :came_in(count) =>
+      here.log.is_prefix_of(file.log) and count == file.log.size - here.log.size and count > 0
+    :nothing_new => file.log.is_prefix_of(here.log)
+    :diverged(listed) => not here.log.is_prefix_of(file.log)
+      and not file.log.is_prefix_of(here.log)
+      and every entry: Entry {
+        listed.has(entry) == (file.log.has(entry) and not here.log.has(entry))
+      }
+  }
+}
+
+spec fn keeps_strikes(before: Sheet, after: Sheet) -> Bool {
+  before.log.is_prefix_of(after.log) and every i, entry in before.log {
+    every step in before.plan.steps {
+      if entry.is_pass_of(step) and not stands(before.log, i, step) {
+        every later in after.plan.steps { not stands(after.log, i, later) }
+      }
+    }
+  }
 }

@@ -17,8 +17,12 @@ pub view Machine(sheet: Sheet) {
 pub view GiveNumber() {
   var is_asking = false
 
-  <button on.click={@is_asking = bench.allows(it => it.refuse_unless_at_rest())}>"Give it a number"</button>
-  if @is_asking { <NumberDialog is_new={false} on.close={@is_asking = false}/> }
+  <button on.click={@is_asking = bench.allows(it => it.refuse_unless_at_rest())}>
+    "Give it a number"
+  </button>
+  if @is_asking {
+    <NumberDialog is_new={false} on.close={@is_asking = false}/>
+  }
 }
 
 pub view NewRecord() {
@@ -27,7 +31,9 @@ pub view NewRecord() {
   <button on.click={@is_asking = bench.allows(it => it.refuse_unless_room())}>
     <Icon name={icons.plus}/>"New record"
   </button>
-  if @is_asking { <NumberDialog is_new={true} on.close={@is_asking = false}/> }
+  if @is_asking {
+    <NumberDialog is_new={true} on.close={@is_asking = false}/>
+  }
 }
 
 view NumberDialog(is_new: Bool, on.close) {
@@ -36,8 +42,17 @@ view NumberDialog(is_new: Bool, on.close) {
   var mistake: Refusal? = none
 
   fn save() {
-    (if is_new { bench.add_record(catalog.plans[@model], @typed) } else { bench.give_number(@typed) }) catch refusal {
-      if refusal is :bad_number | :number_taken { @mistake = refusal } else { bench.explain(refusal) }
+    (if is_new {
+      bench.add_record(catalog.plans[@model], @typed)
+    } else {
+      bench.give_number(@typed)
+    }) catch refusal {
+      if refusal is :bad_number | :number_taken {
+        @mistake = refusal
+      } else {
+        bench.explain(refusal)
+      }
+
       return
     }
 
@@ -49,12 +64,16 @@ view NumberDialog(is_new: Bool, on.close) {
 
   <dialog.Dialog aria-labelledby="number" on.close={on.close()}>
     <form on.submit={save()}>
-      <h2 id="number">if is_new { "New record" } else { "Number this {bench.sheet.plan.name}" }</h2>
+      <h2 id="number">
+        if is_new { "New record" } else { "Number this {bench.sheet.plan.name}" }
+      </h2>
       if is_new {
         <label>
           "Model"
           <select value={edit @model}>
-            for index, plan in catalog.plans key index { <option value="{index}">{plan.name}</option> }
+            for index, plan in catalog.plans key index {
+              <option value="{index}">{plan.name}</option>
+            }
           </select>
         </label>
       }
@@ -66,7 +85,9 @@ view NumberDialog(is_new: Bool, on.close) {
       if @mistake is some(refusal) { <p class="note bad" role="alert">{refusal.message}</p> }
       <footer>
         <button type="button" on.click={on.close()}>"Cancel"</button>
-        <button class="primary">if is_new { "Make the record" } else { "Save the number" }</button>
+        <button class="primary">
+          if is_new { "Make the record" } else { "Save the number" }
+        </button>
       </footer>
     </form>
   </dialog.Dialog>

@@ -119,7 +119,9 @@ view LineOfForm(line: Line) {
         <p class="strike"><Remark entry={entry}/></p>
       }
       if line.status == :locked {
-        <p class="waits">"Waits for {wording.live_lines(bench.sheet.blockers(line.step), bench.form)}"</p>
+        <p class="waits">
+          "Waits for {wording.live_lines(bench.sheet.blockers(line.step), bench.form)}"
+        </p>
       }
     </div>
   </li>

@@ -37,7 +37,11 @@ pub view Shelf() {
 view OpenFile() {
   live is_refused = bench.is_busy or bench.is_practice
 
-  <uploads.FileButton multiple={false} hidden={@is_refused} on.files={for file in value { bench.open_file(file) }}>
+  <uploads.FileButton
+    multiple={false}
+    hidden={@is_refused}
+    on.files={for file in value { bench.open_file(file) }}
+  >
     <Icon name={icons.folder_open}/>"Open a file"
   </uploads.FileButton>
   if @is_refused {
