@@ -1,3 +1,4 @@
+import json
 import test_tabs { BrowserTab, css, open_tab }
 import ./helpers {
   choose_machine, dialog_text, give_number, last_toast, lines, listed, new_record, old_marlowe,
@@ -225,4 +226,29 @@ test "a record that's asked for just as another tab calls for power off isn't ma
   }
 
   expect tab.stored(:unsent, "workshop") == calling and tab.is_visible("The power is off")
+}
+
+test "a file is held to today's plan, so a new processor strikes its clock's pass" {
+  saved = json.encode(catalog.first_workshop().sheet().numbered("M/7"))
+  older = saved.replace(`["X1","U2","U1"]`, `["X1","U2"]`)
+  expect older != saved
+
+  tab = open_tab("/")
+  open_file(tab, record_file.encode(json.decode<Sheet>(older)))
+  replace_part(tab, "U1, processor", "Dead")
+  expect on_bench(tab) == "Marlowe 64 M/7" and lines(tab, "struck") == "1.2 2.3 4.1 4.4 5.1 5.2"
+}
+
+test "a blank record comes in with no entries and no date" {
+  tab = open_tab("/")
+  open_file(tab, blank_pipit_file())
+  expect last_toast(tab) == "Pipit 16 P/1: 0 entries came in."
+}
+
+test "work that a full browser couldn't store still goes in the file" {
+  tab = open_tab("/")
+  give_number(tab, "M/7")
+  tab.set_storage_full(true)
+  replace_part(tab, "X1, crystal", "Cracked can")
+  expect tab.screen().contains("couldn't be saved") and save_file(tab).contains("Cracked can")
 }

@@ -144,3 +144,14 @@ test "a yes removes nothing once another tab has switched on" {
   expect last_toast(tab) == "Another tab changed the sheet, so that wasn't done."
   expect listed(tab).size == 3 and other.is_visible("Power is on")
 }
+
+test "two tabs that are typing the same number make one record" {
+  tabs = [open_tab("/"), open_tab("/")]
+  for tab in tabs {
+    tab.click("New record")
+    tab.type("Accession number", "P/1")
+  }
+
+  for tab in tabs { tab.click("Make the record") }
+  expect tabs[1].is_visible("Another record already has that number.") and listed(tabs[0]).size == 4
+}

@@ -11,6 +11,10 @@ test "a record reads back as it was, whatever was typed in it" (typed: Text) {
   expect decode(encode(sheet), [toy_plan()]) == sheet
 }
 
+// Files that are already saved depend on this.
+expect heading_for("abc")
+  == "First Power-Up Record, SHA-256 ba7816bf8f01cfea414140de5dae2223b00361a396177a9cb410ff61f20015ad"
+
 test "new line endings do a file no harm" {
   expect decode("{encode(numbered())}\n".replace("\n", "\r\n"), [toy_plan()]) == numbered()
 }
