@@ -4,7 +4,7 @@ A bench form for waking a long-stored computer. It leads you through leaks, shor
 
 It's written in Stet, whose pages are experimental, and has been tried only in Chromium. There's no server, and the records stay in your browser.
 
-**Records have no backup.** The printout is the only copy outside the browser, and the page can't recover records that it reports as unreadable.
+**A record's only backup is the file that you save.** The page can't otherwise recover records that it reports as unreadable. A browser has room for 50 records of about 100 entries, or half that in practice. Past that, the page says that it couldn't save, and Save to file still works.
 
     stet run --watch    # serves the page
     stet prove --thorough && stet test --thorough --scripts
@@ -16,7 +16,7 @@ It's written in Stet, whose pages are experimental, and has been tried only in C
 - **When you've fitted a new part, press it on the board diagram.** You'll see which passes it undoes before you confirm.
 - **After reseating, you measure every rail that the chips sit on,** one box at a time, each with its own limits. Leaving part-way earns no pass.
 - **If the meter shows `OL` in a resistance check, type that.** It fails the step, and is quoted on the record as over the meter's range.
-- **Limits** edits what counts as a good reading. **Print** prints the record, with the board. **Blank sheet** erases that machine's record.
+- **Limits** edits what counts as a good reading. **Print** prints the record, with the board. **Blank sheet** erases that machine's record, and keeps its number.
 - **With no machine to hand, turn on the practice clock.** A minute passes in a second, the clock waits while you take readings, and a pretend meter fills in the boxes. Each machine hides faults to find. Practice is done on copies, which are thrown away when you turn it off.
 
 The page can't see or switch the supply. It knows only what you tell it, and goes by the device's clock.
@@ -44,17 +44,24 @@ These are proved of the code in site/src/rules, for any plan and any history. Th
 - **An interrupted soak earns no pass, and the next one starts empty.** A soak passes only with a good reading in every box. On the real clock, each has to be taken within three minutes after it's due.
 - **A failure counts until its step passes, or a part that may have caused it is replaced.** For a powered step, that has to be a suspect of the bad reading. For any other, it's a part that the step relies on. Until then the step's line carries it, and is never stamped Open.
 - **After a failure under power, the same thing is never powered again while that failure counts, unless a later reason is on the record.** The board is one thing, and the dummy load another. One reason answers all of that thing's failures so far, and a blank one is refused. It mends no failure, and neither makes a pass nor strikes one, so it opens no locked step. An interruption, an unpowered failure or a failure that no longer counts needs none.
-- **A sheet's log only grows,** so a struck entry is never altered or dropped. A struck line keeps its pass, and its reason is an entry that undoes that pass. Only a blank sheet, or the end of practice, discards a log. That no handler starts a blank sheet without a yes is proved too, on Stet's experimental model of a page.
+- **A sheet's log only grows,** so a struck entry is never altered or dropped. A struck line keeps its pass, and its reason is an entry that undoes that pass. Only a blank sheet, Remove or the end of practice discards a log. That no handler starts a blank sheet or removes a record without a yes is proved too, on Stet's experimental model of a page.
 - **No standing pass has a reading outside the current limits.** Changing a limit strikes only the passes that break it, and never makes a pass or brings one back.
 - **Some limits are out of bounds.** A voltage limit is refused if it's past 30 V, zero, or on the other side of zero from the gauge's usual limits. So is a resistance limit below 5 Ω. That the dialog gives the plan's own gauge is only tested.
 - **A mended plan never alters a saved sheet's log, makes a pass or brings one back.** While its bench is idle, whatever undoes a step in today's plan undoes the saved step too, apart from a part that the saved board lacks, and the saved step has a gauge for each of today's.
 - **Practice never changes a real sheet,** and a real sheet never runs on the fast clock.
 
+These are proved of the workshop's other methods, and of the file's text.
+
+- **Nothing that's done to one record changes another, and no two share a number.** A number is never changed. Trimming a number, and telling whether two are the same, are only tested.
+- **Opening a file never drops or alters an entry that's here, or brings back a pass that's struck here.** A new number adds the file's record as it is, if there are fewer than 50. A record of the same model is brought up to date just when the file has all of its entries and then more. Otherwise no record changes, and if each has gone its own way, the entries that are reported are just those that only the file has.
+- **Whatever is saved of a known model reads back as the same sheet,** so with the same entries, limits, standing passes and owed reasons. It's then held to today's plan, and to that of any record that it updates, which may strike more. That a damaged file is refused is only tested.
+- **No record is made, numbered, removed, saved or opened during a step, its call for power off or practice,** and a refusal changes no record. A 51st is refused, as is removing the only one.
+
 ## What's checked at run time
 
 Whenever a plan is made or loaded, it's checked that its step numbers are distinct, that each need names an earlier step, that indirect needs are listed, and that each part that's relied on is on the board. The proofs rely on those.
 
-A loaded sheet is also checked for a running step that isn't the plan's or isn't cleared, and for a standing pass outside its limits. Records that fail a check are reported as unreadable. Beyond that, a loaded log is taken on trust, so an old one may have a retry with no reason, or a limit that's out of bounds.
+A loaded sheet is also checked for a running step that isn't the plan's or isn't cleared, and for a standing pass outside its limits. The records are checked for a shared number. Records that fail a check are reported as unreadable. Beyond that, a loaded log is taken on trust, so an old one may have a retry with no reason, or a limit that's out of bounds. A file's sheet gets the same checks, and has to be numbered, idle, real and of a known model.
 
 ## What's only tested
 
@@ -64,10 +71,10 @@ A loaded sheet is also checked for a running step that isn't the plan's or isn't
 - Typed text that isn't a plain number, such as a meter's `OL`, or a number with spaces, a comma, a typeset minus or a unit, and what's logged for a bad reading that won't go in its box.
 - That each control sends the right action, and that a checklist passes only with every point ticked.
 - The practice clock's speed, and the pretend meter.
-- What the page shows: the supply's setting, readings, drift plots, warnings, the call for power off, the printout and the layout on a phone.
+- What the page shows: the supply's setting, readings, drift plots, warnings, the call for power off, the list of records, the numbers, a refused file's entries, the printout and the layout on a phone.
 - Saving, matching each saved sheet with today's plan, two tabs at once, and refusing a change from a tab that's behind.
 
-The chime's sound, the page breaks on paper and a real crash of the browser have no tests, and have only been tried by hand in Chromium.
+The chime's sound, the look of a struck reading, the page breaks on paper and a real crash of the browser have no tests, and have only been tried by hand in Chromium.
 
 ## Where the brief was silent
 
@@ -82,6 +89,9 @@ The chime's sound, the page breaks on paper and a real crash of the browser have
 - A tab that hasn't yet heard of another's change to the sheet refuses the next press, says why, and catches up.
 - A locked step names the live line of each check that it waits for, as in "7.2 (repeats 2.3)".
 - A struck reading has a dashed red box, and nothing is drawn over its digits.
+- Records are listed in the order that they were added. A record keeps its own spelling of its number when a file brings it up to date.
+- A refused file's list outlasts a reload, and each such file has its own. It goes without being dismissed only if another file brings in all of its entries.
+- A file is a heading with a SHA-256 checksum, and then the sheet as one line of JSON. New line endings do it no harm.
 - A repair can't be unmarked. One that was marked by mistake costs its rechecks.
 - A sheet that's been written on keeps the steps and needs that it began with. But if a step has since come to rely on another part, so does the saved one, and an earlier repair of that part strikes its pass. If a step has gained a gauge, its old pass stands, and any new try reads them all. A blank sheet always has today's plan.
 
@@ -92,7 +102,8 @@ The chime's sound, the page breaks on paper and a real crash of the browser have
 | rules/ | The rules and their claims, with no vars or views. Start at sheet.stet. For the claims, effects.stet says what each action does |
 | machines/ | The three plans, and their practice faults |
 | bench.stet | The saved state and the soak's timer |
+| divergences.stet | The saved lists of what only a refused file has |
 | wording.stet | The record's sentences |
 | app.stet, views/ | The page |
 
-It uses Stet's look, icons, data tables, zoomable frame, tabs, dialogs, toasts and tooltips. It leaves out the data table's editable grid, because limits are saved together after a warning and not cell by cell. It also leaves out panes, because the record scrolls and prints as one page, and menus and shortcuts, because there are only a few commands.
+It uses Stet's look, icons, data tables, zoomable frame, select, file button, dialogs, toasts and tooltips. It leaves out the data table's editable grid, because limits are saved together after a warning and not cell by cell. It also leaves out panes, because the record scrolls and prints as one page, and menus and shortcuts, because there are only a few commands. The list of records is a select, since 50 tabs or a table would push the card off a phone, and a combobox would bring up its keyboard.
