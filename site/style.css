@@ -98,6 +98,9 @@ h1, h2, h3 { font-family: var(--font-heading); letter-spacing: 0 }
 .note.good { background: #eff7ee; color: var(--green) }
 .note.bad { background: #fdecea; color: #8c1d17 }
 
+/* These name a record, whose number may be long and have no spaces. */
+dialog.confirm, .toast { overflow-wrap: anywhere }
+
 /* A field for a reason, with its button beside it. */
 .reason { display: flex; flex-flow: row wrap; gap: 0.5rem; align-items: end }
 .reason label { flex: 1 1 14rem }

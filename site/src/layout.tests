@@ -36,6 +36,9 @@ test "50 records and the longest number fit a phone" {
   tab.resize(360, 640)
   new_record(tab, "Halcyon Folio", "W".repeat(40))
   expect not tab.overflows_horizontally(css("html, .shelf, .record"))
+  tab.click("Remove")
+  expect not tab.overflows_horizontally(css("dialog"))
+  tab.click("Cancel")
 
   tab.click("Record on the bench")
   list = tab.bounding_box(css(".record-list"))

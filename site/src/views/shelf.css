@@ -34,5 +34,5 @@ small { grid-column: 1; color: var(--faint) }
 
 @media (width < 40rem) {
   .shelf { gap: 0.3rem }
-  .shelf > :global(button) { flex-grow: 1; padding-inline: 0.45rem; font-size: 0.85rem }
+  .shelf > :global(button:not(.picker)) { flex-grow: 1; padding-inline: 0.45rem; font-size: 0.85rem }
 }
