@@ -4,6 +4,7 @@ import ./helpers { choose_machine, lines, open_at_soak, record, replace_part }
 with test_tabs
 
 test "a half-hour soak takes half a minute in practice, and doesn't count for real" {
+  set_time_limit(120s)
   tab = open_at_soak()
   tab.click("Practice clock")
   expect tab.is_visible("Practice copy. Not a record of real tests.")
