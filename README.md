@@ -9,15 +9,20 @@ It's written in Stet, whose pages are experimental, and has been tried only in C
     stet run --watch    # serves the page
     stet prove --thorough && stet test --thorough --scripts
 
+## Open question
+
+**Should cleaning or resoldering a suspect clear its failure, as replacing it does?** The ticket calls them repairs like any other, but the standing rule is that a failure counts until its step passes or the part is replaced, and the ticket doesn't name that rule. So it's kept. If U6 ran hot and is then cleaned, the card still warns of it, and asks for a reason before the board is powered. A line that failed without power stays stamped Failed, and can be tried again at once.
+
 ## Using it
 
 - **Do what the top card says.** The numbered buttons pick another step. On one that has passed, you can strike out a pass that you doubt.
 - **Before you switch on, set the supply as the card says.** Every powered step and recheck gives its machine's setting, and says where lead W1 goes.
-- **When you've fitted a new part, press it on the board diagram.** You'll see which passes it undoes before you confirm.
+- **When you've replaced, cleaned or resoldered a part, press it on the board diagram,** and choose which. Each is a repair, and undoes the same passes, which you'll see before you confirm. The record always says which it was.
+- **On the diagram, a dot marks a part that has ever been replaced,** and a diamond one that has only been cleaned or resoldered.
 - **After reseating, you measure every rail that the chips sit on,** one box at a time, each with its own limits. Leaving part-way earns no pass.
 - **If the meter shows `OL` in a resistance check, type that.** It fails the step, and is quoted on the record as over the meter's range.
 - **Limits** edits what counts as a good reading. **Print** prints the record, with the board. **Blank sheet** erases that machine's record, and keeps its number.
-- **With no machine to hand, turn on the practice clock.** A minute passes in a second, the clock waits while you take readings, and a pretend meter fills in the boxes. Each machine hides faults to find. Practice is done on copies, which are thrown away when you turn it off.
+- **With no machine to hand, turn on the practice clock.** A minute passes in a second, the clock waits while you take readings, and a pretend meter fills in the boxes. Each machine hides faults to find, which only a new part cures. Practice is done on copies, which are thrown away when you turn it off.
 
 The page can't see or switch the supply. It knows only what you tell it, and goes by the device's clock.
 
@@ -28,6 +33,7 @@ The page can't see or switch the supply. It knows only what you tell it, and goe
 - **Remove** discards the bench's record after a yes, and the list's first takes its place. The only record can't be removed.
 - **Save to file** downloads the bench's record, once it has a number.
 - **Open a file** goes by the number inside it. A new number adds a record, and a later state of a record brings it up to date. The same state, or an earlier one, changes nothing. If each has gone its own way, the file is refused, and the entries that only it has are listed until you dismiss them. Nothing is merged.
+- Every repair in a record or a file from before there were three kinds is a replacement. Repairs of different kinds are different entries.
 - A file is also refused if its number is another model's here, or if it isn't a record, is cut short or has been changed.
 - Making, numbering, removing, saving and opening are refused during a step, during the call for power off, and in practice.
 
