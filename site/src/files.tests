@@ -252,3 +252,15 @@ test "work that a full browser couldn't store still goes in the file" {
   replace_part(tab, "X1, crystal", "Cracked can")
   expect tab.screen().contains("couldn't be saved") and save_file(tab).contains("Cracked can")
 }
+
+// What Save to file gave for a Marlowe at its soak, back when every repair was a replacement.
+const old_m7: Str = embed "old_m7.txt"
+
+test "a file from before the kinds of repair has the same entries and passes, and saves as it was" {
+  tab = open_tab("/")
+  open_file(tab, old_m7)
+  expect last_toast(tab).starts_with("Marlowe 64 M/7: 20 entries came in.")
+  expect tally(tab) == "Not finished · 15 of 17 passed · 1 repair · 3 passes struck out"
+  expect tab.texts(css(".added h3")) == ["7 Replaced C3, the 12 V capacitor"]
+  expect save_file(tab) == old_m7
+}
