@@ -18,7 +18,7 @@ fn mentions(file: Sheet, entries: [Entry]) -> List<Mention> {
   entries.map(entry => Mention {
     at: entry.at,
     text: "{wording.headline(entry.event, file.plan)}: {wording.reason(entry.event)}",
-    is_repair: entry.event is :repair(_, _),
+    is_repair: entry.event.is_repair(),
   })
 }
 

@@ -39,19 +39,28 @@ fn breach(reading: Reading) -> Text {
 }
 
 pub fn headline(event: Event, plan: Plan) -> Text {
+  claim result.starts_with("Replaced") == (event is :replacement(_, _))
+  claim if event is :cleaning(label, _) { result.starts_with("Cleaned {label}, ") }
+  claim if event is :resoldering(label, _) { result.starts_with("Resoldered {label}, ") }
+
   match event {
     :attempt(attempt) => "Step {attempt.step}"
-    :repair(label, _) => "Replaced {label}, the {plan.part(label)?.name else "part"}"
+    :replacement(label, _) => "Replaced {part(label, plan)}"
+    :cleaning(label, _) => "Cleaned {part(label, plan)}"
+    :resoldering(label, _) => "Resoldered {part(label, plan)}"
     :new_limits(gauge, _, _) => "New limits for {gauge.name}"
     :withdrawal(number, _) => "Withdrew the pass of {number}"
     :go_ahead(_, _) => "Safe to go on"
   }
 }
 
+fn part(label: Str, plan: Plan) -> Text { "{label}, the {plan.part(label)?.name else "part"}" }
+
 pub fn reason(event: Event) -> Text {
   match event {
     :attempt(attempt) => outcome(attempt)
-    :repair(_, given) | :withdrawal(_, given) | :go_ahead(_, given) => given
+    :replacement(_, given) | :cleaning(_, given) | :resoldering(_, given) => given
+    :withdrawal(_, given) | :go_ahead(_, given) => given
     :new_limits(gauge, from, to) =>
       "Now {gauge.unit.range(to)}, in place of {gauge.unit.range(from)}"
   }

@@ -125,7 +125,7 @@ test "whichever part is replaced, the board gets no power until something is che
   for step in plan.steps { pass(edit finished, step.number) }
   for part in plan.parts {
     var sheet = copy finished
-    sheet.replace_part(part.label, "Worn", after(0s))
+    sheet.mark_repair(:replaced, part.label, "Worn", after(0s))
     for step in plan.steps.filter(it => it.power == :board) {
       expect (part.label, sheet.blockers(step).is_empty()) == (part.label, false)
     }

@@ -116,7 +116,8 @@ fn replay_last_session(edit sheet: Sheet) {
   replay(edit sheet, "5.1", [985, -5.04, 5.02, 11.92])
   replay(edit sheet, "5.2", [2])
   replay(edit sheet, "6.1", [11.94, 982, 21, 11.83, 1015, 33, 11.61, 1088, 38, 11.12])
-  sheet.replace_part(
+  sheet.mark_repair(
+    :replaced,
     "C3",
     "Leaky when warm, and dragging the 12 V rail down",
     next_moment(sheet) + 25m,

@@ -21,7 +21,7 @@ test "following the meter and replacing a suspect after each failure wakes every
     suspect = Form(sheet).line_of(step).suspects().last() else continue
     found.push("{suspect} at {step.number}")
     expect found.size <= 2
-    sheet.replace_part(suspect, "Suspect", after(0s))
+    sheet.mark_repair(:replaced, suspect, "Suspect", after(0s))
   }
 
   expect found.join(", ") == ["C2 at 2.2, VR1 at 6.1", "U6 at 6.1", "W1 at 3.2"][index]

@@ -71,7 +71,7 @@ fn repairs(machine: Int) -> List<Repair> {
   var found = List<Repair>()
   for part in plan.parts {
     var sheet = copy finished
-    sheet.replace_part(part.label, "Worn", after(0s))
+    sheet.mark_repair(:replaced, part.label, "Worn", after(0s))
     undone = plan.steps.filter(step => not sheet.has_passed(step))
     before_power = undone.filter(step => powered.all(it => sheet.blockers(it).has(step)))
     found.push(Repair { part, undone, before_power })
@@ -130,7 +130,9 @@ test "whatever has her reseat chips again, a check for a short comes before powe
   var doubted = List.filled(plan.steps.size, finished)
   var repaired = List.filled(plan.parts.size, finished)
   for i, step in plan.steps { doubted[i].withdraw(step, "Doubtful", after(0s)) }
-  for i, part in plan.parts { repaired[i].replace_part(part.label, "Worn", after(0s)) }
+  for i, part in plan.parts {
+    repaired[i].mark_repair(:replaced, part.label, "Worn", after(0s))
+  }
 
   for sheet in doubted + repaired {
     var unchecked = List<Text>()

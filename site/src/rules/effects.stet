@@ -2,7 +2,7 @@
 // kept apart from the code that it checks.
 import ./gauge { Amount, Gauge, Limits }
 import ./plan { Power, Prompt }
-import ./log { Entry, Event, Outcome, Reading, is_unmended }
+import ./log { Entry, Event, Outcome, Reading, Work, is_unmended }
 import ./sheet { Sheet }
 import ./typing { Exact, is_outside, is_over_range, read_amount }
 import ./workshop { Action }
@@ -23,7 +23,7 @@ pub spec fn is_allowed(sheet: Sheet, action: Action, now: Moment) -> Bool {
     :report_fault(_) => sheet.bench is :running(_)
     :interrupt(_) | :confirm_power_off => true
     :go_ahead(power, reason) => is_idle and is_unanswered(sheet, power) and not reason.is_blank()
-    :replace_part(label, reason) =>
+    :mark_repair(_, label, reason) =>
       is_idle and sheet.plan.parts.any(part => part.label == label) and not reason.is_blank()
     :withdraw(step, reason) => is_idle and sheet.has_passed(step) and not reason.is_blank()
     :set_limits(gauge, to) => is_idle and are_in_bounds(gauge, to)
@@ -71,7 +71,7 @@ pub spec fn does(before: Sheet, after: Sheet, action: Action, now: Moment) -> Bo
       after.bench is :idle and after.log == before.log
     :interrupt(_) | :confirm_power_off => identical(after, before)
     :go_ahead(power, reason) => writes(before, after, :go_ahead(power, reason.trim()), now)
-    :replace_part(label, reason) => writes(before, after, :repair(label, reason.trim()), now)
+    :mark_repair(work, label, reason) => writes_repair(before, after, work, label, reason, now)
     :withdraw(step, reason) => writes(before, after, :withdrawal(step.number, reason.trim()), now)
     :set_limits(gauge, to) => changes_limits(before, after, gauge, to, now)
   }
@@ -80,6 +80,31 @@ pub spec fn does(before: Sheet, after: Sheet, action: Action, now: Moment) -> Bo
 // The log gains this one entry, and the bench stays as it was.
 pub spec fn writes(before: Sheet, after: Sheet, event: Event, now: Moment) -> Bool {
   after.log == before.log + [Entry { at: now, event }] and after.bench == before.bench
+}
+
+// The log gains a repair of the kind that was given, and of no other.
+pub spec fn writes_repair(
+  before: Sheet,
+  after: Sheet,
+  work: Work,
+  label: Str,
+  reason: Str,
+  now: Moment,
+) -> Bool {
+  match work {
+    :replaced => writes(before, after, :replacement(label, reason.trim()), now)
+    :cleaned => writes(before, after, :cleaning(label, reason.trim()), now)
+    :resoldered => writes(before, after, :resoldering(label, reason.trim()), now)
+  }
+}
+
+// The part that any kind of work was done on.
+pub spec fn worked_on(event: Event) -> Text? {
+  if event is :replacement(part, _) | :cleaning(part, _) | :resoldering(part, _) {
+    part
+  } else {
+    none
+  }
 }
 
 // The step that was running is logged with this outcome, and with all the readings that it had and

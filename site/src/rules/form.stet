@@ -1,5 +1,6 @@
 // Lays a sheet out as a paper form: the plan's numbered sections, and then one more for each
 // repair.
+import ./effects { worked_on }
 import ./gauge { Gauge, Limits }
 import ./log { Attempt, Entry, answer_to, has_passed, struck_by, unmended_failures }
 import ./plan { Section, Step }
@@ -26,7 +27,7 @@ pub data Line {
   tries: List<Try>,
   struck_by: Entry?,
   status: Status,
-  // The failed tries that no pass or repair has mended, which the card warns of.
+  // The failed tries that no pass or new part has mended, which the card warns of.
   failures: List<Attempt> = [],
 }
 
@@ -50,7 +51,7 @@ pub data Form { blocks: List<Block> }
 pub fn Form.new(sheet: Sheet) -> Form {
   // Every repair gets a section, which lists the passes that it undid.
   claim every index, entry in sheet.log {
-    if entry.event is :repair(_, _) {
+    if worked_on(entry.event) is not none {
       result.blocks.any(block => is_added_for(block, sheet, index))
     }
   }
@@ -58,12 +59,12 @@ pub fn Form.new(sheet: Sheet) -> Form {
   var blocks = Section.all.map(section => planned_block(sheet, section))
   for index, entry in sheet.log {
     invariant every done in 0..index {
-      if sheet.log[done].event is :repair(_, _) { blocks.any(it => is_added_for(it, sheet, done)) }
+      if sheet.log[done].event.is_repair() { blocks.any(it => is_added_for(it, sheet, done)) }
     }
 
     if entry.event is :attempt(_) | :go_ahead(_, _) { continue }
     block = added_block(sheet, index, blocks.size + 1)
-    if entry.event is :repair(_, _) or not block.lines.is_empty() { blocks.push(block) }
+    if entry.event.is_repair() or not block.lines.is_empty() { blocks.push(block) }
   }
 
   Form { blocks }
@@ -102,7 +103,7 @@ fn undone_at(sheet: Sheet, index: Int) -> List<Step> {
   sheet.plan.steps.filter(step => has_passed(before, step) and not has_passed(after, step))
 }
 
-// The steps whose passes would be struck if this part were replaced now.
+// The steps whose passes would be struck if this part were repaired now.
 pub fn at_stake(sheet: Sheet, label: Str) -> List<Step> {
   sheet.plan.steps.filter(step => sheet.has_passed(step) and step.relies_on.has(label))
 }
@@ -121,7 +122,7 @@ pub fn struck_by_limits(sheet: Sheet, changes: [(Gauge, Limits)]) -> List<Step> 
 // A repair's section has just the checks that had passed and relied on the part.
 pub proof fn repair_appends_just_those_checks(sheet: Sheet, index: Int, label: Text, step: Step) {
   require 0 <= index < sheet.log.size and sheet.plan.steps.has(step)
-  require sheet.log[index].event is :repair(part, _) and part == label
+  require worked_on(sheet.log[index].event) is some(part) and part == label
   claim undone_at(sheet, index).has(step)
     == (has_passed(sheet.log[..index], step) and step.relies_on.has(label))
 }

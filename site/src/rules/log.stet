@@ -18,13 +18,44 @@ pub data Attempt { step: Text, started: Moment, readings: List<Reading>, outcome
 
 pub fn Attempt.has_failed(self) -> Bool { @outcome is :bad_reading | :fault(_) }
 
+// The kinds of repair.
+pub table Work | label: Str   | verb: Str {
+  replaced     | "Replaced"   | "Replace"
+  cleaned      | "Cleaned"    | "Clean"
+  resoldered   | "Resoldered" | "Resolder"
+}
+
+// Each kind of repair has its own case, so an older build can't take one for another.
 pub type Event =
   | attempt(Attempt)
-  | repair(part: Text, reason: Text)
+  | replacement(part: Text, reason: Text)
+  | cleaning(part: Text, reason: Text)
+  | resoldering(part: Text, reason: Text)
   | new_limits(gauge: Gauge, from: Limits, to: Limits)
   | withdrawal(step: Text, reason: Text)
   // Why it's safe to power something again. It answers all of that thing's failures so far.
   | go_ahead(power: Power, reason: Text)
+
+// Replacing was once the only kind of repair, and is still saved under that name.
+pub Event is Json { replacement as "repair" }
+
+pub fn Work.on(self, part: Str, reason: Str) -> Event {
+  match self {
+    :replaced => :replacement(part, reason)
+    :cleaned => :cleaning(part, reason)
+    :resoldered => :resoldering(part, reason)
+  }
+}
+
+// The part that was worked on, if this is a repair of any kind.
+pub fn Event.repaired_part(self) -> Str? {
+  match self {
+    :replacement(part, _) | :cleaning(part, _) | :resoldering(part, _) => part
+    :attempt(_) | :new_limits(_, _, _) | :withdrawal(_, _) | :go_ahead(_, _) => none
+  }
+}
+
+pub fn Event.is_repair(self) -> Bool { @repaired_part() is not none }
 
 pub data Entry is Json { at: Moment, event: Event }
 
@@ -36,7 +67,7 @@ pub fn Entry.is_pass_of(self, step: Step) -> Bool {
 pub fn Entry.undoes(self, pass: Entry, step: Step) -> Bool {
   match @event {
     :attempt(_) | :go_ahead(_, _) => false
-    :repair(part, _) => step.relies_on.has(part)
+    :replacement(part, _) | :cleaning(part, _) | :resoldering(part, _) => step.relies_on.has(part)
     :new_limits(gauge, _, limits) => pass.has_reading_outside(gauge, limits)
     :withdrawal(number, _) => number == step.number or step.verifies.has(number)
   }
@@ -105,7 +136,7 @@ pub fn unmended_failures(log: [Entry], step: Step) -> List<Attempt> {
 }
 
 // Only a pass, or a new part that may have been its cause, mends a failure. An interrupted try
-// doesn't.
+// doesn't, and nor does cleaning or resoldering.
 pub spec fn is_unmended(log: [Entry], index: Int, step: Step) -> Bool {
   require 0 <= index < log.size
 
@@ -114,7 +145,7 @@ pub spec fn is_unmended(log: [Entry], index: Int, step: Step) -> Bool {
     and attempt.outcome is :bad_reading | :fault(_)
     and every later in index + 1..log.size {
       not log[later].is_pass_of(step)
-        and not (log[later].event is :repair(part, _) and is_cause(part, attempt, step))
+        and not (log[later].event is :replacement(part, _) and is_cause(part, attempt, step))
     }
 }
 
@@ -154,7 +185,7 @@ pub fn answer_to(log: [Entry], index: Int, step: Step) -> Entry? {
 fn Entry.answers(self, step: Step) -> Bool { @event is :go_ahead(power, _) and power == step.power }
 
 fn Entry.mends(self, failure: Attempt, step: Step) -> Bool {
-  :repair(part, _) = @event else return @is_pass_of(step)
+  :replacement(part, _) = @event else return @is_pass_of(step)
   is_suspect = failure.readings.any(it => not it.is_good() and it.prompt.gauge.suspects.has(part))
   step.relies_on.has(part) and (is_suspect or not step.is_powered())
 }
@@ -165,5 +196,5 @@ fn Entry.failure_of(self, step: Step) -> Attempt? {
 }
 
 pub fn was_replaced(log: [Entry], label: Str) -> Bool {
-  log.any(entry => entry.event is :repair(part, _) and part == label)
+  log.any(entry => entry.event is :replacement(part, _) and part == label)
 }

@@ -17,13 +17,15 @@ test "only a pass counts, and only for its own step" {
 }
 
 test "a repair undoes an earlier pass that relied on the part, even at the same moment" {
-  expect not power_has_passed([power_ended(:passed), :repair("U1", "hot")])
-  expect power_has_passed([power_ended(:passed), :repair("B1", "leaked")])
-  expect power_has_passed([:repair("U1", "hot"), power_ended(:passed)])
+  expect not power_has_passed([power_ended(:passed), :replacement("U1", "hot")])
+  expect power_has_passed([power_ended(:passed), :replacement("B1", "leaked")])
+  expect power_has_passed([:replacement("U1", "hot"), power_ended(:passed)])
 }
 
 test "a pass is struck by the first repair that undoes it" {
-  log = log_of([power_ended(:passed), :repair("X1", "a"), :repair("C1", "b"), :repair("U1", "c")])
+  log = log_of([
+    power_ended(:passed), :replacement("X1", "a"), :replacement("C1", "b"), :replacement("U1", "c"),
+  ])
   expect struck_by(log, 0, toy_step("power")) == 2
 }
 
@@ -38,4 +40,14 @@ test "new limits undo a pass only if one of its readings breaks them, and then f
     :new_limits(rail, usual, tight),
     :new_limits(rail, tight, usual),
   ])
+}
+
+// Records and files that are already saved depend on these names.
+test "each kind of repair is saved under its own name" {
+  saved = Work.all.map(work => json.encode(work.on("B1", "Crust")))
+  expect saved == [
+    `{"repair":["B1","Crust"]}`,
+    `{"cleaning":["B1","Crust"]}`,
+    `{"resoldering":["B1","Crust"]}`,
+  ]
 }

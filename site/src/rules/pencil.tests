@@ -3,6 +3,7 @@
 import json
 import ./form { Form, Line, at_stake, struck_by_limits }
 import ./gauge { Limits }
+import ./log { Work }
 import ./sheet { Sheet }
 import ./toy { after, pass, rail, sheet_after, toy_step }
 
@@ -29,7 +30,7 @@ type Move =
   | try_next(Ending)
   | try_out_of_turn(Check, Ending)
   | give_reason
-  | replace(Spare)
+  | repair(Work, Spare)
   | doubt(Check)
   | tighten_rail
   | widen_rail
@@ -140,10 +141,14 @@ fn make_move(edit sheet: Sheet, edit pencil: Pencil, move: Move, why: Str) {
     :try_next(ending) => try_step(edit sheet, edit pencil, pencil.next() else return, ending)
     :try_out_of_turn(task, ending) => try_step(edit sheet, edit pencil, task, ending)
     :give_reason => give_reason(edit sheet, edit pencil, why)
-    :replace(spare) => {
+    :repair(work, spare) => {
       tasks = Check.all.filter(task => relies_on(task, spare))
-      expect at_stake(sheet, spare.label).map(it => it.number) == pencil.cross_out(tasks, why)
-      sheet.replace_part(spare.label, why, after(0s))
+      expect at_stake(sheet, spare.label).map(it => it.number)
+        == pencil.cross_out(tasks, "{work.name}: {why}")
+      sheet.mark_repair(work, spare.label, why, after(0s))
+
+      // Only a new part takes a warning away.
+      if work != :replaced { return }
       if pencil.unexplained is some(task) and tasks.has(task) { pencil.unexplained = none }
       for edit row in pencil.rows {
         if tasks.has(row.task) { row.has_warning = false }
@@ -167,7 +172,10 @@ fn make_move(edit sheet: Sheet, edit pencil: Pencil, move: Move, why: Str) {
 
 fn as_row(line: Line) -> Row {
   mark: Mark = match line.struck_by?.event {
-    some(:repair(_, why)) | some(:withdrawal(_, why)) => :crossed(why)
+    some(:replacement(_, why)) => :crossed("replaced: {why}")
+    some(:cleaning(_, why)) => :crossed("cleaned: {why}")
+    some(:resoldering(_, why)) => :crossed("resoldered: {why}")
+    some(:withdrawal(_, why)) => :crossed(why)
     some(:new_limits(gauge, _, _)) => :crossed(gauge.name)
     else => if line.status == :passed { :ticked } else { :blank }
   }

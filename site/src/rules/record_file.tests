@@ -1,13 +1,14 @@
 import ./accession { read_accession }
+import ./log { Work }
 import ./toy { after, sheet_after, toy_plan, toy_step }
 
 fn numbered() -> Sheet {
   sheet_after(["look", "ohms"]).numbered(read_accession("T/1"))
 }
 
-test "a record reads back as it was, whatever was typed in it" (typed: Text) {
+test "a record reads back as it was, whatever was typed in it" (work: Work, typed: Text) {
   var sheet = numbered().numbered(read_accession(typed) else "T/1")
-  sheet.replace_part("C1", "Leaky\n{typed}", after(1m))
+  sheet.mark_repair(work, "C1", "Leaky\n{typed}", after(1m))
   expect decode(encode(sheet), [toy_plan()]) == sheet
 }
 

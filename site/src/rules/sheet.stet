@@ -4,12 +4,12 @@ import json { Json }
 import ./accession { Accession }
 import ./effects {
   are_in_bounds, calls_for_power_off, changes_limits, ends_run, enters_reading, is_bad_under_power,
-  is_unanswered, takes_reading, writes,
+  is_unanswered, takes_reading, worked_on, writes, writes_repair,
 }
 import ./gauge { Amount, Gauge, Limits }
 import ./log {
-  Attempt, Entry, Interruption, Reading, has_passed, has_unanswered_failure, is_unmended, stands,
-  unmended_failures,
+  Attempt, Entry, Interruption, Reading, Work, has_passed, has_unanswered_failure, is_unmended,
+  stands, unmended_failures, was_replaced,
 }
 import ./plan { Plan, Power, Prompt, Step }
 import ./run { Pace, Run, is_on_time }
@@ -352,13 +352,26 @@ pub fn Sheet.go_ahead(edit self, power: Power, reason: Str, now: Moment) {
   @log.push(Entry { at: now, event: :go_ahead(power, reason.trim()) })
 }
 
-pub fn Sheet.replace_part(edit self, label: Str, reason: Str, now: Moment) {
+pub fn Sheet.mark_repair(edit self, work: Work, label: Str, reason: Str, now: Moment) {
   claim succeeds
     == (old @bench is :idle and @plan.part(label) is not none and not reason.is_blank())
   claim if fails { identical(self, old self) }
-  claim if succeeds { writes(old self, self, :repair(label, reason.trim()), now) }
+  claim if succeeds { writes_repair(old self, self, work, label, reason, now) }
 
-  // It strikes out every pass that relied on the part, and no other.
+  // The harm: the record says that a part is gone when it's still on the board.
+  claim every other: Text {
+    was_replaced(@log, other)
+      == (was_replaced(old @log, other) or (succeeds and work == :replaced and other == label))
+  }
+
+  // The part that failed is still there after other work, so its failure still counts.
+  claim if work != :replaced {
+    every step: Step {
+      every i in 0..(old @log).size { is_unmended(@log, i, step) == is_unmended(old @log, i, step) }
+    }
+  }
+
+  // Whatever its kind, it strikes out every pass that relied on the part, and no other.
   claim if succeeds {
     every step in @plan.steps {
       @has_passed(step) == (old @has_passed(step) and not step.relies_on.has(label))
@@ -368,7 +381,7 @@ pub fn Sheet.replace_part(edit self, label: Str, reason: Str, now: Moment) {
   if @bench is not :idle { fail Refusal.busy }
   if @plan.part(label) is none { fail Refusal.not_on_sheet }
   if reason.is_blank() { fail Refusal.no_reason }
-  @log.push(Entry { at: now, event: :repair(label, reason.trim()) })
+  @log.push(Entry { at: now, event: work.on(label, reason.trim()) })
 }
 
 // Strikes out a pass by hand, as when a reading was mistyped.
@@ -443,11 +456,11 @@ pub fn Sheet.set_limits(edit self, gauge: Gauge, limits: Limits, now: Moment) {
 }
 
 // This is the harm that the sheet exists to prevent, stated from the log alone. While a step is
-// running, no part that its needs rely on has gone in without those checks passing afterward.
+// running, no part that its needs rely on has been worked on without those checks passing since.
 pub proof fn no_power_on_an_unchecked_repair(sheet: Sheet, needed: Step, repair: Int) {
   require sheet.bench is :running(run) and run.step.needs.has(needed.number)
   require sheet.plan.steps.has(needed) and 0 <= repair < sheet.log.size
-  require sheet.log[repair].event is :repair(part, _) and needed.relies_on.has(part)
+  require worked_on(sheet.log[repair].event) is some(part) and needed.relies_on.has(part)
   claim any later in repair + 1..sheet.log.size {
     sheet.log[later].event is :attempt(it) and it.step == needed.number and it.outcome is :passed
   }
@@ -459,10 +472,10 @@ pub proof fn every_need_has_passed(sheet: Sheet, number: Text) {
   claim sheet.plan.step(number) is some(needed) and sheet.has_passed(needed)
 }
 
-// A sheet is never called finished while a check is older than a part that it relies on.
+// A sheet is never called finished while a check is older than work on a part that it relies on.
 pub proof fn no_finish_on_an_unchecked_repair(sheet: Sheet, step: Step, repair: Int) {
   require sheet.is_finished() and sheet.plan.steps.has(step) and 0 <= repair < sheet.log.size
-  require sheet.log[repair].event is :repair(part, _) and step.relies_on.has(part)
+  require worked_on(sheet.log[repair].event) is some(part) and step.relies_on.has(part)
   claim any later in repair + 1..sheet.log.size {
     sheet.log[later].event is :attempt(it) and it.step == step.number and it.outcome is :passed
   }

@@ -125,7 +125,7 @@ fn passed(sheet: Sheet) -> List<Text> {
 
 test "a repair locks a powered step even when its direct needs still stand" {
   var sheet = sheet_after(["look", "ohms", "power"])
-  sheet.replace_part("B1", "Leaked", after(0s))
+  sheet.mark_repair(Work.all[each(0..3)], "B1", "Leaked", after(0s))
   expect passed(sheet) == ["ohms", "power"]
   expect sheet.begin(toy_step("soak"), after(0s)) fails Refusal.locked
   pass(edit sheet, "look")
@@ -135,13 +135,14 @@ test "a repair locks a powered step even when its direct needs still stand" {
 
 test "a repair needs a real part and a reason" {
   var sheet = sheet_after(["look"])
-  expect sheet.replace_part("Q9", "Burnt", after(0s)) fails Refusal.not_on_sheet
-  expect sheet.replace_part("B1", "  ", after(0s)) fails Refusal.no_reason
+  work = Work.all[each(0..3)]
+  expect sheet.mark_repair(work, "Q9", "Burnt", after(0s)) fails Refusal.not_on_sheet
+  expect sheet.mark_repair(work, "B1", "  ", after(0s)) fails Refusal.no_reason
 }
 
 test "nothing is repaired, struck or given new limits under power" {
   var sheet = soaking()
-  expect sheet.replace_part("U1", "Hot", after(1m)) fails Refusal.busy
+  expect sheet.mark_repair(Work.all[each(0..3)], "U1", "Hot", after(1m)) fails Refusal.busy
   expect sheet.withdraw(toy_step("look"), "Mistake", after(1m)) fails Refusal.busy
   expect sheet.set_limits(rail, Limits { low: 0, high: 9 }, after(1m)) fails Refusal.busy
 }

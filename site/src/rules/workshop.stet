@@ -1,9 +1,9 @@
 // The workshop is all that the page saves: a sheet for each machine, and which is on the bench.
 import json { Json }
 import ./accession { Accession, is_same_number, read_accession }
-import ./effects { does, is_allowed }
+import ./effects { does, is_allowed, worked_on }
 import ./gauge { Gauge, Limits }
-import ./log { Entry, Interruption, stands }
+import ./log { Entry, Interruption, Work, stands }
 import ./plan { Plan, Power, Prompt, Step }
 import ./sheet { Refusal, Sheet }
 
@@ -17,7 +17,7 @@ pub type Action =
   | interrupt(Interruption)
   | confirm_power_off
   | go_ahead(power: Power, reason: Text)
-  | replace_part(label: Text, reason: Text)
+  | mark_repair(work: Work, label: Text, reason: Text)
   | withdraw(step: Step, reason: Text)
   | set_limits(Gauge, Limits)
 
@@ -237,15 +237,17 @@ pub fn Workshop.open_file(edit self, file: Sheet) -> Opened {
   :came_in(file.log.size - here.log.size)
 }
 
-// If the file's board lacked a part that was replaced here, that repair would strike nothing.
+// If the file's board lacked a part that was repaired here, that repair would strike nothing.
 fn is_same_model(here: Sheet, file: Sheet) -> Bool {
   claim result
     == (here.plan.name == file.plan.name and every entry in here.log {
-      if entry.event is :repair(label, _) { file.plan.parts.any(part => part.label == label) }
+      if worked_on(entry.event) is some(label) { file.plan.parts.any(part => part.label == label) }
     })
 
   here.plan.name == file.plan.name
-    and here.log.all(it => not (it.event is :repair(part, _) and file.plan.part(part) is none))
+    and here.log.all(
+      it => not (it.event.repaired_part() is some(part) and file.plan.part(part) is none)
+    )
 }
 
 pub fn Workshop.select(edit self, index: Int) {
@@ -316,7 +318,7 @@ pub fn Workshop.apply(edit self, action: Action, now: Moment) {
     :interrupt(why) => sheet.interrupt(why, now)
     :confirm_power_off => sheet.confirm_power_off()
     :go_ahead(power, reason) => sheet.go_ahead(power, reason, now)
-    :replace_part(label, reason) => sheet.replace_part(label, reason, now)
+    :mark_repair(work, label, reason) => sheet.mark_repair(work, label, reason, now)
     :withdraw(step, reason) => sheet.withdraw(step, reason, now)
     :set_limits(gauge, limits) => sheet.set_limits(gauge, limits, now)
   }

@@ -39,7 +39,7 @@ test "a number is given once" {
 test "a file whose plan strikes less brings back no pass that's struck here" {
   var workshop = two_machines()
   workshop.give_number("T/1")
-  workshop.apply(:replace_part("C1", "Leaky"), after(1m))
+  workshop.apply(:mark_repair(:replaced, "C1", "Leaky"), after(1m))
   var file = json.decode<Sheet>(
     json.encode(workshop.sheet()).replace(`"relies_on":["C1"]`, `"relies_on":[]`)
   )
@@ -53,13 +53,25 @@ test "a file whose plan strikes less brings back no pass that's struck here" {
 test "an entry that both have isn't listed as the file's, even after they've parted" {
   var here = sheet_after(["look"]).numbered(read_accession("T/1"))
   var file = copy here
-  file.replace_part("X1", "Cracked", after(1m))
-  file.replace_part("C1", "Leaky", after(2m))
-  here.replace_part("C1", "Leaky", after(2m))
+  file.mark_repair(:replaced, "X1", "Cracked", after(1m))
+  file.mark_repair(:replaced, "C1", "Leaky", after(2m))
+  here.mark_repair(:replaced, "C1", "Leaky", after(2m))
 
   var workshop = Workshop([here], 0)
   expect workshop.open_file(file) == :diverged([file.log[1]])
   expect workshop == Workshop([here], 0)
+}
+
+test "repairs that differ only in kind are different entries" {
+  (ours, theirs) = (Work.all[each(0..3)], Work.all[each(0..3)])
+  var here = sheet_after(["look"]).numbered(read_accession("T/1"))
+  var file = copy here
+  here.mark_repair(ours, "B1", "Crust", after(1m))
+  file.mark_repair(theirs, "B1", "Crust", after(1m))
+
+  var workshop = Workshop([here], 0)
+  expected: Opened = if ours == theirs { :nothing_new } else { :diverged([file.log[1]]) }
+  expect workshop.open_file(file) == expected
 }
 
 fn refusal_of(deed: fn() fails Refusal) -> Refusal? {

@@ -25,7 +25,7 @@ pub view Record() {
 
 view Heading() {
   live plan = bench.sheet.plan
-  live repairs = bench.sheet.log.count(entry => entry.event is :repair(_, _))
+  live repairs = bench.sheet.log.count(entry => entry.event.is_repair())
   live struck = bench.form.lines().count(line => line.status == :struck)
 
   <header>

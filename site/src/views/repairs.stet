@@ -63,7 +63,9 @@ view RepairDialog(part: Part, on.close) {
   live steps = at_stake(bench.sheet, part.label)
 
   <dialog.Dialog aria-labelledby="repair" on.close={on.close()}>
-    <form on.submit={if bench.perform([:replace_part(part.label, @reason)]) { on.close() }}>
+    <form
+      on.submit={if bench.perform([:mark_repair(:replaced, part.label, @reason)]) { on.close() }}
+    >
       <h2 id="repair">"Replace {part.label}, the {part.name}"</h2>
       <div><Machine sheet={bench.sheet}/></div>
       if @steps.is_empty() {
