@@ -1,6 +1,6 @@
 // Steps and questions that the page tests share.
 import json
-import test_tabs { BrowserTab, css, open_tab }
+import test_tabs { BrowserTab, css, open_tab, role }
 import ./machines/catalog
 import ./rules/sheet { Sheet }
 import ./rules/workshop { Workshop }
@@ -97,6 +97,17 @@ pub fn replace_part(tab: BrowserTab, part: Str, reason: Str) {
   tab.type("Why was it replaced?", reason)
   tab.click("Mark as replaced")
 }
+
+// `done` is "Replaced", "Cleaned" or "Resoldered".
+pub fn mark_part(tab: BrowserTab, part: Str, done: Str, reason: Str) {
+  tab.click(part)
+  tab.click(role(:radio, done))
+  tab.type("Why was it {done.lower_ascii()}?", reason)
+  tab.click("Mark as {done.lower_ascii()}")
+}
+
+// The headings of the sections that have been added to the record.
+pub fn added_sections(tab: BrowserTab) -> List<Text> { tab.texts(css(".added h3")) }
 
 // What the page saved of a Marlowe at its soak, back when 4.4 read only +5 V.
 pub const old_marlowe: Str = embed "old_marlowe.json"

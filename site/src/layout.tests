@@ -1,4 +1,4 @@
-import test_tabs { css, open_tab }
+import test_tabs { css, open_tab, role }
 import ./helpers {
   choose_machine, new_record, on_bench, open_at_soak, open_with_records, replace_part,
 }
@@ -28,6 +28,24 @@ test "the printout has the record and then the board, with no controls and no pl
   expect tab.bounding_box(css(".record")).y < tab.bounding_box(css("aside")).y
   expect not tab.is_visible(css("button, input"))
   expect not tab.overflows_horizontally(css("html, .soak"))
+}
+
+test "the three kinds of repair and the button fit a phone" {
+  tab = open_tab("/")
+  tab.resize(375, 667)
+  tab.click("U6, third RAM chip")
+  for done in ["Replaced", "Cleaned", "Resoldered"] {
+    tab.click(role(:radio, done))
+    expect not tab.overflows_horizontally(css("html, dialog"))
+    for target in [css("dialog label:has(:checked)"), css("dialog .primary")] {
+      box = tab.bounding_box(target)
+      expect box.x >= 0.0 and box.x + box.width <= 375.0
+    }
+  }
+
+  tab.type("Why was it resoldered?", "Dull joint")
+  tab.click("Mark as resoldered")
+  expect tab.is_visible("8. Resoldered U6, the third RAM chip")
 }
 
 test "50 records and the longest number fit a phone" {

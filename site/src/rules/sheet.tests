@@ -147,6 +147,12 @@ test "nothing is repaired, struck or given new limits under power" {
   expect sheet.set_limits(rail, Limits { low: 0, high: 9 }, after(1m)) fails Refusal.busy
 }
 
+test "no kind of repair is marked during the call for power off" {
+  var sheet = soaking()
+  sheet.interrupt(:stopped, after(1m))
+  expect sheet.mark_repair(Work.all[each(0..3)], "U1", "Hot", after(1m)) fails Refusal.busy
+}
+
 test "a pass can be struck by hand, once" {
   var sheet = sheet_after(["look", "ohms"])
   sheet.withdraw(toy_step("look"), "Poor light", after(0s))

@@ -14,7 +14,7 @@ pub view Card() {
     <StepStrip/>
     if bench.step_in_hand is some(step) {
       line = bench.form.line_of(step)
-      // Ticks and typing never carry over to another line, another try or a new part.
+      // Ticks and typing never carry over to another line, another try or a repaired part.
       <StepInHand line={line} key="{line.number} {bench.sheet.log.size}"/>
     } else {
       <Finished/>

@@ -25,6 +25,8 @@ li b { white-space: nowrap }
 .redone { color: var(--green) }
 .to-do { color: var(--red) }
 
+fieldset { display: flex; flex-flow: row wrap; gap: 0.5rem 1.25rem }
+
 .at-stake { padding: 0.65rem 0.8rem; border-radius: 6px; background: #fdecea; color: #8c1d17 }
 .at-stake p { font-weight: bold }
 

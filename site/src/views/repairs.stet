@@ -3,6 +3,7 @@ import widgets/dialog
 import widgets/toasts
 import ../bench
 import ../rules/form { Block, at_stake }
+import ../rules/log { Work }
 import ../rules/plan { Part }
 import ../wording
 import ./board { Board }
@@ -24,11 +25,11 @@ pub view Repairs() {
 
   <aside aria-label="Board and repairs">
     <h2>"The board"</h2>
-    <p class="muted screen-only">"Fitted a new part? Press it on the diagram."</p>
+    <p class="muted screen-only">"Replaced, cleaned or resoldered a part? Press it on the diagram."</p>
     <Board on.choose={choose(value)}/>
     <h3>"What has been undone"</h3>
     if @added.is_empty() {
-      <p class="muted">"Nothing yet. No part has been replaced."</p>
+      <p class="muted">"Nothing yet. No part has been replaced, cleaned or resoldered."</p>
     }
     for block in @added.reversed() { <Undone block={block}/> }
   </aside>
@@ -59,15 +60,25 @@ view Undone(block: Block) {
 }
 
 view RepairDialog(part: Part, on.close) {
+  var work = Work.replaced
   var reason = ""
   live steps = at_stake(bench.sheet, part.label)
 
   <dialog.Dialog aria-labelledby="repair" on.close={on.close()}>
     <form
-      on.submit={if bench.perform([:mark_repair(:replaced, part.label, @reason)]) { on.close() }}
+      on.submit={if bench.perform([:mark_repair(@work, part.label, @reason)]) { on.close() }}
     >
-      <h2 id="repair">"Replace {part.label}, the {part.name}"</h2>
+      <h2 id="repair">"{@work.verb} {part.label}, the {part.name}"</h2>
       <div><Machine sheet={bench.sheet}/></div>
+      <fieldset>
+        <legend>"What was done?"</legend>
+        for choice in Work.all {
+          <label>
+            <input type="radio" name="work" checked={@work == choice} on.change={@work = choice}/>
+            {choice.label}
+          </label>
+        }
+      </fieldset>
       if @steps.is_empty() {
         <p class="note">"No standing pass relies on it, so nothing will be struck out."</p>
       } else {
@@ -79,12 +90,12 @@ view RepairDialog(part: Part, on.close) {
         </div>
       }
       <label>
-        "Why was it replaced?"
+        "Why was it {@work.name}?"
         <input autofocus required autocomplete="off" maxlength="200" value={edit @reason}/>
       </label>
       <footer>
         <button type="button" on.click={on.close()}>"Cancel"</button>
-        <button class="primary">"Mark as replaced"</button>
+        <button class="primary">"Mark as {@work.name}"</button>
       </footer>
     </form>
   </dialog.Dialog>
