@@ -13,6 +13,11 @@ fn repeated_in(tab: BrowserTab, section: Int) -> List<Text> {
   tab.texts(css("#section-{section} h4 small"))
 }
 
+// The parts that have a dot, and those that have a diamond.
+fn marks(tab: BrowserTab) -> (Text, Text) {
+  (tab.texts(css(".part:has(.sticker)")).join(" "), tab.texts(css(".part:has(.diamond)")).join(" "))
+}
+
 fn chosen(tab: BrowserTab) -> List<Text> { tab.texts(css("dialog label:has(:checked)")) }
 
 fn expect_cleaned_battery(tab: BrowserTab) {
@@ -25,6 +30,7 @@ fn expect_cleaned_battery(tab: BrowserTab) {
   expect tally(tab) == "Not finished · 14 of 17 passed · 2 repairs · 4 passes struck out"
   expect tab.texts(css("#section-6 .waits"))[0] == "Waits for 8.1 (repeats 1.1)"
   expect tab.texts(css(".repair a"))[0] == "8. {cleaned}"
+  expect marks(tab) == ("C3", "B1")
   expect tab.is_visible("Last entry · {cleaned} · Wiped off a trace of crust")
 }
 
@@ -52,16 +58,16 @@ test "a resoldered socket gets its rechecks, and still says Resoldered once it's
   tab = open_at_soak()
   mark_part(tab, "J1, power socket", "Resoldered", "Loose center pin")
   expect repeated_in(tab, 8) == ["repeats 1.3", "repeats 2.1", "repeats 5.1"]
-  expect tally(tab).contains(" 12 of 17 ")
+  expect tally(tab).contains(" 12 of 17 ") and marks(tab) == ("C3", "J1")
   expect tab.is_visible("Its earlier pass was struck out. Resoldered J1, the power socket.")
 
   // With no time between them, two presses on J1 would be a double click, which zooms.
   wait(1s)
   replace_part(tab, "J1, power socket", "Still loose")
-  expect not tab.is_visible(css("#section-9 .line"))
+  expect not tab.is_visible(css("#section-9 .line")) and marks(tab) == ("J1 C3", "")
   mark_part(tab, "C3, 12 V capacitor", "Cleaned", "Flux on its legs")
   expect repeated_in(tab, 10) == ["repeats 1.2", "repeats 2.3"]
-  expect tally(tab).contains(" 10 of 17 passed · 4 repairs ")
+  expect tally(tab).contains(" 10 of 17 passed · 4 repairs ") and marks(tab) == ("J1 C3", "")
   expect added_sections(tab) == [
     c3_section,
     "8 Resoldered J1, the power socket",
@@ -108,13 +114,21 @@ test "a dialog that was left open marks nothing once another tab has switched on
   expect added_sections(other) == [c3_section]
 }
 
+test "the printout has both marks, and both in its legend" {
+  tab = open_tab("/")
+  mark_part(tab, "B1, clock battery", "Cleaned", "Crust")
+  tab.set_printing(true)
+  expect tab.is_visible(css(".part circle.sticker")) and tab.is_visible(css(".part path.diamond"))
+  expect tab.texts(css(".legend li")) == ["Replaced", "Cleaned or resoldered"]
+}
+
 test "a cleaning in practice is gone when practice ends" {
   tab = open_tab("/")
   tab.click("Practice clock")
   mark_part(tab, "B1, clock battery", "Cleaned", "Crust")
   expect added_sections(tab) == [c3_section, "8 Cleaned B1, the clock battery"]
   tab.click("Practice clock")
-  expect added_sections(tab) == [c3_section]
+  expect added_sections(tab) == [c3_section] and marks(tab) == ("C3", "")
 }
 
 test "a chip that ran hot is still warned of after it's cleaned or resoldered" {

@@ -198,3 +198,7 @@ fn Entry.failure_of(self, step: Step) -> Attempt? {
 pub fn was_replaced(log: [Entry], label: Str) -> Bool {
   log.any(entry => entry.event is :replacement(part, _) and part == label)
 }
+
+pub fn was_repaired(log: [Entry], label: Str) -> Bool {
+  log.any(entry => entry.event.repaired_part() is some(part) and part == label)
+}

@@ -18,6 +18,9 @@ text {
 .off-board { fill: var(--print); stroke: none }
 .sticker { fill: var(--red); stroke: white; stroke-width: 2.5 }
 
+/* It's hollow as well as pointed, so that it can't be taken for the dot in black and white. */
+.diamond { fill: white; stroke: var(--print); stroke-width: 2 }
+
 .legend {
   display: flex;
   flex-wrap: wrap;
@@ -42,6 +45,7 @@ text {
 .legend .relied-on::before { border: 2px solid #e0a00f }
 .legend .suspect::before { border: 2px dashed var(--red) }
 .legend .replaced::before { border-radius: 50%; background: var(--red) }
+.legend .reworked::before { border: 2px solid var(--print); border-radius: 0; rotate: 45deg; scale: 0.85 }
 
 @media screen {
   .relied-on .halo { stroke: var(--lamp) }

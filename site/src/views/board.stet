@@ -1,9 +1,9 @@
-// The board diagram, on which a part is marked as replaced.
+// The board diagram, on which a part is marked as repaired.
 import markup
 import extra/zoomable { Zoomable }
 import ../bench
 import ../rules/form { Line }
-import ../rules/log { was_replaced }
+import ../rules/log { was_repaired, was_replaced }
 import ../rules/plan { Part }
 import ./shapes { Drawing }
 
@@ -36,6 +36,7 @@ pub view Board(on.choose: Part) {
     <li class="relied-on screen-only">"This step relies on it"</li>
     <li class="suspect screen-only">"Suspect"</li>
     <li class="replaced">"Replaced"</li>
+    <li class="reworked">"Cleaned or resoldered"</li>
   </ul>
 }
 
@@ -55,6 +56,7 @@ view Tracks(part: Part) {
 view Fitted(part: Part, is_relied_on: Bool, is_suspect: Bool, on.choose) {
   live place = part.place
   live is_replaced = was_replaced(bench.sheet.log, part.label)
+  live is_reworked = not @is_replaced and was_repaired(bench.sheet.log, part.label)
 
   <g
     class="part"
@@ -80,5 +82,6 @@ view Fitted(part: Part, is_relied_on: Bool, is_suspect: Bool, on.choose) {
       {part.label}
     </text>
     if @is_replaced { <circle class="sticker" cx={@place.width} r="7"/> }
+    if @is_reworked { <path class="diamond" d="M{@place.width} -9l9 9l-9 9l-9 -9z"/> }
   </g>
 }
