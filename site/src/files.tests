@@ -1,9 +1,9 @@
 import json
 import test_tabs { BrowserTab, css, open_tab }
 import ./helpers {
-  choose_machine, dialog_text, give_number, last_toast, lines, listed, new_record, old_marlowe,
-  on_bench, open_at_soak, open_saved, open_with_records, reason_field, record, replace_part,
-  run_powered, set_limit, tally, tick_and_pass, warning,
+  added_sections, mark_part, choose_machine, dialog_text, give_number, last_toast, lines, listed,
+  new_record, old_marlowe, on_bench, open_at_soak, open_saved, open_with_records, reason_field,
+  record, replace_part, run_powered, set_limit, tally, tick_and_pass, warning,
 }
 import ./machines/catalog
 import ./rules/record_file
@@ -261,6 +261,38 @@ test "a file from before the kinds of repair has the same entries and passes, an
   open_file(tab, old_m7)
   expect last_toast(tab).starts_with("Marlowe 64 M/7: 20 entries came in.")
   expect tally(tab) == "Not finished · 15 of 17 passed · 1 repair · 3 passes struck out"
-  expect tab.texts(css(".added h3")) == ["7 Replaced C3, the 12 V capacitor"]
+  expect added_sections(tab) == ["7 Replaced C3, the 12 V capacitor"]
   expect save_file(tab) == old_m7
+}
+
+test "a file carries a cleaning, and a resoldering is never taken for a replacement" {
+  set_time_limit(5m)
+  (first, second) = (open_tab("/"), open_tab("/", browser: "second"))
+  for tab in [first, second] {
+    open_file(tab, old_m7)
+    expect tally(tab).contains(" 15 of 17 ")
+    expect added_sections(tab) == ["7 Replaced C3, the 12 V capacitor"]
+  }
+
+  mark_part(first, "B1, clock battery", "Cleaned", "Wiped off a trace of crust")
+  open_file(second, save_file(first))
+  expect last_toast(second).starts_with("Marlowe 64 M/7: 1 entry came in.")
+  expect added_sections(second)[1..] == ["8 Cleaned B1, the clock battery"]
+  for tab in [first, second] {
+    open_file(tab, old_m7)
+    expect last_toast(tab) == nothing_new and tally(tab).contains(" 14 of 17 ")
+    tab.reload()
+  }
+
+  mark_part(first, "J1, power socket", "Resoldered", "Loose center pin")
+  replace_part(second, "J1, power socket", "Loose center pin")
+  before = printout(second)
+  open_file(second, save_file(first))
+  expect only_in_file(second) == ["Resoldered J1, the power socket: Loose center pin"]
+  expect second.count(css(".refused-file .is-repair")) == 1 and printout(second) == before
+
+  second.click("Blank sheet")
+  second.click("Erase it")
+  open_file(second, old_m7)
+  expect tally(second) == "Not finished · 15 of 17 passed · 1 repair · 3 passes struck out"
 }
