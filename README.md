@@ -6,6 +6,8 @@ It's written in Stet, whose pages are experimental, and has been tried only in C
 
 **A record's only backup is the file that you save.** The page can't otherwise recover records that it reports as unreadable. A browser has room for 50 records of about 100 entries, or half that in practice. Past that, the page says that it couldn't save, and Save to file still works.
 
+**A page from before the kinds of repair can't read a cleaning or a resoldering.** It refuses such a file, and reports the browser's records as unreadable, so close old tabs and don't roll back.
+
     stet run --watch    # serves the page
     stet prove --thorough && stet test --thorough --scripts
 
@@ -43,12 +45,13 @@ A file's checksum catches damage and casual edits. **The page can't detect a del
 
 These are proved of the code in site/src/rules, for any plan and any history. They reach `Workshop.apply`, which the page calls: it's proved to take each action just when it's allowed, to change nothing when it refuses, and to touch no other sheet.
 
-- **A step runs only when all that it needs has passed** since the last repair of any part that those checks rely on. A step that's cleared and hasn't yet passed can always begin, if the bench is idle and no reason is owed. No sheet is finished with a check that's older than a part it relies on.
-- **A repair strikes every standing pass that relied on the part, and no other.** It gets a new section, which lists just those checks. No part can be marked during a step.
+- **A step runs only when all that it needs has passed** since the last repair, of any kind, of any part that those checks rely on. A step that's cleared and hasn't yet passed can always begin, if the bench is idle and no reason is owed. No sheet is finished with a check that's older than work on a part it relies on.
+- **A repair of any kind strikes every standing pass that relied on the part, and no other.** It gets a new section, which lists just those checks. No part can be marked during a step.
+- **A part that was only cleaned or resoldered is never recorded as replaced.** The log gets the kind that was given. In wording.stet, an entry's headline is proved to begin with "Replaced" just when it's a replacement. That the dialog sends the chosen kind, and that the page shows the right headline and mark, are only tested.
 - **A bad reading fails its step at once.** With the power on, this is proved from the typed text, for any plain number of up to nine digits and nine decimals, such as `-7.2134`. However a powered step ends, the sheet calls for power off, and takes nothing else until you say that it's off.
 - **The log gets what was given.** A reading of up to three decimals is kept exactly, with its time and its limits. A failed or interrupted try keeps all its readings, and a good reading in the last box earns the pass. A good reading that comes too late interrupts its soak, and isn't kept. A bad one still fails it.
 - **An interrupted soak earns no pass, and the next one starts empty.** A soak passes only with a good reading in every box. On the real clock, each has to be taken within three minutes after it's due.
-- **A failure counts until its step passes, or a part that may have caused it is replaced.** For a powered step, that has to be a suspect of the bad reading. For any other, it's a part that the step relies on. Until then the step's line carries it, and is never stamped Open.
+- **A failure counts until its step passes, or a part that may have caused it is replaced.** For a powered step, that has to be a suspect of the bad reading. For any other, it's a part that the step relies on. Cleaning or resoldering it mends no failure. Until then the step's line carries it, and is never stamped Open.
 - **After a failure under power, the same thing is never powered again while that failure counts, unless a later reason is on the record.** The board is one thing, and the dummy load another. One reason answers all of that thing's failures so far, and a blank one is refused. It mends no failure, and neither makes a pass nor strikes one, so it opens no locked step. An interruption, an unpowered failure or a failure that no longer counts needs none.
 - **A sheet's log only grows,** so a struck entry is never altered or dropped. A struck line keeps its pass, and its reason is an entry that undoes that pass. Only a blank sheet, Remove or the end of practice discards a log. That no handler starts a blank sheet or removes a record without a yes is proved too, on Stet's experimental model of a page.
 - **No standing pass has a reading outside the current limits.** Changing a limit strikes only the passes that break it, and never makes a pass or brings one back.
@@ -77,10 +80,11 @@ A loaded sheet is also checked for a running step that isn't the plan's or isn't
 - Typed text that isn't a plain number, such as a meter's `OL`, or a number with spaces, a comma, a typeset minus or a unit, and what's logged for a bad reading that won't go in its box.
 - That each control sends the right action, and that a checklist passes only with every point ticked.
 - The practice clock's speed, and the pretend meter.
-- What the page shows: the supply's setting, readings, drift plots, warnings, the call for power off, the list of records, the numbers, a refused file's entries, the printout and the layout on a phone.
+- What the page shows: the supply's setting, readings, drift plots, warnings, the call for power off, the list of records, the numbers, the diagram's marks, a refused file's entries, the printout and the layout on a phone.
+- That a record and a file from before the kinds of repair open with the same entries and passes. One of each is kept, as the page saved it.
 - Saving, matching each saved sheet with today's plan, two tabs at once, and refusing a change from a tab that's behind.
 
-The chime's sound, the look of a struck reading, the page breaks on paper and a real crash of the browser have no tests, and have only been tried by hand in Chromium.
+The chime's sound, the look of a struck reading, the marks in black and white, the page breaks on paper and a real crash of the browser have no tests, and have only been tried by hand in Chromium.
 
 ## Where the brief was silent
 
@@ -98,7 +102,7 @@ The chime's sound, the look of a struck reading, the page breaks on paper and a 
 - Records are listed in the order that they were added. A record keeps its own spelling of its number when a file brings it up to date.
 - A refused file's list outlasts a reload, and each such file has its own. It goes without being dismissed only if another file brings in all of its entries.
 - A file is a heading with a SHA-256 checksum, and then the sheet as one line of JSON. New line endings do it no harm.
-- A repair can't be unmarked. One that was marked by mistake costs its rechecks.
+- A repair can't be unmarked, or changed to another kind. One that was marked by mistake costs its rechecks.
 - A sheet that's been written on keeps the steps and needs that it began with. But if a step has since come to rely on another part, so does the saved one, and an earlier repair of that part strikes its pass. If a step has gained a gauge, its old pass stands, and any new try reads them all. A blank sheet always has today's plan.
 
 ## The code

@@ -18,7 +18,7 @@ text {
 .off-board { fill: var(--print); stroke: none }
 .sticker { fill: var(--red); stroke: white; stroke-width: 2.5 }
 
-/* It's hollow as well as pointed, so that it can't be taken for the dot in black and white. */
+/* It's pale as well as pointed, so that it can't be taken for the dot on a gray printout. */
 .diamond { fill: white; stroke: var(--print); stroke-width: 2 }
 
 .legend {
