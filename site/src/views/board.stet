@@ -82,6 +82,8 @@ view Fitted(part: Part, is_relied_on: Bool, is_suspect: Bool, on.choose) {
       {part.label}
     </text>
     if @is_replaced { <circle class="sticker" cx={@place.width} r="7"/> }
-    if @is_reworked { <path class="diamond" d="M{@place.width} -9l9 9l-9 9l-9 -9z"/> }
+    if @is_reworked {
+      <path class="diamond" d="M{@place.width} -9l9 9l-9 9l-9 -9z"/>
+    }
   </g>
 }

@@ -25,7 +25,9 @@ pub view Repairs() {
 
   <aside aria-label="Board and repairs">
     <h2>"The board"</h2>
-    <p class="muted screen-only">"Replaced, cleaned or resoldered a part? Press it on the diagram."</p>
+    <p class="muted screen-only">
+      "Replaced, cleaned or resoldered a part? Press it on the diagram."
+    </p>
     <Board on.choose={choose(value)}/>
     <h3>"What has been undone"</h3>
     if @added.is_empty() {
@@ -65,9 +67,7 @@ view RepairDialog(part: Part, on.close) {
   live steps = at_stake(bench.sheet, part.label)
 
   <dialog.Dialog aria-labelledby="repair" on.close={on.close()}>
-    <form
-      on.submit={if bench.perform([:mark_repair(@work, part.label, @reason)]) { on.close() }}
-    >
+    <form on.submit={if bench.perform([:mark_repair(@work, part.label, @reason)]) { on.close() }}>
       <h2 id="repair">"{@work.verb} {part.label}, the {part.name}"</h2>
       <div><Machine sheet={bench.sheet}/></div>
       <fieldset>
