@@ -43,28 +43,44 @@ A file's checksum catches damage and casual edits. **The page can't detect a del
 
 ## The rules, and what's proved
 
-These are proved of the code in site/src/rules, for any plan and any history. They reach `Workshop.apply`, which the page calls: it's proved to take each action just when it's allowed, to change nothing when it refuses, and to touch no other sheet.
+These rules are proved of the code in site/src/rules, for any history. They hold for any plan, which is a model's list of steps and parts. An action on a sheet is taken just when it's allowed, changes nothing if it's refused, and touches no other sheet.
 
-- **A step runs only when all that it needs has passed** since the last repair, of any kind, of any part that those checks rely on. A step that's cleared and hasn't yet passed can always begin, if the bench is idle and no reason is owed. No sheet is finished with a check that's older than work on a part it relies on.
+**Three things that they all depend on are only tested:** that each plan names the right needs, parts and limits; that the page sends what you entered and shows the right answer; and that the browser keeps the record. So work that couldn't be saved is gone after a reload, and the passes that it struck stand again.
+
+### Steps and repairs
+
+- **A step runs only when all that it needs has passed** since the last repair, of any kind, of any part that those checks rely on. It can then always begin, unless it has passed, another is in hand or a reason is owed. No sheet is finished with a check that's older than work on a part it relies on.
 - **A repair of any kind strikes every standing pass that relied on the part, and no other.** It gets a new section, which lists just those checks. No part can be marked during a step.
-- **A part that was only cleaned or resoldered is never recorded as replaced.** The log gets the kind that was given. In wording.stet, an entry's headline is proved to begin with "Replaced" just when it's a replacement. That the dialog sends the chosen kind, and that the page shows the right headline and mark, are only tested.
-- **A bad reading fails its step at once.** With the power on, this is proved from the typed text, for any plain number of up to nine digits and nine decimals, such as `-7.2134`. However a powered step ends, the sheet calls for power off, and takes nothing else until you say that it's off.
-- **The log gets what was given.** A reading of up to three decimals is kept exactly, with its time and its limits. A failed or interrupted try keeps all its readings, and a good reading in the last box earns the pass. A good reading that comes too late interrupts its soak, and isn't kept. A bad one still fails it.
-- **An interrupted soak earns no pass, and the next one starts empty.** A soak passes only with a good reading in every box. On the real clock, each has to be taken within three minutes after it's due.
-- **A failure counts until its step passes, or a part that may have caused it is replaced.** For a powered step, that has to be a suspect of the bad reading. For any other, it's a part that the step relies on. Cleaning or resoldering it mends no failure. Until then the step's line carries it, and is never stamped Open.
-- **After a failure under power, the same thing is never powered again while that failure counts, unless a later reason is on the record.** The board is one thing, and the dummy load another. One reason answers all of that thing's failures so far, and a blank one is refused. It mends no failure, and neither makes a pass nor strikes one, so it opens no locked step. An interruption, an unpowered failure or a failure that no longer counts needs none.
-- **A sheet's log only grows,** so a struck entry is never altered or dropped. A struck line keeps its pass, and its reason is an entry that undoes that pass. Only a blank sheet, Remove or the end of practice discards a log. That no handler starts a blank sheet or removes a record without a yes is proved too, on Stet's experimental model of a page.
-- **No standing pass has a reading outside the current limits.** Changing a limit strikes only the passes that break it, and never makes a pass or brings one back.
-- **Some limits are out of bounds.** A voltage limit is refused if it's past 30 V, zero, or on the other side of zero from the gauge's usual limits. So is a resistance limit below 5 Ω. That the dialog gives the plan's own gauge is only tested.
-- **A mended plan never alters a saved sheet's log, makes a pass or brings one back.** While its bench is idle, whatever undoes a step in today's plan undoes the saved step too, apart from a part that the saved board lacks, and the saved step has a gauge for each of today's.
+- **A part that was only cleaned or resoldered is never recorded as replaced.** The log gets the kind that was given, and an entry's headline (in wording.stet) begins with "Replaced" just when it's a replacement.
+- **A sheet's log only grows,** so a struck entry is never altered or dropped. A struck line keeps its pass, and gives as its reason an entry that undid it. The only actions that discard a log are Blank sheet, Remove and ending practice. The first two need a yes, which is proved on Stet's experimental model of a page.
 - **Practice never changes a real sheet,** and a real sheet never runs on the fast clock.
 
-These are proved of the workshop's other methods, and of the file's text.
+### Readings and soaks
+
+- **A bad reading fails its step at once.** That's proved for a plain number, such as `-7.213`, of up to nine digits and three decimals, or nine decimals with the power on. Other text is only tested, and some, such as `90 deg`, gets only a hint.
+- **However a powered step ends, the sheet calls for power off,** and takes nothing else until you say that it's off.
+- **A plain number of up to three decimals is logged exactly,** with its time and its limits. A failed or interrupted try keeps the readings that it had, and a good reading in the last box earns the pass.
+- **A soak passes only with a good reading in every box.** On the real clock, each has to be recorded within three minutes after it's due. Past that, the page interrupts the soak and takes no more readings, so even a bad one leaves no failure on the record.
+- **An interrupted soak earns no pass, and the next one starts empty.** Noticing the interruption is only tested.
+
+### Failures
+
+- **A failure counts until its step passes, or a part that may have caused it is replaced.** For a powered step, that's any one suspect of the bad reading. For an unpowered step, it's any part that the step relies on. Cleaning or resoldering doesn't clear a failure. While it counts, the step's line carries it, and is never stamped Open.
+- **While a failure under power counts, no step that powers the same thing begins until you've recorded why it's safe.** The board is one thing, and the dummy load another. One reason covers all of that thing's failures so far, and a blank one is refused. A reason clears no failure, changes no pass and opens no locked step. An interruption, such as Stop, or an unpowered failure needs none.
+
+### Limits and updates
+
+- **No standing pass has a reading outside the current limits.** Changing a limit strikes only the passes that break it, and never makes a pass or brings one back.
+- **Some new limits are refused:** a voltage that's past 30 V, zero, or on the other side of zero from the usual limits, and a resistance below 5 Ω. Limits on current, warmth and frequency have no bounds.
+- **When a new version of the page changes a plan, a saved sheet keeps its log, and no pass is made or brought back.** Once the bench is idle, each saved step also takes the new plan's readings, and is struck by whatever strikes it there, apart from a part that the saved board lacks. A sheet that's been written on gains no new steps or needs.
+
+### Records and files
 
 - **Nothing that's done to one record changes another, and no two share a number.** A number is never changed. Trimming a number, and telling whether two are the same, are only tested.
-- **Opening a file never drops or alters an entry that's here, or brings back a pass that's struck here.** A new number adds the file's record as it is, if there are fewer than 50. A record of the same model is brought up to date just when the file has all of its entries and then more. Otherwise no record changes, and if each has gone its own way, the entries that are reported are just those that only the file has.
-- **Whatever is saved of a known model reads back as the same sheet,** so with the same entries, limits, standing passes and owed reasons. It's then held to today's plan, and to that of any record that it updates, which may strike more. That a damaged file is refused is only tested.
-- **No record is made, numbered, removed, saved or opened during a step, its call for power off or practice,** and a refusal changes no record. A 51st is refused, as is removing the only one.
+- **Opening a file never drops or alters an entry that's here, or brings back a pass that's struck here.** Blank sheet and Remove discard the strikes too, so after either, an old file comes back as it was saved.
+- **A file with a new number is added as it is,** if there are fewer than 50 records. A file updates a record of the same number and model just when it has all of that record's entries, in order, and then more. Otherwise no record changes. If each has gone its own way, just the entries that only the file has are reported, and a repair among them strikes nothing until you mark it here.
+- **A file from Save to file reads back as the same sheet,** with the same entries, limits, standing passes and owed reasons. A newer plan may then strike more, as above. That a damaged file is refused is only tested.
+- **No record is made, numbered, removed, saved to a file or opened from one during a step, its call for power off or practice.** A 51st is refused, as is removing the only one. A refusal changes no record.
 
 ## What's checked at run time
 
@@ -78,9 +94,9 @@ A loaded sheet is also checked for a running step that isn't the plan's or isn't
 - Noticing an interruption: Stop, a missed reading, a reload, a newly opened tab, or a save that comes back after the page has opened.
 - Numbering the lines, putting each try on the right one and each reason by its failure, choosing the card's line and its warnings, naming suspects, and the lists of passes at stake. The lines and those lists are also compared with a separate model, over random sessions.
 - Typed text that isn't a plain number, such as a meter's `OL`, or a number with spaces, a comma, a typeset minus or a unit, and what's logged for a bad reading that won't go in its box.
-- That each control sends the right action, and that a checklist passes only with every point ticked.
+- That each control sends the right action, with the chosen kind of repair or the plan's own gauge, and that a checklist passes only with every point ticked.
 - The practice clock's speed, and the pretend meter.
-- What the page shows: the supply's setting, readings, drift plots, warnings, the call for power off, the list of records, the numbers, the diagram's marks, a refused file's entries, the printout and the layout on a phone.
+- What the page shows: the supply's setting, readings, drift plots, warnings, the call for power off, the list of records, the numbers, each entry's headline, the diagram's marks, a refused file's entries, the printout and the layout on a phone.
 - That a record and a file from before the kinds of repair open with the same entries and passes. One of each is kept, as the page saved it.
 - Saving, matching each saved sheet with today's plan, two tabs at once, and refusing a change from a tab that's behind.
 
