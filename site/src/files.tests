@@ -2,8 +2,8 @@ import json
 import test_tabs { BrowserTab, css, open_tab }
 import ./helpers {
   added_sections, mark_part, choose_machine, dialog_text, give_number, last_toast, lines, listed,
-  new_record, old_marlowe, on_bench, open_at_soak, open_saved, open_with_records, reason_field,
-  record, replace_part, run_powered, set_limit, tally, tick_and_pass, warning,
+  new_record, old_marlowe, on_bench, only_in_file, open_at_soak, open_file, open_saved, open_with_records, reason_field,
+  record, replace_part, run_powered, save_file, set_limit, tally, tick_and_pass, warning,
 }
 import ./machines/catalog
 import ./rules/record_file
@@ -11,20 +11,7 @@ import ./rules/sheet { Sheet }
 
 with test_tabs
 
-fn save_file(tab: BrowserTab) -> Text {
-  count = tab.downloads().size
-  tab.click("Save to file")
-  tab.downloads()[count].text()
-}
-
-fn open_file(tab: BrowserTab, contents: [u8]) {
-  tab.add_file("chosen.txt", "text/plain", contents)
-  tab.type(css("input[type=file]"), "chosen.txt")
-}
-
 fn printout(tab: BrowserTab) -> List<Text> { tab.texts(css(".record, aside")) }
-
-fn only_in_file(tab: BrowserTab) -> List<Text> { tab.texts(css(".refused-file li > span")) }
 
 fn blank_pipit_file() -> Text { record_file.encode(Sheet(catalog.plans[0]).numbered("P/1")) }
 

@@ -109,6 +109,20 @@ pub fn mark_part(tab: BrowserTab, part: Str, done: Str, reason: Str) {
 // The headings of the sections that have been added to the record.
 pub fn added_sections(tab: BrowserTab) -> List<Text> { tab.texts(css(".added h3")) }
 
+pub fn save_file(tab: BrowserTab) -> Text {
+  count = tab.downloads().size
+  tab.click("Save to file")
+  tab.downloads()[count].text()
+}
+
+pub fn open_file(tab: BrowserTab, contents: [u8]) {
+  tab.add_file("chosen.txt", "text/plain", contents)
+  tab.type(css("input[type=file]"), "chosen.txt")
+}
+
+// The entries on the lists of refused files.
+pub fn only_in_file(tab: BrowserTab) -> List<Text> { tab.texts(css(".refused-file li > span")) }
+
 // What the page saved of a Marlowe at its soak, back when 4.4 read only +5 V.
 pub const old_marlowe: Str = embed "old_marlowe.json"
 
