@@ -188,8 +188,9 @@ pub fn perform(actions: List<Action>) -> ignorable Bool {
   time = Clock.now()
   @now = time
   passed_before = @sheet.passed_count()
+  lists = copy divergences.all
   change(@sheet, it => {
-    for action in actions { it.apply(action, time) }
+    for action in actions { it.apply(action, lists, time) }
   }) catch refusal {
     // The reading's box has its own hint.
     if refusal != :unreadable { explain(refusal) }

@@ -1,14 +1,10 @@
-// The files that were refused for having gone their own way. They may tell of a repair that isn't
-// marked here, so they're saved until she dismisses them.
-import json { Json }
+// The files that were refused for having gone their own way. Their lists are saved until she
+// dismisses them.
 import storage
+import ./rules/divergence { Divergence, Mention }
 import ./rules/log { Entry }
 import ./rules/sheet { Sheet }
 import ./wording
-
-pub data Mention { at: Moment, text: Text, is_repair: Bool }
-
-pub data Divergence is Json { record: Text, only_in_file: List<Mention> }
 
 live saved = storage.slot("divergences", List<Divergence>())
 

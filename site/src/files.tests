@@ -2,8 +2,9 @@ import json
 import test_tabs { BrowserTab, css, open_tab }
 import ./helpers {
   added_sections, mark_part, choose_machine, dialog_text, give_number, last_toast, lines, listed,
-  new_record, old_marlowe, on_bench, only_in_file, open_at_soak, open_file, open_saved, open_with_records, reason_field,
-  record, replace_part, run_powered, save_file, set_limit, tally, tick_and_pass, warning,
+  new_record, old_marlowe, on_bench, only_in_file, open_at_soak, open_file, open_saved,
+  open_with_records, reason_field, record, replace_part, run_powered, save_file, set_limit, tally,
+  tick_and_pass, warning,
 }
 import ./machines/catalog
 import ./rules/record_file

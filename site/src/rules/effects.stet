@@ -1,5 +1,6 @@
 // The terms in which claims say what an action does to a sheet. None of this is built, and it's
 // kept apart from the code that it checks.
+import ./divergence { Divergence }
 import ./gauge { Amount, Gauge, Limits }
 import ./plan { Power, Prompt }
 import ./log { Entry, Event, Outcome, Reading, Work, is_unmended }
@@ -51,6 +52,13 @@ pub spec fn is_unanswered(sheet: Sheet, power: Power) -> Bool {
         not (sheet.log[later].event is :go_ahead(answered, _) and answered == power)
       }
     }
+  }
+}
+
+// One of the lists names this record: its model, and its number in any case of A to Z.
+pub spec fn is_listed(sheet: Sheet, lists: [Divergence]) -> Bool {
+  sheet.accession is some(number) and any list in lists {
+    list.record.lower_ascii() == "{sheet.plan.name} {number}".lower_ascii()
   }
 }
 

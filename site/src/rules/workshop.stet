@@ -1,7 +1,8 @@
 // The workshop is all that the page saves: a sheet for each machine, and which is on the bench.
 import json { Json }
 import ./accession { Accession, is_same_number, read_accession }
-import ./effects { does, is_allowed, worked_on }
+import ./divergence { Divergence }
+import ./effects { does, is_allowed, is_listed, worked_on }
 import ./gauge { Gauge, Limits }
 import ./log { Entry, Interruption, Work, stands }
 import ./plan { Plan, Power, Prompt, Step }
@@ -48,6 +49,10 @@ pub type Workshop {
   // While a step is in hand, only an action on its own sheet changes anything.
   claim every method except [apply] {
     if old @sheet().bench is not :idle { identical(self, old self) }
+  }
+  // Nor does anything else begin a step, since only an action is held to the refused files' lists.
+  claim every method except [apply] {
+    if old @sheet().bench is :idle { @sheet().bench is :idle }
   }
   // Only a blank sheet, a removal or the end of practice discards anything from a log.
   claim every method except [start_blank_sheet, remove_record, end_practice] {
@@ -296,8 +301,8 @@ pub fn Workshop.start_blank_sheet(edit self) {
   @sheets[@selected] = if @is_practicing() { blank.practice_copy() } else { blank }
 }
 
-// This is the page's only way to write on a sheet.
-pub fn Workshop.apply(edit self, action: Action, now: Moment) {
+// This is the page's only way to write on a sheet. `lists` are those of all the refused files.
+pub fn Workshop.apply(edit self, action: Action, lists: [Divergence], now: Moment) {
   claim if is_allowed(old @sheet(), action, now) {
     does(old @sheet(), @sheet(), action, now)
   } else {
@@ -308,6 +313,13 @@ pub fn Workshop.apply(edit self, action: Action, now: Moment) {
   claim if fails and is_allowed(old @sheet(), action, now) { action is :enter_reading(_, _) }
   claim if fails { identical(self, old self) }
   claim changes_only_its_sheet(old self, self)
+
+  // The harm: a real machine is switched on while a refused file's list stands for it.
+  claim if @sheet().bench is :running(run) and run.step.power != :unpowered {
+    (old @sheet().bench is :running(was) and was.step == run.step)
+      or @sheet().pace == :practice
+      or not is_listed(@sheet(), lists)
+  }
 
   edit sheet = @sheets[@selected]
   match action {

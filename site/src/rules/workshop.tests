@@ -18,7 +18,7 @@ test "practice starts from the real record, and leaves it as it was" {
 
 test "a powered machine can't be put away, wiped or moved to another clock" {
   var workshop = two_machines()
-  workshop.apply(:begin(toy_step("power")), after(0s))
+  workshop.apply(:begin(toy_step("power")), [], after(0s))
   expect workshop.select(1) fails Refusal.busy
   expect workshop.start_blank_sheet() fails Refusal.busy
   expect workshop.start_practice() fails Refusal.busy
@@ -39,7 +39,7 @@ test "a number is given once" {
 test "a file whose plan strikes less brings back no pass that's struck here" {
   var workshop = two_machines()
   workshop.give_number("T/1")
-  workshop.apply(:mark_repair(:replaced, "C1", "Leaky"), after(1m))
+  workshop.apply(:mark_repair(:replaced, "C1", "Leaky"), [], after(1m))
   var file = json.decode<Sheet>(
     json.encode(workshop.sheet()).replace(`"relies_on":["C1"]`, `"relies_on":[]`)
   )
@@ -47,7 +47,7 @@ test "a file whose plan strikes less brings back no pass that's struck here" {
 
   expect workshop.open_file(file) == :came_in(1)
   expect workshop.sheet().next_step()?.number == "ohms"
-  expect workshop.apply(:begin(toy_step("soak")), after(2m)) fails Refusal.locked
+  expect workshop.apply(:begin(toy_step("soak")), [], after(2m)) fails Refusal.locked
 }
 
 test "an entry that both have isn't listed as the file's, even after they've parted" {
@@ -87,8 +87,8 @@ test "whole records wait for the step, the call for power off and practice to en
   if why == :practicing {
     workshop.start_practice()
   } else {
-    workshop.apply(:begin(toy_step("power")), after(0s))
-    if each(true, false) { workshop.apply(:interrupt(:stopped), after(0s)) }
+    workshop.apply(:begin(toy_step("power")), [], after(0s))
+    if each(true, false) { workshop.apply(:interrupt(:stopped), [], after(0s)) }
   }
 
   expect refusal_of(() => workshop.add_record(toy_plan(), "T/2")) == why

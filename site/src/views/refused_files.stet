@@ -1,6 +1,7 @@
 // What only a refused file has. It's no dialog, so that she can mark a repair while it shows.
 import locale
-import ../divergences { Divergence }
+import ../divergences
+import ../rules/divergence { Divergence }
 
 pub view RefusedFiles() {
   for index, divergence in divergences.all key index { <RefusedFile divergence={divergence}/> }
