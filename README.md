@@ -35,6 +35,8 @@ The page can't see or switch the supply. It knows only what you tell it, and goe
 - **Remove** discards the bench's record after a yes, and the list's first takes its place. The only record can't be removed.
 - **Save to file** downloads the bench's record, once it has a number.
 - **Open a file** goes by the number inside it. A new number adds a record, and a later state of a record brings it up to date. The same state, or an earlier one, changes nothing. If each has gone its own way, the file is refused, and the entries that only it has are listed until you dismiss them. Nothing is merged.
+- **While a refused file's list stands, nothing is powered on its record,** and the card says why. That goes for every list, even one with no repair on it. Unpowered steps, repairs and other records go on as usual. In practice the lists are hidden and hold nothing up, and they come back afterward.
+- **Dismissing a list is your word that you've dealt with it. The page can't check that.** The list itself strikes nothing, so mark its repairs here first.
 - Every repair in a record or a file from before there were three kinds is a replacement. Repairs of different kinds are different entries.
 - A file is also refused if its number is another model's here, or if it isn't a record, is cut short or has been changed.
 - Making, numbering, removing, saving and opening are refused during a step, during the call for power off, and in practice.
@@ -49,7 +51,7 @@ These rules are proved of the code in site/src/rules, for any history. They hold
 
 ### Steps and repairs
 
-- **A step runs only when all that it needs has passed** since the last repair, of any kind, of any part that those checks rely on. It can then always begin, unless it has passed, another is in hand or a reason is owed. No sheet is finished with a check that's older than work on a part it relies on.
+- **A step runs only when all that it needs has passed** since the last repair, of any kind, of any part that those checks rely on. It can then always begin, unless it has passed, another is in hand, a reason is owed or a refused file's list holds it up. No sheet is finished with a check that's older than work on a part it relies on.
 - **A repair of any kind strikes every standing pass that relied on the part, and no other.** It gets a new section, which lists just those checks. No part can be marked during a step.
 - **A part that was only cleaned or resoldered is never recorded as replaced.** The log gets the kind that was given, and an entry's headline (in wording.stet) begins with "Replaced" just when it's a replacement.
 - **A sheet's log only grows,** so a struck entry is never altered or dropped. A struck line keeps its pass, and gives as its reason an entry that undid it. The only actions that discard a log are Blank sheet, Remove and ending practice. The first two need a yes, which is proved on Stet's experimental model of a page.
@@ -79,6 +81,7 @@ These rules are proved of the code in site/src/rules, for any history. They hold
 - **Nothing that's done to one record changes another, and no two share a number.** A number is never changed. Trimming a number, and telling whether two are the same, are only tested.
 - **Opening a file never drops or alters an entry that's here, or brings back a pass that's struck here.** Blank sheet and Remove discard the strikes too, so after either, an old file comes back as it was saved.
 - **A file with a new number is added as it is,** if there are fewer than 50 records. A file updates a record of the same number and model just when it has all of that record's entries, in order, and then more. Otherwise no record changes. If each has gone its own way, just the entries that only the file has are reported, and a repair among them strikes nothing until you mark it here.
+- **No powered step or recheck begins on a real record while a refused file's list names it,** by its model and its number, in any case of A to Z. A list holds up nothing else, and nothing in practice. Making the lists, keeping them and giving the rules the newest ones are only tested.
 - **A file from Save to file reads back as the same sheet,** with the same entries, limits, standing passes and owed reasons. A newer plan may then strike more, as above. That a damaged file is refused is only tested.
 - **No record is made, numbered, removed, saved to a file or opened from one during a step, its call for power off or practice.** A 51st is refused, as is removing the only one. A refusal changes no record.
 
@@ -96,7 +99,7 @@ A loaded sheet is also checked for a running step that isn't the plan's or isn't
 - Typed text that isn't a plain number, such as a meter's `OL`, or a number with spaces, a comma, a typeset minus or a unit, and what's logged for a bad reading that won't go in its box.
 - That each control sends the right action, with the chosen kind of repair or the plan's own gauge, and that a checklist passes only with every point ticked.
 - The practice clock's speed, and the pretend meter.
-- What the page shows: the supply's setting, readings, drift plots, warnings, the call for power off, the list of records, the numbers, each entry's headline, the diagram's marks, a refused file's entries, the printout and the layout on a phone.
+- What the page shows: the supply's setting, readings, drift plots, warnings, the call for power off, the list of records, the numbers, each entry's headline, the diagram's marks, a refused file's entries and their hiding in practice, the printout and the layout on a phone.
 - That a record and a file from before the kinds of repair open with the same entries and passes. One of each is kept, as the page saved it.
 - Saving, matching each saved sheet with today's plan, two tabs at once, and refusing a change from a tab that's behind.
 
@@ -116,7 +119,7 @@ The chime's sound, the look of a struck reading, the marks in black and white, t
 - A locked step names the live line of each check that it waits for, as in "7.2 (repeats 2.3)".
 - A struck reading has a dashed red box, and nothing is drawn over its digits.
 - Records are listed in the order that they were added. A record keeps its own spelling of its number when a file brings it up to date.
-- A refused file's list outlasts a reload, and each such file has its own. It goes without being dismissed only if another file brings in all of its entries.
+- A refused file's list outlasts a reload, and each such file has its own. It goes without being dismissed only if another file brings in all of its entries. It outlasts Blank sheet and Remove too, and holds up a new record of the same model and number.
 - A file is a heading with a SHA-256 checksum, and then the sheet as one line of JSON. New line endings do it no harm.
 - A repair can't be unmarked, or changed to another kind. One that was marked by mistake costs its rechecks.
 - A sheet that's been written on keeps the steps and needs that it began with. But if a step has since come to rely on another part, so does the saved one, and an earlier repair of that part strikes its pass. If a step has gained a gauge, its old pass stands, and any new try reads them all. A blank sheet always has today's plan.

@@ -188,7 +188,7 @@ pub fn perform(actions: List<Action>) -> ignorable Bool {
   time = Clock.now()
   @now = time
   passed_before = @sheet.passed_count()
-  lists = copy divergences.all
+  lists = divergences.newest()
   change(@sheet, it => {
     for action in actions { it.apply(action, lists, time) }
   }) catch refusal {

@@ -10,6 +10,12 @@ live saved = storage.slot("divergences", List<Divergence>())
 
 pub live all = @saved.value
 
+// Another tab may have refused a file that this one hasn't heard of yet.
+pub fn newest() -> List<Divergence> {
+  @saved.read_again()
+  @all
+}
+
 fn mentions(file: Sheet, entries: [Entry]) -> List<Mention> {
   entries.map(entry => Mention {
     at: entry.at,
@@ -29,9 +35,9 @@ pub fn dismiss(divergence: Divergence) {
 
 // Once a list's entries have all come in after all, it would have her mark a repair twice.
 pub fn settle(taken_in: Sheet) {
-  (record, held) = (wording.name(taken_in), mentions(taken_in, taken_in.log))
+  held = mentions(taken_in, taken_in.log)
   for divergence in copy @all {
-    if divergence.record == record and divergence.only_in_file.all(it => held.has(it)) {
+    if divergence.is_for(taken_in) and divergence.only_in_file.all(it => held.has(it)) {
       dismiss(divergence)
     }
   }

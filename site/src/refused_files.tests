@@ -1,8 +1,9 @@
 // What a refused file's list means for the power.
 import test_tabs { BrowserTab, css, open_tab }
 import ./helpers {
-  choose_machine, give_number, lines, mark_part, only_in_file, open_at_soak, open_file, record,
-  save_file, step_in_hand, tally, tick_and_pass, warning,
+  last_toast, new_record, old_marlowe, open_saved, replace_part, choose_machine, give_number, lines,
+  mark_part, only_in_file, open_at_soak, open_file, record, save_file, step_in_hand, tally,
+  tick_and_pass, warning,
 }
 
 with test_tabs
@@ -60,4 +61,76 @@ test "a list is put away in practice, and then holds up a recheck until it's dis
   tab.click("Dismiss this list")
   tab.click("Switch on")
   expect lines(tab, "running") == "8.3" and warning(tab) == ""
+}
+
+// Returns a browser that has refused a file for its blank Pipit, P/1, and the browser that saved
+// it.
+fn refuse_pipit_file() -> (BrowserTab, BrowserTab) {
+  (tab, other) = (open_tab("/"), open_tab("/", browser: "other"))
+  new_record(tab, "Pipit 16", "P/1")
+  new_record(other, "Pipit 16", "p/1")
+  tick_and_pass(tab)
+  replace_part(other, "W1, power lead", "Frayed")
+  open_file(tab, save_file(other))
+  tab.click("Step 3.1")
+  (tab, other)
+}
+
+test "the dummy load is held up too, until each of a record's lists has gone" {
+  set_time_limit(120s)
+  (tab, other) = refuse_pipit_file()
+  replace_part(other, "X1, crystal", "Cracked can")
+  open_file(tab, save_file(other))
+  expect tab.count(css(".refused-file")) == 2
+  for list in [".refused-file + .refused-file", ".refused-file"] {
+    expect is_held(tab)
+    tab.click(css("{list} button"))
+  }
+
+  tab.click("Switch on")
+  expect lines(tab, "running") == "3.1"
+}
+
+test "a list goes when its entries come in, however the files spell the number" {
+  set_time_limit(120s)
+  (tab, other) = refuse_pipit_file()
+  third = open_tab("/", browser: "third")
+  new_record(third, "Pipit 16", "P/1")
+  open_file(third, save_file(other))
+  for button in ["Blank sheet", "Erase it", "Step 3.1"] { tab.click(button) }
+  expect is_held(tab)
+
+  open_file(tab, save_file(third))
+  tab.click("Step 3.1")
+  expect only_in_file(tab) == [] and not tab.is_disabled("Switch on")
+}
+
+// What the page saved of a list, back when it held nothing up.
+const old_list = `[{"record":"Marlowe 64 M/7","only_in_file":[{"at":"2027-03-01T09:00:00.000252Z","text":"Resoldered C3, the 12 V capacitor: Dry joint","is_repair":true}]}]`
+
+test "a list that's already saved holds up the power, even in a tab that hasn't heard of it" {
+  set_time_limit(120s)
+  tab = open_saved(old_marlowe)
+  give_number(tab, "m/7")
+  tab.store(:local, "divergences", old_list, is_heard: false)
+  if each(true, false) {
+    tab.reload()
+  } else {
+    tab.click("Switch on")
+    expect last_toast(tab) == "A file for this record was refused. Deal with its list first."
+  }
+
+  expect only_in_file(tab) == [dry_joint] and is_held(tab)
+  expect lines(tab, "open") == "6.1" and tally(tab).contains(" 15 of 17 ")
+}
+
+test "a list that a full browser couldn't store holds up the power all the same" {
+  set_time_limit(120s)
+  (tab, file) = parted_benches("M/7")
+  tab.set_storage_full(true)
+  open_file(tab, file)
+  replace_part(tab, "J2, keyboard socket", "Cracked")
+  tick_and_pass(tab)
+  expect tab.stored(:local, "divergences") is none
+  expect only_in_file(tab) == [dry_joint] and is_held(tab)
 }

@@ -55,6 +55,14 @@ pub spec fn is_unanswered(sheet: Sheet, power: Power) -> Bool {
   }
 }
 
+// A refused file's list holds up only the beginning of a powered step, and only on a real sheet.
+pub spec fn is_held(sheet: Sheet, action: Action, lists: [Divergence]) -> Bool {
+  action is :begin(step)
+    and step.power != :unpowered
+    and sheet.pace != :practice
+    and is_listed(sheet, lists)
+}
+
 // One of the lists names this record: its model, and its number in any case of A to Z.
 pub spec fn is_listed(sheet: Sheet, lists: [Divergence]) -> Bool {
   sheet.accession is some(number) and any list in lists {

@@ -1,8 +1,8 @@
 // The workshop is all that the page saves: a sheet for each machine, and which is on the bench.
 import json { Json }
 import ./accession { Accession, is_same_number, read_accession }
-import ./divergence { Divergence }
-import ./effects { does, is_allowed, is_listed, worked_on }
+import ./divergence { Divergence, holds_up }
+import ./effects { does, is_allowed, is_held, is_listed, worked_on }
 import ./gauge { Gauge, Limits }
 import ./log { Entry, Interruption, Work, stands }
 import ./plan { Plan, Power, Prompt, Step }
@@ -303,14 +303,11 @@ pub fn Workshop.start_blank_sheet(edit self) {
 
 // This is the page's only way to write on a sheet. `lists` are those of all the refused files.
 pub fn Workshop.apply(edit self, action: Action, lists: [Divergence], now: Moment) {
-  claim if is_allowed(old @sheet(), action, now) {
-    does(old @sheet(), @sheet(), action, now)
-  } else {
-    fails
-  }
+  spec may_act = is_allowed(old @sheet(), action, now) and not is_held(old @sheet(), action, lists)
+  claim if may_act { does(old @sheet(), @sheet(), action, now) } else { fails }
 
   // Text that can't be read is the only reason to refuse an action that's allowed.
-  claim if fails and is_allowed(old @sheet(), action, now) { action is :enter_reading(_, _) }
+  claim if fails and may_act { action is :enter_reading(_, _) }
   claim if fails { identical(self, old self) }
   claim changes_only_its_sheet(old self, self)
 
@@ -323,6 +320,7 @@ pub fn Workshop.apply(edit self, action: Action, lists: [Divergence], now: Momen
 
   edit sheet = @sheets[@selected]
   match action {
+    :begin(step) if holds_up(lists, sheet, step) => fail Refusal.list_stands
     :begin(step) => sheet.begin(step, now)
     :enter_reading(prompt, typed) => sheet.enter_reading(prompt, typed, now)
     :sign_off => sheet.sign_off(now)

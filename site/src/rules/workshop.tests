@@ -97,3 +97,13 @@ test "whole records wait for the step, the call for power off and practice to en
   expect refusal_of(() => { _ = workshop.sheet_to_file() }) == why
   expect refusal_of(() => { _ = workshop.open_file(file) }) == why
 }
+
+test "even an empty list holds up a powered step, but only on the record that it names" {
+  var workshop = two_machines()
+  workshop.give_number("T/1")
+  (record, is_ours) =
+    each(("Toy T/1", true), ("Toy t/1", true), ("Toy T/10", false), ("Pipit 16 T/1", false))
+  lists = [Divergence { record, only_in_file: [] }]
+  refusal = refusal_of(() => workshop.apply(:begin(toy_step("power")), lists, after(0s)))
+  expect refusal == (if is_ours { some(Refusal.list_stands) } else { none })
+}

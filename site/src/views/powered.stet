@@ -2,7 +2,9 @@
 import icons { Icon }
 import widgets/dialog
 import ../bench
+import ../divergences
 import ../machines/catalog
+import ../rules/divergence { holds_up }
 import ../rules/form { Line }
 import ../rules/log { Attempt }
 import ../rules/plan { Power }
@@ -24,7 +26,14 @@ view SwitchOn(line: Line) {
   step = line.step
   supply = catalog.supply_for(bench.sheet.plan)
   needs_reason = bench.sheet.needs_reason(step.power)
+  is_held = holds_up(divergences.all, bench.sheet, step)
 
+  if is_held {
+    <p class="note bad" role="alert">
+      <Icon name={icons.lock}/>
+      "A file for this record was refused. Deal with its list at the top of the page, and dismiss it, before you switch on."
+    </p>
+  }
   if needs_reason { <GoAhead power={step.power}/> }
   if step.is_soak() {
     <p class="note">
@@ -54,7 +63,11 @@ view SwitchOn(line: Line) {
     "."
   </p>
   <div class="row">
-    <button class="switch-on" disabled={needs_reason} on.click={bench.perform([:begin(step)])}>
+    <button
+      class="switch-on"
+      disabled={is_held or needs_reason}
+      on.click={bench.perform([:begin(step)])}
+    >
       <Icon name={icons.zap}/>"Switch on"
     </button>
     <Machine sheet={bench.sheet}/>

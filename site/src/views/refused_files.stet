@@ -1,9 +1,12 @@
 // What only a refused file has. It's no dialog, so that she can mark a repair while it shows.
 import locale
+import ../bench
 import ../divergences
 import ../rules/divergence { Divergence }
 
 pub view RefusedFiles() {
+  // A repair that she marked in practice would be thrown away, but dismissing a list is for good.
+  if bench.is_practice { return }
   for index, divergence in divergences.all key index { <RefusedFile divergence={divergence}/> }
 }
 
@@ -17,6 +20,7 @@ view RefusedFile(divergence: Divergence) {
       } else {
         "Only the file has these entries, so mark any repair among them on {divergence.record}."
       }
+      " That record can't be powered until you dismiss this list."
     </p>
     <ul>
       for index, entry in divergence.only_in_file key index {
