@@ -2,8 +2,12 @@
 import test_tabs { BrowserTab, css, open_tab, wait }
 import ./helpers {
   dialog_text, give_number, give_reason, lines, listed, open_at_soak, open_file, reason_field,
-  record, save_file, tally, warning,
+  put_on_bench, record, save_file, step_in_hand, tally, warning,
 }
+import ./machines/catalog
+import ./rules/log { Interruption }
+import ./rules/sheet { Sheet }
+import ./rules/toy { after, pass }
 
 with test_tabs
 
@@ -46,4 +50,30 @@ test "what was wrong in a stopped soak is a failure under power, here and in a f
   give_reason(tab, "It has a heat sink now")
   tab.click("Switch on")
   expect lines(tab, "running") == "6.1"
+}
+
+test "however a step is interrupted, its card takes what was wrong just when it had power" {
+  set_time_limit(5m)
+  why = each(Interruption.stopped, Interruption.reading_missed, Interruption.page_reopened)
+  var sheet = Sheet(catalog.plans[2])
+  tab = open_tab("/")
+  for step in copy sheet.plan.steps {
+    if step.is_powered() or step.gauges.size > 1 {
+      var interrupted = copy sheet
+      interrupted.begin(step, after(0s))
+      interrupted.interrupt(why, after(0s))
+      interrupted.confirm_power_off()
+      put_on_bench(tab, interrupted)
+      expect step_in_hand(tab).starts_with("Step {step.number} ") and warning(tab) == ""
+      expect tab.is_visible(fault_field) == step.is_powered()
+    }
+
+    if step.is_powered() {
+      say_what_was_wrong(tab, "Hot")
+      expect warning(tab) == "Failed in {step.number}: Hot. Keep the power off until you know why."
+      expect lines(tab, "failed") == step.number and tab.is_disabled("Switch on")
+    }
+
+    pass(edit sheet, step.number)
+  }
 }
