@@ -19,6 +19,7 @@ It's written in Stet, whose pages are experimental, and has been tried only in C
 
 - **Do what the top card says.** The numbered buttons pick another step. On one that has passed, you can strike out a pass that you doubt.
 - **Before you switch on, set the supply as the card says.** Every powered step and recheck gives its machine's setting, and says where lead W1 goes.
+- **If a powered step is interrupted, say on its card what was wrong, if anything was.** The card asks once the power is off, for as long as that try is the record's last entry. Your words go on its line as a failure under power, as if you'd pressed “Something's wrong”.
 - **When you've replaced, cleaned or resoldered a part, press it on the board diagram,** and choose which. Each is a repair, and undoes the same passes, which you'll see before you confirm. The record always says which it was.
 - **On the diagram, a dot marks a part that has ever been replaced,** and a diamond one that has only been cleaned or resoldered.
 - **After reseating, you measure every rail that the chips sit on,** one box at a time, each with its own limits. Leaving part-way earns no pass.
@@ -62,13 +63,14 @@ These rules are proved of the code in site/src/rules, for any history. They hold
 - **A bad reading fails its step at once.** That's proved for a plain number, such as `-7.213`, of up to nine digits and three decimals, or nine decimals with the power on. Other text is only tested, and some, such as `90 deg`, gets only a hint.
 - **However a powered step ends, the sheet calls for power off,** and takes nothing else until you say that it's off.
 - **A plain number of up to three decimals is logged exactly,** with its time and its limits. A failed or interrupted try keeps the readings that it had, and a good reading in the last box earns the pass.
-- **A soak passes only with a good reading in every box.** On the real clock, each has to be recorded within three minutes after it's due. Past that, the page interrupts the soak and takes no more readings, so even a bad one leaves no failure on the record.
+- **A soak passes only with a good reading in every box.** On the real clock, each has to be recorded within three minutes after it's due. Past that, the page interrupts the soak and takes no more readings, so a bad one is a failure only if you then say what was wrong.
 - **An interrupted soak earns no pass, and the next one starts empty.** Noticing the interruption is only tested.
 
 ### Failures
 
 - **A failure counts until its step passes, or a part that may have caused it is replaced.** For a powered step, that's any one suspect of the bad reading. For an unpowered step, it's any part that the step relies on. Cleaning or resoldering doesn't clear a failure. While it counts, the step's line carries it, and is never stamped Open.
-- **While a failure under power counts, no step that powers the same thing begins until you've recorded why it's safe.** The board is one thing, and the dummy load another. One reason covers all of that thing's failures so far, and a blank one is refused. A reason clears no failure, changes no pass and opens no locked step. An interruption, such as Stop, or an unpowered failure needs none.
+- **While a failure under power counts, no step that powers the same thing begins until you've recorded why it's safe.** The board is one thing, and the dummy load another. One reason covers all of that thing's failures so far, and a blank one is refused. A reason clears no failure, changes no pass and opens no locked step. An unpowered failure needs none, and nor does an interruption, such as Stop, by itself.
+- **What was wrong in an interrupted powered try can be recorded just while it's the last entry and the power is off.** A blank is refused. All of your words, less the spaces at their ends, are logged as a failure of that step with no suspects, and a reason is then owed. The interrupted try and every pass stay as they were, and there's no second call for power off.
 
 ### Limits and updates
 

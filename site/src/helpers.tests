@@ -84,6 +84,13 @@ pub fn give_reason(tab: BrowserTab, reason: Str) {
   tab.click("Record the reason")
 }
 
+pub const fault_field = "If something was wrong in the interrupted try, say what"
+
+pub fn say_what_was_wrong(tab: BrowserTab, seen: Str) {
+  tab.type(fault_field, seen)
+  tab.click("Record the failure")
+}
+
 // Opens the page, and repeats the Marlowe's two remaining checks, which brings it to its soak.
 pub fn open_at_soak() -> BrowserTab {
   tab = open_tab("/")

@@ -1,6 +1,7 @@
 // Recording what was wrong, once a powered try has been interrupted.
-import test_tabs { BrowserTab, css, open_tab, wait }
+import test_tabs { css, open_tab, wait }
 import ./helpers {
+  choose_machine, fault_field, say_what_was_wrong, mark_part, old_marlowe, open_saved, run_powered,
   dialog_text, give_number, give_reason, lines, listed, open_at_soak, open_file, reason_field,
   put_on_bench, record, save_file, step_in_hand, tally, warning,
 }
@@ -10,13 +11,6 @@ import ./rules/sheet { Sheet }
 import ./rules/toy { after, pass }
 
 with test_tabs
-
-const fault_field = "If something was wrong in the interrupted try, say what"
-
-fn say_what_was_wrong(tab: BrowserTab, seen: Str) {
-  tab.type(fault_field, seen)
-  tab.click("Record the failure")
-}
 
 test "what was wrong in a stopped soak is a failure under power, here and in a file" {
   set_time_limit(5m)
@@ -76,4 +70,63 @@ test "however a step is interrupted, its card takes what was wrong just when it 
 
     pass(edit sheet, step.number)
   }
+}
+
+test "after a missed reading or a reload, the offer can be ignored, and then no reason is needed" {
+  set_time_limit(120s)
+  tab = open_tab("/")
+  record(tab, ["1900"])
+  tab.click("Switch on")
+  tab.reload()
+  expect not tab.is_visible(fault_field)
+  tab.click("The power is off")
+  expect step_in_hand(tab).starts_with("Step 7.3 ") and tab.is_visible(fault_field)
+  run_powered(tab, ["950", "-5", "5", "12"])
+  expect not tab.is_visible(fault_field)
+
+  tab.click("Switch on")
+  wait(3m + 2s)
+  tab.click("The power is off")
+  expect tab.is_visible(fault_field) and not tab.is_visible(reason_field)
+  tab.click("Switch on")
+  expect lines(tab, "running") == "6.1" and not tab.is_visible(fault_field)
+}
+
+test "there's no offer on another step's card, or once anything else is on the record" {
+  set_time_limit(120s)
+  tab = open_saved(old_marlowe)
+  for button in ["Switch on", "Stop", "The power is off", "Step 6.2"] { tab.click(button) }
+  expect not tab.is_visible(fault_field)
+  tab.click("Step 6.1")
+  expect tab.is_visible(fault_field)
+  if each(true, false) {
+    mark_part(tab, "B1, clock battery", "Cleaned", "Dusty")
+  } else {
+    run_powered(tab, ["12", "950", "90"])
+  }
+
+  tab.click("Step 6.1")
+  expect not tab.is_visible(fault_field)
+}
+
+test "what was wrong with the dummy load needs a reason, and keeps its own period" {
+  set_time_limit(120s)
+  tab = open_tab("/")
+  choose_machine(tab, "Pipit 16")
+  for button in ["Step 3.1", "Switch on", "Stop", "The power is off"] { tab.click(button) }
+  say_what_was_wrong(tab, each("Plug smelled hot", "Plug smelled hot."))
+  expect warning(tab) == "Failed in 3.1: Plug smelled hot. Keep the power off until you know why."
+  expect tab.is_visible(reason_field) and tab.is_disabled("Switch on")
+}
+
+test "a tab that hasn't heard what was wrong doesn't switch on" {
+  set_time_limit(120s)
+  tab = open_saved(old_marlowe)
+  for button in ["Switch on", "Stop", "The power is off"] { tab.click(button) }
+  other = open_tab("/", browser: "other")
+  other.store(:unsent, "workshop", tab.stored(:unsent, "workshop"))
+  say_what_was_wrong(other, "Hot")
+  tab.store(:unsent, "workshop", other.stored(:unsent, "workshop"), is_heard: false)
+  tab.click("Switch on")
+  expect lines(tab, "failed") == "6.1" and tab.is_disabled("Switch on")
 }

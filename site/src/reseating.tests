@@ -1,8 +1,8 @@
 // The check after reseating, which is the only unpowered step with more than one box.
 import test_tabs { BrowserTab, css, open_tab }
 import ./helpers {
-  dialog_text, lines, note, old_marlowe, open_saved, put_on_bench, record, step_in_hand, tally,
-  tick_and_pass, warning,
+  dialog_text, fault_field, lines, note, old_marlowe, open_saved, put_on_bench, record,
+  step_in_hand, tally, tick_and_pass, warning,
 }
 import ./machines/catalog
 import ./rules/sheet { Sheet }
@@ -54,6 +54,7 @@ test "stopping part-way keeps the readings, earns no pass and starts over" {
   expect note(tab) == "+5 V to ground, reseated 208 Ω · +12 V to ground, reseated 640 Ω"
   tab.click("Stop")
   expect dialog_text(tab) == "" and lines(tab, "open") == "8.2"
+  expect not tab.is_visible(fault_field)
   expect tab.texts(css("#section-8 .box")) == ["208 Ω", "640 Ω"]
   expect tab.texts(css("#card label b")) == ["+5 V to ground, reseated"]
 }

@@ -25,9 +25,16 @@ pub fn outcome(attempt: Attempt, line_number: Str? = none) -> Text {
     :passed => "Passed."
     :bad_reading =>
       "{failed}: {attempt.readings.filter(it => not it.is_good()).map(breach).join(", ")}."
-    :fault(seen) => "{failed}: {seen}."
+    :fault(seen) => "{failed}: {as_sentence(seen)}"
     :interrupted(why) => "Interrupted: {cause(why)}."
   }
+}
+
+// Her own words may already end a sentence.
+fn as_sentence(words: Str) -> Text {
+  claim result.starts_with(words)
+
+  if words.bytes.last() is some('.' | '!' | '?') { words } else { "{words}." }
 }
 
 fn breach(reading: Reading) -> Text {

@@ -2,7 +2,7 @@
 // kept apart from the code that it checks.
 import ./divergence { Divergence }
 import ./gauge { Amount, Gauge, Limits }
-import ./plan { Power, Prompt }
+import ./plan { Power, Prompt, Step }
 import ./log { Entry, Event, Outcome, Reading, Work, is_unmended }
 import ./sheet { Sheet }
 import ./typing { Exact, is_outside, is_over_range, read_amount }
@@ -23,6 +23,8 @@ pub spec fn is_allowed(sheet: Sheet, action: Action, now: Moment) -> Bool {
     :sign_off => sheet.bench is :running(run) and run.step.gauges.is_empty()
     :report_fault(_) => sheet.bench is :running(_)
     :interrupt(_) | :confirm_power_off => true
+    :report_late_fault(seen) =>
+      not seen.is_blank() and any step in sheet.plan.steps { was_just_interrupted(sheet, step) }
     :go_ahead(power, reason) => is_idle and is_unanswered(sheet, power) and not reason.is_blank()
     :mark_repair(_, label, reason) =>
       is_idle and sheet.plan.parts.any(part => part.label == label) and not reason.is_blank()
@@ -53,6 +55,15 @@ pub spec fn is_unanswered(sheet: Sheet, power: Power) -> Bool {
       }
     }
   }
+}
+
+// The power is off, and the last entry is an interrupted try at this powered step.
+pub spec fn was_just_interrupted(sheet: Sheet, step: Step) -> Bool {
+  sheet.bench is :idle
+    and step.power != :unpowered
+    and sheet.log.last() is some(Entry { event: :attempt(attempt), .. })
+    and attempt.step == step.number
+    and attempt.outcome is :interrupted(_)
 }
 
 // A refused file's list holds up only the beginning of a powered step, and only on a real sheet.
@@ -86,6 +97,7 @@ pub spec fn does(before: Sheet, after: Sheet, action: Action, now: Moment) -> Bo
     :confirm_power_off if before.bench is :awaiting_power_off(_) =>
       after.bench is :idle and after.log == before.log
     :interrupt(_) | :confirm_power_off => identical(after, before)
+    :report_late_fault(seen) => writes_late_fault(before, after, seen, now)
     :go_ahead(power, reason) => writes(before, after, :go_ahead(power, reason.trim()), now)
     :mark_repair(work, label, reason) => writes_repair(before, after, work, label, reason, now)
     :withdraw(step, reason) => writes(before, after, :withdrawal(step.number, reason.trim()), now)
@@ -112,6 +124,18 @@ pub spec fn writes_repair(
     :cleaned => writes(before, after, :cleaning(label, reason.trim()), now)
     :resoldered => writes(before, after, :resoldering(label, reason.trim()), now)
   }
+}
+
+// The log gains a failure of the step that was last tried, in all of her words. It has no readings,
+// and so no suspects.
+pub spec fn writes_late_fault(before: Sheet, after: Sheet, seen: Str, now: Moment) -> Bool {
+  some(Entry { event: :attempt(tried), .. }) = before.log.last() else return false
+  some(Entry { event: :attempt(failure), .. }) = after.log.last() else return false
+
+  writes(before, after, :attempt(failure), now)
+    and (failure.step, failure.started) == (tried.step, tried.started)
+    and failure.readings.is_empty()
+    and failure.outcome == :fault(seen.trim())
 }
 
 // The part that any kind of work was done on.

@@ -29,6 +29,7 @@ type Move =
   | pass_up_to(Check)
   | try_next(Ending)
   | try_out_of_turn(Check, Ending)
+  | say_what_was_wrong
   | give_reason
   | repair(Work, Spare)
   | doubt(Check)
@@ -50,8 +51,13 @@ data Pencil {
   rows: List<Row>,
   is_rail_tight: Bool = false,
   read_high: List<Check> = [],
-  // The powered check whose failure she has yet to explain.
+  // The powered check whose failure she has yet to explain, and whether that named any parts.
   unexplained: Check? = none,
+  names_parts: Bool = true,
+  // The powered check that she stopped, if she has written nothing since.
+  just_stopped: Check? = none,
+  // What she says was wrong after a stop names no part, so no new part takes it away.
+  said_wrong: List<Check> = [],
 }
 
 fn Pencil.is_ticked(self, task: Check) -> Bool {
@@ -69,10 +75,16 @@ fn Pencil.write(edit self, task: Check, ending: Ending) {
     if ending == :good { row.mark = :ticked }
   }
 
-  if ending == :bad and task is :power | :soak { @unexplained = task }
+  if ending == :bad and task is :power | :soak {
+    @unexplained = task
+    @names_parts = true
+  }
+
+  @just_stopped = if ending == :stopped and task is :power | :soak { task } else { none }
 
   // A pass reads the rail at its highest limit, so one on the usual limits breaks the tight ones.
   if ending != :good { return }
+  @said_wrong.retain(it => it != task)
   @read_high.retain(it => it != task)
   if task is :power | :soak and not @is_rail_tight { @read_high.push(task) }
 }
@@ -140,26 +152,40 @@ fn make_move(edit sheet: Sheet, edit pencil: Pencil, move: Move, why: Str) {
     }
     :try_next(ending) => try_step(edit sheet, edit pencil, pencil.next() else return, ending)
     :try_out_of_turn(task, ending) => try_step(edit sheet, edit pencil, task, ending)
+    :say_what_was_wrong => if pencil.just_stopped is some(task) {
+      sheet.report_late_fault(why, after(0s))
+      pencil.write(task, :bad)
+      pencil.said_wrong.push(task)
+      pencil.names_parts = false
+    } else {
+      expect sheet.report_late_fault(why, after(0s)) fails _
+    }
     :give_reason => give_reason(edit sheet, edit pencil, why)
     :repair(work, spare) => {
       tasks = Check.all.filter(task => relies_on(task, spare))
       expect at_stake(sheet, spare.label).map(it => it.number)
         == pencil.cross_out(tasks, "{work.name}: {why}")
       sheet.mark_repair(work, spare.label, why, after(0s))
+      pencil.just_stopped = none
 
       // Only a new part takes a warning away.
       if work != :replaced { return }
-      if pencil.unexplained is some(task) and tasks.has(task) { pencil.unexplained = none }
+      if pencil.unexplained is some(task) and tasks.has(task) and pencil.names_parts {
+        pencil.unexplained = none
+      }
+
       for edit row in pencil.rows {
-        if tasks.has(row.task) { row.has_warning = false }
+        if tasks.has(row.task) and not pencil.said_wrong.has(row.task) { row.has_warning = false }
       }
     }
     :doubt(task) => if pencil.cross_out([task], why).is_empty() {
       expect sheet.withdraw(toy_step(task.name), why, after(0s)) fails _
     } else {
       sheet.withdraw(toy_step(task.name), why, after(0s))
+      pencil.just_stopped = none
     }
     :tighten_rail | :widen_rail => {
+      if pencil.is_rail_tight != (move is :tighten_rail) { pencil.just_stopped = none }
       pencil.is_rail_tight = move is :tighten_rail
       limits = Limits { low: 4.75, high: if pencil.is_rail_tight { 5.1 } else { 5.25 } }
       broken = pencil.read_high.filter(_ => pencil.is_rail_tight)
@@ -195,7 +221,7 @@ fn as_row(line: Line) -> Row {
   Row { task, mark, tries, has_warning: not line.failures.is_empty(), reasons }
 }
 
-test "the form agrees with a sheet kept in pencil, and survives being saved" (moves: List<Move>) {
+fn compare_after_each(moves: [Move]) {
   var sheet = sheet_after([])
   var pencil = Pencil { rows: Check.all.map(task => Row { task }) }
   for i, move in moves {
@@ -207,4 +233,15 @@ test "the form agrees with a sheet kept in pencil, and survives being saved" (mo
   }
 
   expect json.try_decode<Sheet>(json.encode(sheet)) == sheet
+}
+
+test "the form agrees with a sheet kept in pencil, and survives being saved" (moves: List<Move>) {
+  compare_after_each(moves)
+}
+
+// Random moves seldom stop a powered step and then say what was wrong.
+test "they also agree around a stopped soak" (between: Move?, later: List<Move>) {
+  var moves: List<Move> = [:pass_up_to(:power), :try_next(:stopped)]
+  if between is some(move) { moves.push(move) }
+  compare_after_each(moves + [:say_what_was_wrong] + later)
 }

@@ -4,7 +4,7 @@ import json { Json }
 import ./accession { Accession }
 import ./effects {
   are_in_bounds, calls_for_power_off, changes_limits, ends_run, enters_reading, is_bad_under_power,
-  is_unanswered, takes_reading, worked_on, writes, writes_repair,
+  is_unanswered, takes_reading, was_just_interrupted, worked_on, writes, writes_late_fault, writes_repair,
 }
 import ./gauge { Amount, Gauge, Limits }
 import ./log {
@@ -33,6 +33,7 @@ pub table Refusal | message: Str {
   not_asked       | "The sheet isn't asking for that now."
   unreadable      | "That isn't a number that will go in the box."
   no_reason       | "Give a reason, for the record."
+  no_fault        | "Say what was wrong, for the record."
   not_passed      | "That step has no pass to strike out."
   not_low_voltage | "This sheet is for low voltages, up to 30 V."
   zero_volts      | "A limit of 0 V would pass a dead rail."
@@ -328,6 +329,34 @@ pub fn Sheet.confirm_power_off(edit self) {
   claim @log == old @log
 
   if @bench is :awaiting_power_off(_) { @bench = :idle }
+}
+
+// The powered try that was interrupted, once the power is off and until anything else is written.
+pub fn Sheet.interrupted_try(self) -> Attempt? {
+  claim every step in @plan.steps { (result?.step == step.number) == was_just_interrupted(self, step) }
+
+  some(:attempt(attempt)) = @log.last()?.event else return none
+  had_power = @plan.steps.any(step => step.number == attempt.step and step.is_powered())
+  if had_power and @bench is :idle and attempt.outcome is :interrupted(_) { attempt } else { none }
+}
+
+// Records what was wrong in that try. The log only grows, so the failure is an entry of its own.
+pub fn Sheet.report_late_fault(edit self, seen: Str, now: Moment) {
+  claim succeeds
+    == (not seen.is_blank() and any step in @plan.steps { was_just_interrupted(old self, step) })
+  claim if fails { identical(self, old self) } else { writes_late_fault(old self, self, seen, now) }
+  claim every step: Step { @has_passed(step) == old @has_passed(step) }
+
+  // The harm: she has said what was wrong, and the next person can switch on without a reason.
+  claim every step in @plan.steps {
+    if succeeds and was_just_interrupted(old self, step) { is_unanswered(self, step.power) }
+  }
+
+  if @bench is not :idle { fail Refusal.busy }
+  interrupted = @interrupted_try() else fail Refusal.not_asked
+  if seen.is_blank() { fail Refusal.no_fault }
+  failure = Attempt { ..interrupted, readings: [], outcome: :fault(seen.trim()) }
+  @log.push(Entry { at: now, event: :attempt(failure) })
 }
 
 // Records why it's safe to go on after a failure under this power.

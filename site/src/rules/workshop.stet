@@ -17,6 +17,7 @@ pub type Action =
   | report_fault(seen: Text)
   | interrupt(Interruption)
   | confirm_power_off
+  | report_late_fault(seen: Text)
   | go_ahead(power: Power, reason: Text)
   | mark_repair(work: Work, label: Text, reason: Text)
   | withdraw(step: Step, reason: Text)
@@ -327,6 +328,7 @@ pub fn Workshop.apply(edit self, action: Action, lists: [Divergence], now: Momen
     :report_fault(seen) => sheet.report_fault(seen, now)
     :interrupt(why) => sheet.interrupt(why, now)
     :confirm_power_off => sheet.confirm_power_off()
+    :report_late_fault(seen) => sheet.report_late_fault(seen, now)
     :go_ahead(power, reason) => sheet.go_ahead(power, reason, now)
     :mark_repair(work, label, reason) => sheet.mark_repair(work, label, reason, now)
     :withdraw(step, reason) => sheet.withdraw(step, reason, now)

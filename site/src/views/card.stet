@@ -50,6 +50,7 @@ view StepInHand(line: Line) {
     for failed in bench.form.warnings(line) {
       <Warning failed={failed} is_power_on={line.status == :running and @step.is_powered()}/>
     }
+    if bench.sheet.interrupted_try()?.step == @step.number { <LateFault/> }
     match line.status {
       :locked => <p class="note">
         <Icon name={icons.lock}/>
@@ -75,6 +76,21 @@ view Passed(step: Step) {
       <input required autocomplete="off" maxlength="200" value={edit @reason}/>
     </label>
     <button>"Strike it out"</button>
+  </form>
+}
+
+view LateFault() {
+  var seen = ""
+
+  <form
+    class="reason"
+    on.submit={if bench.perform([:report_late_fault(@seen)]) { Window.focus("card") }}
+  >
+    <label>
+      "If something was wrong in the interrupted try, say what"
+      <input required autocomplete="off" value={edit @seen}/>
+    </label>
+    <button>"Record the failure"</button>
   </form>
 }
 
