@@ -1,6 +1,8 @@
 // Whatever she writes for the record is kept whole, however long.
-import test_tabs { BrowserTab, css, open_tab }
-import ./helpers { give_number, old_marlowe, open_file, open_saved, save_file }
+import test_tabs { css, open_tab }
+import ./helpers {
+  fault_field, give_number, old_marlowe, open_file, open_saved, reason_field, save_file,
+}
 
 with test_tabs
 
@@ -31,5 +33,32 @@ test "a long reason is whole after a reload, in a file, on paper and on a narrow
     expect page.texts(css(".added .ink"))[1..] == [repair, doubt]
     expect page.texts(css("#section-1 .strike > span"))[0] == "Withdrew the pass of 1.1: {doubt}"
     expect not page.overflows_horizontally(css("html, .why, .strike"))
+  }
+}
+
+// Every field whose words go on the record: the presses that bring it up, and where they're
+// written.
+table Field | label: Str                        | presses: List<Text>                       | written: Str {
+  repair    | "Why was it replaced?"            | ["J2, keyboard socket"]                   | "#section-8 .ink"
+  doubt     | "If you doubt that pass, say why" | ["Step 5.2"]                              | "#section-8 .ink"
+  fault     | fault_field                       | ["Switch on", "Stop", "The power is off"] | ".try:last-child .outcome > span"
+  go_ahead  | reason_field                      | ["Switch on", "Something's wrong", "The power is off"] | ".answer > span"
+}
+
+test "every field keeps all that's put in it, and the page wraps it wherever it's shown" {
+  set_time_limit(5m)
+  field = Field.all[each(0..4)]
+  words = "{"W".repeat(300)}{" É, 5 Ω 🔥".repeat(4000)} It is not the original type."
+  tab = open_saved(old_marlowe)
+  for button in field.presses { tab.click(button) }
+  tab.paste(field.label, words)
+  tab.press("enter")
+  tab.reload()
+
+  tab.resize(320, 640)
+  for is_printing in [false, true] {
+    tab.set_printing(is_printing)
+    expect tab.texts(css(field.written)).any(it => it.ends_with(words))
+    expect not tab.overflows_horizontally(css("html, #card, #card p, .record p"))
   }
 }
