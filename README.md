@@ -100,6 +100,7 @@ A loaded sheet is also checked for a running step that isn't the plan's or isn't
 - Numbering the lines, putting each try on the right one and each reason by its failure, choosing the card's line and its warnings, naming suspects, and the lists of passes at stake. The lines and those lists are also compared with a separate model, over random sessions.
 - Typed text that isn't a plain number, such as a meter's `OL`, or a number with spaces, a comma, a typeset minus or a unit, and what's logged for a bad reading that won't go in its box.
 - That each control sends the right action, with the chosen kind of repair or the plan's own gauge, and that a checklist passes only with every point ticked.
+- That each field sends all that's typed in it, which is tried with 40,000 characters.
 - The practice clock's speed, and the pretend meter.
 - What the page shows: the supply's setting, readings, drift plots, warnings, the call for power off, the list of records, the numbers, each entry's headline, the diagram's marks, a refused file's entries and their hiding in practice, the printout and the layout on a phone.
 - That a record and a file from before the kinds of repair open with the same entries and passes. One of each is kept, as the page saved it.
@@ -123,6 +124,7 @@ The chime's sound, the look of a struck reading, the marks in black and white, t
 - Records are listed in the order that they were added. A record keeps its own spelling of its number when a file brings it up to date.
 - A refused file's list outlasts a reload, and each such file has its own. It goes without being dismissed only if another file brings in all of its entries. It outlasts Blank sheet and Remove too, and holds up a new record of the same model and number.
 - A file is a heading with a SHA-256 checksum, and then the sheet as one line of JSON. New line endings do it no harm.
+- A reason, or what was wrong, can be any length, and is kept whole and wrapped on the screen and on paper.
 - A repair can't be unmarked, or changed to another kind. One that was marked by mistake costs its rechecks.
 - A sheet that's been written on keeps the steps and needs that it began with. But if a step has since come to rely on another part, so does the saved one, and an earlier repair of that part strikes its pass. If a step has gained a gauge, its old pass stands, and any new try reads them all. A blank sheet always has today's plan.
 

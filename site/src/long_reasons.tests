@@ -8,8 +8,7 @@ with test_tabs
 
 // It has 2,000 characters, 300 of them with no space.
 fn long_reason(first: Str) -> Text {
-  ending = " It is not the original type."
-  "{first.repeat(300)}{" and so on".repeat(200)}".first_bytes(2000 - ending.size) + ending
+  "{first.repeat(300)}{" and so on".repeat(167)}. It is not the original type."
 }
 
 test "a long reason is whole after a reload, in a file, on paper and on a narrow phone" {

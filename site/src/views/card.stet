@@ -73,7 +73,7 @@ view Passed(step: Step) {
   <form class="reason" on.submit={bench.perform([:withdraw(step, @reason)])}>
     <label>
       "If you doubt that pass, say why"
-      <input required autocomplete="off" maxlength="200" value={edit @reason}/>
+      <input required autocomplete="off" value={edit @reason}/>
     </label>
     <button>"Strike it out"</button>
   </form>

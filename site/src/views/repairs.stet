@@ -91,7 +91,7 @@ view RepairDialog(part: Part, on.close) {
       }
       <label>
         "Why was it {@work.name}?"
-        <input autofocus required autocomplete="off" maxlength="200" value={edit @reason}/>
+        <input autofocus required autocomplete="off" value={edit @reason}/>
       </label>
       <footer>
         <button type="button" on.click={on.close()}>"Cancel"</button>
