@@ -1,6 +1,6 @@
 // Steps and questions that the page tests share.
 import json
-import test_tabs { BrowserTab, css, open_tab, role }
+import test_tabs { BoundingBox, BrowserTab, css, open_tab, role }
 import ./machines/catalog
 import ./rules/sheet { Sheet }
 import ./rules/workshop { Workshop }
@@ -129,6 +129,14 @@ pub fn open_file(tab: BrowserTab, contents: [u8]) {
 
 // The entries on the lists of refused files.
 pub fn only_in_file(tab: BrowserTab) -> List<Text> { tab.texts(css(".refused-file li > span")) }
+
+// It allows half a pixel for rounding.
+pub fn is_inside(inner: BoundingBox, outer: BoundingBox) -> Bool {
+  inner.x >= outer.x - 0.5
+    and inner.y >= outer.y - 0.5
+    and inner.x + inner.width <= outer.x + outer.width + 0.5
+    and inner.y + inner.height <= outer.y + outer.height + 0.5
+}
 
 // What the page saved of a Marlowe at its soak, back when 4.4 read only +5 V.
 pub const old_marlowe: Str = embed "old_marlowe.json"
