@@ -36,3 +36,20 @@ test "a diagram that's zoomed and moved is printed whole, and stays as it was on
   tab.set_printing(false)
   expect places(tab) == on_screen
 }
+
+test "however the diagram has been zoomed or moved, its printout is the same" {
+  set_time_limit(120s)
+  tab = open_tab("/")
+  tab.resize(each(390, 1280), 800)
+  tab.set_printing(true)
+  whole = places(tab)
+  expect count_in_frame(tab, ".part") == 18
+  tab.set_printing(false)
+
+  for key in ["+", "right", "down", "+", "left", "up", "-", "0"] {
+    tab.press_in(css(frame), key)
+    tab.set_printing(true)
+    expect places(tab) == whole
+    tab.set_printing(false)
+  }
+}
