@@ -24,7 +24,7 @@ It's written in Stet, whose pages are experimental, and has been tried only in C
 - **On the diagram, a dot marks a part that has ever been replaced,** and a diamond one that has only been cleaned or resoldered.
 - **After reseating, you measure every rail that the chips sit on,** one box at a time, each with its own limits. Leaving part-way earns no pass.
 - **If the meter shows `OL` in a resistance check, type that.** It fails the step, and is quoted on the record as over the meter's range.
-- **Limits** edits what counts as a good reading. **Print** prints the record, with the board. **Blank sheet** erases that machine's record, and keeps its number.
+- **Limits** edits what counts as a good reading. **Print**, like the browser's own, prints the record with the whole board, however it's zoomed. **Blank sheet** erases that machine's record, and keeps its number.
 - **With no machine to hand, turn on the practice clock.** A minute passes in a second, the clock waits while you take readings, and a pretend meter fills in the boxes. Each machine hides faults to find, which only a new part cures. Practice is done on copies, which are thrown away when you turn it off.
 
 The page can't see or switch the supply. It knows only what you tell it, and goes by the device's clock.

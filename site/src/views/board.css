@@ -52,3 +52,12 @@ text {
   .suspect .halo { fill: rgb(255 70 50 / 45%); stroke: #ff9d91; stroke-dasharray: 5 3 }
   .part:is(:hover, :focus-visible) .halo { fill: rgb(140 200 255 / 40%); stroke: #8cc8ff }
 }
+
+/* Paper gets the whole board. The frame sets its zoom inline, and keeps it for the screen. */
+@media print {
+  :global(.zoomable-picture) {
+    scale: none !important;
+    translate: none !important;
+    transition: none !important;
+  }
+}
