@@ -120,6 +120,7 @@ The chime's sound, the look of a struck reading, the marks in black and white, t
 - A check of several rails is under way from its first reading, and has to be finished or stopped before anything else is done. Stop, or opening the page, puts it on the record as interrupted, with its readings.
 - A tab that hasn't yet heard of another's change to the sheet refuses the next press, says why, and catches up.
 - A locked step names the live line of each check that it waits for, as in "7.2 (repeats 2.3)".
+- From 320 pixels up, each plot is whole. A figure with no room beside its plot goes under it, and a reading that's too long for its box wraps.
 - A struck reading has a dashed red box, and nothing is drawn over its digits.
 - Records are listed in the order that they were added. A record keeps its own spelling of its number when a file brings it up to date.
 - A refused file's list outlasts a reload, and each such file has its own. It goes without being dismissed only if another file brings in all of its entries. It outlasts Blank sheet and Remove too, and holds up a new record of the same model and number.

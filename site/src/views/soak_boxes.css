@@ -18,20 +18,18 @@
 }
 
 .soak :global(th) { color: var(--faint); font-size: 0.78rem; text-align: center }
-.soak :global(th:first-child) { width: 100%; text-align: start }
+.soak :global(th:first-child) { text-align: start }
+.soak :global(th:not(:first-child, :last-child)) { width: 0 }
 
 .gauge { display: grid; line-height: 1.25; white-space: normal }
+
+/* A cell cuts off what spills, so a reading or a figure that's too long for its row wraps. */
+.box, .drift { white-space: normal; overflow-wrap: anywhere }
+.box { width: max-content; max-width: 13cqi }
 .box.asked { border-color: var(--amber); outline: 2px solid var(--lamp); background: #fff4d6 }
 
-.drift { display: flex; gap: 0.4rem; align-items: center; margin-left: 0.4rem }
-
-.drift small {
-  flex: none;
-  min-width: 7ch;
-  color: var(--ink);
-  font-family: var(--mono);
-  white-space: nowrap;
-}
+.drift { display: flex; flex-wrap: wrap; gap: 0 0.4rem; align-items: center; margin-left: 0.4rem }
+.drift small { min-width: 7ch; color: var(--ink); font-family: var(--mono) }
 
 svg { flex: none; width: 6.5rem; max-width: none }
 rect { fill: #e0eedd }
@@ -52,9 +50,10 @@ circle.bad { fill: var(--red); stroke: var(--red); stroke-width: 2 }
   }
 
   .soak :global(:is(th, td)) { flex: 1 1 18%; order: 2; min-width: 0; padding-inline: 1px }
-  .soak :global(td:is(:first-child, :last-child)) { flex: 1 1 44%; order: 1 }
+  .soak :global(td:first-child) { flex-basis: 40%; order: 1 }
+  .soak :global(td:last-child) { flex-basis: 59%; order: 1 }
   .soak :global(th:is(:first-child, :last-child)) { display: none }
-  .box { width: 100%; min-width: 0; padding: 0 }
-  .drift { justify-content: end }
-  svg { width: 5.2rem }
+  .box { width: 100%; min-width: 0; max-width: none; padding: 0; font-size: min(0.9rem, 4.8cqi) }
+  .drift { justify-content: end; margin-left: 0 }
+  svg { flex: 1 1 4rem; min-width: 0; max-width: 5.2rem }
 }
