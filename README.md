@@ -11,10 +11,6 @@ It's written in Stet, whose pages are experimental, and has been tried only in C
     stet run --watch    # serves the page
     stet prove --thorough && stet test --thorough --scripts
 
-## Open question
-
-**Should cleaning or resoldering a suspect clear its failure, as replacing it does?** The ticket calls them repairs like any other, but the standing rule is that a failure counts until its step passes or the part is replaced, and the ticket doesn't name that rule. So it's kept. If U6 ran hot and is then cleaned, the card still warns of it, and asks for a reason before the board is powered. A line that failed without power stays stamped Failed, and can be tried again at once.
-
 ## Using it
 
 - **Do what the top card says.** The numbered buttons pick another step. On one that has passed, you can strike out a pass that you doubt.
@@ -68,7 +64,7 @@ These rules are proved of the code in site/src/rules, for any history. They hold
 
 ### Failures
 
-- **A failure counts until its step passes, or a part that may have caused it is replaced.** For a powered step, that's any one suspect of the bad reading. For an unpowered step, it's any part that the step relies on. Cleaning or resoldering doesn't clear a failure. While it counts, the step's line carries it, and is never stamped Open.
+- **A failure counts until its step passes, or a part that may have caused it is replaced.** For a powered step, that's any one suspect of the bad reading. For an unpowered step, it's any part that the step relies on. Cleaning or resoldering doesn't clear a failure, since the part that failed is still on the board. While it counts, the step's line carries it, and is never stamped Open.
 - **While a failure under power counts, no step that powers the same thing begins until you've recorded why it's safe.** The board is one thing, and the dummy load another. One reason covers all of that thing's failures so far, and a blank one is refused. A reason clears no failure, changes no pass and opens no locked step. An unpowered failure needs none, and nor does an interruption, such as Stop, by itself.
 - **What was wrong in an interrupted powered try can be recorded just while it's the last entry and the power is off.** A blank is refused. All of your words, less the spaces at their ends, are logged as a failure of that step with no suspects, and a reason is then owed. The interrupted try and every pass stay as they were, and there's no second call for power off.
 
