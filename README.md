@@ -79,7 +79,7 @@ These rules are proved of the code in site/src/rules, for any history. They hold
 - **Nothing that's done to one record changes another, and no two share a number.** A number is never changed. Trimming a number, and telling whether two are the same, are only tested.
 - **Opening a file never drops or alters an entry that's here, or brings back a pass that's struck here.** Blank sheet and Remove discard the strikes too, so after either, an old file comes back as it was saved.
 - **A file with a new number is added as it is,** if there are fewer than 50 records. A file updates a record of the same number and model just when it has all of that record's entries, in order, and then more. Otherwise no record changes. If each has gone its own way, just the entries that only the file has are reported, and a repair among them strikes nothing until you mark it here.
-- **No powered step or recheck begins on a real record while a refused file's list names it,** by its model and its number, in any case of A to Z. A list holds up nothing else, and nothing in practice. Making the lists, keeping them and giving the rules the newest ones are only tested.
+- **No powered step or recheck begins on a real record while a refused file's list names it,** by its model and its number, in any case of A to Z. A list holds up nothing else, and nothing in practice. Making the lists, keeping them and giving the rules the newest ones are only tested. If the browser was too full to save a list, or is killed within a minute, the list may be gone when the page reopens, so open the file again.
 - **A file from Save to file reads back as the same sheet,** with the same entries, limits, standing passes and owed reasons. A newer plan may then strike more, as above. That a damaged file is refused is only tested.
 - **No record is made, numbered, removed, saved to a file or opened from one during a step, its call for power off or practice.** A 51st is refused, as is removing the only one. A refusal changes no record.
 
@@ -98,7 +98,7 @@ A loaded sheet is also checked for a running step that isn't the plan's or isn't
 - That each control sends the right action, with the chosen kind of repair or the plan's own gauge, and that a checklist passes only with every point ticked.
 - That each field sends all that's typed in it, which is tried with 40,000 characters.
 - The practice clock's speed, and the pretend meter.
-- What the page shows: the supply's setting, readings, drift plots, warnings, the call for power off, the list of records, the numbers, each entry's headline, the diagram's marks, a refused file's entries and their hiding in practice, the printout and the layout on a phone.
+- What the page shows: the supply's setting, readings, drift plots, warnings, the question after an interruption, the call for power off, the list of records, the numbers, each entry's headline, the diagram's marks, a refused file's entries and their hiding in practice, the printout and the layout on a phone.
 - That a record and a file from before the kinds of repair open with the same entries and passes. One of each is kept, as the page saved it.
 - Saving, matching each saved sheet with today's plan, two tabs at once, and refusing a change from a tab that's behind.
 
