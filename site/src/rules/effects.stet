@@ -23,8 +23,8 @@ pub spec fn is_allowed(sheet: Sheet, action: Action, now: Moment) -> Bool {
     :sign_off => sheet.bench is :running(run) and run.step.gauges.is_empty()
     :report_fault(_) => sheet.bench is :running(_)
     :interrupt(_) | :confirm_power_off => true
-    :report_late_fault(seen) =>
-      not seen.is_blank() and any step in sheet.plan.steps { was_just_interrupted(sheet, step) }
+    :report_late_fault(seen) => not seen.is_blank()
+      and any step in sheet.plan.steps { was_just_interrupted(sheet, step) }
     :go_ahead(power, reason) => is_idle and is_unanswered(sheet, power) and not reason.is_blank()
     :mark_repair(_, label, reason) =>
       is_idle and sheet.plan.parts.any(part => part.label == label) and not reason.is_blank()

@@ -4,7 +4,8 @@ import json { Json }
 import ./accession { Accession }
 import ./effects {
   are_in_bounds, calls_for_power_off, changes_limits, ends_run, enters_reading, is_bad_under_power,
-  is_unanswered, takes_reading, was_just_interrupted, worked_on, writes, writes_late_fault, writes_repair,
+  is_unanswered, takes_reading, was_just_interrupted, worked_on, writes, writes_late_fault,
+  writes_repair,
 }
 import ./gauge { Amount, Gauge, Limits }
 import ./log {
@@ -333,7 +334,9 @@ pub fn Sheet.confirm_power_off(edit self) {
 
 // The powered try that was interrupted, once the power is off and until anything else is written.
 pub fn Sheet.interrupted_try(self) -> Attempt? {
-  claim every step in @plan.steps { (result?.step == step.number) == was_just_interrupted(self, step) }
+  claim every step in @plan.steps {
+    (result?.step == step.number) == was_just_interrupted(self, step)
+  }
 
   some(:attempt(attempt)) = @log.last()?.event else return none
   had_power = @plan.steps.any(step => step.number == attempt.step and step.is_powered())
