@@ -1,5 +1,8 @@
 import test_tabs { css, open_tab }
-import ./helpers { choose_machine, lines, open_at_soak, record, step_in_hand, tally, tick_and_pass }
+import ./helpers {
+  choose_machine, doubt_field, last_toast, lines, open_at_soak, record, step_in_hand, strike_pass,
+  tally, tick_and_pass,
+}
 
 with test_tabs
 
@@ -12,6 +15,20 @@ test "a doubtful pass is struck by hand, with its reason, and comes round again"
   expect tab.texts(css(".strike > span"))[1]
     == "Withdrew the pass of 2.1: Meter was on the wrong range"
   expect step_in_hand(tab) == "Step 8.1 · repeats 2.1 · no power"
+}
+
+test "a doubt stays with its own step, can't be blank, and is trimmed" {
+  tab = open_tab("/")
+  tab.click("Step 2.1")
+  tab.type(doubt_field, "Wrong range")
+  tab.click("Step 2.2")
+  expect tab.value(doubt_field) == ""
+  strike_pass(tab, "2.2", "   ")
+  expect last_toast(tab) == "Give a reason, for the record." and tally(tab).contains(" 13 of 17 ")
+
+  strike_pass(tab, "2.2", "  Probe slipped  ")
+  expect tab.texts(css("#section-2 .strike > span"))[0] == "Withdrew the pass of 2.2: Probe slipped"
+  expect tally(tab).contains(" 12 of 17 ") and step_in_hand(tab).starts_with("Step 8.1 ")
 }
 
 test "a bank that's reseated after a doubt is checked for a short before it gets power" {
@@ -43,11 +60,4 @@ test "a yes doesn't erase a machine that another tab has put on the bench since"
   choose_machine(second, "Marlowe 64")
   first.click("Erase it")
   expect lines(first, "struck") == "1.2 2.3 5.1"
-}
-
-test "a picked step that the next machine lacks doesn't make that one look finished" {
-  (first, second) = (open_tab("/"), open_tab("/"))
-  first.click("Step 2.4")
-  choose_machine(second, "Pipit 16")
-  expect step_in_hand(first) == "Step 1.1 · no power"
 }

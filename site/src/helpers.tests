@@ -38,6 +38,11 @@ pub fn new_record(tab: BrowserTab, model: Str, number: Str) {
   tab.click("Make the record")
 }
 
+pub fn remove_record(tab: BrowserTab) {
+  tab.click("Remove")
+  tab.click("Remove it")
+}
+
 pub fn set_limit(tab: BrowserTab, field: Str, typed: Str) {
   tab.click("Limits")
   tab.type(field, typed)
@@ -75,6 +80,24 @@ pub fn run_powered(tab: BrowserTab, readings: [Str]) {
   tab.click("Switch on")
   record(tab, readings)
   tab.click("The power is off")
+}
+
+pub fn stop_and_switch_off(tab: BrowserTab) {
+  tab.click("Stop")
+  tab.click("The power is off")
+}
+
+pub fn start_and_stop(tab: BrowserTab) {
+  tab.click("Switch on")
+  stop_and_switch_off(tab)
+}
+
+pub const doubt_field = "If you doubt that pass, say why"
+
+pub fn strike_pass(tab: BrowserTab, step: Str, reason: Str) {
+  tab.click("Step {step}")
+  tab.type(doubt_field, reason)
+  tab.click("Strike it out")
 }
 
 pub const reason_field = "Before you switch on, say why it's safe to go on"

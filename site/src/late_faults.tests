@@ -1,9 +1,10 @@
 // Recording what was wrong, once a powered try has been interrupted.
 import test_tabs { css, open_tab, wait }
 import ./helpers {
-  choose_machine, fault_field, say_what_was_wrong, mark_part, old_marlowe, open_saved, run_powered,
-  dialog_text, give_number, give_reason, lines, listed, open_at_soak, open_file, reason_field,
-  put_on_bench, record, save_file, step_in_hand, tally, warning,
+  choose_machine, dialog_text, fault_field, give_number, give_reason, lines, listed, mark_part,
+  old_marlowe, open_at_soak, open_file, open_saved, put_on_bench, reason_field, record,
+  replace_part, run_powered, save_file, say_what_was_wrong, start_and_stop, step_in_hand, tally,
+  tick_and_pass, warning,
 }
 import ./machines/catalog
 import ./rules/log { Interruption }
@@ -117,6 +118,33 @@ test "what was wrong with the dummy load needs a reason, and keeps its own perio
   say_what_was_wrong(tab, each("Plug smelled hot", "Plug smelled hot."))
   expect warning(tab) == "Failed in 3.1: Plug smelled hot. Keep the power off until you know why."
   expect tab.is_visible(reason_field) and tab.is_disabled("Switch on")
+}
+
+test "what was wrong names no suspect, so a new part leaves its warning and a reason owed" {
+  set_time_limit(120s)
+  tab = open_at_soak()
+  start_and_stop(tab)
+  say_what_was_wrong(tab, "Is U6 too hot?")
+  expected = "Failed in 6.1: Is U6 too hot? Keep the power off until you know why."
+  expect warning(tab) == expected
+
+  replace_part(tab, "U6, third RAM chip", "Ran hot")
+  record(tab, ["640", "1870"])
+  tick_and_pass(tab)
+  record(tab, ["208", "640", "1870"])
+  expect step_in_hand(tab).starts_with("Step 8.5 ") and warning(tab) == expected
+  expect tab.is_disabled("Switch on") and tab.is_visible(reason_field)
+}
+
+test "what's said to be wrong in practice goes with it, and the real card asks again" {
+  set_time_limit(120s)
+  tab = open_at_soak()
+  start_and_stop(tab)
+  tab.click("Practice clock")
+  say_what_was_wrong(tab, "Smoke!")
+  expect warning(tab) == "Failed in 6.1: Smoke! Keep the power off until you know why."
+  tab.click("Practice clock")
+  expect warning(tab) == "" and not tab.is_disabled("Switch on") and tab.is_visible(fault_field)
 }
 
 test "a tab that hasn't heard what was wrong doesn't switch on" {

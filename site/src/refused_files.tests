@@ -1,9 +1,9 @@
 // What a refused file's list means for the power.
 import test_tabs { BrowserTab, css, open_tab }
 import ./helpers {
-  last_toast, new_record, old_marlowe, open_saved, replace_part, choose_machine, give_number, lines,
-  mark_part, only_in_file, open_at_soak, open_file, record, save_file, step_in_hand, tally,
-  tick_and_pass, warning,
+  choose_machine, give_number, give_reason, last_toast, lines, mark_part, new_record, old_marlowe,
+  only_in_file, open_at_soak, open_file, open_saved, record, remove_record, replace_part, save_file,
+  say_what_was_wrong, step_in_hand, stop_and_switch_off, tally, tick_and_pass, warning,
 }
 
 with test_tabs
@@ -61,6 +61,42 @@ test "a list is put away in practice, and then holds up a recheck until it's dis
   tab.click("Dismiss this list")
   tab.click("Switch on")
   expect lines(tab, "running") == "8.3" and warning(tab) == ""
+}
+
+test "a list and a failure each hold up the power, and dealing with one leaves the other" {
+  set_time_limit(120s)
+  (tab, file) = parted_benches("M/7")
+  open_file(tab, file)
+  say_what_was_wrong(tab, "Smelled hot")
+  failure = "Failed in 6.1: Smelled hot. Keep the power off until you know why."
+  expect tab.texts(css("#card .note.bad")) == [
+    failure,
+    "A file for this record was refused. Deal with its list at the top of the page, and dismiss it, before you switch on.",
+  ]
+
+  give_reason(tab, "It was the soldering iron")
+  expect tab.is_disabled("Switch on")
+  tab.click("Dismiss this list")
+  expect not tab.is_disabled("Switch on") and warning(tab) == failure
+}
+
+test "a list outlasts its record, and holds up a new one only of the same model and number" {
+  set_time_limit(120s)
+  (tab, file) = parted_benches("M/7")
+  open_file(tab, file)
+  remove_record(tab)
+  expect only_in_file(tab) == [dry_joint]
+
+  new_record(tab, "Pipit 16", "m/7")
+  tab.click("Step 3.1")
+  tab.click("Switch on")
+  expect lines(tab, "running") == "3.1"
+  stop_and_switch_off(tab)
+  remove_record(tab)
+
+  new_record(tab, "Marlowe 64", "m/7")
+  tab.click("Step 3.1")
+  expect is_held(tab)
 }
 
 // Returns a browser that has refused a file for its blank Pipit, P/1, and the browser that saved
