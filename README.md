@@ -132,7 +132,7 @@ The chime's sound, the look of a struck reading, the marks in black and white, t
 | rules/ | The rules and their claims, with no vars or views. Start at sheet.stet. For the claims, effects.stet says what each action does |
 | machines/ | The three plans, and their practice faults |
 | bench.stet | The saved state and the soak's timer |
-| divergences.stet | The saved lists of what only a refused file has |
+| refused_files.stet | The saved lists of what only a refused file has |
 | wording.stet | The record's sentences |
 | app.stet, views/ | The page |
 

@@ -4,7 +4,7 @@ import locale
 import storage
 import widgets/dialog
 import widgets/toasts
-import ./divergences
+import ./refused_files
 import ./machines/catalog
 import ./rules/form { Form }
 import ./rules/plan { Plan, Step }
@@ -170,14 +170,14 @@ fn take_in(text: Str?) {
   match change(@sheet, it => it.open_file(file)) {
     :came_in(count) => {
       @picked = none
-      divergences.settle(file)
+      refused_files.settle(file)
       last = (file.log.last()?.at).map(at => " The last is dated {locale.date_time(at)}.")
       news = "{name}: {count.with_noun("entry", "entries")} came in.{last else ""}"
       toasts.show(news, kind: :success, duration: 15s)
     }
     :nothing_new => toasts.show("That file has nothing new for {name}, so nothing has changed.")
     :diverged(only_in_file) => {
-      divergences.add(file, only_in_file)
+      refused_files.add(file, only_in_file)
       toasts.show("That file and {name} have each gone their own way.", kind: :warning)
     }
   }
@@ -188,9 +188,9 @@ pub fn perform(actions: List<Action>) -> ignorable Bool {
   time = Clock.now()
   @now = time
   passed_before = @sheet.passed_count()
-  lists = divergences.newest()
+  refused = refused_files.newest()
   change(@sheet, it => {
-    for action in actions { it.apply(action, lists, time) }
+    for action in actions { it.apply(action, refused, time) }
   }) catch refusal {
     // The reading's box has its own hint.
     if refusal != :unreadable { explain(refusal) }

@@ -1,7 +1,4 @@
 // The sentences in which the record is written.
-import ./rules/accession { is_same_number }
-import ./rules/divergence { Divergence }
-import ./rules/effects { is_listed }
 import ./rules/form { Form }
 import ./rules/log { Attempt, Event, Interruption, Reading }
 import ./rules/plan { Plan, Power, Step }
@@ -90,13 +87,6 @@ pub fn accession(sheet: Sheet) -> Text { sheet.accession else "No number" }
 
 // What a record is called in a sentence.
 pub fn name(sheet: Sheet) -> Text {
-  // A refused file's list is saved under this name, and has to hold up the record that refused it.
-  claim every here: Sheet {
-    if here.plan.name == sheet.plan.name and is_same_number(here.accession, sheet.accession) {
-      is_listed(here, [Divergence { record: result, only_in_file: [] }])
-    }
-  }
-
   if sheet.accession is some(number) { "{sheet.plan.name} {number}" } else { sheet.plan.name }
 }
 

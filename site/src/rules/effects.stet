@@ -1,6 +1,6 @@
 // The terms in which claims say what an action does to a sheet. None of this is built, and it's
 // kept apart from the code that it checks.
-import ./divergence { Divergence }
+import ./refused_file { RefusedFile }
 import ./gauge { Amount, Gauge, Limits }
 import ./plan { Power, Prompt, Step }
 import ./log { Entry, Event, Outcome, Reading, Work, is_unmended }
@@ -67,17 +67,17 @@ pub spec fn was_just_interrupted(sheet: Sheet, step: Step) -> Bool {
 }
 
 // A refused file's list holds up only the beginning of a powered step, and only on a real sheet.
-pub spec fn is_held(sheet: Sheet, action: Action, lists: [Divergence]) -> Bool {
+pub spec fn is_held(sheet: Sheet, action: Action, refused_files: [RefusedFile]) -> Bool {
   action is :begin(step)
     and step.power != :unpowered
     and sheet.pace != :practice
-    and is_listed(sheet, lists)
+    and has_refused_file(sheet, refused_files)
 }
 
-// One of the lists names this record: its model, and its number in any case of A to Z.
-pub spec fn is_listed(sheet: Sheet, lists: [Divergence]) -> Bool {
-  sheet.accession is some(number) and any list in lists {
-    list.record.lower_ascii() == "{sheet.plan.name} {number}".lower_ascii()
+// One of the refused files names this record: its model, and its number in any case of A to Z.
+pub spec fn has_refused_file(sheet: Sheet, refused_files: [RefusedFile]) -> Bool {
+  sheet.accession is some(number) and any refused in refused_files {
+    refused.record_key.lower_ascii() == "{sheet.plan.name} {number}".lower_ascii()
   }
 }
 

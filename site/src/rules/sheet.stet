@@ -30,7 +30,7 @@ pub table Refusal | message: Str {
   already_passed  | "That step has already passed."
   locked          | "That step is still waiting for others to pass."
   unanswered      | "Say why it's safe to go on first."
-  list_stands     | "A file for this record was refused. Deal with its list first."
+  file_refused    | "A file for this record was refused. Deal with its list first."
   not_asked       | "The sheet isn't asking for that now."
   unreadable      | "That isn't a number that will go in the box."
   no_reason       | "Give a reason, for the record."

@@ -1,8 +1,8 @@
 // The workshop is all that the page saves: a sheet for each machine, and which is on the bench.
 import json { Json }
 import ./accession { Accession, is_same_number, read_accession }
-import ./divergence { Divergence, holds_up }
-import ./effects { does, is_allowed, is_held, is_listed, worked_on }
+import ./refused_file { RefusedFile, holds_up }
+import ./effects { does, is_allowed, is_held, has_refused_file, worked_on }
 import ./gauge { Gauge, Limits }
 import ./log { Entry, Interruption, Work, stands }
 import ./plan { Plan, Power, Prompt, Step }
@@ -51,7 +51,7 @@ pub type Workshop {
   claim every method except [apply] {
     if old @sheet().bench is not :idle { identical(self, old self) }
   }
-  // Nor does anything else begin a step, since only an action is held to the refused files' lists.
+  // Nor does anything else begin a step, since only an action is held to the refused files.
   claim every method except [apply] {
     if old @sheet().bench is :idle { @sheet().bench is :idle }
   }
@@ -302,9 +302,10 @@ pub fn Workshop.start_blank_sheet(edit self) {
   @sheets[@selected] = if @is_practicing() { blank.practice_copy() } else { blank }
 }
 
-// This is the page's only way to write on a sheet. `lists` are those of all the refused files.
-pub fn Workshop.apply(edit self, action: Action, lists: [Divergence], now: Moment) {
-  spec may_act = is_allowed(old @sheet(), action, now) and not is_held(old @sheet(), action, lists)
+// This is the page's only way to write on a sheet. `refused_files` are those of every record.
+pub fn Workshop.apply(edit self, action: Action, refused_files: [RefusedFile], now: Moment) {
+  spec may_act =
+    is_allowed(old @sheet(), action, now) and not is_held(old @sheet(), action, refused_files)
   claim if may_act { does(old @sheet(), @sheet(), action, now) } else { fails }
 
   // Text that can't be read is the only reason to refuse an action that's allowed.
@@ -316,12 +317,12 @@ pub fn Workshop.apply(edit self, action: Action, lists: [Divergence], now: Momen
   claim if @sheet().bench is :running(run) and run.step.power != :unpowered {
     (old @sheet().bench is :running(was) and was.step == run.step)
       or @sheet().pace == :practice
-      or not is_listed(@sheet(), lists)
+      or not has_refused_file(@sheet(), refused_files)
   }
 
   edit sheet = @sheets[@selected]
   match action {
-    :begin(step) if holds_up(lists, sheet, step) => fail Refusal.list_stands
+    :begin(step) if holds_up(refused_files, sheet, step) => fail Refusal.file_refused
     :begin(step) => sheet.begin(step, now)
     :enter_reading(prompt, typed) => sheet.enter_reading(prompt, typed, now)
     :sign_off => sheet.sign_off(now)

@@ -103,7 +103,7 @@ test "even an empty list holds up a powered step, but only on the record that it
   workshop.give_number("T/1")
   (record, is_ours) =
     each(("Toy T/1", true), ("Toy t/1", true), ("Toy T/10", false), ("Pipit 16 T/1", false))
-  lists = [Divergence { record, only_in_file: [] }]
-  refusal = refusal_of(() => workshop.apply(:begin(toy_step("power")), lists, after(0s)))
-  expect refusal == (if is_ours { some(Refusal.list_stands) } else { none })
+  refused = json.decode<RefusedFile>(json.fill(`{"record": ?, "only_in_file": []}`, record))
+  refusal = refusal_of(() => workshop.apply(:begin(toy_step("power")), [refused], after(0s)))
+  expect refusal == (if is_ours { some(Refusal.file_refused) } else { none })
 }

@@ -2,9 +2,9 @@
 import icons { Icon }
 import widgets/dialog
 import ../bench
-import ../divergences
+import ../refused_files
 import ../machines/catalog
-import ../rules/divergence { holds_up }
+import ../rules/refused_file { holds_up }
 import ../rules/form { Line }
 import ../rules/log { Attempt }
 import ../rules/plan { Power }
@@ -26,7 +26,7 @@ view SwitchOn(line: Line) {
   step = line.step
   supply = catalog.supply_for(bench.sheet.plan)
   needs_reason = bench.sheet.needs_reason(step.power)
-  is_held = holds_up(divergences.all, bench.sheet, step)
+  is_held = holds_up(refused_files.all, bench.sheet, step)
 
   if is_held {
     <p class="note bad" role="alert">

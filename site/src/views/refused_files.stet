@@ -1,29 +1,29 @@
 // What only a refused file has. It's no dialog, so that she can mark a repair while it shows.
 import locale
 import ../bench
-import ../divergences
-import ../rules/divergence { Divergence }
+import ../refused_files
+import ../rules/refused_file { RefusedFile }
 
 pub view RefusedFiles() {
   // A repair that she marked in practice would be thrown away, but dismissing a list is for good.
   if bench.is_practice { return }
-  for index, divergence in divergences.all key index { <RefusedFile divergence={divergence}/> }
+  for index, refused in refused_files.all key index { <Notice refused={refused}/> }
 }
 
-view RefusedFile(divergence: Divergence) {
+view Notice(refused: RefusedFile) {
   <section class="refused-file screen-only">
-    <h2>"A file for {divergence.record} was refused"</h2>
+    <h2>"A file for {refused.record_key} was refused"</h2>
     <p>
       "The file and the record here have each gone their own way, and nothing was merged. "
-      if divergence.only_in_file.is_empty() {
+      if refused.only_in_file.is_empty() {
         "It has no entry that the record lacks."
       } else {
-        "Only the file has these entries, so mark any repair among them on {divergence.record}."
+        "Only the file has these entries, so mark any repair among them on {refused.record_key}."
       }
       " That record can't be powered until you dismiss this list."
     </p>
     <ul>
-      for index, entry in divergence.only_in_file key index {
+      for index, entry in refused.only_in_file key index {
         <li class.is-repair={entry.is_repair}>
           <span>{entry.text}</span> " " <time>{locale.date_time(entry.at)}</time>
         </li>
@@ -31,7 +31,7 @@ view RefusedFile(divergence: Divergence) {
     </ul>
     <button
       on.click={
-        divergences.dismiss(divergence)
+        refused_files.dismiss(refused)
         Window.focus("card")
       }
     >
