@@ -131,8 +131,7 @@ The chime's sound, the look of a struck reading, the marks in black and white, t
 |-|-|
 | rules/ | The rules and their claims, with no vars or views. Start at sheet.stet. For the claims, effects.stet says what each action does |
 | machines/ | The three plans, and their practice faults |
-| bench.stet | The saved state and the soak's timer |
-| refused_files.stet | The saved lists of what only a refused file has |
+| state/ | What the page saves and remembers, and its timers. Start at bench.stet |
 | wording.stet | The record's sentences |
 | app.stet, views/ | The page |
 

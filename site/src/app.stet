@@ -2,8 +2,9 @@ import icons { Icon }
 import widgets/dialog
 import widgets/toasts
 import widgets/tooltips
-import ./bench
 import ./rules/workshop { Workshop }
+import ./state/bench
+import ./state/records
 import ./views/attention { Attention }
 import ./views/card { Card }
 import ./views/powered { PowerBar, PowerOffCall }
@@ -15,6 +16,9 @@ import ./views/shelf { Shelf }
 // No handler starts a blank sheet, or removes a record, without a yes.
 claim before Workshop.start_blank_sheet() { dialog.confirm returned true }
 claim before Workshop.remove_record() { dialog.confirm returned true }
+
+// Nor does one write on a sheet except by `perform`, which hands the rules the refused files.
+claim never uses Workshop.apply except [bench.perform]
 
 view Page() {
   <div class="page light">
@@ -60,7 +64,7 @@ view Masthead() {
         role="switch"
         aria-label="Practice clock"
         checked={bench.is_practice}
-        on.change={bench.set_practice(checked)}
+        on.change={records.set_practice(checked)}
       />
       <span><b>"Practice clock"</b> " " <small>"Try it without a machine"</small></span>
     </label>

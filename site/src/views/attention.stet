@@ -1,11 +1,12 @@
 // During a soak she's watching the board and not the page, so it calls her by a chime and its
 // title.
 import browser
-import ../bench
+import ../state/bench
+import ../state/timers
 
 live demand: Text? = match bench.sheet.bench {
   :awaiting_power_off(_) => "Power off"
-  :running(run) if run.step.is_soak() and not run.is_waiting(bench.now) => "Readings due"
+  :running(run) if run.step.is_soak() and not run.is_waiting(timers.now) => "Readings due"
   else => none
 }
 

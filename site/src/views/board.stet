@@ -1,14 +1,15 @@
 // The board diagram, on which a part is marked as repaired.
 import markup
 import extra/zoomable { Zoomable }
-import ../bench
 import ../rules/form { Line }
 import ../rules/log { was_repaired, was_replaced }
 import ../rules/plan { Part }
+import ../state/bench
+import ../state/picking
 import ./shapes { Drawing }
 
 pub view Board(on.choose: Part) {
-  live line = bench.step_in_hand.map(step => bench.form.line_of(step))
+  live line = picking.step_in_hand.map(step => bench.form.line_of(step))
   live relied_on: List<Text> = if @line is some(it) and it.suspects().is_empty() {
     it.step.relies_on
   } else {

@@ -1,9 +1,10 @@
 // The card above the record, on which the work is done, one step at a time.
 import icons { Icon }
-import ../bench
 import ../rules/form { Line }
 import ../rules/plan { Step }
 import ../rules/workshop { Action }
+import ../state/bench
+import ../state/picking
 import ../wording
 import ./entry { Checklist, ReadingEntry, Taken }
 import ./powered { Powered }
@@ -12,7 +13,7 @@ import ./step_strip { StepStrip }
 pub view Card() {
   <section id="card" class="work screen-only" aria-label="The step in hand" tabindex="-1">
     <StepStrip/>
-    if bench.step_in_hand is some(step) {
+    if picking.step_in_hand is some(step) {
       line = bench.form.line_of(step)
       // Ticks and typing never carry over to another line, another try or a repaired part.
       <StepInHand line={line} key="{line.number} {bench.sheet.log.size}"/>
@@ -122,7 +123,7 @@ view Unpowered(step: Step) {
 
   fn record(finding: Action) {
     bench.perform(if @run is none { [:begin(step), finding] } else { [finding] })
-    next = bench.step_in_hand else return
+    next = picking.step_in_hand else return
     if not next.is_powered() and not next.gauges.is_empty() { Window.focus("reading") }
   }
 

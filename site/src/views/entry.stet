@@ -1,12 +1,12 @@
 // The two ways of writing down a result. Each hands its caller the action to record.
 import browser
 import icons { Icon }
-import ../bench
 import ../machines/practice
 import ../rules/log { Reading }
 import ../rules/plan { Prompt, Step }
 import ../rules/typing { read_amount }
 import ../rules/workshop { Action }
+import ../state/bench
 
 pub view ReadingEntry(step: Step, prompt: Prompt, on.record: Action) {
   var typed = if bench.is_practice { practice.meter(bench.sheet, prompt) } else { "" }

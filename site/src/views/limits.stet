@@ -2,12 +2,12 @@
 import fields
 import extra/data_table
 import widgets/dialog
-import ../bench
 import ../rules/form { struck_by_limits }
 import ../rules/gauge { Gauge, Limits }
 import ../rules/sheet { objection_to }
 import ../rules/typing { read_amount }
 import ../rules/workshop { Action }
+import ../state/bench
 
 data Draft { gauge: Gauge, first: Limits, low: Text, high: Text }
 

@@ -1,9 +1,10 @@
 // Showing a record's accession number, and asking for one.
 import icons { Icon }
 import widgets/dialog
-import ../bench
 import ../machines/catalog
 import ../rules/sheet { Refusal, Sheet }
+import ../state/bench
+import ../state/records
 import ../wording
 
 pub view Machine(sheet: Sheet) {
@@ -43,9 +44,9 @@ view NumberDialog(is_new: Bool, on.close) {
 
   fn save() {
     (if is_new {
-      bench.add_record(catalog.plans[@model], @typed)
+      records.add_record(catalog.plans[@model], @typed)
     } else {
-      bench.give_number(@typed)
+      records.give_number(@typed)
     }) catch refusal {
       if refusal is :bad_number | :number_taken {
         @mistake = refusal

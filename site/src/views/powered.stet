@@ -1,14 +1,15 @@
 // A step that applies power: switching on, the readings while it's on, and switching off.
 import icons { Icon }
 import widgets/dialog
-import ../bench
-import ../refused_files
 import ../machines/catalog
-import ../rules/refused_file { holds_up }
 import ../rules/form { Line }
 import ../rules/log { Attempt }
 import ../rules/plan { Power }
+import ../rules/refused_file { holds_up }
 import ../rules/run { Run, grace }
+import ../state/bench
+import ../state/refused_files
+import ../state/timers
 import ../wording
 import ./entry { Checklist, ReadingEntry, Taken }
 import ./numbers { Machine }
@@ -91,7 +92,7 @@ view GoAhead(power: Power) {
 }
 
 view Running(run: Run) {
-  live asked = if run.is_waiting(bench.now) { none } else { run.next_prompt() }
+  live asked = if run.is_waiting(timers.now) { none } else { run.next_prompt() }
 
   if run.step.is_soak() {
     <SoakBoxes step={run.step} readings={run.readings} asked={@asked}/>
@@ -105,7 +106,7 @@ view Running(run: Run) {
     />
   } else if run.step.is_soak() {
     <p class="countdown">
-      "Next readings in " <b role="timer">{wording.countdown(run.time_to_wait(bench.now))}</b>
+      "Next readings in " <b role="timer">{wording.countdown(run.time_to_wait(timers.now))}</b>
     </p>
   } else {
     <Checklist step={run.step} on.record={bench.perform([value])}/>
@@ -120,8 +121,8 @@ pub view PowerBar(run: Run) {
   <div class="power-bar screen-only">
     <b><Icon name={icons.zap}/>"Power is on"</b>
     <button class="link" on.click={Window.scroll_to("card")}>
-      if run.is_waiting(bench.now) {
-        "Soaking, {wording.countdown(run.time_to_wait(bench.now))} to the next readings"
+      if run.is_waiting(timers.now) {
+        "Soaking, {wording.countdown(run.time_to_wait(timers.now))} to the next readings"
       } else if run.next_prompt() is some(prompt) {
         "Read now: {prompt.gauge.name}"
       } else {

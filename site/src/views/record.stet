@@ -1,9 +1,10 @@
 // The paper record. The same markup is what gets printed.
 import icons { Icon }
 import locale
-import ../bench
 import ../rules/form { Block, Line, Try }
 import ../rules/log { Entry, Reading }
+import ../state/bench
+import ../state/records
 import ../wording
 import ./limits { LimitsDialog }
 import ./numbers { Machine }
@@ -52,7 +53,7 @@ view Tools() {
   var is_editing_limits = false
 
   <div class="row screen-only">
-    <button class="ghost" disabled={bench.is_busy} on.click={bench.ask_for_blank_sheet()}>
+    <button class="ghost" disabled={bench.is_busy} on.click={records.ask_for_blank_sheet()}>
       "Blank sheet"
     </button>
     <button disabled={bench.is_busy} on.click={@is_editing_limits = true}>

@@ -1,8 +1,8 @@
 // What only a refused file has. It's no dialog, so that she can mark a repair while it shows.
 import locale
-import ../bench
-import ../refused_files
 import ../rules/refused_file { RefusedFile }
+import ../state/bench
+import ../state/refused_files
 
 pub view RefusedFiles() {
   // A repair that she marked in practice would be thrown away, but dismissing a list is for good.

@@ -1,10 +1,10 @@
 // The panel beside the record: the board, and which checks each repair has undone.
 import widgets/dialog
 import widgets/toasts
-import ../bench
 import ../rules/form { Block, at_stake }
 import ../rules/log { Work }
 import ../rules/plan { Part }
+import ../state/bench
 import ../wording
 import ./board { Board }
 import ./numbers { Machine }

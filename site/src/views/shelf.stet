@@ -3,8 +3,10 @@ import icons { Icon }
 import locale
 import uploads
 import widgets/menus
-import ../bench
 import ../rules/sheet { Sheet }
+import ../state/bench
+import ../state/record_files
+import ../state/records
 import ../wording
 import ./numbers { GiveNumber, Machine, NewRecord }
 
@@ -19,14 +21,14 @@ pub view Shelf() {
         </span>
       }
       for index, sheet in bench.workshop.sheets key index {
-        <menus.Option selected={index == bench.workshop.selected} on.click={bench.select(index)}>
+        <menus.Option selected={index == bench.workshop.selected} on.click={records.select(index)}>
           <Summary sheet={sheet}/>
         </menus.Option>
       }
     </menus.Select>
     if bench.sheet.accession is none { <GiveNumber key={bench.sheet_key}/> }
-    <button on.click={bench.save_file()}><Icon name={icons.download}/>"Save to file"</button>
-    <button on.click={bench.ask_to_remove()}>"Remove"</button>
+    <button on.click={record_files.save()}><Icon name={icons.download}/>"Save to file"</button>
+    <button on.click={records.ask_to_remove()}>"Remove"</button>
     <NewRecord/>
     <OpenFile/>
   </div>
@@ -40,7 +42,7 @@ view OpenFile() {
   <uploads.FileButton
     multiple={false}
     hidden={@is_refused}
-    on.files={for file in value { bench.open_file(file) }}
+    on.files={for file in value { record_files.open(file) }}
   >
     <Icon name={icons.folder_open}/>"Open a file"
   </uploads.FileButton>

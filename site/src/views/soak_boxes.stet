@@ -1,11 +1,11 @@
 // A soak's boxes: a row for each gauge, a column for each time, and the drift plotted beside them.
 import fields
 import extra/data_table
-import ../bench
 import ../rules/drift { Plot }
 import ../rules/gauge { Gauge, Limits }
 import ../rules/log { Reading }
 import ../rules/plan { Prompt, Step }
+import ../state/bench
 
 data Row { position: Int }
 Row is fields.Fields

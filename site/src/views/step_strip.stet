@@ -1,7 +1,8 @@
 // Every step at a glance, each as a button that brings it onto the card.
 import markup
-import ../bench
 import ../rules/plan { Section, Step }
+import ../state/bench
+import ../state/picking
 
 pub view StepStrip() {
   <div class="strip" role="group" aria-label="Steps">
@@ -23,10 +24,10 @@ view StepButton(step: Step) {
     class="plain is-{@line.status.name}"
     class.undone={@is_undone}
     aria-label="Step {step.number}"
-    aria-current={if bench.step_in_hand?.number == step.number { "step" } else { "false" }}
+    aria-current={if picking.step_in_hand?.number == step.number { "step" } else { "false" }}
     data-tip={markup.attribute_text(@tip)}
     disabled={bench.is_busy}
-    on.click={bench.pick(step)}
+    on.click={picking.pick(step)}
   >
     {step.number}
   </button>

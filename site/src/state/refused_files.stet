@@ -1,9 +1,9 @@
 // The refused files, which are saved apart from the workshop until she dismisses them.
 import storage
-import ./rules/log { Entry }
-import ./rules/refused_file { ListedEntry, RefusedFile }
-import ./rules/sheet { Sheet }
-import ./wording
+import ../rules/log { Entry }
+import ../rules/refused_file { ListedEntry, RefusedFile }
+import ../rules/sheet { Sheet }
+import ../wording
 
 // The slot keeps the name that browsers already have it under.
 live saved = storage.slot("divergences", List<RefusedFile>())
