@@ -4,7 +4,8 @@ import codec
 import json
 import sha256
 import ./plan { Plan }
-import ./sheet { Refusal, Sheet }
+import ./refusal { Refusal }
+import ./sheet { Sheet }
 
 const title = "First Power-Up Record, SHA-256 "
 

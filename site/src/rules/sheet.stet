@@ -13,6 +13,7 @@ import ./log {
   stands, unmended_failures, was_replaced,
 }
 import ./plan { Plan, Power, Prompt, Step }
+import ./refusal { Refusal }
 import ./run { Pace, Run, is_on_time }
 import ./typing {
   Exact, is_outside, is_over_range, is_surely_outside, read_amount, read_bad_amount,
@@ -23,35 +24,6 @@ const lowest_resistance: Amount = 5
 
 // However a powered step ends, nothing more can be done until the supply is said to be off.
 pub type Bench = idle | running(Run) | awaiting_power_off(Attempt)
-
-pub table Refusal | message: Str {
-  busy            | "Finish the step in hand and switch off first."
-  not_on_sheet    | "That isn't on this sheet."
-  already_passed  | "That step has already passed."
-  locked          | "That step is still waiting for others to pass."
-  unanswered      | "Say why it's safe to go on first."
-  file_refused    | "A file for this record was refused. Deal with its list first."
-  not_asked       | "The sheet isn't asking for that now."
-  unreadable      | "That isn't a number that will go in the box."
-  no_reason       | "Give a reason, for the record."
-  no_fault        | "Say what was wrong, for the record."
-  not_passed      | "That step has no pass to strike out."
-  not_low_voltage | "This sheet is for low voltages, up to 30 V."
-  zero_volts      | "A limit of 0 V would pass a dead rail."
-  wrong_sign      | "A limit on the wrong side of zero would pass a dead or reversed rail."
-  near_short      | "A limit below 5 Ω would pass a short."
-  out_of_date     | "Another tab changed the sheet, so that wasn't done."
-  practicing      | "That can't be done in practice. Turn off the practice clock first."
-  bad_number      | "A number needs 1 to 40 characters, apart from spaces at its ends."
-  number_taken    | "Another record already has that number."
-  has_number      | "A record's number can't be changed."
-  no_room         | "The list already has 50 records. Remove one first."
-  only_record     | "The only record can't be removed."
-  no_number       | "Give this record a number first."
-  not_a_record    | "That file isn't a record that this page can read."
-  damaged_file    | "That file is cut short, or has been changed since it was saved."
-  other_model     | "That file's number belongs to another model here."
-}
 
 pub type Sheet {
   // Only the three sheets that the page starts with can be without a number.

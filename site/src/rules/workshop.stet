@@ -1,12 +1,13 @@
 // The workshop is all that the page saves: a sheet for each machine, and which is on the bench.
 import json { Json }
 import ./accession { Accession, is_same_number, read_accession }
-import ./refused_file { RefusedFile, holds_up }
-import ./effects { does, is_allowed, is_held, has_refused_file, worked_on }
+import ./effects { does, has_refused_file, is_allowed, is_held, worked_on }
 import ./gauge { Gauge, Limits }
 import ./log { Entry, Interruption, Work, stands }
 import ./plan { Plan, Power, Prompt, Step }
-import ./sheet { Refusal, Sheet }
+import ./refusal { Refusal }
+import ./refused_file { RefusedFile, holds_up }
+import ./sheet { Sheet }
 
 const max_records = 50
 

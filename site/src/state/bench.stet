@@ -1,11 +1,12 @@
 // The saved workshop, and the sheet that's on the bench. Every change to it goes through `change`.
 import storage
-import widgets/toasts
 import ../machines/catalog
 import ../rules/form { Form }
-import ../rules/sheet { Refusal, Sheet }
+import ../rules/refusal { Refusal }
+import ../rules/sheet { Sheet }
 import ../rules/workshop { Action, Workshop }
 import ../wording
+import ./explanations { explain }
 import ./picking
 import ./refused_files
 import ./timers
@@ -24,20 +25,9 @@ pub live sheet = @workshop.sheet()
 pub live form = Form(@sheet)
 pub live is_practice = @sheet.pace == :practice
 pub live is_busy = @sheet.bench is not :idle
-pub live is_busy_without_power = @sheet.run()?.step.is_powered() == false
 
 // What was begun on one sheet is dropped when this changes, as when another tab picks a record.
 pub live sheet_key = "{@workshop.selected} {@is_practice} {wording.name(@sheet)}"
-
-pub fn explain(refusal: Refusal) {
-  message = if refusal == :busy and @is_busy_without_power {
-    "Finish or stop the step in hand first."
-  } else {
-    refusal.message
-  }
-
-  toasts.show(message, kind: :warning)
-}
 
 // The newest save may be another tab's, which this one hasn't heard of yet. So a change is made
 // only if the sheet on the bench is still the one that she has `seen`.

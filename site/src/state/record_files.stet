@@ -4,16 +4,18 @@ import locale
 import widgets/toasts
 import ../machines/catalog
 import ../rules/record_file
-import ../rules/sheet { Refusal, Sheet }
+import ../rules/refusal { Refusal }
+import ../rules/sheet { Sheet }
 import ../wording
 import ./bench
+import ./explanations { explain }
 import ./picking
 import ./refused_files
 
 pub fn save() {
   // It goes through `change`, so that a tab that's behind can't save an old state.
   newest = bench.change(bench.sheet, it => it.sheet_to_file()) catch refusal {
-    return bench.explain(refusal)
+    return explain(refusal)
   }
 
   name = "{wording.name(newest)}.txt"
@@ -24,7 +26,7 @@ pub action open(file: File) {
   queue if running
 
   text = await Files.read_text(file)
-  take_in(text) catch refusal { bench.explain(refusal) }
+  take_in(text) catch refusal { explain(refusal) }
 }
 
 fn take_in(text: Str?) {

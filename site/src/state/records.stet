@@ -2,16 +2,18 @@
 // practicing on a copy.
 import widgets/dialog
 import ../rules/plan { Plan }
-import ../rules/sheet { Refusal, Sheet }
+import ../rules/refusal { Refusal }
+import ../rules/sheet { Sheet }
 import ../rules/workshop { Workshop }
 import ../wording
 import ./bench
+import ./explanations { explain }
 import ./picking
 
 // Puts another sheet on the bench in place of the one that she has `seen`, or else says why not.
 fn swap_sheet(seen: Sheet, make_change: pure fn(edit Workshop) fails Refusal) {
   picking.drop_pick()
-  bench.change(seen, make_change) catch refusal { bench.explain(refusal) }
+  bench.change(seen, make_change) catch refusal { explain(refusal) }
 }
 
 pub fn select(index: Int) {

@@ -8,6 +8,7 @@ import ../rules/sheet { objection_to }
 import ../rules/typing { read_amount }
 import ../rules/workshop { Action }
 import ../state/bench
+import ../state/explanations { explanation }
 
 data Draft { gauge: Gauge, first: Limits, low: Text, high: Text }
 
@@ -35,7 +36,7 @@ fn Draft.mistake(self) -> Text? {
   if @limits() is none { return "{@gauge.name} needs two numbers, the lowest first." }
   (gauge, limits) = try @change()
   refusal = try objection_to(gauge, limits)
-  "{gauge.name}: {refusal.message}"
+  "{gauge.name}: {explanation(refusal)}"
 }
 
 data Row { position: Int }

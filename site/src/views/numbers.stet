@@ -2,8 +2,10 @@
 import icons { Icon }
 import widgets/dialog
 import ../machines/catalog
-import ../rules/sheet { Refusal, Sheet }
+import ../rules/refusal { Refusal }
+import ../rules/sheet { Sheet }
 import ../state/bench
+import ../state/explanations { explain, explanation }
 import ../state/records
 import ../wording
 
@@ -48,11 +50,7 @@ view NumberDialog(is_new: Bool, on.close) {
     } else {
       records.give_number(@typed)
     }) catch refusal {
-      if refusal is :bad_number | :number_taken {
-        @mistake = refusal
-      } else {
-        bench.explain(refusal)
-      }
+      if refusal is :bad_number | :number_taken { @mistake = refusal } else { explain(refusal) }
 
       return
     }
@@ -83,7 +81,9 @@ view NumberDialog(is_new: Bool, on.close) {
         <input autocomplete="off" value={edit @typed} on.input={@mistake = none}/>
       </label>
       <p>"Check it against the machine's label, since it can't be changed."</p>
-      if @mistake is some(refusal) { <p class="note bad" role="alert">{refusal.message}</p> }
+      if @mistake is some(refusal) {
+        <p class="note bad" role="alert">{explanation(refusal)}</p>
+      }
       <footer>
         <button type="button" on.click={on.close()}>"Cancel"</button>
         <button class="primary">

@@ -1,10 +1,10 @@
 // The panel beside the record: the board, and which checks each repair has undone.
 import widgets/dialog
-import widgets/toasts
 import ../rules/form { Block, at_stake }
 import ../rules/log { Work }
 import ../rules/plan { Part }
 import ../state/bench
+import ../state/explanations { explain }
 import ../wording
 import ./board { Board }
 import ./numbers { Machine }
@@ -14,13 +14,7 @@ pub view Repairs() {
   live added = bench.form.blocks.filter(block => block.origin is :added_by(_))
 
   fn choose(part: Part) {
-    if bench.is_busy_without_power {
-      bench.explain(:busy)
-    } else if bench.is_busy {
-      toasts.show("Switch off before you touch the board.", kind: :warning)
-    } else {
-      @chosen = part
-    }
+    if bench.is_busy { explain(:board_in_use) } else { @chosen = part }
   }
 
   <aside aria-label="Board and repairs">
