@@ -2,6 +2,7 @@
 // through the methods here, and one that's refused changes nothing.
 import json { Json }
 import ./accession { Accession }
+import ./bounds { objection_to }
 import ./effects {
   are_in_bounds, calls_for_power_off, changes_limits, ends_run, enters_reading, is_bad_under_power,
   is_unanswered, takes_reading, was_just_interrupted, worked_on, writes, writes_late_fault,
@@ -15,12 +16,7 @@ import ./log {
 import ./plan { Plan, Power, Prompt, Step }
 import ./refusal { Refusal }
 import ./run { Pace, Run, is_on_time }
-import ./typing {
-  Exact, is_outside, is_over_range, is_surely_outside, read_amount, read_bad_amount,
-}
-
-const highest_voltage: Amount = 30
-const lowest_resistance: Amount = 5
+import ./typing { make_out }
 
 // However a powered step ends, nothing more can be done until the supply is said to be off.
 pub type Bench = idle | running(Run) | awaiting_power_off(Attempt)
@@ -214,9 +210,7 @@ pub fn Sheet.take_reading(edit self, prompt: Prompt, value: Amount, now: Moment)
   }
 }
 
-// Text that won't go in the box is handed back to be typed again. But if the power is on and the
-// text is plainly a bad reading, there's no time for that, and it fails the step. So does a meter's
-// OL in a resistance check, since there's no number to type.
+// Text that's neither an amount nor plainly a failure is handed back to be typed again.
 pub fn Sheet.enter_reading(edit self, prompt: Prompt, typed: Str, now: Moment) {
   spec is_asked =
     old @bench is :running(was) and was.next_prompt() == prompt and not was.is_waiting(now)
@@ -229,18 +223,12 @@ pub fn Sheet.enter_reading(edit self, prompt: Prompt, typed: Str, now: Moment) {
     calls_for_power_off(old self, self, now)
   }
 
-  if read_amount(typed) is some(value) { return @take_reading(prompt, value, now) }
   run = @run_asking_for(prompt, now)
-  (gauge, limits) = (prompt.gauge, @limits(prompt.gauge))
-  if gauge.unit == :ohms and is_over_range(typed) {
-    return @report_fault("{gauge.name} read “{typed.trim()}”, over the meter's range", now)
+  match make_out(typed, prompt.gauge, @limits(prompt.gauge), run.step.is_powered()) {
+    some(:amount(value)) => @take_reading(prompt, value, now)
+    some(:fault(seen)) => @report_fault(seen, now)
+    none => fail Refusal.unreadable
   }
-
-  if not run.step.is_powered() { fail Refusal.unreadable }
-  if read_bad_amount(typed, limits) is some(value) { return @take_reading(prompt, value, now) }
-  if not is_surely_outside(typed, gauge.unit, limits) { fail Refusal.unreadable }
-  range = gauge.unit.range(limits)
-  @report_fault("{gauge.name} read “{typed.trim()}”, outside its limits of {range}", now)
 }
 
 fn Sheet.run_asking_for(self, prompt: Prompt, now: Moment) -> Run {
@@ -408,21 +396,6 @@ pub fn Sheet.withdraw(edit self, step: Step, reason: Str, now: Moment) {
   if not @has_passed(step) { fail Refusal.not_passed }
   if reason.is_blank() { fail Refusal.no_reason }
   @log.push(Entry { at: now, event: :withdrawal(step.number, reason.trim()) })
-}
-
-// Why these limits are out of bounds, if they are.
-pub fn objection_to(gauge: Gauge, limits: Limits) -> Refusal? {
-  if gauge.unit == :ohms and limits.low < lowest_resistance { return :near_short }
-  if gauge.unit != :volts { return none }
-  if limits.low < -highest_voltage or limits.high > highest_voltage { return :not_low_voltage }
-  if limits.low == 0 or limits.high == 0 { return :zero_volts }
-
-  usual = gauge.usual_limits
-  if (usual.low > 0 and limits.low < 0) or (usual.high < 0 and limits.high > 0) {
-    return :wrong_sign
-  }
-
-  none
 }
 
 pub fn Sheet.set_limits(edit self, gauge: Gauge, limits: Limits, now: Moment) {

@@ -1,5 +1,5 @@
 // Makes sense of what's typed for a reading or a limit.
-import ./gauge { Amount, Limits, Number, Unit }
+import ./gauge { Amount, Gauge, Limits, Number, Unit }
 
 // A number just as it was typed. It has more decimals than any meter shows.
 pub type Exact = Decimal(9)
@@ -11,6 +11,24 @@ const number_characters = ascii_set("+-0123456789.,e")
 
 pub spec fn is_outside(number: Exact, limits: Limits) -> Bool {
   number.units < limits.low.units * 1_000_000 or number.units > limits.high.units * 1_000_000
+}
+
+// A fault is a bad reading that has no amount, in the words that go on the record.
+pub type Meaning = amount(Amount) | fault(seen: Text)
+
+// Most text that won't go in the box means nothing. But if the power is on and the text is plainly
+// a bad reading, there's no time to type it again, so it counts as one. So does a meter's OL in a
+// resistance check, since there's no number to type.
+pub fn make_out(typed: Str, gauge: Gauge, limits: Limits, is_powered: Bool) -> Meaning? {
+  if read_amount(typed) is some(value) { return :amount(value) }
+  if gauge.unit == :ohms and is_over_range(typed) {
+    return :fault("{gauge.name} read “{typed.trim()}”, over the meter's range")
+  }
+
+  if not is_powered { return none }
+  if read_bad_amount(typed, limits) is some(value) { return :amount(value) }
+  if not is_surely_outside(typed, gauge.unit, limits) { return none }
+  :fault("{gauge.name} read “{typed.trim()}”, outside its limits of {gauge.unit.range(limits)}")
 }
 
 fn tidy(typed: Str) -> Text {
@@ -37,7 +55,7 @@ pub fn read_amount(typed: Str) -> Amount? {
 }
 
 // For a number that's outside the limits, this is the nearest amount that's outside them too.
-pub fn read_bad_amount(typed: Str, limits: Limits) -> Amount? {
+fn read_bad_amount(typed: Str, limits: Limits) -> Amount? {
   claim if result is some(amount) { not limits.allow(amount) }
   claim if result is some(amount) and Exact.read(typed) is some(number) {
     is_outside(number, limits) and (amount.units * 1_000_000 - number.units).abs() < 1_000_000
@@ -77,7 +95,7 @@ pub fn is_over_range(typed: Str) -> Bool {
 // Whether text that won't go in a box is outside the limits whatever it means. It may be too large,
 // end with a unit, have a comma that could mark either decimals or thousands, or be what a meter
 // shows when it's over its range.
-pub fn is_surely_outside(typed: Str, unit: Unit, limits: Limits) -> Bool {
+fn is_surely_outside(typed: Str, unit: Unit, limits: Limits) -> Bool {
   claim if Exact.read(typed) is some(number) { result == is_outside(number, limits) }
 
   if read_exact(typed) is some(number) {

@@ -2,9 +2,9 @@
 import fields
 import extra/data_table
 import widgets/dialog
+import ../rules/bounds { objection_to }
 import ../rules/form { struck_by_limits }
 import ../rules/gauge { Gauge, Limits }
-import ../rules/sheet { objection_to }
 import ../rules/typing { read_amount }
 import ../rules/workshop { Action }
 import ../state/bench
