@@ -1,5 +1,5 @@
 import test_tabs { css, open_tab }
-import ./helpers { choose_machine, lines, listed, tally }
+import ./helpers { choose_machine, lines, listed, open_saved, tally }
 
 with test_tabs
 
@@ -57,9 +57,7 @@ test "the failed soak shows its readings, and plots their drift beside them" {
 }
 
 test "records that can't be read are reported, and aren't passed off as fresh sheets" {
-  tab = open_tab("/")
-  tab.store(:unsent, "workshop", `{"sheets": [], "selected": 4}`)
-  tab.reload()
+  tab = open_saved(`{"sheets": [], "selected": 4}`)
   expect tab.has_text(css(".alert"), "couldn't be read")
 }
 

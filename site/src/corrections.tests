@@ -1,16 +1,14 @@
 import test_tabs { css, open_tab }
 import ./helpers {
-  choose_machine, doubt_field, last_toast, lines, open_at_soak, record, step_in_hand, strike_pass,
-  tally, tick_and_pass,
+  choose_machine, doubt_field, erase_record, last_toast, lines, open_at_soak, record, step_in_hand,
+  strike_pass, tally, tick_and_pass,
 }
 
 with test_tabs
 
 test "a doubtful pass is struck by hand, with its reason, and comes round again" {
   tab = open_tab("/")
-  tab.click("Step 2.1")
-  tab.type("If you doubt that pass, say why", "Meter was on the wrong range")
-  tab.click("Strike it out")
+  strike_pass(tab, "2.1", "Meter was on the wrong range")
   expect lines(tab, "struck") == "1.2 2.1 2.3 5.1"
   expect tab.texts(css(".strike > span"))[1]
     == "Withdrew the pass of 2.1: Meter was on the wrong range"
@@ -34,9 +32,7 @@ test "a doubt stays with its own step, can't be blank, and is trimmed" {
 test "a bank that's reseated after a doubt is checked for a short before it gets power" {
   set_time_limit(120s)
   tab = open_at_soak()
-  tab.click("Step 4.2")
-  tab.type("If you doubt that pass, say why", "U4 sits proud")
-  tab.click("Strike it out")
+  strike_pass(tab, "4.2", "U4 sits proud")
   tick_and_pass(tab)
   expect step_in_hand(tab) == "Step 8.2 · repeats 4.4 · no power"
   record(tab, ["200", "640", "1870"])
@@ -48,8 +44,7 @@ test "a record is erased only after a yes" {
   tab.click("Blank sheet")
   tab.press("escape")
   expect lines(tab, "struck") == "1.2 2.3 5.1"
-  tab.click("Blank sheet")
-  tab.click("Erase it")
+  erase_record(tab)
   expect tally(tab) == "Not finished · 0 of 17 passed · 0 repairs · 0 passes struck out"
 }
 

@@ -1,19 +1,18 @@
 // What a failure under power means for the steps that would power the same thing again.
 import test_tabs { BrowserTab, css, open_tab, wait }
 import ./helpers {
-  give_reason, lines, open_at_soak, put_on_bench, reason_field, record, replace_part, run_powered,
-  step_in_hand, tick_and_pass, warning,
+  give_reason, lines, open_at_soak, put_on_bench, reason_field, record, replace_part, report_smoke,
+  run_powered, step_in_hand, tick_and_pass, warning,
 }
 import ./machines/catalog
-import ./rules/sheet { Sheet }
-import ./rules/toy { after, pass }
+import ./rules/toy { after, finished_sheet }
 
 with test_tabs
 
 const hot_chip = "Failed in 6.1: U6 warmth read 90 °C, above its limit of 55 °C."
 
 // U6 runs hot in the soak, and then a new crystal brings the clock's check round again.
-fn open_at_recheck() -> BrowserTab {
+fn open_at_clock_recheck() -> BrowserTab {
   tab = open_at_soak()
   run_powered(tab, ["12", "950", "90"])
   replace_part(tab, "X1, crystal", "Cracked can")
@@ -24,7 +23,7 @@ fn open_at_recheck() -> BrowserTab {
 
 test "the clock's recheck warns of the chip that ran hot in the soak" {
   set_time_limit(120s)
-  tab = open_at_recheck()
+  tab = open_at_clock_recheck()
   expect warning(tab) == "{hot_chip} Keep the power off until you know why. Look first at U6."
   expect tab.texts(css(".part.suspect")) == ["U6"]
   expect tab.texts(css(".part.relied-on")) == ["U1", "X1", "U2"]
@@ -32,7 +31,7 @@ test "the clock's recheck warns of the chip that ran hot in the soak" {
 
 test "a board that has failed can't be switched on without a reason" {
   set_time_limit(120s)
-  tab = open_at_recheck()
+  tab = open_at_clock_recheck()
   expect tab.is_disabled("Switch on")
   give_reason(tab, "   ")
   expect tab.is_visible("Give a reason, for the record.") and tab.is_disabled("Switch on")
@@ -40,13 +39,14 @@ test "a board that has failed can't be switched on without a reason" {
 
 test "one reason serves every step until the next failure, and is printed by the one it answers" {
   set_time_limit(5m)
-  tab = open_at_recheck()
+  tab = open_at_clock_recheck()
   wait(10m)
   give_reason(tab, "Probe was on VR1")
   tab.reload()
   run_powered(tab, ["2.00"])
   expect lines(tab, "failed") == "6.1" and warning(tab).starts_with(hot_chip)
-  for button in ["Switch on", "Something's wrong", "The power is off"] { tab.click(button) }
+  tab.click("Switch on")
+  report_smoke(tab)
   expect warning(tab).starts_with("{hot_chip} Failed in 6.1: smoke, smell, heat or a wild meter.")
   expect tab.is_disabled("Switch on") and tab.is_visible(reason_field)
 
@@ -82,7 +82,8 @@ test "a failure whose suspect has been replaced needs no reason" {
 test "smoke from the board holds up a new lead's rechecks only once they reach the board" {
   set_time_limit(5m)
   tab = open_at_soak()
-  for button in ["Switch on", "Something's wrong", "The power is off"] { tab.click(button) }
+  tab.click("Switch on")
+  report_smoke(tab)
   replace_part(tab, "W1, power lead", "Scorched")
   expect neither_warns_nor_asks(tab)
   run_powered(tab, ["9"])
@@ -103,8 +104,7 @@ test "whichever powered step fails, just those that power the same thing warn an
   plan = catalog.plans[2]
   powered = plan.steps.filter(step => step.is_powered())
   failed = powered[each(0..6)]
-  var smoked = Sheet(plan)
-  for step in plan.steps { pass(edit smoked, step.number) }
+  var smoked = finished_sheet(plan)
   smoked.withdraw(failed, "Doubtful", after(0s))
   smoked.begin(failed, after(0s))
   smoked.report_fault("smoke", after(0s))

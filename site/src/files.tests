@@ -1,10 +1,10 @@
 import json
 import test_tabs { BrowserTab, css, open_tab }
 import ./helpers {
-  added_sections, mark_part, choose_machine, dialog_text, give_number, last_toast, lines, listed,
-  new_record, old_marlowe, on_bench, only_in_file, open_at_soak, open_file, open_saved,
-  open_with_records, reason_field, record, replace_part, run_powered, save_file, set_limit, tally,
-  tick_and_pass, warning,
+  added_sections, choose_machine, copy_workshop, dialog_text, erase_record, give_number, last_toast,
+  lines, listed, mark_part, new_record, old_marlowe, on_bench, only_in_file, open_at_soak,
+  open_file, open_saved, open_with_records, reason_field, record, remove_record, replace_part,
+  run_powered, save_file, saved_workshop, set_limit, strike_pass, tally, tick_and_pass, warning,
 }
 import ./machines/catalog
 import ./rules/record_file
@@ -74,14 +74,12 @@ test "a record goes to a second bench and back, and no file undoes a repair or i
   expect printout(first) == before
 
   others = listed(first).filter(row => not row.contains("M/7"))
-  first.click("Remove")
-  first.click("Remove it")
+  remove_record(first)
   expect listed(first) == others and only_in_file(first).size == 1
   open_file(first, c)
   expect tally(first).contains(" 13 of 17 ") and only_in_file(first) == []
 
-  first.click("Blank sheet")
-  first.click("Erase it")
+  erase_record(first)
   expect on_bench(first) == "Marlowe 64 M/7" and tally(first).contains(" 0 of 17 ")
   open_file(first, c)
   expect printout(first) == printout(second)
@@ -119,7 +117,7 @@ test "a file that's unsound, or for another model, is refused and changes nothin
     second.reload()
     open_file(second, contents)
     expect last_toast(second) == why
-    expect listed(second).size == 3 and second.stored(:unsent, "workshop") is none
+    expect listed(second).size == 3 and saved_workshop(second) is none
   }
 
   new_record(second, "Pipit 16", "m/7")
@@ -175,9 +173,7 @@ test "no record is made, numbered, removed, saved or opened during a step, or in
       "Finish the step in hand and switch off first."
     }
     :rails => {
-      tab.click("Step 4.4")
-      tab.type("If you doubt that pass, say why", "A probe slipped")
-      tab.click("Strike it out")
+      strike_pass(tab, "4.4", "A probe slipped")
       record(tab, ["208"])
       "Finish or stop the step in hand first."
     }
@@ -187,7 +183,7 @@ test "no record is made, numbered, removed, saved or opened during a step, or in
     }
   }
 
-  before = tab.stored(:unsent, "workshop")
+  before = saved_workshop(tab)
   for button in ["New record", "Give it a number", "Remove", "Save to file", "Open a file"] {
     tab.click(button)
     expect last_toast(tab) == why and dialog_text(tab) == ""
@@ -197,7 +193,7 @@ test "no record is made, numbered, removed, saved or opened during a step, or in
 
   open_file(tab, blank_pipit_file())
   expect last_toast(tab) == why
-  expect tab.stored(:unsent, "workshop") == before and tab.downloads().is_empty()
+  expect saved_workshop(tab) == before and tab.downloads().is_empty()
 }
 
 test "a record that's asked for just as another tab calls for power off isn't made" {
@@ -205,15 +201,14 @@ test "a record that's asked for just as another tab calls for power off isn't ma
   (tab, other) = (open_tab("/", browser: "behind"), open_at_soak())
   other.click("Switch on")
   other.click("Stop")
-  calling = other.stored(:unsent, "workshop")
-  tab.store(:unsent, "workshop", calling, is_heard: false)
+  copy_workshop(tab, other, is_heard: false)
   if each(true, false) {
     new_record(tab, "Pipit 16", "P/1")
   } else {
     open_file(tab, blank_pipit_file())
   }
 
-  expect tab.stored(:unsent, "workshop") == calling and tab.is_visible("The power is off")
+  expect saved_workshop(tab) == saved_workshop(other) and tab.is_visible("The power is off")
 }
 
 test "a file is held to today's plan, so a new processor strikes its clock's pass" {
@@ -279,8 +274,7 @@ test "a file carries a cleaning, and a resoldering is never taken for a replacem
   expect only_in_file(second) == ["Resoldered J1, the power socket: Loose center pin"]
   expect second.count(css(".refused-file .is-repair")) == 1 and printout(second) == before
 
-  second.click("Blank sheet")
-  second.click("Erase it")
+  erase_record(second)
   open_file(second, old_m7)
   expect tally(second) == "Not finished · 15 of 17 passed · 1 repair · 3 passes struck out"
 }

@@ -38,6 +38,11 @@ pub fn new_record(tab: BrowserTab, model: Str, number: Str) {
   tab.click("Make the record")
 }
 
+pub fn erase_record(tab: BrowserTab) {
+  tab.click("Blank sheet")
+  tab.click("Erase it")
+}
+
 pub fn remove_record(tab: BrowserTab) {
   tab.click("Remove")
   tab.click("Remove it")
@@ -92,6 +97,11 @@ pub fn start_and_stop(tab: BrowserTab) {
   stop_and_switch_off(tab)
 }
 
+pub fn report_smoke(tab: BrowserTab) {
+  tab.click("Something's wrong")
+  tab.click("The power is off")
+}
+
 pub const doubt_field = "If you doubt that pass, say why"
 
 pub fn strike_pass(tab: BrowserTab, step: Str, reason: Str) {
@@ -122,18 +132,22 @@ pub fn open_at_soak() -> BrowserTab {
   tab
 }
 
-pub fn replace_part(tab: BrowserTab, part: Str, reason: Str) {
+// Fills in a part's dialog, and leaves it open. `done` is "Replaced", "Cleaned" or "Resoldered".
+pub fn describe_repair(tab: BrowserTab, part: Str, done: Str, reason: Str) {
   tab.click(part)
-  tab.type("Why was it replaced?", reason)
-  tab.click("Mark as replaced")
+
+  // That's what the dialog opens with.
+  if done != "Replaced" { tab.click(role(:radio, done)) }
+  tab.type("Why was it {done.lower_ascii()}?", reason)
 }
 
-// `done` is "Replaced", "Cleaned" or "Resoldered".
 pub fn mark_part(tab: BrowserTab, part: Str, done: Str, reason: Str) {
-  tab.click(part)
-  tab.click(role(:radio, done))
-  tab.type("Why was it {done.lower_ascii()}?", reason)
+  describe_repair(tab, part, done, reason)
   tab.click("Mark as {done.lower_ascii()}")
+}
+
+pub fn replace_part(tab: BrowserTab, part: Str, reason: Str) {
+  mark_part(tab, part, "Replaced", reason)
 }
 
 // The headings of the sections that have been added to the record.
@@ -164,16 +178,29 @@ pub fn is_inside(inner: BoundingBox, outer: BoundingBox) -> Bool {
 // What the page saved of a Marlowe at its soak, back when 4.4 read only +5 V.
 pub const old_marlowe: Str = embed "old_marlowe.json"
 
+// The text that this tab's browser has saved of the workshop. It's none until the first change.
+pub fn saved_workshop(tab: BrowserTab) -> Text? { tab.stored(:unsent, "workshop") }
+
+// The page takes this as another tab's save. If that isn't heard, the page goes on showing the old.
+pub fn store_workshop(tab: BrowserTab, saved: Str, is_heard: Bool = true) {
+  tab.store(:unsent, "workshop", saved, is_heard: is_heard)
+}
+
+// Hands `tab` what another browser has saved.
+pub fn copy_workshop(tab: BrowserTab, from: BrowserTab, is_heard: Bool = true) {
+  store_workshop(tab, saved_workshop(from) else panic("nothing was saved"), is_heard: is_heard)
+}
+
 pub fn open_saved(saved: Str) -> BrowserTab {
   tab = open_tab("/")
-  tab.store(:unsent, "workshop", saved)
+  store_workshop(tab, saved)
   tab.reload()
   tab
 }
 
-// The page takes the sheet as if another tab had saved it.
+// Makes this sheet the only record.
 pub fn put_on_bench(tab: BrowserTab, sheet: Sheet) {
-  tab.store(:unsent, "workshop", json.encode(Workshop([sheet], 0)))
+  store_workshop(tab, json.encode(Workshop([sheet], 0)))
 }
 
 // Opens the first three records, and then Pipits that are numbered from P/4 on.

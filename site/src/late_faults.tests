@@ -1,10 +1,10 @@
 // Recording what was wrong, once a powered try has been interrupted.
 import test_tabs { css, open_tab, wait }
 import ./helpers {
-  choose_machine, dialog_text, fault_field, give_number, give_reason, lines, listed, mark_part,
-  old_marlowe, open_at_soak, open_file, open_saved, put_on_bench, reason_field, record,
-  replace_part, run_powered, save_file, say_what_was_wrong, start_and_stop, step_in_hand, tally,
-  tick_and_pass, warning,
+  choose_machine, copy_workshop, dialog_text, fault_field, give_number, give_reason, lines, listed,
+  mark_part, old_marlowe, open_at_soak, open_file, open_saved, put_on_bench, reason_field, record,
+  replace_part, run_powered, save_file, say_what_was_wrong, start_and_stop, step_in_hand,
+  stop_and_switch_off, tally, tick_and_pass, warning,
 }
 import ./machines/catalog
 import ./rules/log { Interruption }
@@ -20,7 +20,7 @@ test "what was wrong in a stopped soak is a failure under power, here and in a f
   record(tab, ["12", "950", "30"])
   wait(5m)
   record(tab, ["12", "950"])
-  for button in ["Stop", "The power is off"] { tab.click(button) }
+  stop_and_switch_off(tab)
   tab.reload()
   expect tab.is_visible(fault_field)
   say_what_was_wrong(tab, "   ")
@@ -96,7 +96,8 @@ test "after a missed reading or a reload, the offer can be ignored, and then no 
 test "there's no offer on another step's card, or once anything else is on the record" {
   set_time_limit(120s)
   tab = open_saved(old_marlowe)
-  for button in ["Switch on", "Stop", "The power is off", "Step 6.2"] { tab.click(button) }
+  start_and_stop(tab)
+  tab.click("Step 6.2")
   expect not tab.is_visible(fault_field)
   tab.click("Step 6.1")
   expect tab.is_visible(fault_field)
@@ -114,7 +115,8 @@ test "what was wrong with the dummy load needs a reason, and keeps its own perio
   set_time_limit(120s)
   tab = open_tab("/")
   choose_machine(tab, "Pipit 16")
-  for button in ["Step 3.1", "Switch on", "Stop", "The power is off"] { tab.click(button) }
+  tab.click("Step 3.1")
+  start_and_stop(tab)
   say_what_was_wrong(tab, each("Plug smelled hot", "Plug smelled hot."))
   expect warning(tab) == "Failed in 3.1: Plug smelled hot. Keep the power off until you know why."
   expect tab.is_visible(reason_field) and tab.is_disabled("Switch on")
@@ -150,11 +152,11 @@ test "what's said to be wrong in practice goes with it, and the real card asks a
 test "a tab that hasn't heard what was wrong doesn't switch on" {
   set_time_limit(120s)
   tab = open_saved(old_marlowe)
-  for button in ["Switch on", "Stop", "The power is off"] { tab.click(button) }
+  start_and_stop(tab)
   other = open_tab("/", browser: "other")
-  other.store(:unsent, "workshop", tab.stored(:unsent, "workshop"))
+  copy_workshop(other, tab)
   say_what_was_wrong(other, "Hot")
-  tab.store(:unsent, "workshop", other.stored(:unsent, "workshop"), is_heard: false)
+  copy_workshop(tab, other, is_heard: false)
   tab.click("Switch on")
   expect lines(tab, "failed") == "6.1" and tab.is_disabled("Switch on")
 }

@@ -1,6 +1,7 @@
 import test_tabs { css, open_tab, role }
 import ./helpers {
   choose_machine, new_record, on_bench, open_at_soak, open_with_records, replace_part,
+  stop_and_switch_off,
 }
 
 with test_tabs
@@ -15,8 +16,7 @@ test "a soak and a long reason fit a phone, a tablet and a small laptop" {
   }
 
   tab.resize(360, 800)
-  tab.click("Stop")
-  tab.click("The power is off")
+  stop_and_switch_off(tab)
   replace_part(tab, "U7, fourth RAM chip", "x".repeat(120))
   expect not tab.overflows_horizontally(css("html"))
 }

@@ -1,5 +1,5 @@
 import test_tabs { css, open_tab }
-import ./helpers { choose_machine, lines, note, old_marlowe, open_saved, record }
+import ./helpers { choose_machine, lines, note, old_marlowe, open_saved, record, set_limit }
 
 with test_tabs
 
@@ -24,9 +24,7 @@ test "a tighter limit warns of the passes that it breaks, and then strikes just 
 test "a wider limit goes on the record, and leaves a failure to be tried again" {
   tab = open_tab("/")
   record(tab, ["150"])
-  tab.click("Limits")
-  tab.type("Lowest +12 V to ground", "100")
-  tab.click("Save limits")
+  set_limit(tab, "Lowest +12 V to ground", "100")
   tab.reload()
   expect lines(tab, "failed") == "7.2"
   expect tab.texts(css(".limit-changes .ink"))
@@ -55,9 +53,7 @@ test "limits that are blank, crossed or too high aren't saved, and nor are the o
 test "edited limits are the ones shown before, during and after a reading" {
   tab = open_tab("/")
   record(tab, ["1900"])
-  tab.click("Limits")
-  tab.type("Highest Supply current", "1000")
-  tab.click("Save limits")
+  set_limit(tab, "Highest Supply current", "1000")
   expect tab.texts(css(".expected dd"))[0] == "800 to 1000 mA"
   tab.click("Switch on")
   expect tab.is_visible("Good from 800 to 1000 mA")
@@ -109,9 +105,7 @@ test "a limit that's out of bounds is refused by name, and so is a good change b
 test "a saved limit of 0 Ω stays while other rows are edited, and its own row then takes 5 Ω" {
   edited = `"edited_limits":{"+12 V to ground":{"low":0,"high":4000}}`
   tab = open_saved(old_marlowe.replace(`"edited_limits":{}`, edited))
-  tab.click("Limits")
-  tab.type("Highest Supply current", "1000")
-  tab.click("Save limits")
+  set_limit(tab, "Highest Supply current", "1000")
 
   tab.click("Limits")
   tab.type("Highest +12 V to ground", "5000")

@@ -1,7 +1,8 @@
 // Whatever she writes for the record is kept whole, however long.
 import test_tabs { css, open_tab }
 import ./helpers {
-  fault_field, give_number, old_marlowe, open_file, open_saved, reason_field, save_file,
+  doubt_field, fault_field, give_number, old_marlowe, open_file, open_saved, reason_field,
+  save_file,
 }
 
 with test_tabs
@@ -19,7 +20,7 @@ test "a long reason is whole after a reload, in a file, on paper and on a narrow
   tab.paste("Why was it replaced?", repair)
   tab.click("Mark as replaced")
   tab.click("Step 1.1")
-  tab.paste("If you doubt that pass, say why", doubt)
+  tab.paste(doubt_field, doubt)
   tab.click("Strike it out")
   tab.reload()
 
@@ -37,11 +38,11 @@ test "a long reason is whole after a reload, in a file, on paper and on a narrow
 
 // Every field whose words go on the record: the presses that bring it up, and where they're
 // written.
-table Field | label: Str                        | presses: List<Text>                       | written: Str {
-  repair    | "Why was it replaced?"            | ["J2, keyboard socket"]                   | "#section-8 .ink"
-  doubt     | "If you doubt that pass, say why" | ["Step 5.2"]                              | "#section-8 .ink"
-  fault     | fault_field                       | ["Switch on", "Stop", "The power is off"] | ".try:last-child .outcome > span"
-  go_ahead  | reason_field                      | ["Switch on", "Something's wrong", "The power is off"] | ".answer > span"
+table Field | label: Str             | presses: List<Text>                       | written: Str {
+  repair    | "Why was it replaced?" | ["J2, keyboard socket"]                   | "#section-8 .ink"
+  doubt     | doubt_field            | ["Step 5.2"]                              | "#section-8 .ink"
+  fault     | fault_field            | ["Switch on", "Stop", "The power is off"] | ".try:last-child .outcome > span"
+  go_ahead  | reason_field           | ["Switch on", "Something's wrong", "The power is off"] | ".answer > span"
 }
 
 test "every field keeps all that's put in it, and the page wraps it wherever it's shown" {

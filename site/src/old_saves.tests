@@ -1,14 +1,16 @@
 // A sheet is saved with its plan, which may have been mended since.
 import test_tabs { BrowserTab, css }
-import ./helpers { choose_machine, lines, open_at_soak, replace_part }
+import ./helpers {
+  choose_machine, lines, open_at_soak, replace_part, saved_workshop, store_workshop,
+}
 import ./machines/catalog
 
 with test_tabs
 
 fn reopen_with_edited_save(tab: BrowserTab, from: Str, to: Str) {
-  saved = tab.stored(:unsent, "workshop") else panic("nothing was saved")
+  saved = saved_workshop(tab) else panic("nothing was saved")
   expect saved.contains(from)
-  tab.store(:unsent, "workshop", saved.replace(from, to))
+  store_workshop(tab, saved.replace(from, to))
   tab.reload()
 }
 

@@ -1,8 +1,8 @@
 // How long a step that's picked out of turn stays on the card.
 import test_tabs { BrowserTab, open_tab }
 import ./helpers {
-  choose_machine, give_number, last_toast, new_record, open_file, remove_record, replace_part,
-  save_file, step_in_hand, stop_and_switch_off,
+  choose_machine, erase_record, give_number, last_toast, new_record, open_file, remove_record,
+  replace_part, save_file, step_in_hand, stop_and_switch_off,
 }
 
 with test_tabs
@@ -39,7 +39,7 @@ test "a pick goes with a blank sheet, a removal or a choice from the list, even 
   choose_machine(tab, "Marlowe 64")
   expect shows(tab, "7.2")
   tab.click("Step 2.1")
-  for button in ["Blank sheet", "Erase it"] { tab.click(button) }
+  erase_record(tab)
   expect shows(tab, "1.1")
   tab.click("Step 2.1")
   remove_record(tab)

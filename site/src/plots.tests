@@ -4,7 +4,7 @@ import ./helpers { is_inside, open_at_soak, put_on_bench, record }
 import ./machines/catalog
 import ./rules/gauge { Amount }
 import ./rules/sheet { Sheet }
-import ./rules/toy { after, pass }
+import ./rules/toy { after, sheet_at }
 
 with test_tabs
 
@@ -42,8 +42,7 @@ test "the example's six plots show all of their points at 320 pixels" {
 
 // Every good reading has three decimals, and the board's soak ends on the longest bad one.
 fn after_soak(machine: Int) -> Sheet {
-  var sheet = Sheet(catalog.plans[machine])
-  while sheet.next_step() is some(step) and step.number != "6.1" { pass(edit sheet, step.number) }
+  var sheet = sheet_at(catalog.plans[machine], "6.1")
   soak = sheet.next_step() else panic("no soak")
   sheet.begin(soak, after(0s))
   for i, prompt in soak.prompts() {

@@ -1,7 +1,8 @@
 import test_tabs { BrowserTab, css, open_tab, role, wait }
 import ./helpers {
   choose_machine, dialog_text, give_reason, lines, note, open_at_soak, record, replace_part,
-  run_powered, step_in_hand, tally, tick_and_pass, warning,
+  report_smoke, run_powered, saved_workshop, start_and_stop, step_in_hand, store_workshop, tally,
+  tick_and_pass, warning,
 }
 
 with test_tabs
@@ -162,15 +163,15 @@ test "a reload interrupts a powered step that isn't a soak too" {
 
 test "a soak whose save comes back only after the page has opened, as after a crash, is interrupted" {
   tab = open_at_soak()
-  idle = tab.stored(:unsent, "workshop") else panic("nothing was saved")
+  idle = saved_workshop(tab) else panic("nothing was saved")
   tab.click("Switch on")
-  soaking = tab.stored(:unsent, "workshop") else panic("nothing was saved")
-  tab.store(:unsent, "workshop", idle)
+  soaking = saved_workshop(tab) else panic("nothing was saved")
+  store_workshop(tab, idle)
   wait(2s)
   tab.reload()
   expect dialog_text(tab) == ""
 
-  tab.store(:unsent, "workshop", soaking)
+  store_workshop(tab, soaking)
   expect dialog_text(tab).starts_with("Switch the supply off | Interrupted: the page was closed")
 }
 
@@ -221,9 +222,9 @@ test "a new keyboard socket doesn't clear the warning of a chip that ran hot" {
 
 test "a report of smoke outlasts a retry that's stopped" {
   tab = start_soak()
-  for button in ["Something's wrong", "The power is off"] { tab.click(button) }
+  report_smoke(tab)
   give_reason(tab, "It was the soldering iron")
-  for button in ["Switch on", "Stop", "The power is off"] { tab.click(button) }
+  start_and_stop(tab)
 
   expect warning(tab)
     == "Failed in 6.1: smoke, smell, heat or a wild meter. Keep the power off until you know why."

@@ -1,8 +1,8 @@
 import test_tabs { css, open_tab }
 import ./helpers {
   choose_machine, dialog_text, give_number, last_toast, lines, listed, new_record, old_marlowe,
-  on_bench, open_at_soak, open_saved, open_with_records, record, replace_part, set_limit, tally,
-  tick_and_pass,
+  on_bench, open_at_soak, open_saved, open_with_records, record, remove_record, replace_part,
+  set_limit, tally, tick_and_pass,
 }
 
 with test_tabs
@@ -112,8 +112,7 @@ test "a record is removed only after a yes, and the list's first takes its place
   tab.click("Cancel")
   expect on_bench(tab) == "Marlowe 64 M/8"
 
-  tab.click("Remove")
-  tab.click("Remove it")
+  remove_record(tab)
   tab.reload()
   expect on_bench(tab) == "Pipit 16 No number" and listed(tab) == before
 }
@@ -124,8 +123,7 @@ test "ticks don't carry over to the record that takes a removed one's place" {
   expect dialog_text(tab).starts_with("Remove the record of the Marlowe 64 with no number?")
   tab.click("Remove it")
   tab.click("No crust or fur on B1")
-  tab.click("Remove")
-  tab.click("Remove it")
+  remove_record(tab)
   expect on_bench(tab) == "Halcyon Folio No number" and not tab.is_checked("No crust or fur on B1")
 }
 

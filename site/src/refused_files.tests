@@ -1,9 +1,10 @@
 // What a refused file's list means for the power.
 import test_tabs { BrowserTab, css, open_tab }
 import ./helpers {
-  choose_machine, give_number, give_reason, last_toast, lines, mark_part, new_record, old_marlowe,
-  only_in_file, open_at_soak, open_file, open_saved, record, remove_record, replace_part, save_file,
-  say_what_was_wrong, step_in_hand, stop_and_switch_off, tally, tick_and_pass, warning,
+  choose_machine, copy_workshop, erase_record, give_number, give_reason, last_toast, lines,
+  mark_part, new_record, old_marlowe, only_in_file, open_at_soak, open_file, open_saved, record,
+  remove_record, replace_part, save_file, say_what_was_wrong, start_and_stop, step_in_hand,
+  stop_and_switch_off, tally, tick_and_pass, warning,
 }
 
 with test_tabs
@@ -13,11 +14,11 @@ const dry_joint = "Resoldered C3, the 12 V capacitor: Dry joint"
 // Returns a browser whose Marlowe has this number, and a file of M/7 that has gone its own way.
 fn parted_benches(number: Str) -> (BrowserTab, Text) {
   (first, second) = (open_at_soak(), open_tab("/", browser: "second"))
-  second.store(:unsent, "workshop", first.stored(:unsent, "workshop"))
+  copy_workshop(second, first)
   give_number(first, number)
   give_number(second, "M/7")
   mark_part(second, "C3, 12 V capacitor", "Resoldered", "Dry joint")
-  for button in ["Switch on", "Stop", "The power is off"] { first.click(button) }
+  start_and_stop(first)
   (first, save_file(second))
 }
 
@@ -50,7 +51,8 @@ test "a list is put away in practice, and then holds up a recheck until it's dis
   expect not tab.is_visible(css(".refused-file")) and warning(tab) == ""
   tab.click("Switch on")
   expect lines(tab, "running") == "6.1"
-  for button in ["Stop", "The power is off", "Practice clock"] { tab.click(button) }
+  stop_and_switch_off(tab)
+  tab.click("Practice clock")
   expect only_in_file(tab) == [dry_joint] and is_held(tab)
 
   mark_part(tab, "C3, 12 V capacitor", "Resoldered", "Dry joint")
@@ -133,7 +135,8 @@ test "a list goes when its entries come in, however the files spell the number" 
   third = open_tab("/", browser: "third")
   new_record(third, "Pipit 16", "P/1")
   open_file(third, save_file(other))
-  for button in ["Blank sheet", "Erase it", "Step 3.1"] { tab.click(button) }
+  erase_record(tab)
+  tab.click("Step 3.1")
   expect is_held(tab)
 
   open_file(tab, save_file(third))

@@ -1,8 +1,8 @@
 // Cleaning and resoldering, which are repairs that leave the part on the board.
 import test_tabs { BrowserTab, css, open_tab, role, wait }
 import ./helpers {
-  added_sections, choose_machine, last_toast, lines, mark_part, open_at_soak, replace_part,
-  run_powered, tally, tick_and_pass, warning,
+  added_sections, choose_machine, describe_repair, last_toast, lines, mark_part, open_at_soak,
+  replace_part, run_powered, tally, tick_and_pass, warning,
 }
 
 with test_tabs
@@ -105,9 +105,7 @@ test "a dialog that was left open marks nothing once another tab has switched on
   set_time_limit(5m)
   done = each("Replaced", "Cleaned", "Resoldered")
   (tab, other) = (open_at_soak(), open_tab("/"))
-  tab.click("B1, clock battery")
-  tab.click(role(:radio, done))
-  tab.type("Why was it {done.lower_ascii()}?", "Crust")
+  describe_repair(tab, "B1, clock battery", done, "Crust")
   other.click("Switch on")
   tab.click("Mark as {done.lower_ascii()}")
   expect last_toast(tab) == "Finish the step in hand and switch off first."

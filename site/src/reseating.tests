@@ -1,20 +1,17 @@
 // The check after reseating, which is the only unpowered step with more than one box.
 import test_tabs { BrowserTab, css, open_tab }
 import ./helpers {
-  dialog_text, fault_field, lines, note, old_marlowe, open_saved, put_on_bench, record,
-  step_in_hand, tally, tick_and_pass, warning,
+  dialog_text, fault_field, lines, note, old_marlowe, open_saved, put_on_bench, record, set_limit,
+  step_in_hand, strike_pass, tally, tick_and_pass, warning,
 }
 import ./machines/catalog
-import ./rules/sheet { Sheet }
-import ./rules/toy { pass }
+import ./rules/toy { sheet_at }
 
 with test_tabs
 
-fn open_at_recheck() -> BrowserTab {
+fn open_at_rails_recheck() -> BrowserTab {
   tab = open_saved(old_marlowe)
-  tab.click("Step 4.2")
-  tab.type("If you doubt that pass, say why", "U4 sits proud")
-  tab.click("Strike it out")
+  strike_pass(tab, "4.2", "U4 sits proud")
   tick_and_pass(tab)
   expect step_in_hand(tab) == "Step 8.2 · repeats 4.4 · no power"
   tab
@@ -28,7 +25,7 @@ test "a saved pass with +5 V alone stands" {
 
 test "a new try on a saved sheet passes only with a good reading of every rail" {
   set_time_limit(120s)
-  tab = open_at_recheck()
+  tab = open_at_rails_recheck()
   expect tab.has_text(css("#card"), "measure from +5 V, +12 V and then −5 V to ground")
   record(tab, ["208", "3"])
   expect warning(tab)
@@ -47,7 +44,7 @@ test "a new try on a saved sheet passes only with a good reading of every rail" 
 }
 
 test "stopping part-way keeps the readings, earns no pass and starts over" {
-  tab = open_at_recheck()
+  tab = open_at_rails_recheck()
   record(tab, ["208"])
   expect tab.value(css("#reading")) == "" and tab.is_focused(css("#reading"))
   record(tab, ["lots", "640"])
@@ -60,14 +57,14 @@ test "stopping part-way keeps the readings, earns no pass and starts over" {
 }
 
 test "OL on a later rail fails the step, and keeps the readings before it" {
-  tab = open_at_recheck()
+  tab = open_at_rails_recheck()
   record(tab, ["208", "OL"])
   expect warning(tab).starts_with("Failed: +12 V to ground, reseated read “OL”, over the meter's")
   expect tab.texts(css("#section-8 .box")) == ["208 Ω"] and dialog_text(tab) == ""
 }
 
 test "part-way through a retry, nothing says that the power is on or has to be switched off" {
-  tab = open_at_recheck()
+  tab = open_at_rails_recheck()
   record(tab, ["3", "208"])
   tab.click(each("X1, crystal", "Practice clock"))
   expect tab.is_visible("Finish or stop the step in hand first.")
@@ -76,10 +73,8 @@ test "part-way through a retry, nothing says that the power is on or has to be s
 }
 
 fn open_blank_at_check(machine: Int) -> BrowserTab {
-  var sheet = Sheet(catalog.plans[machine])
-  while sheet.next_step() is some(step) and step.number != "4.3" { pass(edit sheet, step.number) }
   tab = open_tab("/")
-  put_on_bench(tab, sheet)
+  put_on_bench(tab, sheet_at(catalog.plans[machine], "4.3"))
   tab
 }
 
@@ -91,9 +86,7 @@ test "the Pipit's check has one box" {
 
 test "the Halcyon's bias is checked too, by limits of its own, and points to U2" {
   tab = open_blank_at_check(2)
-  tab.click("Limits")
-  tab.type("Lowest Bias to ground, reseated", "3000")
-  tab.click("Save limits")
+  set_limit(tab, "Lowest Bias to ground, reseated", "3000")
   record(tab, ["900", "2500"])
   expect warning(tab)
     == "Failed: Bias to ground, reseated read 2500 Ω, below its limit of 3000 Ω. Keep the power off until you know why. Look first at U2."

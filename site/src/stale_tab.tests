@@ -1,15 +1,11 @@
 // A tab hears of another's save only after a while, and until then it shows an old sheet.
 import test_tabs { BrowserTab, open_tab }
 import ./helpers {
-  choose_machine, give_number, last_toast, lines, new_record, on_bench, record, replace_part, tally,
-  tick_and_pass,
+  choose_machine, copy_workshop, erase_record, give_number, last_toast, lines, new_record, on_bench,
+  record, remove_record, replace_part, saved_workshop, set_limit, tally, tick_and_pass,
 }
 
 with test_tabs
-
-fn saved(tab: BrowserTab) -> Text {
-  tab.stored(:unsent, "workshop") else panic("nothing was saved")
-}
 
 test "a yes to erasing the Marlowe's record never erases the Pipit's" {
   (tab, other) = (open_tab("/"), open_tab("/", browser: "other"))
@@ -17,7 +13,7 @@ test "a yes to erasing the Marlowe's record never erases the Pipit's" {
   tick_and_pass(other)
 
   tab.click("Blank sheet")
-  tab.store(:unsent, "workshop", saved(other), is_heard: false)
+  copy_workshop(tab, other, is_heard: false)
   tab.click("Erase it")
   expect lines(tab, "passed") == "1.1"
 }
@@ -34,27 +30,17 @@ test "nothing is done to a sheet that she wasn't looking at, and she's shown the
     :repair => replace_part(other, "T1, converter coil", "Open winding")
   }
 
-  tab.store(:unsent, "workshop", saved(other), is_heard: false)
+  copy_workshop(tab, other, is_heard: false)
   match each(Deed.reading, Deed.repair, Deed.limits, Deed.erasure, Deed.numbering, Deed.removal) {
     :reading => record(tab, ["1900"])
     :repair => replace_part(tab, "C1, inlet capacitor", "Bulging")
-    :limits => {
-      tab.click("Limits")
-      tab.type("Highest Supply current", "1000")
-      tab.click("Save limits")
-    }
-    :erasure => {
-      tab.click("Blank sheet")
-      tab.click("Erase it")
-    }
+    :limits => set_limit(tab, "Highest Supply current", "1000")
+    :erasure => erase_record(tab)
     :numbering => give_number(tab, "M/7")
-    :removal => {
-      tab.click("Remove")
-      tab.click("Remove it")
-    }
+    :removal => remove_record(tab)
   }
 
-  expect saved(tab) == saved(other)
+  expect saved_workshop(tab) == saved_workshop(other)
   expect tally(tab) == tally(other)
   expect tab.is_visible("Another tab changed the sheet, so that wasn't done.")
 }
@@ -63,10 +49,9 @@ test "a pick never brings up the record that has moved into its row" {
   (tab, other) = (open_tab("/"), open_tab("/", browser: "other"))
   new_record(other, "Halcyon Folio", "H/2")
   choose_machine(other, "Pipit 16")
-  other.click("Remove")
-  other.click("Remove it")
+  remove_record(other)
 
-  tab.store(:unsent, "workshop", saved(other), is_heard: false)
+  copy_workshop(tab, other, is_heard: false)
   choose_machine(tab, "Halcyon Folio")
   expect on_bench(tab) == "Marlowe 64 No number"
   expect last_toast(tab) == "Another tab changed the sheet, so that wasn't done."
@@ -78,7 +63,7 @@ test "a tab that hasn't heard of a repair saves no file without it" {
   give_number(other, "M/7")
   replace_part(other, "T1, converter coil", "Open winding")
 
-  tab.store(:unsent, "workshop", saved(other), is_heard: false)
+  copy_workshop(tab, other, is_heard: false)
   tab.click("Save to file")
   expect tab.downloads().is_empty()
   tab.click("Save to file")

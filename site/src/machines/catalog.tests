@@ -1,7 +1,7 @@
 // The rules hold for any plan. These check that the three plans ask for the right things.
 import ../rules/form { Form }
 import ../rules/plan { Plan, Step }
-import ../rules/toy { after, pass }
+import ../rules/toy { after, finished_sheet }
 
 fn machine(index: Int) -> Plan { first_workshop().sheets[index].plan }
 
@@ -121,8 +121,7 @@ test "the supply soaks for ten minutes, and the board for fifteen or more" {
 
 test "whichever part is replaced, the board gets no power until something is checked without it" {
   plan = machine(each(0..3))
-  var finished = Sheet(plan)
-  for step in plan.steps { pass(edit finished, step.number) }
+  finished = finished_sheet(plan)
   for part in plan.parts {
     var sheet = copy finished
     sheet.mark_repair(:replaced, part.label, "Worn", after(0s))

@@ -2,7 +2,7 @@
 // tests after them go by the kind of part, so a slip that's copied into a table is still caught.
 import ../rules/plan { Part, Step }
 import ../rules/sheet { Sheet }
-import ../rules/toy { after, pass }
+import ../rules/toy { after, finished_sheet, pass }
 import ./catalog { first_workshop }
 
 table pipit_rechecks(label: Str) -> Str {
@@ -65,8 +65,7 @@ data Repair { part: Part, undone: List<Step>, before_power: List<Step> }
 fn repairs(machine: Int) -> List<Repair> {
   plan = first_workshop().sheets[machine].plan
   powered = plan.steps.filter(step => step.power == :board)
-  var finished = Sheet(plan)
-  for step in plan.steps { pass(edit finished, step.number) }
+  finished = finished_sheet(plan)
 
   var found = List<Repair>()
   for part in plan.parts {
@@ -124,8 +123,7 @@ fn finish(take sheet: Sheet) -> List<Step> {
 
 test "whatever has her reseat chips again, a check for a short comes before power or the end" {
   plan = first_workshop().sheets[each(0..3)].plan
-  var finished = Sheet(plan)
-  for step in plan.steps { pass(edit finished, step.number) }
+  finished = finished_sheet(plan)
 
   var doubted = List.filled(plan.steps.size, finished)
   var repaired = List.filled(plan.parts.size, finished)

@@ -1,4 +1,4 @@
-// A small plan for the tests of the rules. Each step needs the one before it.
+// A small plan for the tests of the rules, and ways to get a sheet of any plan through its steps.
 import ./gauge { Gauge }
 import ./plan { Part, Plan, Step }
 import ./sheet { Sheet }
@@ -7,6 +7,7 @@ pub const resistance = Gauge("Resistance", :ohms, 50, 900)
 pub const rail = Gauge("Rail", :volts, 4.75, 5.25, ["C1", "U1"])
 pub const warmth = Gauge("Warmth", :celsius, 10, 60, ["U1"])
 
+// Each step needs the one before it.
 pub fn toy_plan() -> Plan {
   blank = Step { number: "", section: :inspection, title: "", instructions: "" }
   powered = Step { ..blank, section: :first_power, power: :board }
@@ -51,5 +52,18 @@ pub fn pass(edit sheet: Sheet, number: Str) {
 pub fn sheet_after(numbers: [Str]) -> Sheet {
   var sheet = Sheet(toy_plan())
   for number in numbers { pass(edit sheet, number) }
+  sheet
+}
+
+pub fn finished_sheet(plan: Plan) -> Sheet {
+  var sheet = Sheet(plan)
+  for step in plan.steps { pass(edit sheet, step.number) }
+  sheet
+}
+
+// Every step before this one has passed.
+pub fn sheet_at(plan: Plan, number: Str) -> Sheet {
+  var sheet = Sheet(plan)
+  while sheet.next_step() is some(step) and step.number != number { pass(edit sheet, step.number) }
   sheet
 }
