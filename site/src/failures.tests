@@ -1,9 +1,6 @@
 // What a failure under power means for the steps that would power the same thing again.
 import test_tabs { BrowserTab, css, open_tab, wait }
-import ./helpers {
-  give_reason, lines, open_at_soak, put_on_bench, reason_field, record, replace_part, report_smoke,
-  run_powered, step_in_hand, tick_and_pass, warning,
-}
+import ./helpers { give_reason, lines, open_at_soak, put_on_bench, reason_field, record, replace_part, report_smoke, run_powered, step_in_hand, tick_and_pass, warning }
 import ./machines/catalog
 import ./rules/toy { after, finished_sheet }
 

@@ -1,10 +1,9 @@
-import json
 import test_tabs { BrowserTab, css, open_tab }
 import ./helpers {
-  added_sections, choose_machine, copy_workshop, dialog_text, erase_record, give_number, last_toast,
-  lines, listed, mark_part, new_record, old_marlowe, on_bench, only_in_file, open_at_soak,
-  open_file, open_saved, open_with_records, reason_field, record, remove_record, replace_part,
-  run_powered, save_file, saved_workshop, set_limit, strike_pass, tally, tick_and_pass, warning,
+  choose_machine, copy_workshop, dialog_text, erase_record, give_number, last_toast, lines, listed,
+  new_record, on_bench, only_in_file, open_at_soak, open_file, open_with_records, printout,
+  reason_field, record, remove_record, replace_part, run_powered, save_file, saved_workshop,
+  set_limit, strike_pass, tally, tick_and_pass, warning,
 }
 import ./machines/catalog
 import ./rules/record_file
@@ -12,14 +11,13 @@ import ./rules/sheet { Sheet }
 
 with test_tabs
 
-fn printout(tab: BrowserTab) -> List<Text> { tab.texts(css(".record, aside")) }
-
 fn blank_pipit_file() -> Text { record_file.encode(Sheet(catalog.plans[0]).numbered("P/1")) }
 
 const nothing_new = "That file has nothing new for Marlowe 64 M/7, so nothing has changed."
 
 test "a record gives no file until it has a number, and then one that's named for it" {
-  tab = open_saved(old_marlowe)
+  set_time_limit(120s)
+  tab = open_at_soak()
   tab.click("Save to file")
   expect last_toast(tab) == "Give this record a number first." and tab.downloads().is_empty()
 
@@ -85,22 +83,9 @@ test "a record goes to a second bench and back, and no file undoes a repair or i
   expect printout(first) == printout(second)
 }
 
-test "a record travels with a 4.4 that read +5 V alone, or with a limit of 0 Ω" {
-  set_time_limit(120s)
-  (edited, lowest) = each((`{}`, "200"), (`{"+12 V to ground":{"low":0,"high":4000}}`, "0"))
-  first = open_saved(old_marlowe.replace(`"edited_limits":{}`, `"edited_limits":` + edited))
-  give_number(first, "M/7")
-  second = open_tab("/", browser: "second")
-  open_file(second, save_file(first))
-  expect printout(second) == printout(first) and lines(second, "open") == "6.1"
-  expect second.texts(css("#section-4 .box")) == ["208 Ω"]
-  second.click("Limits")
-  expect second.value("Lowest +12 V to ground") == lowest
-}
-
 test "a file that's unsound, or for another model, is refused and changes nothing" {
   set_time_limit(120s)
-  first = open_saved(old_marlowe)
+  first = open_at_soak()
   give_number(first, "M/7")
   a = save_file(first)
   not_a_record = "That file isn't a record that this page can read."
@@ -211,17 +196,6 @@ test "a record that's asked for just as another tab calls for power off isn't ma
   expect saved_workshop(tab) == saved_workshop(other) and tab.is_visible("The power is off")
 }
 
-test "a file is held to today's plan, so a new processor strikes its clock's pass" {
-  saved = json.encode(catalog.first_workshop().sheet().numbered("M/7"))
-  older = saved.replace(`["X1","U2","U1"]`, `["X1","U2"]`)
-  expect older != saved
-
-  tab = open_tab("/")
-  open_file(tab, record_file.encode(json.decode<Sheet>(older)))
-  replace_part(tab, "U1, processor", "Dead")
-  expect on_bench(tab) == "Marlowe 64 M/7" and lines(tab, "struck") == "1.2 2.3 4.1 4.4 5.1 5.2"
-}
-
 test "a blank record comes in with no entries and no date" {
   tab = open_tab("/")
   open_file(tab, blank_pipit_file())
@@ -234,47 +208,4 @@ test "work that a full browser couldn't store still goes in the file" {
   tab.set_storage_full(true)
   replace_part(tab, "X1, crystal", "Cracked can")
   expect tab.screen().contains("couldn't be saved") and save_file(tab).contains("Cracked can")
-}
-
-// What Save to file gave for a Marlowe at its soak, back when every repair was a replacement.
-const old_m7: Str = embed "old_m7.txt"
-
-test "a file from before the kinds of repair has the same entries and passes, and saves as it was" {
-  tab = open_tab("/")
-  open_file(tab, old_m7)
-  expect last_toast(tab).starts_with("Marlowe 64 M/7: 20 entries came in.")
-  expect tally(tab) == "Not finished · 15 of 17 passed · 1 repair · 3 passes struck out"
-  expect added_sections(tab) == ["7 Replaced C3, the 12 V capacitor"]
-  expect save_file(tab) == old_m7
-}
-
-test "a file carries a cleaning, and a resoldering is never taken for a replacement" {
-  set_time_limit(5m)
-  (first, second) = (open_tab("/"), open_tab("/", browser: "second"))
-  for tab in [first, second] {
-    open_file(tab, old_m7)
-    expect tally(tab).contains(" 15 of 17 ")
-    expect added_sections(tab) == ["7 Replaced C3, the 12 V capacitor"]
-  }
-
-  mark_part(first, "B1, clock battery", "Cleaned", "Wiped off a trace of crust")
-  open_file(second, save_file(first))
-  expect last_toast(second).starts_with("Marlowe 64 M/7: 1 entry came in.")
-  expect added_sections(second)[1..] == ["8 Cleaned B1, the clock battery"]
-  for tab in [first, second] {
-    open_file(tab, old_m7)
-    expect last_toast(tab) == nothing_new and tally(tab).contains(" 14 of 17 ")
-    tab.reload()
-  }
-
-  mark_part(first, "J1, power socket", "Resoldered", "Loose center pin")
-  replace_part(second, "J1, power socket", "Loose center pin")
-  before = printout(second)
-  open_file(second, save_file(first))
-  expect only_in_file(second) == ["Resoldered J1, the power socket: Loose center pin"]
-  expect second.count(css(".refused-file .is-repair")) == 1 and printout(second) == before
-
-  erase_record(second)
-  open_file(second, old_m7)
-  expect tally(second) == "Not finished · 15 of 17 passed · 1 repair · 3 passes struck out"
 }

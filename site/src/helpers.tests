@@ -67,6 +67,8 @@ pub fn note(tab: BrowserTab) -> Text { tab.texts(css("#card .note")).join(" ") }
 
 pub fn warning(tab: BrowserTab) -> Text { tab.texts(css("#card .note.bad")).join(" ") }
 
+pub fn setup(tab: BrowserTab) -> Text { tab.texts(css("#card .setup")).join("") }
+
 pub fn record(tab: BrowserTab, readings: [Str]) {
   for reading in readings {
     tab.type(css("#reading"), reading)
@@ -153,6 +155,9 @@ pub fn replace_part(tab: BrowserTab, part: Str, reason: Str) {
 // The headings of the sections that have been added to the record.
 pub fn added_sections(tab: BrowserTab) -> List<Text> { tab.texts(css(".added h3")) }
 
+// The record and the board's panel, as they'd be printed.
+pub fn printout(tab: BrowserTab) -> List<Text> { tab.texts(css(".record, aside")) }
+
 pub fn save_file(tab: BrowserTab) -> Text {
   count = tab.downloads().size
   tab.click("Save to file")
@@ -167,6 +172,11 @@ pub fn open_file(tab: BrowserTab, contents: [u8]) {
 // The entries on the lists of refused files.
 pub fn only_in_file(tab: BrowserTab) -> List<Text> { tab.texts(css(".refused-file li > span")) }
 
+// Whether a refused file holds up the step on the card.
+pub fn is_held(tab: BrowserTab) -> Bool {
+  tab.is_disabled("Switch on") and warning(tab).starts_with("A file for this record was refused.")
+}
+
 // It allows half a pixel for rounding.
 pub fn is_inside(inner: BoundingBox, outer: BoundingBox) -> Bool {
   inner.x >= outer.x - 0.5
@@ -174,9 +184,6 @@ pub fn is_inside(inner: BoundingBox, outer: BoundingBox) -> Bool {
     and inner.x + inner.width <= outer.x + outer.width + 0.5
     and inner.y + inner.height <= outer.y + outer.height + 0.5
 }
-
-// What the page saved of a Marlowe at its soak, back when 4.4 read only +5 V.
-pub const old_marlowe: Str = embed "old_marlowe.json"
 
 // The text that this tab's browser has saved of the workshop. It's none until the first change.
 pub fn saved_workshop(tab: BrowserTab) -> Text? { tab.stored(:unsent, "workshop") }

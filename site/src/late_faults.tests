@@ -2,9 +2,9 @@
 import test_tabs { css, open_tab, wait }
 import ./helpers {
   choose_machine, copy_workshop, dialog_text, fault_field, give_number, give_reason, lines, listed,
-  mark_part, old_marlowe, open_at_soak, open_file, open_saved, put_on_bench, reason_field, record,
-  replace_part, run_powered, save_file, say_what_was_wrong, start_and_stop, step_in_hand,
-  stop_and_switch_off, tally, tick_and_pass, warning,
+  mark_part, open_at_soak, open_file, put_on_bench, reason_field, record, replace_part, run_powered,
+  save_file, say_what_was_wrong, start_and_stop, step_in_hand, stop_and_switch_off, tally,
+  tick_and_pass, warning,
 }
 import ./machines/catalog
 import ./rules/log { Interruption }
@@ -95,7 +95,7 @@ test "after a missed reading or a reload, the offer can be ignored, and then no 
 
 test "there's no offer on another step's card, or once anything else is on the record" {
   set_time_limit(120s)
-  tab = open_saved(old_marlowe)
+  tab = open_at_soak()
   start_and_stop(tab)
   tab.click("Step 6.2")
   expect not tab.is_visible(fault_field)
@@ -151,7 +151,7 @@ test "what's said to be wrong in practice goes with it, and the real card asks a
 
 test "a tab that hasn't heard what was wrong doesn't switch on" {
   set_time_limit(120s)
-  tab = open_saved(old_marlowe)
+  tab = open_at_soak()
   start_and_stop(tab)
   other = open_tab("/", browser: "other")
   copy_workshop(other, tab)

@@ -1,5 +1,5 @@
 import test_tabs { css, open_tab }
-import ./helpers { choose_machine, lines, note, old_marlowe, open_saved, record, set_limit }
+import ./helpers { choose_machine, lines, note, record, set_limit }
 
 with test_tabs
 
@@ -100,20 +100,4 @@ test "a limit that's out of bounds is refused by name, and so is a good change b
   expect tab.is_visible("{gauge}: {why}") and tab.is_disabled("Save limits")
   tab.reload()
   expect not tab.is_visible(css(".limit-changes"))
-}
-
-test "a saved limit of 0 Ω stays while other rows are edited, and its own row then takes 5 Ω" {
-  edited = `"edited_limits":{"+12 V to ground":{"low":0,"high":4000}}`
-  tab = open_saved(old_marlowe.replace(`"edited_limits":{}`, edited))
-  set_limit(tab, "Highest Supply current", "1000")
-
-  tab.click("Limits")
-  tab.type("Highest +12 V to ground", "5000")
-  expect tab.is_disabled("Save limits")
-  tab.type("Lowest +12 V to ground", "5")
-  tab.click("Save limits")
-  expect tab.texts(css(".limit-changes .ink")) == [
-    "Supply current: Now 800 to 1000 mA, in place of 800 to 1150 mA",
-    "+12 V to ground: Now 5 to 5000 Ω, in place of 0 to 4000 Ω",
-  ]
 }

@@ -1,8 +1,7 @@
 // Whatever she writes for the record is kept whole, however long.
 import test_tabs { css, open_tab }
 import ./helpers {
-  doubt_field, fault_field, give_number, old_marlowe, open_file, open_saved, reason_field,
-  save_file,
+  doubt_field, fault_field, give_number, open_at_soak, open_file, reason_field, save_file,
 }
 
 with test_tabs
@@ -15,7 +14,7 @@ fn long_reason(first: Str) -> Text {
 test "a long reason is whole after a reload, in a file, on paper and on a narrow phone" {
   set_time_limit(5m)
   (repair, doubt) = (long_reason("R"), long_reason("W"))
-  tab = open_saved(old_marlowe)
+  tab = open_at_soak()
   tab.click("C4, −5 V capacitor")
   tab.paste("Why was it replaced?", repair)
   tab.click("Mark as replaced")
@@ -49,7 +48,7 @@ test "every field keeps all that's put in it, and the page wraps it wherever it'
   set_time_limit(5m)
   field = Field.all[each(0..4)]
   words = "{"W".repeat(300)}{" É, 5 Ω 🔥".repeat(4000)} It is not the original type."
-  tab = open_saved(old_marlowe)
+  tab = open_at_soak()
   for button in field.presses { tab.click(button) }
   tab.paste(field.label, words)
   tab.press("enter")

@@ -1,9 +1,5 @@
 import test_tabs { BrowserTab, css, open_tab, role, wait }
-import ./helpers {
-  choose_machine, dialog_text, give_reason, lines, note, open_at_soak, record, replace_part,
-  report_smoke, run_powered, saved_workshop, start_and_stop, step_in_hand, store_workshop, tally,
-  tick_and_pass, warning,
-}
+import ./helpers { choose_machine, dialog_text, give_reason, lines, note, open_at_soak, record, replace_part, report_smoke, run_powered, saved_workshop, start_and_stop, step_in_hand, store_workshop, tally, tick_and_pass, warning }
 
 with test_tabs
 

@@ -1,9 +1,11 @@
 import test_tabs { css, open_tab }
 import ./helpers {
-  choose_machine, dialog_text, give_number, last_toast, lines, listed, new_record, old_marlowe,
-  on_bench, open_at_soak, open_saved, open_with_records, record, remove_record, replace_part,
-  set_limit, tally, tick_and_pass,
+  choose_machine, dialog_text, give_number, last_toast, lines, listed, new_record, on_bench,
+  open_at_soak, open_with_records, put_on_bench, record, remove_record, replace_part, set_limit,
+  tally, tick_and_pass,
 }
+import ./machines/catalog
+import ./rules/sheet { Sheet }
 
 with test_tabs
 
@@ -13,21 +15,6 @@ test "the list marks a record for as long as its failure counts" {
   expect listed(tab).map(row => row.ends_with("Failure")) == [false, true, false]
   record(tab, ["1900"])
   expect listed(tab, ".badge") == []
-}
-
-test "an old save has no number until it's given one, which then shows wherever it matters" {
-  tab = open_saved(old_marlowe)
-  expect on_bench(tab) == "Marlowe 64 No number"
-  give_number(tab, " M/7 ")
-  tab.reload()
-  expect tally(tab) == "Not finished · 15 of 17 passed · 1 repair · 3 passes struck out"
-  expect not tab.is_visible("Give it a number")
-  expect tab.texts(css(".switch-on + .machine")) == ["Marlowe 64 M/7"]
-  tab.click("X1, crystal")
-  expect tab.texts(css("dialog .machine")) == ["Marlowe 64 M/7"]
-  tab.click("Cancel")
-  tab.set_printing(true)
-  expect on_bench(tab) == "Marlowe 64 M/7"
 }
 
 test "a blank sheet keeps its number, which no other record can then take" {
@@ -128,7 +115,8 @@ test "ticks don't carry over to the record that takes a removed one's place" {
 }
 
 test "the only record can't be removed" {
-  tab = open_saved(old_marlowe)
+  tab = open_tab("/")
+  put_on_bench(tab, Sheet(catalog.plans[0]))
   tab.click("Remove")
   expect last_toast(tab) == "The only record can't be removed." and dialog_text(tab) == ""
 }

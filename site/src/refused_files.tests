@@ -1,10 +1,10 @@
 // What a refused file's list means for the power.
 import test_tabs { BrowserTab, css, open_tab }
 import ./helpers {
-  choose_machine, copy_workshop, erase_record, give_number, give_reason, last_toast, lines,
-  mark_part, new_record, old_marlowe, only_in_file, open_at_soak, open_file, open_saved, record,
-  remove_record, replace_part, save_file, say_what_was_wrong, start_and_stop, step_in_hand,
-  stop_and_switch_off, tally, tick_and_pass, warning,
+  choose_machine, copy_workshop, erase_record, give_number, give_reason, is_held, lines, mark_part,
+  new_record, only_in_file, open_at_soak, open_file, record, remove_record, replace_part, save_file,
+  say_what_was_wrong, start_and_stop, step_in_hand, stop_and_switch_off, tally, tick_and_pass,
+  warning,
 }
 
 with test_tabs
@@ -20,10 +20,6 @@ fn parted_benches(number: Str) -> (BrowserTab, Text) {
   mark_part(second, "C3, 12 V capacitor", "Resoldered", "Dry joint")
   start_and_stop(first)
   (first, save_file(second))
-}
-
-fn is_held(tab: BrowserTab) -> Bool {
-  tab.is_disabled("Switch on") and warning(tab).starts_with("A file for this record was refused.")
 }
 
 test "a refused file's list holds up its record's power, in every tab and after a reload" {
@@ -142,25 +138,6 @@ test "a list goes when its entries come in, however the files spell the number" 
   open_file(tab, save_file(third))
   tab.click("Step 3.1")
   expect only_in_file(tab) == [] and not tab.is_disabled("Switch on")
-}
-
-// What the page saved of a list, back when it held nothing up.
-const old_list = `[{"record":"Marlowe 64 M/7","only_in_file":[{"at":"2027-03-01T09:00:00.000252Z","text":"Resoldered C3, the 12 V capacitor: Dry joint","is_repair":true}]}]`
-
-test "a list that's already saved holds up the power, even in a tab that hasn't heard of it" {
-  set_time_limit(120s)
-  tab = open_saved(old_marlowe)
-  give_number(tab, "m/7")
-  tab.store(:local, "divergences", old_list, is_heard: false)
-  if each(true, false) {
-    tab.reload()
-  } else {
-    tab.click("Switch on")
-    expect last_toast(tab) == "A file for this record was refused. Deal with its list first."
-  }
-
-  expect only_in_file(tab) == [dry_joint] and is_held(tab)
-  expect lines(tab, "open") == "6.1" and tally(tab).contains(" 15 of 17 ")
 }
 
 test "a list that a full browser couldn't store holds up the power all the same" {

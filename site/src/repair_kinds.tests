@@ -1,9 +1,6 @@
 // Cleaning and resoldering, which are repairs that leave the part on the board.
 import test_tabs { BrowserTab, css, open_tab, role, wait }
-import ./helpers {
-  added_sections, choose_machine, describe_repair, last_toast, lines, mark_part, open_at_soak,
-  replace_part, run_powered, tally, tick_and_pass, warning,
-}
+import ./helpers { added_sections, choose_machine, describe_repair, last_toast, lines, mark_part, open_at_soak, replace_part, run_powered, tally, tick_and_pass, warning }
 
 with test_tabs
 

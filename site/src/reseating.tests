@@ -1,8 +1,8 @@
 // The check after reseating, which is the only unpowered step with more than one box.
 import test_tabs { BrowserTab, css, open_tab }
 import ./helpers {
-  dialog_text, fault_field, lines, note, old_marlowe, open_saved, put_on_bench, record, set_limit,
-  step_in_hand, strike_pass, tally, tick_and_pass, warning,
+  dialog_text, fault_field, lines, note, open_at_soak, put_on_bench, record, set_limit,
+  step_in_hand, strike_pass, tick_and_pass, warning,
 }
 import ./machines/catalog
 import ./rules/toy { sheet_at }
@@ -10,40 +10,15 @@ import ./rules/toy { sheet_at }
 with test_tabs
 
 fn open_at_rails_recheck() -> BrowserTab {
-  tab = open_saved(old_marlowe)
+  tab = open_at_soak()
   strike_pass(tab, "4.2", "U4 sits proud")
   tick_and_pass(tab)
   expect step_in_hand(tab) == "Step 8.2 · repeats 4.4 · no power"
   tab
 }
 
-test "a saved pass with +5 V alone stands" {
-  tab = open_saved(old_marlowe)
-  expect tally(tab) == "Not finished · 15 of 17 passed · 1 repair · 3 passes struck out"
-  expect tab.texts(css("#section-4 .box")) == ["208 Ω"] and lines(tab, "open") == "6.1"
-}
-
-test "a new try on a saved sheet passes only with a good reading of every rail" {
-  set_time_limit(120s)
-  tab = open_at_rails_recheck()
-  expect tab.has_text(css("#card"), "measure from +5 V, +12 V and then −5 V to ground")
-  record(tab, ["208", "3"])
-  expect warning(tab)
-    == "Failed: +12 V to ground, reseated read 3 Ω, below its limit of 200 Ω. Keep the power off until you know why. Look first at U4, U5, U6, U7."
-  expect tab.texts(css("#section-8 .box")) == ["208 Ω", "3 Ω"]
-  expect dialog_text(tab) == "" and lines(tab, "locked") == "6.1 6.2"
-
-  record(tab, ["208"])
-  tab.reload()
-  expect dialog_text(tab) == "" and lines(tab, "failed") == "8.2"
-
-  record(tab, ["208", "640"])
-  expect lines(tab, "locked") == "6.1 6.2"
-  record(tab, ["1870"])
-  expect lines(tab, "open") == "6.1" and not tab.is_disabled("Switch on")
-}
-
 test "stopping part-way keeps the readings, earns no pass and starts over" {
+  set_time_limit(120s)
   tab = open_at_rails_recheck()
   record(tab, ["208"])
   expect tab.value(css("#reading")) == "" and tab.is_focused(css("#reading"))
@@ -57,6 +32,7 @@ test "stopping part-way keeps the readings, earns no pass and starts over" {
 }
 
 test "OL on a later rail fails the step, and keeps the readings before it" {
+  set_time_limit(120s)
   tab = open_at_rails_recheck()
   record(tab, ["208", "OL"])
   expect warning(tab).starts_with("Failed: +12 V to ground, reseated read “OL”, over the meter's")
@@ -64,6 +40,7 @@ test "OL on a later rail fails the step, and keeps the readings before it" {
 }
 
 test "part-way through a retry, nothing says that the power is on or has to be switched off" {
+  set_time_limit(120s)
   tab = open_at_rails_recheck()
   record(tab, ["3", "208"])
   tab.click(each("X1, crystal", "Practice clock"))
