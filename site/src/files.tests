@@ -13,8 +13,6 @@ with test_tabs
 
 fn blank_pipit_file() -> Text { record_file.encode(Sheet(catalog.plans[0]).numbered("P/1")) }
 
-const nothing_new = "That file has nothing new for Marlowe 64 M/7, so nothing has changed."
-
 test "a record gives no file until it has a number, and then one that's named for it" {
   set_time_limit(120s)
   tab = open_at_soak()
@@ -27,22 +25,36 @@ test "a record gives no file until it has a number, and then one that's named fo
   expect record_file.decode(tab.downloads()[0].text(), catalog.plans).passed_count() == 15
 }
 
-test "a record goes to a second bench and back, and no file undoes a repair or is merged" {
-  set_time_limit(5m)
+// Returns a browser with M/7 at its soak, a second that has just opened its file, and that file.
+fn two_benches() -> (BrowserTab, BrowserTab, Text) {
   (first, second) = (open_at_soak(), open_tab("/", browser: "second"))
   give_number(first, "M/7")
-  a = save_file(first)
-  open_file(second, a)
+  file = save_file(first)
+  open_file(second, file)
+  (first, second, file)
+}
+
+// Tightens U6's limit, fails the soak on it, and returns the file.
+fn save_failed_soak(tab: BrowserTab) -> Text {
+  set_limit(tab, "Highest U6 warmth", "50")
+  run_powered(tab, ["12", "950", "90"])
+  save_file(tab)
+}
+
+test "a record goes to a second bench as it is" {
+  set_time_limit(120s)
+  (first, second, _) = two_benches()
   expect last_toast(second).starts_with("Marlowe 64 M/7: 20 entries came in.")
   expect listed(second).size == 4 and printout(second) == printout(first)
   expect lines(second, "open") == "6.1"
   expect second.texts(css(".switch-on + .machine")) == ["Marlowe 64 M/7"]
+}
 
-  set_limit(second, "Highest U6 warmth", "50")
-  run_powered(second, ["12", "950", "90"])
-  b = save_file(second)
+test "a later file brings its record up to date, with its limits and its failure" {
+  set_time_limit(120s)
+  (first, second, _) = two_benches()
   choose_machine(first, "Pipit 16")
-  open_file(first, b)
+  open_file(first, save_failed_soak(second))
   expect last_toast(first)
     == "Marlowe 64 M/7: 2 entries came in. The last is dated Mar 1, 2027, 9:00 AM."
   expect listed(first) == [
@@ -53,33 +65,57 @@ test "a record goes to a second bench and back, and no file undoes a repair or i
   expect first.texts(css(".expected dd"))[2] == "5 to 50 °C"
   expect warning(first).ends_with("Look first at U6.")
   expect first.is_visible(reason_field) and first.is_disabled("Switch on")
+}
 
-  replace_part(first, "U6, third RAM chip", "Ran hot")
-  for file in [a, b] {
-    first.reload()
-    open_file(first, file)
-    expect last_toast(first) == nothing_new
-    expect tally(first).contains(" 10 of 17 ") and lines(first, "locked").starts_with("6.1 ")
+test "no earlier file undoes a repair" {
+  set_time_limit(120s)
+  (tab, second, at_soak) = two_benches()
+  after_failure = save_failed_soak(second)
+  open_file(tab, after_failure)
+  replace_part(tab, "U6, third RAM chip", "Ran hot")
+  for file in [at_soak, after_failure] {
+    tab.reload()
+    open_file(tab, file)
+    expect last_toast(tab)
+      == "That file has nothing new for Marlowe 64 M/7, so nothing has changed."
+    expect tally(tab).contains(" 10 of 17 ") and lines(tab, "locked").starts_with("6.1 ")
   }
+}
 
+// The benches share a failed soak, and then each replaces a different part. The file is the
+// second's.
+fn two_repairs() -> (BrowserTab, BrowserTab, Text) {
+  (first, second, _) = two_benches()
+  open_file(first, save_failed_soak(second))
+  replace_part(first, "U6, third RAM chip", "Ran hot")
   replace_part(second, "X1, crystal", "Cracked can")
-  c = save_file(second)
-  before = printout(first)
-  open_file(first, c)
-  expect only_in_file(first) == ["Replaced X1, the crystal: Cracked can"]
-  first.click("Remove")
-  first.click("Cancel")
-  expect printout(first) == before
+  (first, second, save_file(second))
+}
 
+test "a file that has gone its own way is listed, and nothing is merged" {
+  set_time_limit(120s)
+  (tab, _, file) = two_repairs()
+  before = printout(tab)
+  open_file(tab, file)
+  expect only_in_file(tab) == ["Replaced X1, the crystal: Cracked can"]
+  tab.click("Remove")
+  tab.click("Cancel")
+  expect printout(tab) == before
+}
+
+test "after Remove or Blank sheet, a file that was refused comes back as it was saved" {
+  set_time_limit(5m)
+  (first, second, file) = two_repairs()
+  open_file(first, file)
   others = listed(first).filter(row => not row.contains("M/7"))
   remove_record(first)
   expect listed(first) == others and only_in_file(first).size == 1
-  open_file(first, c)
+  open_file(first, file)
   expect tally(first).contains(" 13 of 17 ") and only_in_file(first) == []
 
   erase_record(first)
   expect on_bench(first) == "Marlowe 64 M/7" and tally(first).contains(" 0 of 17 ")
-  open_file(first, c)
+  open_file(first, file)
   expect printout(first) == printout(second)
 }
 
