@@ -17,6 +17,10 @@
   --amber: #955a00;
   --violet: #6940b5;
   --lamp: #ffc247;
+  --pale-red: #fdecea;
+  --dark-red: #8c1d17;
+  --pale-green: #eff7ee;
+  --pale-amber: #fff6e0;
   --lift: 0 1px 2px rgb(0 0 0 / 40%), 0 10px 28px rgb(0 0 0 / 28%);
   --mono: ui-monospace, "SF Mono", Consolas, "Liberation Mono", monospace;
   --font-heading: "Iowan Old Style", Charter, Georgia, "Liberation Serif", serif;
@@ -95,16 +99,11 @@ h1, h2, h3 { font-family: var(--font-heading); letter-spacing: 0 }
 }
 
 .note svg { flex: none; margin-top: 0.2rem }
-.note.good { background: #eff7ee; color: var(--green) }
-.note.bad { background: #fdecea; color: #8c1d17 }
+.note.good { background: var(--pale-green); color: var(--green) }
+.note.bad { background: var(--pale-red); color: var(--dark-red) }
 
 /* These name a record, whose number may be long and have no spaces. */
 dialog.confirm, .toast { overflow-wrap: anywhere }
-
-/* A field for a reason, with its button beside it. */
-.reason { display: flex; flex-flow: row wrap; gap: 0.5rem; align-items: end }
-.reason label { flex: 1 1 14rem }
-.reason button { align-self: end }
 
 /* A box on the form, with or without a reading written in it. */
 .box {
@@ -124,7 +123,7 @@ dialog.confirm, .toast { overflow-wrap: anywhere }
 .box.bad {
   border-color: var(--red);
   outline: 1px solid var(--red);
-  background: #fdecea;
+  background: var(--pale-red);
   color: var(--red);
 }
 

@@ -1,6 +1,8 @@
 // Whatever she writes for the record is kept whole, however long.
 import test_tabs { css, open_tab }
-import ./helpers { doubt_field, fault_field, give_number, open_at_soak, open_file, reason_field, save_file }
+import ./helpers {
+  doubt_field, fault_field, give_number, open_at_soak, open_file, reason_field, save_file,
+}
 
 with test_tabs
 

@@ -8,6 +8,7 @@ import ../state/picking
 import ../wording
 import ./entry { Checklist, ReadingEntry, Taken }
 import ./powered { Powered }
+import ./reason_form { ReasonForm }
 import ./step_strip { StepStrip }
 
 pub view Card() {
@@ -68,31 +69,20 @@ view StepInHand(line: Line) {
 }
 
 view Passed(step: Step) {
-  var reason = ""
-
   <p class="note good"><Icon name={icons.check}/>"This step has passed."</p>
-  <form class="reason" on.submit={bench.perform([:withdraw(step, @reason)])}>
-    <label>
-      "If you doubt that pass, say why"
-      <input required autocomplete="off" value={edit @reason}/>
-    </label>
-    <button>"Strike it out"</button>
-  </form>
+  <ReasonForm
+    question="If you doubt that pass, say why"
+    button="Strike it out"
+    on.record={bench.perform([:withdraw(step, value)])}
+  />
 }
 
 view LateFault() {
-  var seen = ""
-
-  <form
-    class="reason"
-    on.submit={if bench.perform([:report_late_fault(@seen)]) { Window.focus("card") }}
-  >
-    <label>
-      "If something was wrong in the interrupted try, say what"
-      <input required autocomplete="off" value={edit @seen}/>
-    </label>
-    <button>"Record the failure"</button>
-  </form>
+  <ReasonForm
+    question="If something was wrong in the interrupted try, say what"
+    button="Record the failure"
+    on.record={if bench.perform([:report_late_fault(value)]) { Window.focus("card") }}
+  />
 }
 
 view Warning(failed: Line, is_power_on: Bool) {

@@ -60,7 +60,7 @@ button { min-height: 2.75rem; padding-inline: 1.1rem }
   cursor: pointer;
 }
 
-.checklist label:has(:checked) { border-color: var(--green); background: #eff7ee }
+.checklist label:has(:checked) { border-color: var(--green); background: var(--pale-green) }
 .checklist input { margin: 0 }
 
 .pretend { flex: 1 1 12rem; color: var(--violet); font-size: 0.9rem }

@@ -24,7 +24,7 @@ pub view GiveNumber() {
     "Give it a number"
   </button>
   if @is_asking {
-    <NumberDialog is_new={false} on.close={@is_asking = false}/>
+    <GiveNumberDialog on.close={@is_asking = false}/>
   }
 }
 
@@ -35,61 +35,80 @@ pub view NewRecord() {
     <Icon name={icons.plus}/>"New record"
   </button>
   if @is_asking {
-    <NumberDialog is_new={true} on.close={@is_asking = false}/>
+    <NewRecordDialog on.close={@is_asking = false}/>
   }
 }
 
-view NumberDialog(is_new: Bool, on.close) {
-  var model = 0
+view GiveNumberDialog(on.close) {
   var typed = ""
   var mistake: Refusal? = none
 
   fn save() {
-    (if is_new {
-      records.add_record(catalog.plans[@model], @typed)
-    } else {
-      records.give_number(@typed)
-    }) catch refusal {
-      if refusal is :bad_number | :number_taken { @mistake = refusal } else { explain(refusal) }
-
+    records.give_number(@typed) catch refusal {
+      if is_mistake(refusal) { @mistake = refusal } else { explain(refusal) }
       return
     }
 
     on.close()
 
-    // Once a record has its number, the button that had the focus is gone.
-    if not is_new { Window.focus("card") }
+    // The button that had the focus is gone, now that the record has its number.
+    Window.focus("card")
   }
 
   <dialog.Dialog aria-labelledby="number" on.close={on.close()}>
     <form on.submit={save()}>
-      <h2 id="number">
-        if is_new { "New record" } else { "Number this {bench.sheet.plan.name}" }
-      </h2>
-      if is_new {
-        <label>
-          "Model"
-          <select value={edit @model}>
-            for index, plan in catalog.plans key index {
-              <option value="{index}">{plan.name}</option>
-            }
-          </select>
-        </label>
-      }
-      <label>
-        "Accession number"
-        <input autocomplete="off" value={edit @typed} on.input={@mistake = none}/>
-      </label>
-      <p>"Check it against the machine's label, since it can't be changed."</p>
-      if @mistake is some(refusal) {
-        <p class="note bad" role="alert">{explanation(refusal)}</p>
-      }
+      <h2 id="number">"Number this {bench.sheet.plan.name}"</h2>
+      <NumberField typed={edit @typed} mistake={edit @mistake}/>
       <footer>
         <button type="button" on.click={on.close()}>"Cancel"</button>
-        <button class="primary">
-          if is_new { "Make the record" } else { "Save the number" }
-        </button>
+        <button class="primary">"Save the number"</button>
       </footer>
     </form>
   </dialog.Dialog>
+}
+
+view NewRecordDialog(on.close) {
+  var model = 0
+  var typed = ""
+  var mistake: Refusal? = none
+
+  fn save() {
+    records.add_record(catalog.plans[@model], @typed) catch refusal {
+      if is_mistake(refusal) { @mistake = refusal } else { explain(refusal) }
+      return
+    }
+
+    on.close()
+  }
+
+  <dialog.Dialog aria-labelledby="number" on.close={on.close()}>
+    <form on.submit={save()}>
+      <h2 id="number">"New record"</h2>
+      <label>
+        "Model"
+        <select value={edit @model}>
+          for index, plan in catalog.plans key index {
+            <option value="{index}">{plan.name}</option>
+          }
+        </select>
+      </label>
+      <NumberField typed={edit @typed} mistake={edit @mistake}/>
+      <footer>
+        <button type="button" on.click={on.close()}>"Cancel"</button>
+        <button class="primary">"Make the record"</button>
+      </footer>
+    </form>
+  </dialog.Dialog>
+}
+
+// A mistake in the number is shown by its field, and any other refusal in a toast.
+fn is_mistake(refusal: Refusal) -> Bool { refusal is :bad_number | :number_taken }
+
+view NumberField(edit typed: Text, edit mistake: Refusal?) {
+  <label>
+    "Accession number"
+    <input autocomplete="off" value={edit @typed} on.input={@mistake = none}/>
+  </label>
+  <p>"Check it against the machine's label, since it can't be changed."</p>
+  if @mistake is some(refusal) { <p class="note bad" role="alert">{explanation(refusal)}</p> }
 }

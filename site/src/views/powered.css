@@ -5,7 +5,7 @@
 .setup {
   padding: 0.55rem 0.8rem;
   border-left: 3px solid var(--amber);
-  background: #fff6e0;
+  background: var(--pale-amber);
   font-size: 1.05rem;
 }
 

@@ -13,6 +13,7 @@ import ../state/timers
 import ../wording
 import ./entry { Checklist, ReadingEntry, Taken }
 import ./numbers { Machine }
+import ./reason_form { ReasonForm }
 import ./soak_boxes { SoakBoxes }
 
 pub view Powered(line: Line) {
@@ -77,18 +78,11 @@ view SwitchOn(line: Line) {
 }
 
 view GoAhead(power: Power) {
-  var reason = ""
-
-  <form
-    class="reason"
-    on.submit={if bench.perform([:go_ahead(power, @reason)]) { Window.focus("card") }}
-  >
-    <label>
-      "Before you switch on, say why it's safe to go on"
-      <input required autocomplete="off" value={edit @reason}/>
-    </label>
-    <button>"Record the reason"</button>
-  </form>
+  <ReasonForm
+    question="Before you switch on, say why it's safe to go on"
+    button="Record the reason"
+    on.record={if bench.perform([:go_ahead(power, value)]) { Window.focus("card") }}
+  />
 }
 
 view Running(run: Run) {

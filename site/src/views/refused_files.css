@@ -3,7 +3,7 @@
   padding: 0.9rem 1rem;
   border-left: 6px solid var(--lamp);
   border-radius: 10px;
-  background: #fff6e0;
+  background: var(--pale-amber);
   overflow-wrap: anywhere;
 }
 

@@ -27,7 +27,13 @@ li b { white-space: nowrap }
 
 fieldset { display: flex; flex-flow: row wrap; gap: 0.5rem 1.25rem }
 
-.at-stake { padding: 0.65rem 0.8rem; border-radius: 6px; background: #fdecea; color: #8c1d17 }
+.at-stake {
+  padding: 0.65rem 0.8rem;
+  border-radius: 6px;
+  background: var(--pale-red);
+  color: var(--dark-red);
+}
+
 .at-stake p { font-weight: bold }
 
 @media screen and (width >= 68rem) {

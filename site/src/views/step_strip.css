@@ -25,7 +25,7 @@ button {
 
 .is-locked { border-color: transparent; background: #efece4; color: var(--faint) }
 .is-passed { border-color: transparent; background: var(--green); color: white }
-.undone { border: 1px dashed var(--red); background: #fdecea; color: var(--red) }
+.undone { border: 1px dashed var(--red); background: var(--pale-red); color: var(--red) }
 .is-failed { border-color: transparent; background: var(--red); color: white }
 .is-running { border-color: transparent; background: var(--lamp); color: var(--print) }
 [aria-current=step] { box-shadow: 0 2px 0 white, 0 5px 0 var(--print) }
