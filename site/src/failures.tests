@@ -1,6 +1,9 @@
 // What a failure under power means for the steps that would power the same thing again.
 import test_tabs { BrowserTab, css, open_tab, wait }
-import ./helpers { give_reason, lines, open_at_soak, put_on_bench, reason_field, record, replace_part, report_smoke, run_powered, step_in_hand, tick_and_pass, warning }
+import ./helpers {
+  give_go_ahead, go_ahead_field, lines, open_at_soak, put_on_bench, record, replace_part,
+  report_smoke, run_powered, step_in_hand, tick_and_pass, warning,
+}
 import ./machines/catalog
 import ./rules/toy { after, finished_sheet }
 
@@ -30,37 +33,37 @@ test "a board that has failed can't be switched on without a reason" {
   set_time_limit(120s)
   tab = open_at_clock_recheck()
   expect tab.is_disabled("Switch on")
-  give_reason(tab, "   ")
+  give_go_ahead(tab, "   ")
   expect tab.is_visible("Give a reason, for the record.") and tab.is_disabled("Switch on")
 }
 
-test "one reason serves every step until the next failure, and is printed by the one it answers" {
+test "one reason serves every step until the next failure, and is printed by the one it covers" {
   set_time_limit(5m)
   tab = open_at_clock_recheck()
   wait(10m)
-  give_reason(tab, "Probe was on VR1")
+  give_go_ahead(tab, "Probe was on VR1")
   tab.reload()
   run_powered(tab, ["2.00"])
   expect lines(tab, "failed") == "6.1" and warning(tab).starts_with(hot_chip)
   tab.click("Switch on")
   report_smoke(tab)
   expect warning(tab).starts_with("{hot_chip} Failed in 6.1: smoke, smell, heat or a wild meter.")
-  expect tab.is_disabled("Switch on") and tab.is_visible(reason_field)
+  expect tab.is_disabled("Switch on") and tab.is_visible(go_ahead_field)
 
   tab.set_printing(true)
-  expect tab.texts(css("#section-6 :is(.outcome, .answer) > span")) == [
+  expect tab.texts(css("#section-6 :is(.outcome, .go-ahead) > span")) == [
     "Failed: +12 V rail read 11.12 V, below its limit of 11.40 V.",
     "Failed: U6 warmth read 90 °C, above its limit of 55 °C.",
     "Safe to go on: Probe was on VR1",
     "Failed: smoke, smell, heat or a wild meter.",
   ]
-  [_, failed_at, answered_at, _] = tab.texts(css("#section-6 time")) else panic("four times")
-  expect answered_at != failed_at
+  [_, failed_at, go_ahead_at, _] = tab.texts(css("#section-6 time")) else panic("four times")
+  expect go_ahead_at != failed_at
   expect tab.is_visible(css("#section-8")) and not tab.is_visible(css("#section-9"))
 }
 
 fn neither_warns_nor_asks(tab: BrowserTab) -> Bool {
-  warning(tab) == "" and not tab.is_visible(reason_field) and not tab.is_disabled("Switch on")
+  warning(tab) == "" and not tab.is_visible(go_ahead_field) and not tab.is_disabled("Switch on")
 }
 
 test "a failure whose suspect has been replaced needs no reason" {
@@ -118,10 +121,10 @@ test "whichever powered step fails, just those that power the same thing warn an
     expect tab.texts(css("#card .note.bad b")) == expected
 
     is_locked = step.needs.has(failed.number)
-    expect tab.is_visible(reason_field) == (is_same_thing and not is_locked)
+    expect tab.is_visible(go_ahead_field) == (is_same_thing and not is_locked)
     if is_locked { continue }
     expect tab.is_disabled("Switch on") == is_same_thing
-    if is_same_thing { give_reason(tab, "It was the soldering iron") }
+    if is_same_thing { give_go_ahead(tab, "It was the soldering iron") }
     tab.click("Switch on")
     expect tab.is_visible("Power is on") and tab.texts(css("#card .note.bad b")) == expected
   }

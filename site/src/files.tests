@@ -1,10 +1,5 @@
 import test_tabs { BrowserTab, css, open_tab }
-import ./helpers {
-  choose_machine, copy_workshop, dialog_text, erase_record, give_number, last_toast, lines, listed,
-  new_record, on_bench, only_in_file, open_at_soak, open_file, open_with_records, printout,
-  reason_field, record, remove_record, replace_part, run_powered, save_file, saved_workshop,
-  set_limit, strike_pass, tally, tick_and_pass, warning,
-}
+import ./helpers { choose_machine, copy_workshop, dialog_text, erase_record, give_number, go_ahead_field, last_toast, lines, listed, new_record, on_bench, only_in_file, open_at_soak, open_file, open_with_records, printout, record, remove_record, replace_part, run_powered, save_file, saved_workshop, set_limit, strike_pass, tally, tick_and_pass, warning }
 import ./machines/catalog
 import ./rules/record_file
 import ./rules/sheet { Sheet }
@@ -64,7 +59,7 @@ test "a later file brings its record up to date, with its limits and its failure
   ]
   expect first.texts(css(".expected dd"))[2] == "5 to 50 °C"
   expect warning(first).ends_with("Look first at U6.")
-  expect first.is_visible(reason_field) and first.is_disabled("Switch on")
+  expect first.is_visible(go_ahead_field) and first.is_disabled("Switch on")
 }
 
 test "no earlier file undoes a repair" {

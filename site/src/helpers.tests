@@ -112,10 +112,10 @@ pub fn strike_pass(tab: BrowserTab, step: Str, reason: Str) {
   tab.click("Strike it out")
 }
 
-pub const reason_field = "Before you switch on, say why it's safe to go on"
+pub const go_ahead_field = "Before you switch on, say why it's safe to go on"
 
-pub fn give_reason(tab: BrowserTab, reason: Str) {
-  tab.type(reason_field, reason)
+pub fn give_go_ahead(tab: BrowserTab, reason: Str) {
+  tab.type(go_ahead_field, reason)
   tab.click("Record the reason")
 }
 

@@ -1,11 +1,6 @@
 // Recording what was wrong, once a powered try has been interrupted.
 import test_tabs { css, open_tab, wait }
-import ./helpers {
-  choose_machine, copy_workshop, dialog_text, fault_field, give_number, give_reason, lines, listed,
-  mark_part, open_at_soak, open_file, put_on_bench, reason_field, record, replace_part, run_powered,
-  save_file, say_what_was_wrong, start_and_stop, step_in_hand, stop_and_switch_off, tally,
-  tick_and_pass, warning,
-}
+import ./helpers { choose_machine, copy_workshop, dialog_text, fault_field, give_go_ahead, give_number, go_ahead_field, lines, listed, mark_part, open_at_soak, open_file, put_on_bench, record, replace_part, run_powered, save_file, say_what_was_wrong, start_and_stop, step_in_hand, stop_and_switch_off, tally, tick_and_pass, warning }
 import ./machines/catalog
 import ./rules/log { Interruption }
 import ./rules/sheet { Sheet }
@@ -38,11 +33,11 @@ test "what was wrong in a stopped soak is a failure under power, here and in a f
     expect tally(page).contains(" 15 of 17 ") and listed(page, ".badge") == ["Failure"]
     expect warning(page)
       == "Failed in 6.1: U6 too hot to touch. Keep the power off until you know why."
-    expect page.is_disabled("Switch on") and page.is_visible(reason_field)
+    expect page.is_disabled("Switch on") and page.is_visible(go_ahead_field)
     expect dialog_text(page) == "" and not page.is_visible(fault_field)
   }
 
-  give_reason(tab, "It has a heat sink now")
+  give_go_ahead(tab, "It has a heat sink now")
   tab.click("Switch on")
   expect lines(tab, "running") == "6.1"
 }
@@ -88,7 +83,7 @@ test "after a missed reading or a reload, the offer can be ignored, and then no 
   tab.click("Switch on")
   wait(3m + 2s)
   tab.click("The power is off")
-  expect tab.is_visible(fault_field) and not tab.is_visible(reason_field)
+  expect tab.is_visible(fault_field) and not tab.is_visible(go_ahead_field)
   tab.click("Switch on")
   expect lines(tab, "running") == "6.1" and not tab.is_visible(fault_field)
 }
@@ -119,7 +114,7 @@ test "what was wrong with the dummy load needs a reason, and keeps its own perio
   start_and_stop(tab)
   say_what_was_wrong(tab, each("Plug smelled hot", "Plug smelled hot."))
   expect warning(tab) == "Failed in 3.1: Plug smelled hot. Keep the power off until you know why."
-  expect tab.is_visible(reason_field) and tab.is_disabled("Switch on")
+  expect tab.is_visible(go_ahead_field) and tab.is_disabled("Switch on")
 }
 
 test "what was wrong names no suspect, so a new part leaves its warning and a reason owed" {
@@ -135,7 +130,7 @@ test "what was wrong names no suspect, so a new part leaves its warning and a re
   tick_and_pass(tab)
   record(tab, ["208", "640", "1870"])
   expect step_in_hand(tab).starts_with("Step 8.5 ") and warning(tab) == expected
-  expect tab.is_disabled("Switch on") and tab.is_visible(reason_field)
+  expect tab.is_disabled("Switch on") and tab.is_visible(go_ahead_field)
 }
 
 test "what's said to be wrong in practice goes with it, and the real card asks again" {

@@ -1,7 +1,7 @@
 // Whatever she writes for the record is kept whole, however long.
 import test_tabs { css, open_tab }
 import ./helpers {
-  doubt_field, fault_field, give_number, open_at_soak, open_file, reason_field, save_file,
+  doubt_field, fault_field, give_number, go_ahead_field, open_at_soak, open_file, save_file,
 }
 
 with test_tabs
@@ -41,7 +41,7 @@ table Field | label: Str             | presses: List<Text>                      
   repair    | "Why was it replaced?" | ["J2, keyboard socket"]                   | "#section-8 .ink"
   doubt     | doubt_field            | ["Step 5.2"]                              | "#section-8 .ink"
   fault     | fault_field            | ["Switch on", "Stop", "The power is off"] | ".try:last-child .outcome > span"
-  go_ahead  | reason_field           | ["Switch on", "Something's wrong", "The power is off"] | ".answer > span"
+  go_ahead  | go_ahead_field         | ["Switch on", "Something's wrong", "The power is off"] | ".go-ahead > span"
 }
 
 test "every field keeps all that's put in it, and the page wraps it wherever it's shown" {

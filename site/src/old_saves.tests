@@ -1,7 +1,7 @@
 // Records, files and lists that an earlier page saved, which all have to go on opening.
 import json
 import test_tabs { BrowserTab, css, open_tab }
-import ./helpers { added_sections, choose_machine, dialog_text, erase_record, give_number, give_reason, is_held, last_toast, lines, mark_part, on_bench, only_in_file, open_at_soak, open_file, open_saved, printout, record, replace_part, save_file, saved_workshop, say_what_was_wrong, set_limit, setup, start_and_stop, step_in_hand, store_workshop, strike_pass, tally, tick_and_pass, warning }
+import ./helpers { added_sections, choose_machine, dialog_text, erase_record, give_go_ahead, give_number, is_held, last_toast, lines, mark_part, on_bench, only_in_file, open_at_soak, open_file, open_saved, printout, record, replace_part, save_file, saved_workshop, say_what_was_wrong, set_limit, setup, start_and_stop, step_in_hand, store_workshop, strike_pass, tally, tick_and_pass, warning }
 import ./machines/catalog
 import ./rules/record_file
 import ./rules/sheet { Sheet }
@@ -125,7 +125,7 @@ test "an old save takes a stopped soak, what was wrong in it and a reason for go
   tab = open_saved(old_marlowe)
   start_and_stop(tab)
   say_what_was_wrong(tab, "Hot")
-  give_reason(tab, "It has a heat sink now")
+  give_go_ahead(tab, "It has a heat sink now")
   tab.reload()
   expect warning(tab).starts_with("Failed in 6.1: Hot.") and not tab.is_disabled("Switch on")
 }

@@ -1,5 +1,5 @@
 import test_tabs { BrowserTab, css, open_tab, role, wait }
-import ./helpers { choose_machine, dialog_text, give_reason, lines, note, open_at_soak, record, replace_part, report_smoke, run_powered, saved_workshop, start_and_stop, step_in_hand, store_workshop, tally, tick_and_pass, warning }
+import ./helpers { choose_machine, dialog_text, give_go_ahead, lines, note, open_at_soak, record, replace_part, report_smoke, run_powered, saved_workshop, start_and_stop, step_in_hand, store_workshop, tally, tick_and_pass, warning }
 
 with test_tabs
 
@@ -191,7 +191,7 @@ test "a failure's warning, suspect and stamp outlast a retry that's cut short by
   tab = open_at_soak()
   run_powered(tab, ["12", "950", "90"])
   failure = "Failed in 6.1: U6 warmth read 90 °C, above its limit of 55 °C."
-  give_reason(tab, "Probe slipped")
+  give_go_ahead(tab, "Probe slipped")
   tab.click("Switch on")
   expect warning(tab)
     == "{failure} That was an earlier try, so be ready to switch off. Look first at U6."
@@ -219,7 +219,7 @@ test "a new keyboard socket doesn't clear the warning of a chip that ran hot" {
 test "a report of smoke outlasts a retry that's stopped" {
   tab = start_soak()
   report_smoke(tab)
-  give_reason(tab, "It was the soldering iron")
+  give_go_ahead(tab, "It was the soldering iron")
   start_and_stop(tab)
 
   expect warning(tab)

@@ -1,9 +1,5 @@
 import test_tabs { css, open_tab }
-import ./helpers {
-  choose_machine, dialog_text, give_number, last_toast, lines, listed, new_record, on_bench,
-  open_at_soak, open_with_records, put_on_bench, record, remove_record, replace_part, set_limit,
-  tally, tick_and_pass,
-}
+import ./helpers { choose_machine, dialog_text, give_number, last_toast, lines, listed, new_record, on_bench, open_at_soak, open_with_records, put_on_bench, record, remove_record, replace_part, set_limit, tally, tick_and_pass }
 import ./machines/catalog
 import ./rules/sheet { Sheet }
 

@@ -14,7 +14,7 @@ pub spec fn is_allowed(sheet: Sheet, action: Action, now: Moment) -> Bool {
     :begin(step) => is_idle
       and sheet.plan.steps.has(step)
       and not sheet.has_passed(step)
-      and not is_unanswered(sheet, step.power)
+      and not owes_go_ahead(sheet, step.power)
       and every number in step.needs {
         any needed in sheet.plan.steps { needed.number == number and sheet.has_passed(needed) }
       }
@@ -25,7 +25,7 @@ pub spec fn is_allowed(sheet: Sheet, action: Action, now: Moment) -> Bool {
     :interrupt(_) | :confirm_power_off => true
     :report_late_fault(seen) => not seen.is_blank()
       and any step in sheet.plan.steps { was_just_interrupted(sheet, step) }
-    :go_ahead(power, reason) => is_idle and is_unanswered(sheet, power) and not reason.is_blank()
+    :go_ahead(power, reason) => is_idle and owes_go_ahead(sheet, power) and not reason.is_blank()
     :mark_repair(_, label, reason) =>
       is_idle and sheet.plan.parts.any(part => part.label == label) and not reason.is_blank()
     :withdraw(step, reason) => is_idle and sheet.has_passed(step) and not reason.is_blank()
@@ -46,12 +46,12 @@ spec fn is_in_bounds(gauge: Gauge, limit: Amount) -> Bool {
   }
 }
 
-// Something failed under this power, the failure still counts, and no reason has been given since.
-pub spec fn is_unanswered(sheet: Sheet, power: Power) -> Bool {
+// Something failed under this power, the failure still counts, and it's had no go-ahead since.
+pub spec fn owes_go_ahead(sheet: Sheet, power: Power) -> Bool {
   power != :unpowered and any step in sheet.plan.steps {
     step.power == power and any failure in 0..sheet.log.size {
       is_unmended(sheet.log, failure, step) and every later in failure + 1..sheet.log.size {
-        not (sheet.log[later].event is :go_ahead(answered, _) and answered == power)
+        not (sheet.log[later].event is :go_ahead(covered, _) and covered == power)
       }
     }
   }

@@ -2,7 +2,7 @@
 // repair.
 import ./effects { worked_on }
 import ./gauge { Gauge, Limits }
-import ./log { Attempt, Entry, answer_to, has_passed, struck_by, unmended_failures }
+import ./log { Attempt, Entry, go_ahead_for, has_passed, struck_by, unmended_failures }
 import ./plan { Section, Step }
 import ./sheet { Sheet }
 
@@ -15,8 +15,8 @@ pub table Status | label: Str {
   struck         | "Struck out"
 }
 
-// `answer` is the reason that was given for going on after it failed.
-pub data Try { at: Moment, attempt: Attempt, answer: Entry? }
+// `go_ahead` is the one that was given after it failed, if any.
+pub data Try { at: Moment, attempt: Attempt, go_ahead: Entry? }
 
 spec fn Try.entry(self) -> Entry { Entry { at: @at, event: :attempt(@attempt) } }
 
@@ -155,7 +155,7 @@ fn line_from(sheet: Sheet, start: Size, step: Step, number: Str) -> Line {
     entry = sheet.log[index]
     :attempt(attempt) = entry.event else continue
     if attempt.step != step.number { continue }
-    tries.push(Try { at: entry.at, attempt, answer: answer_to(sheet.log, index, step) })
+    tries.push(Try { at: entry.at, attempt, go_ahead: go_ahead_for(sheet.log, index, step) })
     if attempt.outcome is :passed {
       strike = struck_by(sheet.log, index, step).map(later => sheet.log[later])
       status: Status = if strike is none { :passed } else { :struck }

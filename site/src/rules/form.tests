@@ -62,7 +62,7 @@ test "an unpowered line that failed opens again once a part that it relies on is
 // A try that isn't ended by its readings ends in smoke.
 fn fail_power(edit sheet: Sheet, values: [Amount]) {
   step = toy_step("power")
-  if sheet.needs_reason(:board) { sheet.go_ahead(:board, "Probe slipped", after(0s)) }
+  if sheet.needs_go_ahead(:board) { sheet.go_ahead(:board, "Probe slipped", after(0s)) }
   sheet.begin(step, after(0s))
   for i, value in values { sheet.take_reading(step.prompts()[i], value, after(0s)) }
   if sheet.run() is not none { sheet.report_fault("Smoke", after(0s)) }
@@ -97,7 +97,8 @@ test "a suspect that's cleaned or resoldered is still a suspect, and power still
   var sheet = sheet_after(["look", "ohms"])
   fail_power(edit sheet, [5, 90])
   sheet.mark_repair(each(Work.cleaned, Work.resoldered), "U1", "Hot", after(0s))
-  expect Form(sheet).line_of(toy_step("power")).suspects() == ["U1"] and sheet.needs_reason(:board)
+  expect Form(sheet).line_of(toy_step("power")).suspects() == ["U1"]
+    and sheet.needs_go_ahead(:board)
 }
 
 test "a mended plan adds the check that an earlier repair missed to that repair's section" {

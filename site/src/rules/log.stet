@@ -33,7 +33,7 @@ pub type Event =
   | resoldering(part: Text, reason: Text)
   | new_limits(gauge: Gauge, from: Limits, to: Limits)
   | withdrawal(step: Text, reason: Text)
-  // Why it's safe to power something again. It answers all of that thing's failures so far.
+  // Why it's safe to power something again. It covers all of that thing's failures so far.
   | go_ahead(power: Power, reason: Text)
 
 // Replacing was once the only kind of repair, and is still saved under that name.
@@ -157,11 +157,11 @@ spec fn is_cause(part: Str, failure: Attempt, step: Step) -> Bool {
     })
 }
 
-// Whether a failure of `step` still counts, with no reason given since for powering it again.
-pub fn has_unanswered_failure(log: [Entry], step: Step) -> Bool {
+// Whether a failure of `step` still counts, with no go-ahead since.
+pub fn awaits_go_ahead(log: [Entry], step: Step) -> Bool {
   for index, entry in log {
     failure = entry.failure_of(step) else continue
-    if not log[index + 1..].any(later => later.mends(failure, step) or later.answers(step)) {
+    if not log[index + 1..].any(later => later.mends(failure, step) or later.covers(step)) {
       return true
     }
   }
@@ -169,20 +169,20 @@ pub fn has_unanswered_failure(log: [Entry], step: Step) -> Bool {
   false
 }
 
-// The first reason that was given for going on while the failure at `index` counted.
-pub fn answer_to(log: [Entry], index: Int, step: Step) -> Entry? {
+// The first go-ahead that was given while the failure at `index` counted.
+pub fn go_ahead_for(log: [Entry], index: Int, step: Step) -> Entry? {
   require 0 <= index < log.size
 
   failure = try log[index].failure_of(step)
   for later in log[index + 1..] {
     if later.mends(failure, step) { return none }
-    if later.answers(step) { return later }
+    if later.covers(step) { return later }
   }
 
   none
 }
 
-fn Entry.answers(self, step: Step) -> Bool { @event is :go_ahead(power, _) and power == step.power }
+fn Entry.covers(self, step: Step) -> Bool { @event is :go_ahead(power, _) and power == step.power }
 
 fn Entry.mends(self, failure: Attempt, step: Step) -> Bool {
   :replacement(part, _) = @event else return @is_pass_of(step)

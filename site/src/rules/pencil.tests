@@ -30,7 +30,7 @@ type Move =
   | try_next(Ending)
   | try_out_of_turn(Check, Ending)
   | say_what_was_wrong
-  | give_reason
+  | give_go_ahead
   | repair(Work, Spare)
   | doubt(Check)
   | tighten_rail
@@ -43,8 +43,8 @@ data Row {
   mark: Mark = :blank,
   tries: List<Ending> = [],
   has_warning: Bool = false,
-  // Each reason for going on, with the position of the try that it's written by.
-  reasons: List<(Int, Text)> = [],
+  // The reason in each go-ahead, with the position of the try that it's written by.
+  go_aheads: List<(Int, Text)> = [],
 }
 
 data Pencil {
@@ -109,7 +109,7 @@ fn Pencil.stamp(self, row: Row) -> Text {
   }
 }
 
-fn give_reason(edit sheet: Sheet, edit pencil: Pencil, why: Str) {
+fn give_go_ahead(edit sheet: Sheet, edit pencil: Pencil, why: Str) {
   task = pencil.unexplained.take() else {
     expect sheet.go_ahead(:board, why, after(0s)) fails _
     return
@@ -117,7 +117,7 @@ fn give_reason(edit sheet: Sheet, edit pencil: Pencil, why: Str) {
 
   sheet.go_ahead(:board, why, after(0s))
   for edit row in pencil.rows {
-    if row.task == task and row.mark is :blank { row.reasons.push((row.tries.size - 1, why)) }
+    if row.task == task and row.mark is :blank { row.go_aheads.push((row.tries.size - 1, why)) }
   }
 }
 
@@ -130,7 +130,7 @@ fn try_step(edit sheet: Sheet, edit pencil: Pencil, task: Check, ending: Ending)
 
   if task is :power | :soak and pencil.unexplained is not none {
     expect sheet.begin(step, now) fails _
-    give_reason(edit sheet, edit pencil, "To try {task.name}")
+    give_go_ahead(edit sheet, edit pencil, "To try {task.name}")
   }
 
   pencil.write(task, ending)
@@ -160,7 +160,7 @@ fn make_move(edit sheet: Sheet, edit pencil: Pencil, move: Move, why: Str) {
     } else {
       expect sheet.report_late_fault(why, after(0s)) fails _
     }
-    :give_reason => give_reason(edit sheet, edit pencil, why)
+    :give_go_ahead => give_go_ahead(edit sheet, edit pencil, why)
     :repair(work, spare) => {
       tasks = Check.all.filter(task => relies_on(task, spare))
       expect at_stake(sheet, spare.label).map(it => it.number)
@@ -212,13 +212,13 @@ fn as_row(line: Line) -> Row {
     :interrupted(_) => Ending.stopped
   })
 
-  var reasons = List<(Int, Text)>()
+  var go_aheads = List<(Int, Text)>()
   for i, tried in line.tries {
-    if tried.answer?.event is some(:go_ahead(_, why)) { reasons.push((i, why)) }
+    if tried.go_ahead?.event is some(:go_ahead(_, why)) { go_aheads.push((i, why)) }
   }
 
   task = Check.from_name(line.step.number) else panic("not a step of the toy plan")
-  Row { task, mark, tries, has_warning: not line.failures.is_empty(), reasons }
+  Row { task, mark, tries, has_warning: not line.failures.is_empty(), go_aheads }
 }
 
 fn compare_after_each(moves: [Move]) {

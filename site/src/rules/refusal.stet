@@ -6,7 +6,7 @@ pub type Refusal =
   | not_on_sheet
   | already_passed
   | locked
-  | unanswered
+  | no_go_ahead
   | file_refused
   | not_asked
   | unreadable

@@ -5,13 +5,13 @@ import ./accession { Accession }
 import ./bounds { objection_to }
 import ./effects {
   are_in_bounds, calls_for_power_off, changes_limits, ends_run, enters_reading, is_bad_under_power,
-  is_unanswered, takes_reading, was_just_interrupted, worked_on, writes, writes_late_fault,
+  owes_go_ahead, takes_reading, was_just_interrupted, worked_on, writes, writes_late_fault,
   writes_repair,
 }
 import ./gauge { Amount, Gauge, Limits }
 import ./log {
-  Attempt, Entry, Interruption, Reading, Work, has_passed, has_unanswered_failure, is_unmended,
-  stands, unmended_failures, was_replaced,
+  Attempt, Entry, Interruption, Reading, Work, has_passed, awaits_go_ahead, is_unmended, stands,
+  unmended_failures, was_replaced,
 }
 import ./plan { Plan, Power, Prompt, Step }
 import ./refusal { Refusal }
@@ -58,11 +58,11 @@ pub type Sheet {
   claim every method except [confirm_power_off] {
     if old @bench is :awaiting_power_off(_) { identical(self, old self) }
   }
-  // What has failed under power is never powered again without a later reason. This is said of each
-  // change and not of the sheet, since an old save may be partway through such a retry.
+  // What has failed under power is never powered again without a later go-ahead. This is said of
+  // each change and not of the sheet, since an old save may be partway through such a retry.
   claim every method {
     if @bench is :running(run) and not (old @bench is :running(was) and was.step == run.step) {
-      not is_unanswered(self, run.step.power)
+      not owes_go_ahead(self, run.step.power)
     }
   }
 
@@ -132,11 +132,11 @@ pub fn Sheet.blockers(self, step: Step) -> List<Step> {
 }
 
 // Whether she has to say why it's safe to go on before this power is applied again.
-pub fn Sheet.needs_reason(self, power: Power) -> Bool {
-  claim result == is_unanswered(self, power)
+pub fn Sheet.needs_go_ahead(self, power: Power) -> Bool {
+  claim result == owes_go_ahead(self, power)
 
   power != :unpowered
-    and @plan.steps.any(step => step.power == power and has_unanswered_failure(@log, step))
+    and @plan.steps.any(step => step.power == power and awaits_go_ahead(@log, step))
 }
 
 pub fn Sheet.has_unmended_failure(self) -> Bool {
@@ -161,7 +161,7 @@ pub fn Sheet.begin(edit self, step: Step, now: Moment) {
       and @plan.steps.has(step)
       and not @has_passed(step)
       and is_cleared(@plan, @log, step)
-      and not is_unanswered(self, step.power))
+      and not owes_go_ahead(self, step.power))
   claim if fails { identical(self, old self) }
 
   claim @log == old @log
@@ -175,7 +175,7 @@ pub fn Sheet.begin(edit self, step: Step, now: Moment) {
   if not @plan.steps.has(step) { fail Refusal.not_on_sheet }
   if @has_passed(step) { fail Refusal.already_passed }
   if not @blockers(step).is_empty() { fail Refusal.locked }
-  if @needs_reason(step.power) { fail Refusal.unanswered }
+  if @needs_go_ahead(step.power) { fail Refusal.no_go_ahead }
   @bench = :running(Run(step, @pace, now))
 }
 
@@ -310,9 +310,9 @@ pub fn Sheet.report_late_fault(edit self, seen: Str, now: Moment) {
   claim if fails { identical(self, old self) } else { writes_late_fault(old self, self, seen, now) }
   claim every step: Step { @has_passed(step) == old @has_passed(step) }
 
-  // The harm: she has said what was wrong, and the next person can switch on without a reason.
+  // The harm: she has said what was wrong, and the next person can switch on with no go-ahead.
   claim every step in @plan.steps {
-    if succeeds and was_just_interrupted(old self, step) { is_unanswered(self, step.power) }
+    if succeeds and was_just_interrupted(old self, step) { owes_go_ahead(self, step.power) }
   }
 
   if @bench is not :idle { fail Refusal.busy }
@@ -324,13 +324,13 @@ pub fn Sheet.report_late_fault(edit self, seen: Str, now: Moment) {
 
 // Records why it's safe to go on after a failure under this power.
 pub fn Sheet.go_ahead(edit self, power: Power, reason: Str, now: Moment) {
-  claim succeeds == old (@bench is :idle and is_unanswered(self, power) and not reason.is_blank())
-  claim if fails { identical(self, old self) } else { not is_unanswered(self, power) }
+  claim succeeds == old (@bench is :idle and owes_go_ahead(self, power) and not reason.is_blank())
+  claim if fails { identical(self, old self) } else { not owes_go_ahead(self, power) }
   claim if succeeds { writes(old self, self, :go_ahead(power, reason.trim()), now) }
 
-  // It answers for nothing else, mends no failure, and neither makes a pass nor strikes one.
+  // It covers nothing else, mends no failure, and neither makes a pass nor strikes one.
   claim every other: Power {
-    other == power or is_unanswered(self, other) == is_unanswered(old self, other)
+    other == power or owes_go_ahead(self, other) == owes_go_ahead(old self, other)
   }
 
   claim every step: Step {
@@ -340,7 +340,7 @@ pub fn Sheet.go_ahead(edit self, power: Power, reason: Str, now: Moment) {
   claim every step: Step { @has_passed(step) == old @has_passed(step) }
 
   if @bench is not :idle { fail Refusal.busy }
-  if not @needs_reason(power) { fail Refusal.not_asked }
+  if not @needs_go_ahead(power) { fail Refusal.not_asked }
   if reason.is_blank() { fail Refusal.no_reason }
   @log.push(Entry { at: now, event: :go_ahead(power, reason.trim()) })
 }

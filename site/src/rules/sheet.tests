@@ -42,7 +42,7 @@ test "after a bad reading, nothing can start until the power is off and a reason
   expect sheet.begin(toy_step("soak"), after(6m)) fails Refusal.busy
   expect sheet.go_ahead(:board, "Probe slipped", after(6m)) fails Refusal.busy
   sheet.confirm_power_off()
-  expect sheet.begin(toy_step("soak"), after(6m)) fails Refusal.unanswered
+  expect sheet.begin(toy_step("soak"), after(6m)) fails Refusal.no_go_ahead
   expect sheet.go_ahead(:board, each("", " \t", "\u{a0}"), after(6m)) fails Refusal.no_reason
   expect sheet.go_ahead(:dummy_load, "Probe slipped", after(6m)) fails Refusal.not_asked
   sheet.go_ahead(:board, "Probe slipped", after(6m))
@@ -60,7 +60,7 @@ test "a sheet that was saved during a retry with no reason still opens, and then
   var opened = json.decode<Sheet>(json.encode(sheet).replace(",{reason}", ""))
   opened.interrupt(:page_reopened, after(3m))
   opened.confirm_power_off()
-  expect opened.begin(toy_step("soak"), after(3m)) fails Refusal.unanswered
+  expect opened.begin(toy_step("soak"), after(3m)) fails Refusal.no_go_ahead
 }
 
 table Spelling | mark: Str | minus: Str | ending: Str {

@@ -27,7 +27,7 @@ pub view Powered(line: Line) {
 view SwitchOn(line: Line) {
   step = line.step
   supply = catalog.supply_for(bench.sheet.plan)
-  needs_reason = bench.sheet.needs_reason(step.power)
+  needs_go_ahead = bench.sheet.needs_go_ahead(step.power)
   is_held = holds_up(refused_files.all, bench.sheet, step)
 
   if is_held {
@@ -36,7 +36,7 @@ view SwitchOn(line: Line) {
       "A file for this record was refused. Deal with its list at the top of the page, and dismiss it, before you switch on."
     </p>
   }
-  if needs_reason { <GoAhead power={step.power}/> }
+  if needs_go_ahead { <GoAhead power={step.power}/> }
   if step.is_soak() {
     <p class="note">
       <Icon name={icons.timer}/>
@@ -67,7 +67,7 @@ view SwitchOn(line: Line) {
   <div class="row">
     <button
       class="switch-on"
-      disabled={is_held or needs_reason}
+      disabled={is_held or needs_go_ahead}
       on.click={bench.perform([:begin(step)])}
     >
       <Icon name={icons.zap}/>"Switch on"

@@ -92,14 +92,14 @@ h4 :global(svg) { display: inline; margin-left: 0.4rem; color: var(--amber) }
 
 .entries { grid-column: 2 / -1; font-size: 0.9rem }
 .try { margin-top: 0.35rem }
-.outcome, .strike, .answer, .why {
+.outcome, .strike, .go-ahead, .why {
   display: flex;
   flex-wrap: wrap;
   gap: 0 1rem;
   align-items: baseline;
 }
 
-:is(.outcome, .strike, .answer, .why) > span { flex: 1 1 14rem }
+:is(.outcome, .strike, .go-ahead, .why) > span { flex: 1 1 14rem }
 .outcome, .ink { color: var(--ink) }
 .outcome.bad { color: var(--red) }
 .waits, time { color: var(--faint) }
@@ -119,9 +119,9 @@ del .outcome > span { text-decoration: line-through 1px rgb(179 38 30 / 65%) }
 /* A struck reading is marked by its box, so that no stroke crosses its digits. */
 del :global(.box) { border: 1px dashed var(--red) }
 
-.strike, .answer { margin-top: 0.4rem; padding-left: 0.6rem; border-left: 3px solid }
+.strike, .go-ahead { margin-top: 0.4rem; padding-left: 0.6rem; border-left: 3px solid }
 .strike { color: var(--red) }
-.answer { color: var(--ink) }
+.go-ahead { color: var(--ink) }
 
 footer { margin-top: 3.5rem; color: var(--faint); font-size: 0.8rem; break-inside: avoid }
 

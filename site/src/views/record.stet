@@ -146,7 +146,7 @@ view WrittenTry(tried: Try, line: Line) {
     } else {
       for i, reading in tried.attempt.readings key i { <WrittenReading reading={reading}/> }
     }
-    if tried.answer is some(entry) { <p class="answer"><Remark entry={entry}/></p> }
+    if tried.go_ahead is some(entry) { <p class="go-ahead"><Remark entry={entry}/></p> }
   </div>
 }
 
