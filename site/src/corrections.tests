@@ -1,5 +1,8 @@
 import test_tabs { css, open_tab }
-import ./helpers { choose_machine, doubt_field, erase_record, last_toast, lines, open_at_soak, record, step_in_hand, strike_pass, tally, tick_and_pass }
+import ./helpers {
+  choose_machine, doubt_field, erase_record, last_toast, lines, open_at_soak, record, step_in_hand,
+  strike_pass, tally, tick_and_pass,
+}
 
 with test_tabs
 

@@ -1,5 +1,10 @@
 import test_tabs { BrowserTab, css, open_tab }
-import ./helpers { choose_machine, copy_workshop, dialog_text, erase_record, give_number, go_ahead_field, last_toast, lines, listed, new_record, on_bench, only_in_file, open_at_soak, open_file, open_with_records, printout, record, remove_record, replace_part, run_powered, save_file, saved_workshop, set_limit, strike_pass, tally, tick_and_pass, warning }
+import ./helpers {
+  choose_machine, copy_workshop, dialog_text, erase_record, give_number, go_ahead_field, last_toast,
+  lines, listed, new_record, on_bench, only_in_file, open_at_soak, open_file, open_with_records,
+  printout, record, remove_record, replace_part, run_powered, save_file, saved_workshop, set_limit,
+  strike_pass, tally, tick_and_pass, warning,
+}
 import ./machines/catalog
 import ./rules/record_file
 import ./rules/sheet { Sheet }
@@ -42,7 +47,7 @@ test "a record goes to a second bench as it is" {
   expect last_toast(second).starts_with("Marlowe 64 M/7: 20 entries came in.")
   expect listed(second).size == 4 and printout(second) == printout(first)
   expect lines(second, "open") == "6.1"
-  expect second.texts(css(".switch-on + .machine")) == ["Marlowe 64 M/7"]
+  expect second.texts(css(".switch-on + .record-name")) == ["Marlowe 64 M/7"]
 }
 
 test "a later file brings its record up to date, with its limits and its failure" {

@@ -19,7 +19,7 @@ pub fn listed(tab: BrowserTab, part: Str = "") -> List<Text> {
 }
 
 // The model and number at the head of the record.
-pub fn on_bench(tab: BrowserTab) -> Text { tab.texts(css(".record .machine")).join("") }
+pub fn on_bench(tab: BrowserTab) -> Text { tab.texts(css(".record .record-name")).join("") }
 
 pub fn last_toast(tab: BrowserTab) -> Text {
   (tab.texts(css(".toast")).first() else "").replace(" ×", "")

@@ -1,6 +1,11 @@
 // Recording what was wrong, once a powered try has been interrupted.
 import test_tabs { css, open_tab, wait }
-import ./helpers { choose_machine, copy_workshop, dialog_text, fault_field, give_go_ahead, give_number, go_ahead_field, lines, listed, mark_part, open_at_soak, open_file, put_on_bench, record, replace_part, run_powered, save_file, say_what_was_wrong, start_and_stop, step_in_hand, stop_and_switch_off, tally, tick_and_pass, warning }
+import ./helpers {
+  choose_machine, copy_workshop, dialog_text, fault_field, give_go_ahead, give_number,
+  go_ahead_field, lines, listed, mark_part, open_at_soak, open_file, put_on_bench, record,
+  replace_part, run_powered, save_file, say_what_was_wrong, start_and_stop, step_in_hand,
+  stop_and_switch_off, tally, tick_and_pass, warning,
+}
 import ./machines/catalog
 import ./rules/log { Interruption }
 import ./rules/sheet { Sheet }

@@ -1,5 +1,8 @@
 import test_tabs { css, open_tab, role }
-import ./helpers { choose_machine, new_record, on_bench, open_at_soak, open_with_records, replace_part, stop_and_switch_off }
+import ./helpers {
+  choose_machine, new_record, on_bench, open_at_soak, open_with_records, replace_part,
+  stop_and_switch_off,
+}
 
 with test_tabs
 

@@ -1,7 +1,12 @@
 // Records, files and lists that an earlier page saved, which all have to go on opening.
 import json
 import test_tabs { BrowserTab, css, open_tab }
-import ./helpers { added_sections, choose_machine, dialog_text, erase_record, give_go_ahead, give_number, is_held, last_toast, lines, mark_part, on_bench, only_in_file, open_at_soak, open_file, open_saved, printout, record, replace_part, save_file, saved_workshop, say_what_was_wrong, set_limit, setup, start_and_stop, step_in_hand, store_workshop, strike_pass, tally, tick_and_pass, warning }
+import ./helpers {
+  added_sections, choose_machine, dialog_text, erase_record, give_go_ahead, give_number, is_held,
+  last_toast, lines, mark_part, on_bench, only_in_file, open_at_soak, open_file, open_saved,
+  printout, record, replace_part, save_file, saved_workshop, say_what_was_wrong, set_limit, setup,
+  start_and_stop, step_in_hand, store_workshop, strike_pass, tally, tick_and_pass, warning,
+}
 import ./machines/catalog
 import ./rules/record_file
 import ./rules/sheet { Sheet }
@@ -112,9 +117,9 @@ test "an old save has no number until it's given one, which then shows wherever 
   tab.reload()
   expect tally(tab) == "Not finished · 15 of 17 passed · 1 repair · 3 passes struck out"
   expect not tab.is_visible("Give it a number")
-  expect tab.texts(css(".switch-on + .machine")) == ["Marlowe 64 M/7"]
+  expect tab.texts(css(".switch-on + .record-name")) == ["Marlowe 64 M/7"]
   tab.click("X1, crystal")
-  expect tab.texts(css("dialog .machine")) == ["Marlowe 64 M/7"]
+  expect tab.texts(css("dialog .record-name")) == ["Marlowe 64 M/7"]
   tab.click("Cancel")
   tab.set_printing(true)
   expect on_bench(tab) == "Marlowe 64 M/7"

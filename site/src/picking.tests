@@ -1,6 +1,9 @@
 // How long a step that's picked out of turn stays on the card.
 import test_tabs { BrowserTab, open_tab }
-import ./helpers { choose_machine, erase_record, give_number, last_toast, new_record, open_file, remove_record, replace_part, save_file, step_in_hand, stop_and_switch_off }
+import ./helpers {
+  choose_machine, erase_record, give_number, last_toast, new_record, open_file, remove_record,
+  replace_part, save_file, step_in_hand, stop_and_switch_off,
+}
 
 with test_tabs
 

@@ -1,5 +1,9 @@
 import test_tabs { BrowserTab, css, open_tab, role, wait }
-import ./helpers { choose_machine, dialog_text, give_go_ahead, lines, note, open_at_soak, record, replace_part, report_smoke, run_powered, saved_workshop, start_and_stop, step_in_hand, store_workshop, tally, tick_and_pass, warning }
+import ./helpers {
+  choose_machine, dialog_text, give_go_ahead, lines, note, open_at_soak, record, replace_part,
+  report_smoke, run_powered, saved_workshop, start_and_stop, step_in_hand, store_workshop, tally,
+  tick_and_pass, warning,
+}
 
 with test_tabs
 

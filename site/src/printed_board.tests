@@ -9,7 +9,7 @@ const frame = `[aria-label="Board diagram"]`
 // Where each part and mark is in the diagram's frame, to the pixel.
 fn places(tab: BrowserTab) -> List<(F64, F64, F64)> {
   corner = tab.bounding_box(css(frame))
-  tab.bounding_boxes(css(".part, .sticker, .diamond"))
+  tab.bounding_boxes(css(".part, .dot, .diamond"))
     .map(box => ((box.x - corner.x).round(), (box.y - corner.y).round(), box.width.round()))
 }
 
@@ -31,7 +31,7 @@ test "a diagram that's zoomed and moved is printed whole, and stays as it was on
 
   tab.set_printing(true)
   expect count_in_frame(tab, ".part") == 18
-  expect count_in_frame(tab, `[aria-label^="C3,"] .sticker`) == 1
+  expect count_in_frame(tab, `[aria-label^="C3,"] .dot`) == 1
   expect count_in_frame(tab, `:is([aria-label^="B1,"], [aria-label^="U7,"]) .diamond`) == 2
   tab.set_printing(false)
   expect places(tab) == on_screen

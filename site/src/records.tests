@@ -1,5 +1,9 @@
 import test_tabs { css, open_tab }
-import ./helpers { choose_machine, dialog_text, give_number, last_toast, lines, listed, new_record, on_bench, open_at_soak, open_with_records, put_on_bench, record, remove_record, replace_part, set_limit, tally, tick_and_pass }
+import ./helpers {
+  choose_machine, dialog_text, give_number, last_toast, lines, listed, new_record, on_bench,
+  open_at_soak, open_with_records, put_on_bench, record, remove_record, replace_part, set_limit,
+  tally, tick_and_pass,
+}
 import ./machines/catalog
 import ./rules/sheet { Sheet }
 
@@ -73,7 +77,7 @@ test "a new record needs a number of its own, whatever its model" {
   expect tab.texts(css("dialog [role=alert]")) == [why]
   tab.type("Accession number", "H/1")
   tab.press("enter")
-  expect listed(tab, ".machine")[3..] == ["Pipit 16 1998.12a", "Halcyon Folio H/1"]
+  expect listed(tab, ".record-name")[3..] == ["Pipit 16 1998.12a", "Halcyon Folio H/1"]
 }
 
 test "a 50th record is made, and a 51st is refused" {

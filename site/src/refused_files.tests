@@ -1,6 +1,11 @@
 // What a refused file's list means for the power.
 import test_tabs { BrowserTab, css, open_tab }
-import ./helpers { choose_machine, copy_workshop, erase_record, give_go_ahead, give_number, is_held, lines, mark_part, new_record, only_in_file, open_at_soak, open_file, record, remove_record, replace_part, save_file, say_what_was_wrong, start_and_stop, step_in_hand, stop_and_switch_off, tally, tick_and_pass, warning }
+import ./helpers {
+  choose_machine, copy_workshop, erase_record, give_go_ahead, give_number, is_held, lines,
+  mark_part, new_record, only_in_file, open_at_soak, open_file, record, remove_record, replace_part,
+  save_file, say_what_was_wrong, start_and_stop, step_in_hand, stop_and_switch_off, tally,
+  tick_and_pass, warning,
+}
 
 with test_tabs
 

@@ -1,6 +1,9 @@
 // Cleaning and resoldering, which are repairs that leave the part on the board.
 import test_tabs { BrowserTab, css, open_tab, role, wait }
-import ./helpers { added_sections, choose_machine, describe_repair, last_toast, lines, mark_part, open_at_soak, replace_part, run_powered, tally, tick_and_pass, warning }
+import ./helpers {
+  added_sections, choose_machine, describe_repair, last_toast, lines, mark_part, open_at_soak,
+  replace_part, run_powered, tally, tick_and_pass, warning,
+}
 
 with test_tabs
 
@@ -12,7 +15,7 @@ fn repeated_in(tab: BrowserTab, section: Int) -> List<Text> {
 
 // The parts that have a dot, and those that have a diamond.
 fn marks(tab: BrowserTab) -> (Text, Text) {
-  (tab.texts(css(".part:has(.sticker)")).join(" "), tab.texts(css(".part:has(.diamond)")).join(" "))
+  (tab.texts(css(".part:has(.dot)")).join(" "), tab.texts(css(".part:has(.diamond)")).join(" "))
 }
 
 fn chosen(tab: BrowserTab) -> List<Text> { tab.texts(css("dialog label:has(:checked)")) }
@@ -113,7 +116,7 @@ test "the printout has both marks, and both in its legend" {
   tab = open_tab("/")
   mark_part(tab, "B1, clock battery", "Cleaned", "Crust")
   tab.set_printing(true)
-  expect tab.is_visible(css(".part circle.sticker")) and tab.is_visible(css(".part path.diamond"))
+  expect tab.is_visible(css(".part circle.dot")) and tab.is_visible(css(".part path.diamond"))
   expect tab.texts(css(".legend li")) == ["Replaced", "Cleaned or resoldered"]
 }
 

@@ -1,5 +1,7 @@
 import test_tabs { css, open_tab }
-import ./helpers { choose_machine, lines, note, open_at_soak, record, replace_part, step_in_hand, tally }
+import ./helpers {
+  choose_machine, lines, note, open_at_soak, record, replace_part, step_in_hand, tally,
+}
 
 with test_tabs
 

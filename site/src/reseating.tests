@@ -1,6 +1,9 @@
 // The check after reseating, which is the only unpowered step with more than one box.
 import test_tabs { BrowserTab, css, open_tab }
-import ./helpers { dialog_text, fault_field, lines, note, open_at_soak, put_on_bench, record, set_limit, step_in_hand, strike_pass, tick_and_pass, warning }
+import ./helpers {
+  dialog_text, fault_field, lines, note, open_at_soak, put_on_bench, record, set_limit,
+  step_in_hand, strike_pass, tick_and_pass, warning,
+}
 import ./machines/catalog
 import ./rules/toy { sheet_at }
 

@@ -1,6 +1,9 @@
 // A tab hears of another's save only after a while, and until then it shows an old sheet.
-import test_tabs { BrowserTab, open_tab }
-import ./helpers { choose_machine, copy_workshop, erase_record, give_number, last_toast, lines, new_record, on_bench, record, remove_record, replace_part, saved_workshop, set_limit, tally, tick_and_pass }
+import test_tabs { open_tab }
+import ./helpers {
+  choose_machine, copy_workshop, erase_record, give_number, last_toast, lines, new_record, on_bench,
+  record, remove_record, replace_part, saved_workshop, set_limit, tally, tick_and_pass,
+}
 
 with test_tabs
 

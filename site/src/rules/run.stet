@@ -25,6 +25,8 @@ pub type Run {
 
 pub Run is Json
 
+// The claims hold a soak to this, and the code goes by `grace`. It has its own 3m so that a slip in
+// `grace` breaks a proof. A saved run is checked against it too, whenever one is loaded.
 pub fn is_on_time(reading: Reading, started: Moment) -> Bool {
   due = started + 1m * Int(reading.prompt.minute)
   due <= reading.at <= due + 3m

@@ -1,4 +1,5 @@
-// The workshop is all that the page saves: a sheet for each machine, and which is on the bench.
+// The workshop is the list of records: a sheet for each machine, and which is on the bench. The
+// page saves it as one value, and the refused files as another.
 import json { Json }
 import ./accession { Accession, is_same_number, read_accession }
 import ./effects { does, has_refused_file, is_allowed, is_held, worked_on }

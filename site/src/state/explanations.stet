@@ -11,7 +11,7 @@ table sentence(refusal: Refusal, is_in_unpowered_step: Bool) -> Str {
   :not_on_sheet          | _     => "That isn't on this sheet."
   :already_passed        | _     => "That step has already passed."
   :locked                | _     => "That step is still waiting for others to pass."
-  :no_go_ahead            | _     => "Say why it's safe to go on first."
+  :no_go_ahead           | _     => "Say why it's safe to go on first."
   :file_refused          | _     => "A file for this record was refused. Deal with its list first."
   :not_asked             | _     => "The sheet isn't asking for that now."
   :unreadable            | _     => "That isn't a number that will go in the box."

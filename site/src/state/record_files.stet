@@ -1,5 +1,4 @@
 // Saving the bench's record to a file, and opening one.
-import browser
 import locale
 import widgets/toasts
 import ../machines/catalog

@@ -16,6 +16,7 @@ pub fn newest() -> List<RefusedFile> {
   @all
 }
 
+// `settle` goes by these words, so a list in older ones stays until it's dismissed.
 fn as_listed(file: Sheet, entries: [Entry]) -> List<ListedEntry> {
   entries.map(entry => ListedEntry {
     at: entry.at,

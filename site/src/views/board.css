@@ -16,7 +16,7 @@ text {
 }
 
 .off-board { fill: var(--print); stroke: none }
-.sticker { fill: var(--red); stroke: white; stroke-width: 2.5 }
+.dot { fill: var(--red); stroke: white; stroke-width: 2.5 }
 
 /* It's pale as well as pointed, so that it can't be taken for the dot on a gray printout. */
 .diamond { fill: white; stroke: var(--print); stroke-width: 2 }

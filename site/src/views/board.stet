@@ -10,6 +10,9 @@ import ./shapes { Drawing }
 
 pub view Board(on.choose: Part) {
   live line = picking.step_in_hand.map(step => bench.form.line_of(step))
+
+  // Once this line has suspects, the outlines go, so that those stand out from the many other parts
+  // that it relies on. Another line's suspects leave them, since they say nothing about this step.
   live relied_on: List<Text> = if @line is some(it) and it.suspects().is_empty() {
     it.step.relies_on
   } else {
@@ -82,7 +85,7 @@ view Fitted(part: Part, is_relied_on: Bool, is_suspect: Bool, on.choose) {
     >
       {part.label}
     </text>
-    if @is_replaced { <circle class="sticker" cx={@place.width} r="7"/> }
+    if @is_replaced { <circle class="dot" cx={@place.width} r="7"/> }
     if @is_reworked {
       <path class="diamond" d="M{@place.width} -9l9 9l-9 9l-9 -9z"/>
     }

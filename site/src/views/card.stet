@@ -6,7 +6,7 @@ import ../rules/workshop { Action }
 import ../state/bench
 import ../state/picking
 import ../wording
-import ./entry { Checklist, ReadingEntry, Taken }
+import ./findings { Checklist, ReadingForm, Taken }
 import ./powered { Powered }
 import ./reason_form { ReasonForm }
 import ./step_strip { StepStrip }
@@ -118,7 +118,7 @@ view Unpowered(step: Step) {
   }
 
   if step.prompts().get(@filled) is some(prompt) {
-    <ReadingEntry step={step} prompt={prompt} key={@filled} on.record={record(value)}/>
+    <ReadingForm step={step} prompt={prompt} key={@filled} on.record={record(value)}/>
   } else {
     <Checklist step={step} on.record={record(value)}/>
   }

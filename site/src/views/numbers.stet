@@ -1,21 +1,11 @@
-// Showing a record's accession number, and asking for one.
+// Asking for an accession number, for the bench's record or for a new one.
 import icons { Icon }
 import widgets/dialog
 import ../machines/catalog
 import ../rules/refusal { Refusal }
-import ../rules/sheet { Sheet }
 import ../state/bench
 import ../state/explanations { explain, explanation }
 import ../state/records
-import ../wording
-
-pub view Machine(sheet: Sheet) {
-  <span class="machine">
-    <b>{sheet.plan.name}</b>
-    " "
-    <bdi class="accession" class.missing={sheet.accession is none}>{wording.accession(sheet)}</bdi>
-  </span>
-}
 
 pub view GiveNumber() {
   var is_asking = false
@@ -110,5 +100,7 @@ view NumberField(edit typed: Text, edit mistake: Refusal?) {
     <input autocomplete="off" value={edit @typed} on.input={@mistake = none}/>
   </label>
   <p>"Check it against the machine's label, since it can't be changed."</p>
-  if @mistake is some(refusal) { <p class="note bad" role="alert">{explanation(refusal)}</p> }
+  if @mistake is some(refusal) {
+    <p class="note bad" role="alert">{explanation(refusal)}</p>
+  }
 }

@@ -11,9 +11,9 @@ import ../state/bench
 import ../state/refused_files
 import ../state/timers
 import ../wording
-import ./entry { Checklist, ReadingEntry, Taken }
-import ./numbers { Machine }
+import ./findings { Checklist, ReadingForm, Taken }
 import ./reason_form { ReasonForm }
+import ./record_name { RecordName }
 import ./soak_boxes { SoakBoxes }
 
 pub view Powered(line: Line) {
@@ -72,7 +72,7 @@ view SwitchOn(line: Line) {
     >
       <Icon name={icons.zap}/>"Switch on"
     </button>
-    <Machine sheet={bench.sheet}/>
+    <RecordName sheet={bench.sheet}/>
     <small class="muted">"Press this as you turn on the supply's output."</small>
   </div>
 }
@@ -92,7 +92,7 @@ view Running(run: Run) {
     <SoakBoxes step={run.step} readings={run.readings} asked={@asked}/>
   }
   if @asked is some(prompt) {
-    <ReadingEntry
+    <ReadingForm
       step={run.step}
       prompt={prompt}
       key={run.readings.size}

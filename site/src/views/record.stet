@@ -7,7 +7,7 @@ import ../state/bench
 import ../state/records
 import ../wording
 import ./limits { LimitsDialog }
-import ./numbers { Machine }
+import ./record_name { RecordName }
 import ./soak_boxes { SoakBoxes }
 
 pub view Record() {
@@ -32,7 +32,7 @@ view Heading() {
   <header>
     <hgroup>
       <p class="eyebrow">"First power-up record"</p>
-      <h2><Machine sheet={bench.sheet}/></h2>
+      <h2><RecordName sheet={bench.sheet}/></h2>
       <p>{@plan.summary}</p>
     </hgroup>
     <Tools/>

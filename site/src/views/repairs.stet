@@ -7,7 +7,7 @@ import ../state/bench
 import ../state/explanations { explain }
 import ../wording
 import ./board { Board }
-import ./numbers { Machine }
+import ./record_name { RecordName }
 
 pub view Repairs() {
   var chosen: Part? = none
@@ -63,7 +63,7 @@ view RepairDialog(part: Part, on.close) {
   <dialog.Dialog aria-labelledby="repair" on.close={on.close()}>
     <form on.submit={if bench.perform([:mark_repair(@work, part.label, @reason)]) { on.close() }}>
       <h2 id="repair">"{@work.verb} {part.label}, the {part.name}"</h2>
-      <div><Machine sheet={bench.sheet}/></div>
+      <div><RecordName sheet={bench.sheet}/></div>
       <fieldset>
         <legend>"What was done?"</legend>
         for choice in Work.all {

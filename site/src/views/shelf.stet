@@ -8,14 +8,15 @@ import ../state/bench
 import ../state/record_files
 import ../state/records
 import ../wording
-import ./numbers { GiveNumber, Machine, NewRecord }
+import ./numbers { GiveNumber, NewRecord }
+import ./record_name { RecordName }
 
 pub view Shelf() {
   <div class="shelf screen-only">
     <menus.Select aria-label="Record on the bench" class="picker" popup_class="record-list">
       view label() {
         <span class="chosen">
-          <Machine sheet={bench.sheet}/>
+          <RecordName sheet={bench.sheet}/>
           " "
           <small>"Record {bench.workshop.selected + 1} of {bench.workshop.sheets.size}"</small>
         </span>
@@ -57,7 +58,7 @@ view Summary(sheet: Sheet) {
   last = (sheet.log.last()?.at).map(at => "Last entry {locale.moment_date(at)}")
 
   <span class="summary">
-    <Machine sheet={sheet}/>
+    <RecordName sheet={sheet}/>
     " "
     <small>"{wording.progress(sheet)} · {last else "No entries"}"</small>
     if sheet.has_unmended_failure() { " " <span class="badge danger">"Failure"</span> }

@@ -1,4 +1,4 @@
-// The two ways of writing down a result. Each hands its caller the action to record.
+// The two ways of writing down what a step finds. Each hands its caller the action to record.
 import browser
 import icons { Icon }
 import ../machines/practice
@@ -8,7 +8,7 @@ import ../rules/typing { read_amount }
 import ../rules/workshop { Action }
 import ../state/bench
 
-pub view ReadingEntry(step: Step, prompt: Prompt, on.record: Action) {
+pub view ReadingForm(step: Step, prompt: Prompt, on.record: Action) {
   var typed = if bench.is_practice { practice.meter(bench.sheet, prompt) } else { "" }
   var was_refused = false
   live gauge = prompt.gauge

@@ -1,4 +1,4 @@
-.machine { min-width: 0; overflow-wrap: anywhere }
+.record-name { min-width: 0; overflow-wrap: anywhere }
 
 /* Inner spaces are kept, since they tell one number from another. */
 .accession {
